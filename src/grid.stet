@@ -1,0 +1,111 @@
+// What a scheduler enters: the generators, reservoirs, demand, reserve rules and areas of one grid.
+import json { Json }
+import unicode
+
+pub const hours_per_day = 24
+pub const days_per_week = 7
+pub const hours_per_week = hours_per_day * days_per_week
+
+// These limits keep the simulation's numbers within 32-bit lanes. No real grid comes near them.
+pub const max_mw = 10_000_000
+pub const max_pump_mw = 100_000
+pub const max_mwh = 1_000_000_000
+
+pub type Mw = i32 where 0 <= it <= max_mw
+pub type PumpMw = i32 where 0 <= it <= max_pump_mw
+pub type Mwh = i32 where 0 <= it <= max_mwh
+pub type Load = Int where 1 <= it <= max_mw
+pub type Percent = Int where 0 <= it <= 100
+pub type Efficiency = i32 where 1 <= it <= 100
+
+// An hour of the week. Hour 0 begins at midnight at the start of Monday.
+pub type Hour = Int where 0 <= it < hours_per_week
+pub type ClockHour = Int where 0 <= it <= hours_per_day
+
+// The chance that something happens in any one hour.
+pub type Rate = F64 where 0.0 <= it <= 1.0, "must be a chance per hour, from 0 to 1"
+
+pub type Name = Text where is_name(it), "must not be blank or have control characters"
+
+pub data Generator {
+  name: Name,
+  mw: Mw,
+  failure_rate: Rate,
+  repair_rate: Rate,
+  broken: Bool = false,
+}
+
+// Water is measured by the energy that the turbines would make from it.
+pub data Reservoir {
+  name: Name,
+  capacity_mwh: Mwh,
+  stored_mwh: Mwh,
+  turbine_mw: Mw,
+  pump_mw: PumpMw,
+  efficiency_percent: Efficiency,
+} where stored_mwh <= capacity_mwh, "stored_mwh is above capacity_mwh"
+
+pub data Peak { from: ClockHour, until: ClockHour } where from < until, "from must be before until"
+
+// Outside the peak, a rule keeps this share of each reservoir's capacity out of use.
+pub data Rule { name: Name, reserve_percent: Percent }
+
+pub data Area { name: Name, mw: Load, exempt: Bool = false, dark_hours: u32 = 0 }
+
+pub type Generators = List<Generator>
+  where has_distinct_names(it.map(each => each.name)), "two have the same name",
+    it.sum(each => i128(each.mw)) <= max_mw, "they add up to more than 10,000,000 MW"
+
+pub type Reservoirs = List<Reservoir>
+  where has_distinct_names(it.map(each => each.name)), "two have the same name"
+
+pub type Rules = List<Rule>
+  where it.size > 0, "needs at least one rule",
+    has_distinct_names(it.map(each => each.name)), "two have the same name"
+
+pub type Areas = List<Area>
+  where has_distinct_names(it.map(each => each.name)), "two have the same name"
+
+// The deepest cut of each blackout level, from level 1. Level 0 is no cut, and one more level takes
+// whatever is deeper than the last.
+pub type Levels = List<Mw> where rises_from_zero(it), "must be above 0, and each above the last"
+
+pub data Grid {
+  generators: Generators,
+  reservoirs: Reservoirs,
+  demand_mw: [[Mw; hours_per_day]; days_per_week],
+  peak: Peak,
+  rules: Rules,
+  levels_mw: Levels,
+  areas: Areas,
+}
+
+pub Grid is Json
+
+// It's strict, because a misspelled "exempt" that was skipped would schedule a hospital.
+pub fn parse(source: [u8]) -> Grid { json.decode_strict<Grid>(source) }
+
+pub fn Grid.demand_at(self, hour: Hour) -> Mw {
+  @demand_mw[hour / hours_per_day][hour % hours_per_day]
+}
+
+pub fn Peak.has(self, hour: Hour) -> Bool { @from <= hour % hours_per_day < @until }
+
+fn is_name(text: Str) -> Bool {
+  not unicode.trim(text).is_empty()
+    and not text.chars.any(char => Int(char) < 32 or char.is_unsafe_to_print())
+}
+
+fn has_distinct_names(names: [Text]) -> Bool {
+  Set.of(names.map(name => unicode.name_key(name))).size == names.size
+}
+
+fn rises_from_zero(levels: [Mw]) -> Bool {
+  var below: Mw = 0
+  for level in levels {
+    if level <= below { return false }
+    below = level
+  }
+
+  true
+}

@@ -1,0 +1,58 @@
+import tasks
+
+const winter: [u8] = embed "../examples/winter.json"
+
+// Returns why the example is refused after one edit.
+fn refusal(before: Str, after: Str) -> Text {
+  _ = parse(winter.replace(before, after)) catch e { return "{e}" }
+  "accepted"
+}
+
+test "the example is read" {
+  power_grid = parse(winter)
+  expect power_grid.generators.count(generator => generator.broken) == 2
+  expect power_grid.areas.count(area => area.exempt) == 2
+  expect power_grid.demand_at(0) == 3100 and power_grid.demand_at(2 * 24 + 18) == 5200
+}
+
+test "the peak comes every day, and stops before its last hour" {
+  peak = Peak { from: 17, until: 21 }
+  expect [16, 17, 20, 21, 24 + 17, 167].filter(hour => peak.has(hour)) == [17, 20, 24 + 17]
+}
+
+test "a mistake is refused with its place" {
+  expect refusal(`"exempt"`, `"exmept"`)
+    == `"areas[0]": line 42: exmept isn't allowed here. Did you mean exempt?`
+  expect refusal(`"Docks"`, `" hospital hill"`) == `"areas": two have the same name`
+  expect refusal(`"Docks"`, `" "`)
+    == `"areas[4].name": must not be blank or have control characters`
+  expect refusal(`"Docks"`, `"Do\ncks"`)
+    == `"areas[4].name": must not be blank or have control characters`
+  expect refusal(`"Keep half"`, `"Peak only"`) == `"rules": two have the same name`
+  expect refusal(`0.0005`, `1.5`)
+    == `"generators[0].failure_rate": must be a chance per hour, from 0 to 1`
+  expect refusal(`0.0005`, `"NaN"`)
+    == `"generators[0].failure_rate": must be a chance per hour, from 0 to 1`
+  expect refusal(`"mw": 900`, `"mw": 900.5`) == `"generators[0].mw": must be a whole number`
+  expect refusal(`"mw": 900`, `"mw": -1`) == `"generators[0].mw": must be 0 to 10000000`
+  expect refusal(`"mw": 900`, `"mw": 10000000`)
+    == `"generators": they add up to more than 10,000,000 MW`
+  expect refusal(`"stored_mwh": 1200`, `"stored_mwh": 1601`)
+    == `"reservoirs[0]": stored_mwh is above capacity_mwh`
+  expect refusal(`"efficiency_percent": 78`, `"efficiency_percent": 0`)
+    == `"reservoirs[0].efficiency_percent": must be 1 to 100`
+  expect refusal(`[3100, `, `[`) == `"demand_mw[0]": has the wrong number of items`
+  expect refusal(`"until": 21`, `"until": 17`) == `"peak": from must be before until`
+  expect refusal(`[250, 500`, `[500, 500`)
+    == `"levels_mw": must be above 0, and each above the last`
+}
+
+test "damaged input is read or refused, without a panic or a hang" (position: u16, new_byte: u8?) {
+  var source = copy winter
+  index = Int(position) % source.size
+  if new_byte is some(byte) { source[index] = byte } else { source.truncate(index) }
+  _ = tasks.isolated(limits: tasks.Limits { cpu: :total(1s), memory: 1 << 28 }, () => {
+    _ = parse(source) catch _ { return false }
+    true
+  })
+}

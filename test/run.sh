@@ -1,0 +1,13 @@
+#!/bin/sh
+# Tests the output and exit codes of the built program, $PROGRAM. It runs in an empty folder.
+set -eu
+
+cp "$(dirname "$0")/../examples/winter.json" .
+
+"$PROGRAM" winter.json > plan
+grep -q '^6,090 MW of generators' plan
+
+code=0
+"$PROGRAM" winter.json > /dev/full 2> err || code=$?
+test "$code" = 3
+grep -q 'the output is incomplete' err
