@@ -1,0 +1,73 @@
+import ./grid { Generator }
+import ./plain
+import ./samples
+
+fn machine(name: Str, mw: Mw, failure_rate: Rate, repair_rate: Rate) -> Generator {
+  Generator { name, mw, failure_rate, repair_rate }
+}
+
+fn first_hours(generator: Generator) -> List<Int> {
+  Fleet([generator], 1).available(0)[..4].map(row => Int(row[0]))
+}
+
+// Whether a count is within four standard deviations of what a chance would give.
+fn fits_chance(count: Int, trials: Int, chance: F64) -> Bool {
+  mean = F64(trials) * chance
+  (F64(count) - mean).abs() <= 4.0 * (mean * (1.0 - chance)).sqrt()
+}
+
+test "every lane matches a plain run of its week" (seed: u64, batch: Batch) {
+  var rng = random.new(seed)
+  generators = samples.generators(edit rng, grid.max_mw)
+  available = Fleet(generators, seed).available(batch)
+  for lane in 0..lanes.count {
+    expect available.map(row => Int(row[lane]))
+      == plain.available(generators, seed, batch * lanes.count + lane)
+  }
+}
+
+test "a rate of 0 is never, and a rate of 1 is the next hour" {
+  expect first_hours(machine("a", 5, 0.0, 0.0)) == [5, 5, 5, 5]
+  expect first_hours(machine("a", 5, 1.0, 0.0)) == [5, 0, 0, 0]
+  expect first_hours(machine("a", 5, 1.0, 1.0)) == [5, 0, 5, 0]
+  expect first_hours(Generator { ..machine("a", 5, 0.0, 1.0), broken: true }) == [0, 5, 5, 5]
+}
+
+test "even the most extreme draws keep to rates of 0 and 1" {
+  draw = each(u32(0), u32.max_value())
+  expect spell_hours(draw, spell_scale(0.0)) > hours_per_week
+  expect spell_hours(draw, spell_scale(1e-300)) > hours_per_week
+  expect spell_hours(draw, spell_scale(1.0)) == 1
+}
+
+test "machines break independently, as often as their hourly rates say" {
+  // Each total shows which machines are running. Two have the same rates, to expose shared luck.
+  generators = [machine("a", 1, 0.01, 0.04), machine("b", 2, 0.01, 0.04), machine("c", 4, 0.2, 0.5)]
+  fleet = Fleet(generators, 1)
+  batches = 300
+  hours = [1, 2, 24, 167]
+  var seen = [[0; 8]; 4]
+  for batch in 0..batches {
+    available = fleet.available(batch)
+    for at, hour in hours {
+      for total in available[hour] { seen[at][Int(total)] += 1 }
+    }
+  }
+
+  for at, hour in hours {
+    for total in 0..8 {
+      var chance = 1.0
+      for generator in generators {
+        var running = 1.0
+        for _ in 0..hour {
+          running =
+            running * (1.0 - generator.failure_rate) + (1.0 - running) * generator.repair_rate
+        }
+
+        chance *= if (total & Int(generator.mw)) != 0 { running } else { 1.0 - running }
+      }
+
+      expect fits_chance(seen[at][total], batches * lanes.count, chance)
+    }
+  }
+}

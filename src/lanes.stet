@@ -1,0 +1,14 @@
+// The simulation runs a batch of weeks side by side, one in each SIMD lane.
+import ./grid { Mw }
+
+// This is several vectors on any processor, so that one's result isn't waited for.
+pub const count = 64
+
+pub type Lane = Int where 0 <= it < count
+
+// One amount of power for each week of a batch.
+pub type Row = [Mw; count]
+
+// Weeks are numbered from 0, and batch b has those from b * count. A week's number fits in a lane.
+pub const max_weeks = 1_000_000_000
+pub type Batch = Int where 0 <= it < max_weeks / count
