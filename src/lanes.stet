@@ -12,3 +12,9 @@ pub type Row = [Mw; count]
 // Weeks are numbered from 0, and batch b has those from b * count. A week's number fits in a lane.
 pub const max_weeks = 1_000_000_000
 pub type Batch = Int where 0 <= it < max_weeks / count
+
+pub inline fn is_zero(row: Row) -> Bool {
+  var bits: i32 = 0
+  for lane in 0..count { bits |= row[lane] }
+  bits == 0
+}

@@ -1,7 +1,8 @@
 // The plain run: one week, one hour and one machine at a time, in ordinary Ints. It's what the
 // lanes are checked against, so it must call nothing of theirs.
 import random
-import ./grid { Generator }
+import ./grid { Generator, Grid, Rule }
+import ./ledger { Entry }
 
 fn scramble(bits: u32) -> u32 {
   var x = bits
@@ -38,4 +39,35 @@ pub fn available(generators: [Generator], seed: u64, week: Int) -> List<Int> {
   }
 
   total
+}
+
+pub fn run_week(power_grid: Grid, rule: Rule, seed: u64, week: Int) -> List<Entry> {
+  var water = power_grid.reservoirs.map(reservoir => Int(reservoir.stored_mwh))
+  var entries = List<Entry>()
+  for hour, capacity in available(power_grid.generators, seed, week) {
+    demand = Int(power_grid.demand_mw[hour / 24][hour % 24])
+    is_peak = power_grid.peak.from <= hour % 24 < power_grid.peak.until
+    var generated = min(capacity, demand), released = 0, pumped = 0
+    for at, reservoir in power_grid.reservoirs {
+      if capacity < demand {
+        reserve = (Int(reservoir.capacity_mwh) * rule.reserve_percent).ceil_div(100)
+        usable = if is_peak { water[at] } else { max(water[at] - reserve, 0) }
+        power = min(min(demand - generated - released, Int(reservoir.turbine_mw)), usable)
+        released += power
+        water[at] -= power
+      } else {
+        efficiency = Int(reservoir.efficiency_percent)
+        to_fill = ((Int(reservoir.capacity_mwh) - water[at]) * 100).ceil_div(efficiency)
+        power = min(min(capacity - generated, Int(reservoir.pump_mw)), to_fill)
+        generated += power
+        pumped += power
+        water[at] += power * efficiency / 100
+      }
+    }
+
+    cut = max(demand - capacity - released, 0)
+    entries.push(Entry { available: capacity, generated, released, cut, demand, pumped, water })
+  }
+
+  entries
 }

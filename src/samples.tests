@@ -1,6 +1,6 @@
 // Grids for tests. The generated ones lean toward the ends of each range.
 import random
-import ./grid { Generator, Generators }
+import ./grid { Generator, Generators, Grid, Mw, Peak, Reservoir, Rule }
 
 fn one_of<T: Copy>(edit rng: random.Rng, choices: [T]) -> T {
   rng.choice(choices) else panic("there's nothing to choose from")
@@ -23,4 +23,66 @@ pub fn generators(edit rng: random.Rng, scale: Int) -> Generators {
     repair_rate: one_of(edit rng, rates),
     broken: rng.chance(0.2),
   })
+}
+
+fn reservoir(edit rng: random.Rng, name: Str, scale: Int) -> Reservoir {
+  capacity = up_to(edit rng, scale * one_of(edit rng, [1, 100]))
+  Reservoir {
+    name,
+    capacity_mwh: i32(capacity),
+    stored_mwh: i32(up_to(edit rng, capacity)),
+    turbine_mw: i32(up_to(edit rng, scale)),
+    pump_mw: i32(up_to(edit rng, min(scale, grid.max_pump_mw))),
+    efficiency_percent: i32(1 + up_to(edit rng, 99)),
+  }
+}
+
+// The smallest scale makes ties and rounding common, and the largest reaches every limit.
+pub fn any_grid(seed: u64) -> Grid {
+  var rng = random.new(seed)
+  scale = one_of(edit rng, [12, 5000, 200_000, grid.max_mw])
+  highest_demand = scale / rng.between(1, 3)
+  var demand_mw: [[Mw; 24]; 7] = [[0; 24]; 7]
+  for hour in 0..168 {
+    demand_mw[hour / 24][hour % 24] = i32(up_to(edit rng, highest_demand))
+  }
+
+  from = up_to(edit rng, 23)
+  Grid {
+    generators: generators(edit rng, scale),
+    reservoirs: List.filled_by(rng.below(4), at => reservoir(edit rng, "reservoir {at}", scale)),
+    demand_mw,
+    peak: Peak { from, until: rng.between(from + 1, 24) },
+    rules: List.filled_by(rng.between(1, 3), at => Rule {
+      name: "rule {at}",
+      reserve_percent: up_to(edit rng, 100),
+    }),
+    levels_mw: List.filled_by(rng.below(4), at => i32((at + 1) * highest_demand / 4)),
+    areas: [],
+  }
+}
+
+// Nothing breaks here. Each day has 10 MW to spare at 00:00, and is 30 MW short at 12:00 and 50 MW
+// short in its one peak hour, 18:00. The lake is all but empty after the first day.
+pub fn steady_grid() -> Grid {
+  var day: [Mw; 24] = [100; 24]
+  (day[0], day[12], day[18]) = (90, 130, 150)
+  Grid {
+    generators: [Generator { name: "Coal", mw: 100, failure_rate: 0.0, repair_rate: 1.0 }],
+    reservoirs: [
+      Reservoir {
+        name: "Lake",
+        capacity_mwh: 60,
+        stored_mwh: 56,
+        turbine_mw: 45,
+        pump_mw: 20,
+        efficiency_percent: 75,
+      },
+    ],
+    demand_mw: [day; 7],
+    peak: Peak { from: 18, until: 19 },
+    rules: [Rule { name: "Free", reserve_percent: 0 }, Rule { name: "Save", reserve_percent: 75 }],
+    levels_mw: [30, 45],
+    areas: [],
+  }
 }

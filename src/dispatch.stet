@@ -1,0 +1,103 @@
+// Meets demand through a batch of weeks: first from generators, then from water, and last by cuts.
+import ./grid { Efficiency, Grid, Hour, Mw, Mwh, PumpMw, Reservoir, Rule, hours_per_week }
+import ./lanes { Row }
+
+// What happens in one hour. The supply is what's generated plus what's released from reservoirs.
+pub data Flows { generated: Row, released: Row, pumped: Row, cut: Row }
+
+// One reservoir under one rule, with its water in each week of the batch.
+pub type Basin {
+  capacity: Mwh,
+  reserve: Mwh,
+  turbine: Mw,
+  pump: PumpMw,
+  efficiency: Efficiency,
+  reciprocal: u32,
+  pub readonly water: [Mwh; lanes.count],
+}
+
+// Calls `record` at the end of each hour. Call this from a simd fn.
+pub inline fn run_weeks(
+  power_grid: Grid,
+  rule: Rule,
+  available: [Row; hours_per_week],
+  record: fn(Hour, Flows, [Basin]),
+) {
+  var basins = power_grid.reservoirs.map(reservoir => Basin(reservoir, rule))
+  for hour in 0..hours_per_week {
+    is_peak = power_grid.peak.has(hour)
+    flows = run_hour(edit basins, available[hour], power_grid.demand_at(hour), is_peak)
+    record(hour, flows, basins)
+  }
+}
+
+inline fn run_hour(edit basins: [Basin], available: Row, demand: Mw, is_peak: Bool) -> Flows {
+  var short: Row = [0; lanes.count], spare: Row = [0; lanes.count]
+  for lane in 0..lanes.count {
+    short[lane] = max(demand - available[lane], 0)
+    spare[lane] = max(available[lane] - demand, 0)
+  }
+
+  for edit basin in basins {
+    if lanes.is_zero(short) { break }
+    basin.release(edit short, is_peak)
+  }
+
+  for edit basin in basins {
+    if basin.can_refill(spare) { basin.refill(edit spare) }
+  }
+
+  var flows = Flows { generated: available, released: short, pumped: spare, cut: short }
+  for lane in 0..lanes.count {
+    flows.generated[lane] = available[lane] - spare[lane]
+    flows.released[lane] = max(demand - available[lane], 0) - short[lane]
+    flows.pumped[lane] = max(available[lane] - demand, 0) - spare[lane]
+  }
+
+  flows
+}
+
+fn Basin.new(reservoir: Reservoir, rule: Rule) -> Basin {
+  Basin {
+    capacity: reservoir.capacity_mwh,
+    reserve: i32((Int(reservoir.capacity_mwh) * rule.reserve_percent).ceil_div(100)),
+    turbine: reservoir.turbine_mw,
+    pump: reservoir.pump_mw,
+    efficiency: reservoir.efficiency_percent,
+    reciprocal: u32((1 << 31).ceil_div(Int(reservoir.efficiency_percent))),
+    water: [reservoir.stored_mwh; lanes.count],
+  }
+}
+
+// Covers what it can of each lane's shortage.
+inline fn Basin.release(edit self, edit short: Row, is_peak: Bool) {
+  kept: Mwh = if is_peak { 0 } else { @reserve }
+  for lane in 0..lanes.count {
+    released = min(min(short[lane], @turbine), max(@water[lane] - kept, 0))
+    @water[lane] -= released
+    short[lane] -= released
+  }
+}
+
+inline fn Basin.can_refill(self, spare: Row) -> Bool {
+  var most: i32 = 0
+  for lane in 0..lanes.count { most = max(most, min(spare[lane], @capacity - @water[lane])) }
+  most > 0
+}
+
+// Pumps with what it can of each lane's spare power.
+inline fn Basin.refill(edit self, edit spare: Row) {
+  for lane in 0..lanes.count {
+    // No hour stores more than the pump's rating, so any room beyond that makes no difference.
+    room = min(@capacity - @water[lane], @pump)
+    pumped = min(min(spare[lane], @pump), @power_to_store(room))
+    @water[lane] += pumped * @efficiency / 100
+    spare[lane] -= pumped
+  }
+}
+
+// Returns 100 * energy / efficiency, rounded up. Vectors can't divide integers, and multiplying by
+// the reciprocal is five times as fast. It's exact because a pump's rating is limited.
+inline fn Basin.power_to_store(self, energy: PumpMw) -> i32 {
+  i32((u64(u32(100 * energy + @efficiency - 1)) * u64(@reciprocal)) >> 31)
+}
