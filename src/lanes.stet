@@ -1,4 +1,5 @@
 // The simulation runs a batch of weeks side by side, one in each SIMD lane.
+import masks
 import ./grid { Mw }
 
 // This is several vectors on any processor, so that one's result isn't waited for.
@@ -17,4 +18,14 @@ pub inline fn is_zero(row: Row) -> Bool {
   var bits: i32 = 0
   for lane in 0..count { bits |= row[lane] }
   bits == 0
+}
+
+pub inline fn sum(row: Row) -> Int {
+  var total: i32 = 0
+  for lane in 0..count { total += row[lane] }
+  total
+}
+
+pub inline fn count_above(row: Row, limit: Mw) -> Int {
+  masks.bitmask_x64(lane => row[lane] > limit).count_ones()
 }

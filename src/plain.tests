@@ -1,6 +1,7 @@
 // The plain run: one week, one hour and one machine at a time, in ordinary Ints. It's what the
 // lanes are checked against, so it must call nothing of theirs.
 import random
+import ./forecast { Tally }
 import ./grid { Generator, Grid, Rule }
 import ./ledger { Entry }
 
@@ -70,4 +71,39 @@ pub fn run_week(power_grid: Grid, rule: Rule, seed: u64, week: Int) -> List<Entr
   }
 
   entries
+}
+
+fn level_of(cut: Int, power_grid: Grid) -> Int {
+  if cut == 0 { 0 } else { 1 + power_grid.levels_mw.count(deepest => cut > deepest) }
+}
+
+pub fn tally(power_grid: Grid, rule: Rule, seed: u64, weeks: Int) -> Tally {
+  var totals = Tally {
+    unserved_mwh: 0,
+    unserved_in_peak_mwh: 0,
+    cut_by_hour: [0; 168],
+    weeks_cut_by_hour: [0; 168],
+    hours_above: List.filled(power_grid.levels_mw.size + 1, 0),
+    weeks_above: List.filled(power_grid.levels_mw.size + 1, 0),
+  }
+
+  for week in 0..weeks {
+    var worst = 0
+    for hour, entry in run_week(power_grid, rule, seed, week) {
+      totals.unserved_mwh += entry.cut
+      if power_grid.peak.from <= hour % 24 < power_grid.peak.until {
+        totals.unserved_in_peak_mwh += entry.cut
+      }
+
+      totals.cut_by_hour[hour] += entry.cut
+      if entry.cut > 0 { totals.weeks_cut_by_hour[hour] += 1 }
+      level = level_of(entry.cut, power_grid)
+      for below in 0..level { totals.hours_above[below] += 1 }
+      worst = max(worst, level)
+    }
+
+    for below in 0..worst { totals.weeks_above[below] += 1 }
+  }
+
+  totals
 }

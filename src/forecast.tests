@@ -1,0 +1,52 @@
+import ./grid { Reservoir }
+import ./plain
+import ./samples
+
+const winter: [u8] = embed "../examples/winter.json"
+
+// This is enough for whole batches, and for a last one that's partly used.
+type FewWeeks = Int where 1 <= it <= 140
+
+fn plain_tallies(power_grid: Grid, weeks: Int, seed: u64) -> List<Tally> {
+  power_grid.rules.map(rule => plain.tally(power_grid, rule, seed, weeks))
+}
+
+test "the totals match those of plain runs" (seed: u64, weeks: FewWeeks) {
+  power_grid = samples.any_grid(seed)
+  expect simulate(power_grid, weeks, seed) == plain_tallies(power_grid, weeks, seed)
+}
+
+test "the example's totals match those of plain runs, around the end of a batch" {
+  power_grid = grid.parse(winter)
+  weeks = each(63, 64, 65)
+  expect simulate(power_grid, weeks, 1) == plain_tallies(power_grid, weeks, 1)
+}
+
+test "a cut at a level's limit belongs to that level" {
+  // The first day's cuts are 15 and 5 MW. After that they're 30 MW, and 43 MW in the peak.
+  tally = simulate(samples.steady_grid(), 1, 1)[1]
+  expect tally.hours_above == [14, 6, 0] and tally.weeks_above == [1, 1, 0]
+}
+
+test "of rules that leave as much unserved, the one that spares the peak wins, and then the first" {
+  power_grid = samples.steady_grid()
+  [free, save] = simulate(power_grid, 1, 1) else panic("there are two rules")
+  expect free.unserved_mwh == save.unserved_mwh
+  expect best_rule([free, save, save]) == 1
+  expect best_rule([save, Tally { ..free, unserved_mwh: free.unserved_mwh - 1 }]) == 1
+}
+
+test "a reserve wins outright when it keeps a second turbine in water" {
+  var power_grid = samples.steady_grid()
+  lake = Reservoir { ..power_grid.reservoirs[0], capacity_mwh: 30, stored_mwh: 30, turbine_mw: 30 }
+  sea = Reservoir { ..lake, name: "Sea", capacity_mwh: 9000, stored_mwh: 9000 }
+  power_grid.reservoirs = [lake, sea]
+  tallies = simulate(power_grid, 1, 1)
+  expect tallies[1].unserved_mwh < tallies[0].unserved_mwh and best_rule(tallies) == 1
+}
+
+test "an expected cut is the mean, to the nearest MW" {
+  var tally = Tally([])
+  tally.cut_by_hour[..4].copy_from([1, 2, 5, 6])
+  expect tally.expected_cuts(4)[..5] == [0, 1, 1, 2, 0]
+}
