@@ -1,15 +1,29 @@
-// shortfall [FILE]
+// shortfall [FILE] [--weeks N] [--seed N]
 //
 // Reads a grid from the named file, or from standard input if there's none, and writes its plan.
 import cli
 import io
-import ./grid
+import ./forecast { Weeks }
+import ./grid { Grid }
 import ./report
 
 // Simulates a week of breakdowns many times, and drafts a rotation of areas for the expected cuts.
-data Options { file: cli.File? }
+data Options {
+  file: cli.File?,         // the grid, as JSON (default: standard input)
+  weeks: Weeks = 100_000,  // simulate N weeks
+  seed: u64 = 1,           // choose another set of breakdowns
+}
 
 Options is cli.Cli { file as "FILE" }
+
+fn plan(power_grid: Grid, options: Options) -> Text {
+  weeks = options.weeks
+  tallies = forecast.simulate(power_grid, weeks, options.seed)
+  best = forecast.best_rule(tallies)
+  report.summary(power_grid)
+    + report.rules(power_grid, tallies, best, weeks)
+    + report.odds(power_grid.levels_mw, power_grid.rules[best], tallies[best], weeks)
+}
 
 fn main() -> u8 {
   options = cli.read<Options>("shortfall") catch e { return cli.report(e) }
@@ -18,7 +32,7 @@ fn main() -> u8 {
   }
 
   power_grid = grid.parse(source) catch e { return io.report(1, "shortfall: {e}") }
-  io.with_stdout(add => add(report.summary(power_grid))) catch e {
+  io.with_stdout(add => add(plan(power_grid, options))) catch e {
     return io.report(3, "shortfall: the output is incomplete: {e}")
   }
 

@@ -1,5 +1,7 @@
 // These tests run the real main on a simulated machine.
+import json
 import server/scenarios { CommandResult, run_command }
+import ./samples
 
 const winter: [u8] = embed "../examples/winter.json"
 
@@ -9,11 +11,11 @@ fn with_tool(scene: fn()) {
 
 test "the grid comes from a file or from standard input" with scenarios {
   with_tool(() => {
-    from_file = run_command("winter")
+    from_file = run_command("winter --weeks 10")
     expect from_file.stdout.starts_with(
       "6,090 MW of generators and 3,200 MWh of water, for demand of up to 5,200 MW.\n"
     )
-    expect run_command("", input: winter) == from_file
+    expect run_command("--weeks 10", input: winter) == from_file
   })
 }
 
@@ -23,5 +25,35 @@ test "each kind of mistake has its exit code, and prints no plan" with scenarios
       == CommandResult { exit_code: 1, stderr: "shortfall: \"generators\": is needed\n" }
     expect run_command("x")
       == CommandResult { exit_code: 2, stderr: "shortfall: \"x\": no such file or folder\n" }
+    refused = run_command(each("winter --weeks 0", "winter --weeks 1000000001", "winter --seed -1"))
+    expect refused.exit_code == 2 and refused.stdout == ""
+  })
+}
+
+test "another seed gives other weeks" with scenarios {
+  with_tool(() => {
+    expect run_command("winter --weeks 10 --seed 2").stdout
+      != run_command("winter --weeks 10").stdout
+  })
+}
+
+test "the whole plan for a grid that can be worked out by hand" with scenarios {
+  with_tool(() => {
+    expect run_command("--weeks 3", input: json.encode(samples.steady_grid())).stdout == """
+      100 MW of generators and 56 MWh of water, for demand of up to 150 MW.
+
+      Reserve rules, on average over 3 simulated weeks
+      Rule  Reserve  Unserved MWh  In the peak  Any cut
+      Free       0%        458.00       320.00     100%
+      Save      75%        458.00       263.00     100%  <- chosen
+
+      Odds of each blackout level under Save
+      Level  Cut in MW   Week's worst  Reached  Hours a week
+          0  none                  0%     100%        154.00
+          1  1 to 30               0%     100%          8.00
+          2  31 to 45            100%     100%          6.00
+          3  46 or more            0%       0%             0
+
+      """
   })
 }

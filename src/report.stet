@@ -1,5 +1,7 @@
 // Lays out the results as text.
-import ./grid { Grid }
+import unicode { Align }
+import ./forecast { Tally, Weeks }
+import ./grid { Grid, Levels, Rule }
 
 pub fn summary(power_grid: Grid) -> Text {
   capacity = power_grid.generators.sum(generator => Int(generator.mw))
@@ -8,4 +10,86 @@ pub fn summary(power_grid: Grid) -> Text {
   for hour in 0..grid.hours_per_week { highest = max(highest, Int(power_grid.demand_at(hour))) }
   "{capacity.with_commas()} MW of generators and {stored.with_commas()} MWh of water, "
     + "for demand of up to {highest.with_commas()} MW.\n"
+}
+
+pub fn rules(power_grid: Grid, tallies: [Tally], best: Size, weeks: Weeks) -> Text {
+  var rows: List<List<Text>> = [["Rule", "Reserve", "Unserved MWh", "In the peak", "Any cut"]]
+  for at, rule in power_grid.rules {
+    rows.push([
+      rule.name,
+      "{rule.reserve_percent}%",
+      mean(tallies[at].unserved_mwh, weeks),
+      mean(tallies[at].unserved_in_peak_mwh, weeks),
+      chance(tallies[at].weeks_above[0], weeks),
+      if at == best { "<- chosen" } else { "" },
+    ])
+  }
+
+  section(
+    "Reserve rules, on average over {weeks.with_noun("simulated week", "simulated weeks")}",
+    rows,
+    [:left, :right, :right, :right, :right],
+  )
+}
+
+pub fn odds(levels: Levels, rule: Rule, tally: Tally, weeks: Weeks) -> Text {
+  var rows: List<List<Text>> = [["Level", "Cut in MW", "Week's worst", "Reached", "Hours a week"]]
+  var weeks_reached: Int = weeks, hours_reached = weeks * grid.hours_per_week
+  for level in 0..=levels.size + 1 {
+    is_top = level > levels.size
+    weeks_above = if is_top { 0 } else { tally.weeks_above[level] }
+    hours_above = if is_top { 0 } else { tally.hours_above[level] }
+    rows.push([
+      "{level}",
+      level_range(levels, level),
+      chance(weeks_reached - weeks_above, weeks),
+      chance(weeks_reached, weeks),
+      mean(hours_reached - hours_above, weeks),
+    ])
+
+    (weeks_reached, hours_reached) = (weeks_above, hours_above)
+  }
+
+  section("Odds of each blackout level under {rule.name}", rows, [
+    :right,
+    :left,
+    :right,
+    :right,
+    :right,
+  ])
+}
+
+fn level_range(levels: Levels, level: Size) -> Text {
+  if level == 0 { return "none" }
+  least = if level == 1 { 1 } else { Int(levels[level - 2]) + 1 }
+  most = levels.get(level - 1) else return "{least.with_commas()} or more"
+  "{least.with_commas()} to {Int(most).with_commas()}"
+}
+
+fn section(title: Str, rows: [List<Text>], alignments: [Align]) -> Text {
+  "\n{title}\n{unicode.format_table(rows, alignments)}"
+}
+
+// Rounding never makes something that happened look impossible, or something that didn't certain.
+fn chance(count: Int, weeks: Weeks) -> Text {
+  if count == 0 { return "0%" }
+  if count == weeks { return "100%" }
+  if count * 10_000 < weeks { return "<0.01%" }
+  if (weeks - count) * 10_000 < weeks { return ">99.99%" }
+  "{two_places(100 * count, weeks)}%"
+}
+
+fn mean(total: Int, weeks: Weeks) -> Text {
+  if total == 0 {
+    "0"
+  } else if total < weeks.ceil_div(100) {
+    "<0.01"
+  } else {
+    two_places(total, weeks)
+  }
+}
+
+fn two_places(total: Int, weeks: Weeks) -> Text {
+  hundredths = total.mul_div(100, weeks, :half_up) else panic("a week's total fits in a lane")
+  "{(hundredths / 100).with_commas()}.{(hundredths % 100).zero_pad(2)}"
 }
