@@ -6,6 +6,7 @@ import io
 import ./forecast { Weeks }
 import ./grid { Grid }
 import ./report
+import ./rotation
 
 // Simulates a week of breakdowns many times, and drafts a rotation of areas for the expected cuts.
 data Options {
@@ -20,9 +21,12 @@ fn plan(power_grid: Grid, options: Options) -> Text {
   weeks = options.weeks
   tallies = forecast.simulate(power_grid, weeks, options.seed)
   best = forecast.best_rule(tallies)
+  cuts = tallies[best].expected_cuts(weeks)
+  draft = rotation.draft(power_grid.areas, cuts)
   report.summary(power_grid)
     + report.rules(power_grid, tallies, best, weeks)
     + report.odds(power_grid.levels_mw, power_grid.rules[best], tallies[best], weeks)
+    + report.schedule(power_grid.areas, cuts, draft, tallies[best], weeks)
 }
 
 fn main() -> u8 {

@@ -54,6 +54,38 @@ test "the whole plan for a grid that can be worked out by hand" with scenarios {
           2  31 to 45            100%     100%          6.00
           3  46 or more            0%       0%             0
 
+      Draft rotation for the expected cuts
+      Hour       Any cut  Expected MW  Shed MW  Areas
+      Mon 12:00     100%           15       40  South, North
+      Mon 18:00     100%            5       10  South
+      Tue 12:00     100%           30       30  North
+      Tue 18:00     100%           43       40  South, North, (3 MW NOT COVERED)
+      Wed 12:00     100%           30       40  South, North
+      Wed 18:00     100%           43       40  South, North, (3 MW NOT COVERED)
+      Thu 12:00     100%           30       40  South, North
+      Thu 18:00     100%           43       40  South, North, (3 MW NOT COVERED)
+      Fri 12:00     100%           30       40  South, North
+      Fri 18:00     100%           43       40  South, North, (3 MW NOT COVERED)
+      Sat 12:00     100%           30       40  South, North
+      Sat 18:00     100%           43       40  South, North, (3 MW NOT COVERED)
+      Sun 12:00     100%           30       40  South, North
+      Sun 18:00     100%           43       40  South, North, (3 MW NOT COVERED)
+
+      Dark hours
+      Area    Before  Drafted  After
+      Clinic       0        0      0  exempt
+      North        1       13     14
+      South        0       13     13
+
       """
+  })
+}
+
+test "a grid that's never short drafts nobody" with scenarios {
+  var power_grid = samples.steady_grid()
+  power_grid.demand_mw = [[100; 24]; 7]
+  with_tool(() => {
+    expect run_command("--weeks 1", input: json.encode(power_grid)).stdout
+      .ends_with("\nNo hour's expected cut comes to 1 MW, so no area is drafted.\n")
   })
 }

@@ -1,7 +1,10 @@
 // Lays out the results as text.
 import unicode { Align }
 import ./forecast { Tally, Weeks }
-import ./grid { Grid, Levels, Rule }
+import ./grid { Area, Grid, Hour, Levels, Mw, Rule }
+import ./rotation { Rotation, Slot }
+
+const day_names: List<Text> = ["Mon", "Tue", "Wed", "Thu", "Fri", "Sat", "Sun"]
 
 pub fn summary(power_grid: Grid) -> Text {
   capacity = power_grid.generators.sum(generator => Int(generator.mw))
@@ -57,6 +60,55 @@ pub fn odds(levels: Levels, rule: Rule, tally: Tally, weeks: Weeks) -> Text {
     :right,
     :right,
   ])
+}
+
+pub fn schedule(areas: [Area], cuts: [Mw], draft: Rotation, tally: Tally, weeks: Weeks) -> Text {
+  if cuts.all(cut => cut == 0) {
+    return "\nNo hour's expected cut comes to 1 MW, so no area is drafted.\n"
+  }
+
+  var rows: List<List<Text>> = [["Hour", "Any cut", "Expected MW", "Shed MW", "Areas"]]
+  for hour, slot in draft.slots {
+    if cuts[hour] == 0 { continue }
+    rows.push([
+      hour_name(hour),
+      chance(tally.weeks_cut_by_hour[hour], weeks),
+      Int(cuts[hour]).with_commas(),
+      slot.areas.sum(area => Int(areas[area].mw)).with_commas(),
+      slot_text(areas, slot),
+    ])
+  }
+
+  section("Draft rotation for the expected cuts", rows, [:left, :right, :right, :right])
+    + dark_hours(areas, draft)
+}
+
+fn slot_text(areas: [Area], slot: Slot) -> Text {
+  var parts: List<Text> = slot.areas.map(area => areas[area].name)
+  if slot.uncovered_mw > 0 {
+    parts.push("({slot.uncovered_mw.with_commas()} MW NOT COVERED)")
+  }
+
+  parts.join(", ")
+}
+
+fn dark_hours(areas: [Area], draft: Rotation) -> Text {
+  var rows: List<List<Text>> = [["Area", "Before", "Drafted", "After"]]
+  for at, area in areas {
+    rows.push([
+      area.name,
+      "{area.dark_hours}",
+      "{draft.dark_hours[at] - area.dark_hours}",
+      "{draft.dark_hours[at]}",
+      if area.exempt { "exempt" } else { "" },
+    ])
+  }
+
+  section("Dark hours", rows, [:left, :right, :right, :right])
+}
+
+fn hour_name(hour: Hour) -> Text {
+  "{day_names[hour / grid.hours_per_day]} {(hour % grid.hours_per_day).zero_pad(2)}:00"
 }
 
 fn level_range(levels: Levels, level: Size) -> Text {

@@ -1,6 +1,6 @@
 // Grids for tests. The generated ones lean toward the ends of each range.
 import random
-import ./grid { Generator, Generators, Grid, Mw, Peak, Reservoir, Rule }
+import ./grid { Area, Generator, Generators, Grid, Mw, Peak, Reservoir, Rule }
 
 fn one_of<T: Copy>(edit rng: random.Rng, choices: [T]) -> T {
   rng.choice(choices) else panic("there's nothing to choose from")
@@ -83,6 +83,10 @@ pub fn steady_grid() -> Grid {
     peak: Peak { from: 18, until: 19 },
     rules: [Rule { name: "Free", reserve_percent: 0 }, Rule { name: "Save", reserve_percent: 75 }],
     levels_mw: [30, 45],
-    areas: [],
+    areas: [
+      Area { name: "Clinic", mw: 60, exempt: true },
+      Area { name: "North", mw: 30, dark_hours: 1 },
+      Area { name: "South", mw: 10 },
+    ],
   }
 }

@@ -1,0 +1,72 @@
+// The numbers are small, so that ties, exact fits and cuts that can't be covered are common.
+type Small = Int where 0 <= it <= 4
+type SmallCut = Int where 0 <= it <= 15
+data Sample { size: Small, exempt: Bool, dark_hours: Small }
+
+fn areas_of(samples: [Sample]) -> List<Area> {
+  List.filled_by(samples.size, at => Area {
+    name: "area {at}",
+    mw: 1 + samples[at].size,
+    exempt: samples[at].exempt,
+    dark_hours: u32(samples[at].dark_hours),
+  })
+}
+
+// Follows the spec's words: looks through all of the areas for each one that goes next.
+fn plain_draft(areas: [Area], cuts: [Int]) -> Rotation {
+  var slots = List<Slot>(), dark_hours = areas.map(area => Int(area.dark_hours))
+  for cut in cuts {
+    var dark = List<Size>(), shed = 0
+    while shed < cut {
+      var next: Size? = none
+      for at, area in areas {
+        if area.exempt or dark.has(at) { continue }
+        if next is some(best) and dark_hours[best] <= dark_hours[at] { continue }
+        next = at
+      }
+
+      chosen = next else break
+      dark.push(chosen)
+      dark_hours[chosen] += 1
+      shed += areas[chosen].mw
+    }
+
+    slots.push(Slot { areas: dark, uncovered_mw: max(cut - shed, 0) })
+  }
+
+  Rotation { slots, dark_hours }
+}
+
+test "it matches a plain draft" (samples: List<Sample>, cuts: List<SmallCut>) {
+  areas = areas_of(samples)
+  expect draft(areas, cuts.map(cut => i32(cut))) == plain_draft(areas, cuts.map(cut => Int(cut)))
+}
+
+test "the gap between two eligible areas never grows beyond an hour" (
+  samples: List<Sample>,
+  cuts: List<SmallCut>,
+) {
+  after = draft(areas_of(samples), cuts.map(cut => i32(cut))).dark_hours
+  for a, one in samples {
+    for b, other in samples {
+      if one.exempt or other.exempt { continue }
+      expect after[a] - after[b] <= max(one.dark_hours - other.dark_hours, 1)
+    }
+  }
+}
+
+test "areas take turns, and a cut that's too deep for them spares the exempt one" {
+  areas = [
+    Area { name: "Hospital", mw: 50, exempt: true },
+    Area { name: "North", mw: 10, dark_hours: 1 },
+    Area { name: "South", mw: 10 },
+  ]
+  rotation = draft(areas, [0, 10, 10, 11, 25])
+  expect rotation.slots.map(slot => slot.areas) == [[], [2], [1], [2, 1], [2, 1]]
+  expect rotation.slots.map(slot => slot.uncovered_mw) == [0, 0, 0, 0, 5]
+  expect rotation.dark_hours == [0, 4, 3]
+}
+
+test "with no areas, all of a cut is uncovered" {
+  expect draft([], [7]).slots == [Slot { areas: [], uncovered_mw: 7 }]
+}
