@@ -6,9 +6,9 @@
    the peak, and doesn't lessen their total, so the smallest reserve usually wins. A reserve can
    only win with several reservoirs, by keeping more turbines in water. The report shows each
    rule's peak cuts too, so that a scheduler can see the trade.
-2. **Are "the expected cuts" the mean?** We take each hour's mean cut over all simulated weeks, to
-   the nearest MW. So a small chance of a deep cut drafts an area, and a bad week needs more areas
-   than the draft has. The draft shows each hour's chance of any cut beside it.
+2. **Which cuts are "likely" and "expected"?** We take a cut as likely if its hour has a chance of at
+   least 10% (`--min-chance`), and expect that hour's mean cut over all simulated weeks, rounded up.
+   The mean includes the weeks with no cut, so a bad week needs more areas than the draft has.
 3. **Is there a limit on how long one area stays dark?** The spec gives none. An area that starts
    far behind in dark hours is in every cut until it has caught up.
 

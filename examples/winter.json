@@ -23,10 +23,10 @@
   ],
   "demand_mw": [
     [3100, 3000, 2950, 2950, 3050, 3400, 4000, 4400, 4350, 4250, 4200, 4150, 4100, 4100, 4150, 4250, 4500, 4850, 5000, 4950, 4650, 4150, 3650, 3300],
+    [3410, 3300, 3240, 3240, 3360, 3740, 4400, 4840, 4780, 4680, 4620, 4560, 4510, 4510, 4560, 4680, 4950, 5340, 5500, 5440, 5120, 4560, 4020, 3630],
+    [3530, 3420, 3360, 3360, 3480, 3880, 4560, 5020, 4960, 4840, 4790, 4730, 4670, 4670, 4730, 4840, 5130, 5530, 5700, 5640, 5300, 4730, 4160, 3760],
+    [3410, 3300, 3240, 3240, 3360, 3740, 4400, 4840, 4780, 4680, 4620, 4560, 4510, 4510, 4560, 4680, 4950, 5340, 5500, 5440, 5120, 4560, 4020, 3630],
     [3160, 3060, 3010, 3010, 3110, 3470, 4080, 4490, 4440, 4340, 4280, 4230, 4180, 4180, 4230, 4340, 4590, 4950, 5100, 5050, 4740, 4230, 3720, 3370],
-    [3220, 3120, 3070, 3070, 3170, 3540, 4160, 4580, 4520, 4420, 4370, 4320, 4260, 4260, 4320, 4420, 4680, 5040, 5200, 5150, 4840, 4320, 3800, 3430],
-    [3160, 3060, 3010, 3010, 3110, 3470, 4080, 4490, 4440, 4340, 4280, 4230, 4180, 4180, 4230, 4340, 4590, 4950, 5100, 5050, 4740, 4230, 3720, 3370],
-    [3040, 2940, 2890, 2890, 2990, 3330, 3920, 4310, 4260, 4160, 4120, 4070, 4020, 4020, 4070, 4160, 4410, 4750, 4900, 4850, 4560, 4070, 3580, 3230],
     [2730, 2640, 2600, 2600, 2680, 2990, 3520, 3870, 3830, 3740, 3700, 3650, 3610, 3610, 3650, 3740, 3960, 4270, 4400, 4360, 4090, 3650, 3210, 2900],
     [2670, 2580, 2540, 2540, 2620, 2920, 3440, 3780, 3740, 3660, 3610, 3570, 3530, 3530, 3570, 3660, 3870, 4170, 4300, 4260, 4000, 3570, 3140, 2840]
   ],

@@ -2,7 +2,7 @@
 import parallel
 import ./breakdowns { Fleet }
 import ./dispatch
-import ./grid { Grid, Hour, Levels, Mw, Rule, hours_per_week }
+import ./grid { Grid, Hour, Levels, Mw, Percent, Rule, hours_per_week }
 import ./lanes { Batch, Row }
 
 // The batches are shared among cores in this many parts. The answer doesn't depend on it.
@@ -50,9 +50,13 @@ pub fn best_rule(tallies: [Tally]) -> Size {
   tallies.find_min_by(tally => (tally.unserved_mwh, tally.unserved_in_peak_mwh)) else never
 }
 
-// Returns each hour's mean cut, to the nearest MW.
-pub fn Tally.expected_cuts(self, weeks: Weeks) -> List<Mw> {
-  @cut_by_hour.map(total => i32((total + weeks / 2) / weeks))
+// Returns each hour's mean cut, rounded up to a whole MW, or 0 if a cut then is less likely than
+// `min_chance`. Nearly every hour has some remote risk, which would use up an area's whole turn.
+pub fn Tally.expected_cuts(self, weeks: Weeks, min_chance: Percent) -> List<Mw> {
+  List.filled_by(hours_per_week, hour => {
+    is_likely = 100 * @weeks_cut_by_hour[hour] >= min_chance * weeks
+    if is_likely { i32(@cut_by_hour[hour].ceil_div(weeks)) } else { 0 }
+  })
 }
 
 fn Tally.new(levels: Levels) -> Tally {

@@ -12,7 +12,7 @@ test "the example is read" {
   power_grid = parse(winter)
   expect power_grid.generators.count(generator => generator.broken) == 2
   expect power_grid.areas.count(area => area.exempt) == 2
-  expect power_grid.demand_at(0) == 3100 and power_grid.demand_at(2 * 24 + 18) == 5200
+  expect power_grid.demand_at(0) == 3100 and power_grid.demand_at(2 * 24 + 18) == 5700
 }
 
 test "the peak comes every day, and stops before its last hour" {

@@ -1,32 +1,34 @@
-// shortfall [FILE] [--weeks N] [--seed N]
+// shortfall [FILE] [--weeks N] [--seed N] [--min-chance PERCENT]
 //
 // Reads a grid from the named file, or from standard input if there's none, and writes its plan.
 import cli
 import io
 import ./forecast { Weeks }
-import ./grid { Grid }
+import ./grid { Grid, Percent }
 import ./report
 import ./rotation
 
 // Simulates a week of breakdowns many times, and drafts a rotation of areas for the expected cuts.
 data Options {
-  file: cli.File?,         // the grid, as JSON (default: standard input)
-  weeks: Weeks = 100_000,  // simulate N weeks
-  seed: u64 = 1,           // choose another set of breakdowns
+  file: cli.File?,           // the grid, as JSON (default: standard input)
+  weeks: Weeks = 100_000,    // simulate N weeks
+  seed: u64 = 1,             // choose another set of breakdowns
+  min_chance: Percent = 10,  // draft only the hours with at least this chance of a cut
 }
 
-Options is cli.Cli { file as "FILE" }
+Options is cli.Cli { file as "FILE", min_chance as "--min-chance PERCENT" }
 
 fn plan(power_grid: Grid, options: Options) -> Text {
   weeks = options.weeks
   tallies = forecast.simulate(power_grid, weeks, options.seed)
   best = forecast.best_rule(tallies)
-  cuts = tallies[best].expected_cuts(weeks)
+  cuts = tallies[best].expected_cuts(weeks, options.min_chance)
   draft = rotation.draft(power_grid.areas, cuts)
   report.summary(power_grid)
     + report.rules(power_grid, tallies, best, weeks)
     + report.odds(power_grid.levels_mw, power_grid.rules[best], tallies[best], weeks)
     + report.schedule(power_grid.areas, cuts, draft, tallies[best], weeks)
+    + report.left_out(cuts, tallies[best], options.min_chance)
 }
 
 fn main() -> u8 {

@@ -13,7 +13,7 @@ test "the grid comes from a file or from standard input" with scenarios {
   with_tool(() => {
     from_file = run_command("winter --weeks 10")
     expect from_file.stdout.starts_with(
-      "6,090 MW of generators and 3,200 MWh of water, for demand of up to 5,200 MW.\n"
+      "6,090 MW of generators and 3,200 MWh of water, for demand of up to 5,700 MW.\n"
     )
     expect run_command("--weeks 10", input: winter) == from_file
   })
@@ -86,6 +86,17 @@ test "a grid that's never short drafts nobody" with scenarios {
   power_grid.demand_mw = [[100; 24]; 7]
   with_tool(() => {
     expect run_command("--weeks 1", input: json.encode(power_grid)).stdout
-      .ends_with("\nNo hour's expected cut comes to 1 MW, so no area is drafted.\n")
+      .ends_with("\nNo cut is likely enough to draft an area for.\n")
+  })
+}
+
+test "unlikely cuts are left out of the draft, and the plan says so" with scenarios {
+  with_tool(() => {
+    every_risk = run_command("winter --weeks 64 --min-chance 0").stdout
+    expect every_risk.contains("Draft rotation") and not every_risk.contains("Not drafted")
+    drafted_hours = every_risk.count(":00 ")
+    expect run_command("winter --weeks 64 --min-chance 100").stdout.ends_with(
+      "draft an area for.\n\nNot drafted: {drafted_hours} hours whose chance of a cut is under 100%.\n"
+    )
   })
 }

@@ -1,7 +1,7 @@
 // Lays out the results as text.
 import unicode { Align }
 import ./forecast { Tally, Weeks }
-import ./grid { Area, Grid, Hour, Levels, Mw, Rule }
+import ./grid { Area, Grid, Hour, Levels, Mw, Percent, Rule }
 import ./rotation { Rotation, Slot }
 
 const day_names: List<Text> = ["Mon", "Tue", "Wed", "Thu", "Fri", "Sat", "Sun"]
@@ -63,10 +63,7 @@ pub fn odds(levels: Levels, rule: Rule, tally: Tally, weeks: Weeks) -> Text {
 }
 
 pub fn schedule(areas: [Area], cuts: [Mw], draft: Rotation, tally: Tally, weeks: Weeks) -> Text {
-  if cuts.all(cut => cut == 0) {
-    return "\nNo hour's expected cut comes to 1 MW, so no area is drafted.\n"
-  }
-
+  if cuts.all(cut => cut == 0) { return "\nNo cut is likely enough to draft an area for.\n" }
   var rows: List<List<Text>> = [["Hour", "Any cut", "Expected MW", "Shed MW", "Areas"]]
   for hour, slot in draft.slots {
     if cuts[hour] == 0 { continue }
@@ -81,6 +78,17 @@ pub fn schedule(areas: [Area], cuts: [Mw], draft: Rotation, tally: Tally, weeks:
 
   section("Draft rotation for the expected cuts", rows, [:left, :right, :right, :right])
     + dark_hours(areas, draft)
+}
+
+// Says how much risk the draft leaves out, if there's any.
+pub fn left_out(cuts: [Mw], tally: Tally, min_chance: Percent) -> Text {
+  var hours = 0
+  for hour, cut in cuts {
+    if cut == 0 and tally.weeks_cut_by_hour[hour] > 0 { hours += 1 }
+  }
+
+  if hours == 0 { return "" }
+  "\nNot drafted: {hours.with_noun("hour", "hours")} whose chance of a cut is under {min_chance}%.\n"
 }
 
 fn slot_text(areas: [Area], slot: Slot) -> Text {
