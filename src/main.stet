@@ -1,10 +1,11 @@
-// shortfall [FILE] [--weeks N] [--seed N] [--min-chance PERCENT]
+// shortfall [FILE] [--weeks N] [--seed N] [--min-chance PERCENT] [--show-week N]
 //
 // Reads a grid from the named file, or from standard input if there's none, and writes its plan.
 import cli
 import io
 import ./forecast { Weeks }
 import ./grid { Grid, Percent }
+import ./ledger
 import ./report
 import ./rotation
 
@@ -14,7 +15,8 @@ data Options {
   weeks: Weeks = 100_000,    // simulate N weeks
   seed: u64 = 1,             // choose another set of breakdowns
   min_chance: Percent = 10,  // draft only the hours with at least this chance of a cut
-}
+  show_week: Weeks?,         // also list the Nth simulated week, hour by hour
+} where (show_week else 1) <= weeks, "--show-week is above --weeks"
 
 Options is cli.Cli { file as "FILE", min_chance as "--min-chance PERCENT" }
 
@@ -24,11 +26,16 @@ fn plan(power_grid: Grid, options: Options) -> Text {
   best = forecast.best_rule(tallies)
   cuts = tallies[best].expected_cuts(weeks, options.min_chance)
   draft = rotation.draft(power_grid.areas, cuts)
-  report.summary(power_grid)
+  rule = power_grid.rules[best]
+  text = report.summary(power_grid)
     + report.rules(power_grid, tallies, best, weeks)
-    + report.odds(power_grid.levels_mw, power_grid.rules[best], tallies[best], weeks)
+    + report.odds(power_grid.levels_mw, rule, tallies[best], weeks)
     + report.schedule(power_grid.areas, cuts, draft, tallies[best], weeks)
     + report.left_out(cuts, tallies[best], options.min_chance)
+
+  number = options.show_week else return text
+  entries = ledger.follow(power_grid, rule, options.seed, number - 1)
+  text + report.week(power_grid.reservoirs, rule, number, entries)
 }
 
 fn main() -> u8 {

@@ -1,6 +1,7 @@
 // These tests run the real main on a simulated machine.
 import json
 import server/scenarios { CommandResult, run_command }
+import ./plain
 import ./samples
 
 const winter: [u8] = embed "../examples/winter.json"
@@ -98,5 +99,33 @@ test "unlikely cuts are left out of the draft, and the plan says so" with scenar
     expect run_command("winter --weeks 64 --min-chance 100").stdout.ends_with(
       "draft an area for.\n\nNot drafted: {drafted_hours} hours whose chance of a cut is under 100%.\n"
     )
+  })
+}
+
+test "a week is listed as a plain run of it goes, under the chosen rule" with scenarios {
+  power_grid = grid.parse(winter)
+  with_tool(() => {
+    lines =
+      run_command("winter --weeks 70 --seed 5 --show-week 70").stdout.lines().map(line => copy line)
+    chosen = lines.first_where(line => line.ends_with("<- chosen")) else panic("no rule was chosen")
+    rule =
+      power_grid.rules.first_where(each => chosen.starts_with(each.name)) else panic("unknown rule")
+    listing = lines.last_items(170)
+    expect listing[0] == "Simulated week 70 under {rule.name}, in MW"
+    expect listing[1].words().list().join(" ")
+      == "Hour Available Generated Released Cut Demand Pumped High Tarn MWh Long Water MWh"
+    for hour, entry in plain.run_week(power_grid, rule, 5, 69) {
+      printed = listing[2 + hour].replace(",", "").words().filter_map(word => word.to_int())
+      expect printed
+        == [entry.available, entry.generated, entry.released, entry.cut, entry.demand, entry.pumped]
+          + entry.water
+    }
+  })
+}
+
+test "only a week that was simulated can be listed" with scenarios {
+  with_tool(() => {
+    refused = run_command("winter --weeks 3 --show-week 4")
+    expect refused.exit_code == 2 and refused.stderr.contains("--show-week is above --weeks")
   })
 }

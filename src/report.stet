@@ -1,7 +1,8 @@
 // Lays out the results as text.
 import unicode { Align }
 import ./forecast { Tally, Weeks }
-import ./grid { Area, Grid, Hour, Levels, Mw, Percent, Rule }
+import ./grid { Area, Grid, Hour, Levels, Mw, Percent, Reservoir, Rule }
+import ./ledger { Entry }
 import ./rotation { Rotation, Slot }
 
 const day_names: List<Text> = ["Mon", "Tue", "Wed", "Thu", "Fri", "Sat", "Sun"]
@@ -89,6 +90,28 @@ pub fn left_out(cuts: [Mw], tally: Tally, min_chance: Percent) -> Text {
 
   if hours == 0 { return "" }
   "\nNot drafted: {hours.with_noun("hour", "hours")} whose chance of a cut is under {min_chance}%.\n"
+}
+
+pub fn week(reservoirs: [Reservoir], rule: Rule, number: Weeks, entries: [Entry]) -> Text {
+  headings: List<Text> = ["Hour", "Available", "Generated", "Released", "Cut", "Demand", "Pumped"]
+  var rows: List<List<Text>> = [headings + reservoirs.map(reservoir => "{reservoir.name} MWh")]
+  for hour, entry in entries {
+    power = [
+      entry.available,
+      entry.generated,
+      entry.released,
+      entry.cut,
+      entry.demand,
+      entry.pumped,
+    ]
+    rows.push([hour_name(hour)] + (power + entry.water).map(amount => amount.with_commas()))
+  }
+
+  section(
+    "Simulated week {number.with_commas()} under {rule.name}, in MW",
+    rows,
+    List.filled_by(rows[0].size, column => if column == 0 { Align.left } else { Align.right }),
+  )
 }
 
 fn slot_text(areas: [Area], slot: Slot) -> Text {
