@@ -2,8 +2,11 @@
 import ./grid { Efficiency, Grid, Hour, Mw, Mwh, PumpMw, Reservoir, Rule, hours_per_week }
 import ./lanes { Row }
 
+// Unlike a Row, this has no range to test, so one that a caller doesn't read costs nothing.
+pub type Amounts = [i32; lanes.count]
+
 // What happens in one hour. The supply is what's generated plus what's released from reservoirs.
-pub data Flows { generated: Row, released: Row, pumped: Row, cut: Row }
+pub data Flows { generated: Amounts, released: Amounts, pumped: Amounts, cut: Row }
 
 // One reservoir under one rule, with its water in each week of the batch.
 pub type Basin {
@@ -47,14 +50,14 @@ inline fn run_hour(edit basins: [Basin], available: Row, demand: Mw, is_peak: Bo
     if basin.can_refill(spare) { basin.refill(edit spare) }
   }
 
-  var flows = Flows { generated: available, released: short, pumped: spare, cut: short }
+  var generated = [i32(0); lanes.count], released = generated, pumped = generated
   for lane in 0..lanes.count {
-    flows.generated[lane] = available[lane] - spare[lane]
-    flows.released[lane] = max(demand - available[lane], 0) - short[lane]
-    flows.pumped[lane] = max(available[lane] - demand, 0) - spare[lane]
+    generated[lane] = available[lane] - spare[lane]
+    released[lane] = max(demand - available[lane], 0) - short[lane]
+    pumped[lane] = max(available[lane] - demand, 0) - spare[lane]
   }
 
-  flows
+  Flows { generated, released, pumped, cut: short }
 }
 
 fn Basin.new(reservoir: Reservoir, rule: Rule) -> Basin {
@@ -87,13 +90,18 @@ inline fn Basin.can_refill(self, spare: Row) -> Bool {
 
 // Pumps with what it can of each lane's spare power.
 inline fn Basin.refill(edit self, edit spare: Row) {
+  // These are separate loops over local rows so that they stay in registers.
+  var water = @water, pumped: [PumpMw; lanes.count] = [0; lanes.count]
   for lane in 0..lanes.count {
     // No hour stores more than the pump's rating, so any room beyond that makes no difference.
-    room = min(@capacity - @water[lane], @pump)
-    pumped = min(min(spare[lane], @pump), @power_to_store(room))
-    @water[lane] += pumped * @efficiency / 100
-    spare[lane] -= pumped
+    room = min(@capacity - water[lane], @pump)
+    pumped[lane] = min(min(spare[lane], @pump), @power_to_store(room))
+    spare[lane] -= pumped[lane]
   }
+
+  // An unsigned division takes fewer instructions.
+  for lane in 0..lanes.count { water[lane] += i32(u32(pumped[lane] * @efficiency) / 100) }
+  @water = water
 }
 
 // Returns 100 * energy / efficiency, rounded up. Vectors can't divide integers, and multiplying by
