@@ -1,6 +1,6 @@
 // Meets demand through a batch of weeks: first from generators, then from water, and last by cuts.
 import ./grid { Efficiency, Grid, Hour, Mw, Mwh, PumpMw, Reservoir, Rule, hours_per_week }
-import ./lanes { Row }
+import ./lanes { Lane, Row }
 
 // Unlike a Row, this has no range to test, so one that a caller doesn't read costs nothing.
 pub type Amounts = [i32; lanes.count]
@@ -18,6 +18,9 @@ pub type Basin {
   reciprocal: u32,
   pub readonly water: [Mwh; lanes.count],
 }
+  // It's never below empty or above full.
+  claim every lane in 0..lanes.count { 0 <= @water[lane] <= @capacity }
+  claim 1 << 31 <= Int(@reciprocal) * Int(@efficiency) < (1 << 31) + Int(@efficiency)
 
 // Calls `record` at the end of each hour. Call this from a simd fn.
 pub inline fn run_weeks(
@@ -35,19 +38,61 @@ pub inline fn run_weeks(
 }
 
 inline fn run_hour(edit basins: [Basin], available: Row, demand: Mw, is_peak: Bool) -> Flows {
+  // So the other claims hold by the arithmetic, and not because a guard would stop the program.
+  claim never panics
+
+  // Supply plus cuts equals demand plus pumping.
+  claim every lane in 0..lanes.count {
+    result.generated[lane] + result.released[lane] + result.cut[lane]
+      == demand + result.pumped[lane]
+  }
+
+  // No flow runs backward, and no generator gives more than it has.
+  claim every lane in 0..lanes.count {
+    0 <= result.generated[lane] <= available[lane]
+      and result.released[lane] >= 0
+      and result.pumped[lane] >= 0
+  }
+
+  // Nobody is cut while a generator is idle or a pump is running.
+  claim every lane in 0..lanes.count {
+    if result.cut[lane] > 0 {
+      result.generated[lane] == available[lane] and result.pumped[lane] == 0
+    }
+  }
+
+  // Water is never made from nothing.
+  claim every lane in 0..lanes.count {
+    stored(basins, lane) + result.released[lane] <= stored(old basins, lane) + result.pumped[lane]
+  }
+
   var short: Row = [0; lanes.count], spare: Row = [0; lanes.count]
   for lane in 0..lanes.count {
     short[lane] = max(demand - available[lane], 0)
     spare[lane] = max(available[lane] - demand, 0)
   }
 
-  for edit basin in basins {
+  for at in 0..basins.size {
+    invariant every lane in 0..lanes.count {
+      stored(basins, lane) + max(demand - available[lane], 0) - short[lane]
+        == stored(old basins, lane)
+    }
+
+    invariant every lane in 0..lanes.count { short[lane] <= max(demand - available[lane], 0) }
+
     if lanes.is_zero(short) { break }
-    basin.release(edit short, is_peak)
+    basins[at].release(edit short, is_peak)
   }
 
-  for edit basin in basins {
-    if basin.can_refill(spare) { basin.refill(edit spare) }
+  spec drained = basins
+  for at in 0..basins.size {
+    invariant every lane in 0..lanes.count {
+      stored(basins, lane) <= stored(drained, lane) + max(available[lane] - demand, 0) - spare[lane]
+    }
+
+    invariant every lane in 0..lanes.count { spare[lane] <= max(available[lane] - demand, 0) }
+
+    if basins[at].can_refill(spare) { basins[at].refill(edit spare) }
   }
 
   var generated = [i32(0); lanes.count], released = generated, pumped = generated
@@ -59,6 +104,8 @@ inline fn run_hour(edit basins: [Basin], available: Row, demand: Mw, is_peak: Bo
 
   Flows { generated, released, pumped, cut: short }
 }
+
+spec fn stored(basins: [Basin], lane: Lane) -> Int { basins.sum(basin => basin.water[lane]) }
 
 fn Basin.new(reservoir: Reservoir, rule: Rule) -> Basin {
   Basin {
@@ -74,6 +121,11 @@ fn Basin.new(reservoir: Reservoir, rule: Rule) -> Basin {
 
 // Covers what it can of each lane's shortage.
 inline fn Basin.release(edit self, edit short: Row, is_peak: Bool) {
+  claim every lane in 0..lanes.count {
+    short[lane] <= (old short)[lane]
+      and (old @water)[lane] - @water[lane] == (old short)[lane] - short[lane]
+  }
+
   kept: Mwh = if is_peak { 0 } else { @reserve }
   for lane in 0..lanes.count {
     released = min(min(short[lane], @turbine), max(@water[lane] - kept, 0))
@@ -90,6 +142,10 @@ inline fn Basin.can_refill(self, spare: Row) -> Bool {
 
 // Pumps with what it can of each lane's spare power.
 inline fn Basin.refill(edit self, edit spare: Row) {
+  claim every lane in 0..lanes.count {
+    0 <= @water[lane] - (old @water)[lane] <= (old spare)[lane] - spare[lane]
+  }
+
   // These are separate loops over local rows so that they stay in registers.
   var water = @water, pumped: [PumpMw; lanes.count] = [0; lanes.count]
   for lane in 0..lanes.count {
@@ -107,5 +163,7 @@ inline fn Basin.refill(edit self, edit spare: Row) {
 // Returns 100 * energy / efficiency, rounded up. Vectors can't divide integers, and multiplying by
 // the reciprocal is five times as fast. It's exact because a pump's rating is limited.
 inline fn Basin.power_to_store(self, energy: PumpMw) -> i32 {
+  claim 100 * energy <= result * @efficiency < 100 * energy + @efficiency
+
   i32((u64(u32(100 * energy + @efficiency - 1)) * u64(@reciprocal)) >> 31)
 }
