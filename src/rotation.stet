@@ -9,21 +9,93 @@ pub data Slot { areas: List<Size>, uncovered_mw: Int }
 pub data Rotation { slots: List<Slot>, dark_hours: List<Int> }
 
 pub fn draft(areas: [Area], cuts: [Mw]) -> Rotation {
+  claim result.slots.size == cuts.size
+  claim every slot in result.slots { is_allowed(areas, slot.areas) }
+  claim every hour, slot in result.slots {
+    takes_fewest_first(areas, hours_after(areas, result.slots[..hour]), slot.areas)
+  }
+
+  claim every hour, slot in result.slots { covers(areas, cuts[hour], slot) }
+  claim result.dark_hours == hours_after(areas, result.slots)
+
   var slots = List<Slot>(), dark_hours = areas.map(area => Int(area.dark_hours))
-  for cut in cuts {
+  for hour, cut in cuts {
+    invariant slots.size == hour and dark_hours == hours_after(areas, slots)
+    invariant every slot in slots { is_allowed(areas, slot.areas) }
+    invariant every earlier, slot in slots {
+      takes_fewest_first(areas, hours_after(areas, slots[..earlier]), slot.areas)
+    }
+
+    invariant every earlier, slot in slots { covers(areas, cuts[earlier], slot) }
+
     slot = fill_slot(areas, dark_hours, cut)
-    for area in slot.areas { dark_hours[area] += 1 }
+    add_hour(edit dark_hours, slot.areas)
     slots.push(slot)
   }
 
   Rotation { slots, dark_hours }
 }
 
+// No exempt area is dark, and none is listed twice.
+spec fn is_allowed(areas: [Area], dark: [Size]) -> Bool {
+  (every area in dark { area < areas.size and not areas[area].exempt }) and is_distinct(dark)
+}
+
+spec fn is_distinct(dark: [Size]) -> Bool {
+  every later in 0..dark.size {
+    every earlier in 0..later { dark[earlier] != dark[later] }
+  }
+}
+
+// When an area's turn comes, no eligible area that still has power has had fewer dark hours.
+spec fn takes_fewest_first(areas: [Area], dark_hours: [Int], dark: [Size]) -> Bool {
+  dark_hours.size == areas.size and every turn, area in dark {
+    area < areas.size and every other in 0..areas.size {
+      areas[other].exempt or dark[..turn].has(other) or dark_hours[area] <= dark_hours[other]
+    }
+  }
+}
+
+// Areas are added until the cut is covered and no further, or until no eligible area is left.
+spec fn covers(areas: [Area], cut: Int, slot: Slot) -> Bool {
+  slot.uncovered_mw == max(cut - shed(areas, slot.areas), 0)
+    and (slot.areas.size == 0 or shed(areas, slot.areas[..slot.areas.size - 1]) < cut)
+    and (slot.uncovered_mw == 0 or has_every_eligible(areas, slot.areas))
+}
+
+spec fn has_every_eligible(areas: [Area], dark: [Size]) -> Bool {
+  every at in 0..areas.size { areas[at].exempt or dark.has(at) }
+}
+
+spec fn shed(areas: [Area], dark: [Size]) -> Int {
+  dark.sum(area => if area < areas.size { areas[area].mw } else { 0 })
+}
+
+spec fn hours_after(areas: [Area], slots: [Slot]) -> [Int] {
+  range_list(0, areas.size)
+    .map(at => areas[at].dark_hours + slots.count(slot => slot.areas.has(at)))
+}
+
+fn add_hour(edit dark_hours: [Int], dark: [Size]) {
+  proved require is_distinct(dark)
+  claim every at in 0..dark_hours.size {
+    dark_hours[at] == (old dark_hours)[at] + if dark.has(at) { 1 } else { 0 }
+  }
+
+  for area in dark { dark_hours[area] += 1 }
+}
+
 fn fill_slot(areas: [Area], dark_hours: [Int], cut: Mw) -> Slot {
   require dark_hours.size == areas.size
+  claim is_allowed(areas, result.areas)
+  claim takes_fewest_first(areas, dark_hours, result.areas)
+  claim covers(areas, cut, result)
 
   var queue = waiting_order(areas, dark_hours), needed = Int(cut), taken: Size = 0
   while needed > 0 and taken < queue.size {
+    invariant taken <= queue.size and needed == cut - shed(areas, queue[..taken])
+    invariant taken == 0 or shed(areas, queue[..taken - 1]) < cut
+
     needed -= areas[queue[taken]].mw
     taken += 1
   }
@@ -35,6 +107,10 @@ fn fill_slot(areas: [Area], dark_hours: [Int], cut: Mw) -> Slot {
 // Returns the eligible areas, with the fewest dark hours first. Ties stay in the order listed.
 fn waiting_order(areas: [Area], dark_hours: [Int]) -> List<Size> {
   require dark_hours.size == areas.size
+  claim is_allowed(areas, result) and has_every_eligible(areas, result)
+  claim every later in 0..result.size {
+    every earlier in 0..later { dark_hours[result[earlier]] <= dark_hours[result[later]] }
+  }
 
   var queue = List<Size>()
   for at, area in areas {
