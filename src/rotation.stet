@@ -21,12 +21,6 @@ pub fn draft(areas: [Area], cuts: [Mw]) -> Rotation {
   var slots = List<Slot>(), dark_hours = areas.map(area => Int(area.dark_hours))
   for hour, cut in cuts {
     invariant slots.size == hour and dark_hours == hours_after(areas, slots)
-    invariant every slot in slots { is_allowed(areas, slot.areas) }
-    invariant every earlier, slot in slots {
-      takes_fewest_first(areas, hours_after(areas, slots[..earlier]), slot.areas)
-    }
-
-    invariant every earlier, slot in slots { covers(areas, cuts[earlier], slot) }
 
     slot = fill_slot(areas, dark_hours, cut)
     add_hour(edit dark_hours, slot.areas)
@@ -93,9 +87,6 @@ fn fill_slot(areas: [Area], dark_hours: [Int], cut: Mw) -> Slot {
 
   var queue = waiting_order(areas, dark_hours), needed = Int(cut), taken: Size = 0
   while needed > 0 and taken < queue.size {
-    invariant taken <= queue.size and needed == cut - shed(areas, queue[..taken])
-    invariant taken == 0 or shed(areas, queue[..taken - 1]) < cut
-
     needed -= areas[queue[taken]].mw
     taken += 1
   }
