@@ -11,3 +11,8 @@ code=0
 "$PROGRAM" winter.json > /dev/full 2> err || code=$?
 test "$code" = 3
 grep -q 'the output is incomplete' err
+
+# The vector instructions, on all cores, have to print what the plain run in src/plain.tests gives
+# for these weeks.
+"$PROGRAM" winter.json --weeks 1000000 > plan
+diff "$(dirname "$0")/winter.plan" plan
