@@ -4,8 +4,8 @@
 1. **Should an unserved MWh count for more in the evening peak?** The spec picks the rule with the
    least unserved demand, so every hour counts the same. But saving water mostly moves cuts out of
    the peak, and doesn't lessen their total, so the smallest reserve usually wins. A reserve can
-   only win with several reservoirs, by keeping more turbines in water. The report shows each
-   rule's peak cuts too, so that a scheduler can see the trade.
+   win with several reservoirs, by keeping more turbines in water. The report shows each rule's
+   peak cuts too, so that a scheduler can see the trade.
 2. **Which cuts are "likely" and "expected"?** We take a cut as likely if its hour has a chance of at
    least 10% (`--min-chance`), and expect that hour's mean cut over all simulated weeks, rounded up.
    The mean includes the weeks with no cut, so a bad week needs more areas than the draft has.
@@ -19,7 +19,7 @@
 4. The chosen rule leaves no more demand unserved than any other, over the same breakdowns.
 5. An exempt area is never scheduled.
 6. The eligible area with the fewest dark hours goes next.
-7. The draft covers each hour's expected cut with no area to spare, or says how much it can't cover.
+7. The draft adds areas until an hour's expected cut is covered, or says how much it can't cover.
 
 ## Other rules
 - Reservoirs are drawn on, and refilled, in the order that they're listed.

@@ -1,7 +1,93 @@
 # shortfall
 
-Simulates a week of generator breakdowns and stored water use to estimate blackout depth, and shares
-the expected cuts fairly among areas.
+Simulates a week of generator breakdowns and stored water use many times, with one week in each SIMD
+lane. It picks the reserve rule that leaves the least demand unserved, gives the odds of each
+blackout level, and drafts a fair rotation of areas for the expected cuts.
 
     stet build -o tmp/shortfall
     tmp/shortfall examples/winter.json
+
+That prints:
+
+    6,090 MW of generators and 3,200 MWh of water, for demand of up to 5,700 MW.
+
+    Reserve rules, on average over 100,000 simulated weeks
+    Rule            Reserve  Unserved MWh  In the peak  Any cut
+    Use freely           0%      1,954.11     1,323.75   44.63%
+    Keep a quarter      25%      1,930.15     1,172.50   44.67%  <- chosen
+    Keep half           50%      1,970.34     1,031.22   44.85%
+    Peak only          100%      2,597.05       744.60   56.85%
+
+    Odds of each blackout level under Keep a quarter
+    Level  Cut in MW      Week's worst  Reached  Hours a week
+        0  none                 55.33%     100%        163.83
+        1  1 to 250             13.34%   44.67%          1.57
+        2  251 to 500            8.23%   31.33%          1.08
+        3  501 to 750            6.46%   23.10%          0.68
+        4  751 to 1,000          6.22%   16.64%          0.42
+        5  1,001 or more        10.42%   10.42%          0.42
+
+    Draft rotation for the expected cuts
+    Hour       Any cut  Expected MW  Shed MW  Areas
+    Tue 17:00   11.63%           40       90  Old Town
+    Tue 18:00   19.97%           96      110  Millbrook
+    Tue 19:00   14.40%           92      200  Old Town, Millbrook
+    ...
+
+"Week's worst" is the chance that the week's deepest cut is at that level, and "Reached" that it's
+at least that deep. The plan ends with each area's dark hours, to enter in next week's file. If
+every eligible area together can't cover a cut, its hour says how many MW are `NOT COVERED`.
+
+| Option | What it does |
+|-|-|
+| `--weeks N` | Simulates N weeks, up to a billion. The default is 100,000. |
+| `--seed N` | Chooses another set of breakdowns. The same file and options always give the same plan. |
+| `--min-chance PERCENT` | Drafts only the hours with at least this chance of a cut. The default is 10. |
+| `--show-week N` | Also lists the Nth simulated week under the chosen rule, hour by hour. |
+
+    tmp/shortfall --weeks 1000000 --min-chance 20 --show-week 2 < examples/winter.json
+
+It exits with 1 for a mistake in the grid, 2 for a wrong option or a file that can't be read, and 3
+if the plan can't be written. A million weeks of the example take about 0.9 s on one core and 0.25 s
+on four, where a plain run takes 22 s.
+
+## The grid
+It's JSON, as in [examples/winter.json](examples/winter.json). An unknown field is refused.
+
+| Field | What it has |
+|-|-|
+| `generators` | Each one's `name`, `mw`, `failure_rate` and `repair_rate`. A rate is the chance in one hour, so a repair that takes 50 hours on average is 0.02. With `"broken": true`, it starts the week out of service. |
+| `reservoirs` | Each one's `name`, `capacity_mwh`, `stored_mwh` at the start, `turbine_mw`, `pump_mw` and round-trip `efficiency_percent`. Water is measured by the energy that it would make. |
+| `demand_mw` | Seven lists of 24 hours, from Monday at 00:00. |
+| `peak` | Each day's peak, `from` one hour `until` a later one, which isn't included. |
+| `rules` | Each candidate's `name` and `reserve_percent`: the share of every reservoir's capacity that may only be used in the peak. |
+| `levels_mw` | The deepest cut of each blackout level, from level 1. One more level takes anything deeper. |
+| `areas` | Each one's `name` and the `mw` that cutting it saves, and optionally `"exempt": true` and the `dark_hours` that it has already had. |
+
+All numbers but the rates are whole. To fit 32-bit lanes, any power and the generators' total can be
+at most 10,000,000 MW, a pump 100,000 MW, and a reservoir 1,000,000,000 MWh. [NOTES.md](NOTES.md) has
+the finer rules, and the open questions.
+
+## What's proved
+For one hour in every lane, whatever generation is available and whatever the reservoirs hold:
+- Supply plus cuts equals demand plus pumping, in whole megawatts, and no number overflows.
+- No reservoir goes below empty or above full. Together they lose at least what they release, and
+  gain no more than is pumped.
+- No more is generated than is available, and nobody is cut while a generator is idle or a pump runs.
+
+Given the rules' totals, the chosen one has the least unserved demand. Given the expected cuts:
+- An exempt area is never scheduled, and no area is scheduled twice in an hour.
+- Of the eligible areas that still have power, one with the fewest dark hours goes next. Those are
+  the hours that were entered, plus the ones drafted so far.
+- Areas are added until the hour's cut is covered, and no further. Some of it is left uncovered only
+  when every eligible area is dark, and that amount is exact.
+
+## What's only tested
+- The lanes match a plain run (src/plain.tests), hour for hour and in their totals, on generated
+  grids, and in the built program's plan for a million weeks. That's also what checks that water is
+  used when it's needed, and that reserves, ratings and pumping losses are kept to.
+- Machines break and are mended independently, at their rates. The plain run rolls the same dice, so
+  their odds are tested against the exact ones. A chance is resolved to about one in eight million.
+- Reading the grid, working out the odds and the expected cuts, breaking ties, and printing the plan.
+
+Outside the hourly balance, a sum or an index that isn't proved safe is checked as the program runs.
