@@ -35,7 +35,7 @@ That prints:
     ...
 
 "Week's worst" is the chance that the week's deepest cut is at that level, and "Reached" that it's
-at least that deep. The plan ends with each area's dark hours, to enter in next week's file. If
+at least that deep. The plan also lists each area's dark hours, before and after the draft. If
 every eligible area together can't cover a cut, its hour says how many MW are `NOT COVERED`.
 
 | Option | What it does |

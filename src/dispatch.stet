@@ -61,6 +61,9 @@ inline fn run_hour(edit basins: [Basin], available: Row, demand: Mw, is_peak: Bo
     }
   }
 
+  // What counts as full never changes.
+  claim every at, basin in basins { basin.capacity == (old basins)[at].capacity }
+
   // Water is never made from nothing.
   claim every lane in 0..lanes.count {
     stored(basins, lane) + result.released[lane] <= stored(old basins, lane) + result.pumped[lane]
@@ -108,6 +111,9 @@ inline fn run_hour(edit basins: [Basin], available: Row, demand: Mw, is_peak: Bo
 spec fn stored(basins: [Basin], lane: Lane) -> Int { basins.sum(basin => basin.water[lane]) }
 
 fn Basin.new(reservoir: Reservoir, rule: Rule) -> Basin {
+  claim result.capacity == reservoir.capacity_mwh
+  claim every water in result.water { water == reservoir.stored_mwh }
+
   Basin {
     capacity: reservoir.capacity_mwh,
     reserve: i32((Int(reservoir.capacity_mwh) * rule.reserve_percent).ceil_div(100)),
