@@ -6,99 +6,272 @@
 //
 // A draw depends only on the seed, the week, the machine and how many spells it has had. So a week
 // is the same in any lane, on any core and under any rule.
+//
+// Most spells outlast their week. To keep the vectors full, those that don't are packed together,
+// and each round draws the next spell of only the machines and weeks that still have one.
 import masks
 import random
-import ./grid { Generators, Mw, Rate, hours_per_week }
+import cpu/filters
+import cpu/simd512
+import ./grid { Generator, Generators, Mw, hours_per_week }
 import ./lanes { Batch, Row }
+import ./spell { tick_bits, ticks_per_hour }
 
-type Machine {
-  mw: Mw,
-  starts_broken: Bool,
-  running_scale: F32,
-  repair_scale: F32,
-  spell_keys: random.Rng,
+// Machines are taken this many at a time, since one instruction can look up in a table of 32.
+const bank_size = 32
+
+// Banks take turns at each round, so that none has to wait for its own last round to finish.
+const banks_at_once = 8
+
+// Spells are drawn this many at a time.
+const width = 16
+
+// The start of a spell is packed in a u32, as hour * 2^15 + lane * 2^10 + machine. Without its low
+// 10 bits, it's a position in a table of hours and lanes.
+const lane_shift = 10
+const week_end = hours_per_week * ticks_per_hour
+
+// The table has a row for every hour that fits in 8 bits. The one after the week takes the padding.
+const cell_count = 256 * lanes.count
+type Cell = u32 where it < cell_count
+
+// The starts of one bank's next spells, and then the padding.
+const most_starts = bank_size * lanes.count + width
+type Starts = [u32; most_starts]
+
+type WeekKeys = [u32; lanes.count]
+type Gain = i32 where -grid.max_mw <= it <= grid.max_mw
+
+// What each machine of a bank does in its even spells, counting from 0, or in its odd ones.
+// `gain` is the power that's gained as the spell starts.
+type Phase {
+  gain: [Gain; bank_size] = [0; bank_size],
+  scale: [F32; bank_size] = [0.0; bank_size],
+  tick_scale: [F32; bank_size] = [0.0; bank_size],
 }
 
-pub type Fleet { machines: List<Machine>, starting_mw: Mw }
+type Bank {
+  size: Int where 0 <= it <= bank_size,
+  least_short_draw: [u32; bank_size],
+  phases: [Phase; 2],
+  spell_keys: [[u32; bank_size]; hours_per_week],
+}
+
+pub type Fleet { banks: List<Bank>, starting_mw: Mw }
+
+// Room to work in, which is kept from one batch to the next. `changes` is the power that's gained
+// in each hour and lane, and is all zeros between batches.
+pub type Scratch {
+  changes: [i32; cell_count] = [0; cell_count],
+  starts: [Starts; banks_at_once] = [[0; most_starts]; banks_at_once],
+  draws: [u32; most_starts] = [0; most_starts],
+  cells: [Cell; most_starts] = [0; most_starts],
+  gains: [Gain; most_starts] = [0; most_starts],
+}
+
+pub fn Scratch.new() -> Scratch { Scratch {} }
 
 pub fn Fleet.new(generators: Generators, seed: u64) -> Fleet {
-  var machines = List<Machine>(), starting_mw: Mw = 0
-  for index, generator in generators {
-    if not generator.broken { starting_mw += generator.mw }
-    machines.push(Machine {
-      mw: generator.mw,
-      starts_broken: generator.broken,
-      running_scale: spell_scale(generator.failure_rate),
-      repair_scale: spell_scale(generator.repair_rate),
-      spell_keys: random.stream(seed, index),
-    })
+  Fleet {
+    banks: List.filled_by(generators.size.ceil_div(bank_size), at => {
+      Bank(generators[at * bank_size..].first_items(bank_size), at * bank_size, seed)
+    }),
+    starting_mw: i32(generators.sum(generator => if generator.broken { 0 } else { generator.mw })),
   }
-
-  Fleet { machines, starting_mw }
 }
 
-pub simd fn Fleet.available(self, batch: Batch) -> [Row; hours_per_week] {
-  var week_keys = [u32(0); lanes.count]
-  for lane in 0..lanes.count { week_keys[lane] = mix(u32(batch * lanes.count + lane)) }
-
-  var changes = [[i32(0); lanes.count]; hours_per_week]
-  for machine in @machines { machine.add_changes(week_keys, edit changes) }
-
-  var available: [Row; hours_per_week] = [[0; lanes.count]; hours_per_week]
-  var running: Row = [@starting_mw; lanes.count]
-  for hour in 0..hours_per_week {
-    for lane in 0..lanes.count { running[lane] += changes[hour][lane] }
-    available[hour] = running
+fn Bank.new(generators: [Generator], first_index: Size, seed: u64) -> Bank {
+  var bank = Bank {
+    size: generators.size,
+    least_short_draw: [0; bank_size],
+    phases: [Phase {}; 2],
+    spell_keys: [[0; bank_size]; hours_per_week],
   }
 
+  for machine, generator in generators {
+    for parity, edit phase in bank.phases {
+      is_broken = generator.broken == (parity == 0)
+      scale = spell.scale(if is_broken { generator.repair_rate } else { generator.failure_rate })
+      phase.gain[machine] = if is_broken { -generator.mw } else { generator.mw }
+      phase.scale[machine] = scale
+      phase.tick_scale[machine] = spell.tick_scale(scale)
+    }
+
+    bank.least_short_draw[machine] = spell.least_short_draw(bank.phases[0].scale[machine])
+    var keys = random.stream(seed, first_index + machine)
+    for edit row in bank.spell_keys { row[machine] = begin_mix(u32.wrap(keys.next())) }
+  }
+
+  bank
+}
+
+pub fn Fleet.available(self, batch: Batch) -> List<Row> {
+  var scratch = Scratch(), available: List<Row> = List.filled(hours_per_week, [0; lanes.count])
+  @roll(batch, edit scratch, edit available)
   available
 }
 
+// Fills in the generation that's available in each hour.
+pub simd fn Fleet.roll(self, batch: Batch, edit scratch: Scratch, edit available: [Row]) {
+  require available.size == hours_per_week
+
+  simd512.enable()
+  @add_changes(batch, edit scratch)
+  var running: Row = [@starting_mw; lanes.count]
+  for hour, edit row in available {
+    change = scratch.take_changes(hour)
+    var sum = [i32(0); lanes.count]
+    for lane in 0..lanes.count { sum[lane] = running[lane] + change[lane] }
+    for lane in 0..lanes.count { running[lane] = sum[lane] }
+    row = running
+  }
+
+  _ = scratch.take_changes(hours_per_week)
+}
+
+// Returns one hour's changes, and leaves zeros for the next batch.
+inline fn Scratch.take_changes(edit self, hour: Size) -> [i32; lanes.count] {
+  require hour <= hours_per_week
+
+  var row = [i32(0); lanes.count]
+  for lane in 0..lanes.count { row[lane] = @changes[hour * lanes.count + lane] }
+  for lane in 0..lanes.count { @changes[hour * lanes.count + lane] = 0 }
+  row
+}
+
 // Adds the power that's lost at each breakdown, and regained at each repair, to that hour's change.
-inline fn Machine.add_changes(
-  self,
-  week_keys: [u32; lanes.count],
-  edit changes: [[i32; lanes.count]; hours_per_week],
-) {
-  // All lanes take their nth spell together, so they agree on whether the machine is broken.
-  var is_broken = @starts_broken, spell_keys = copy @spell_keys, ends = [i32(0); lanes.count]
-  loop {
-    key = u32.wrap(spell_keys.next())
-    scale = if is_broken { @repair_scale } else { @running_scale }
-    for lane in 0..lanes.count {
-      hours = spell_hours(mix(week_keys[lane] ^ key), scale)
-      ends[lane] = min(ends[lane] + hours, hours_per_week)
+simd fn Fleet.add_changes(self, batch: Batch, edit scratch: Scratch) {
+  simd512.enable()
+  var week_keys = [u32(0); lanes.count]
+  for lane in 0..lanes.count {
+    week_keys[lane] = begin_mix(end_mix(begin_mix(u32(batch * lanes.count + lane))))
+  }
+
+  for banks in @banks.chunks(banks_at_once) {
+    var counts: [Size; banks_at_once] = [0; banks_at_once]
+    for at, bank in banks {
+      counts[at] = bank.list_first_spells(week_keys, edit scratch.starts[at])
     }
 
-    var changing = masks.bitmask_x64(lane => ends[lane] < hours_per_week)
-    if changing == 0 { return }
-    change: i32 = if is_broken { @mw } else { -@mw }
-    while changing != 0 {
-      lane = masks.first_set_bit(changing)
-      changes[Int(ends[lane])][lane] += change
-      changing = masks.clear_first_set_bit(changing)
+    // A spell lasts for at least an hour, so no round after these has any.
+    for round in 0..hours_per_week {
+      if counts.all(count => count == 0) { break }
+      for at, bank in banks {
+        if counts[at] == 0 { continue }
+        scratch.draw(bank, round, week_keys, at, counts[at])
+        counts[at] = scratch.advance(bank, round, at, counts[at])
+      }
     }
-
-    is_broken = not is_broken
   }
 }
 
-// A spell outlasts n hours with a chance of (1 - rate)^n. So for a uniform u, it lasts for
-// 1 + floor(ln(u) / ln(1 - rate)) hours. This returns the factor of ln(u).
-fn spell_scale(rate: Rate) -> F32 {
-  if rate == 0.0 { -F32.infinity() } else { F32(1.0 / (-rate).log1p()) }
+// Lists the first spells that may end within the week, and returns how many there are.
+inline fn Bank.list_first_spells(self, week_keys: WeekKeys, edit starts: Starts) -> Size {
+  var count: Size = 0
+  for machine in 0..@size {
+    key = @spell_keys[0][machine]
+    least = @least_short_draw[machine]
+    for first in 0..lanes.count by width {
+      var row = [u32(0); width]
+      for k in 0..width { row[k] = (u32(first + k) << lane_shift) + u32(machine) }
+      may_end = masks.bitmask_x16(k => mix_high_bits(week_keys[first + k] ^ key) >= least)
+      count = filters.append_selected_u32(row, may_end, edit starts, count)
+    }
+  }
+
+  pad(edit starts, count)
+  count
 }
 
-// Returns a spell's length, or for one that outlasts any week, just more than a week.
-inline fn spell_hours(draw: u32, scale: F32) -> i32 {
-  // With 23 bits and a half, this is exact, and never 0 or 1.
-  uniform = (F32(i32(draw >> 9)) + 0.5) * (1.0 / 8_388_608.0)
-  1 + i32((uniform.ln() * scale).to_int_clamped(0, hours_per_week))
+// Works out each listed spell's draw, and where and how its start changes the power. As part of the
+// loop in `advance`, this would make a chain too long for the processor to overlap.
+inline fn Scratch.draw(
+  edit self,
+  bank: Bank,
+  round: Size,
+  week_keys: WeekKeys,
+  list: Size,
+  count: Size,
+) {
+  keys = bank.spell_keys[round]
+  gain = bank.phases[round % 2].gain
+  for at in 0..count by width {
+    row = row_at(@starts[list], at)
+    for k in 0..width {
+      @draws[at + k] = end_mix(week_keys[lane_of(row[k])] ^ keys[machine_of(row[k])])
+    }
+
+    if round == 0 { continue }
+    for k in 0..width { @cells[at + k] = cell_of(row[k]) }
+    for k in 0..width { @gains[at + k] = gain[machine_of(row[k])] }
+  }
 }
 
-// Scrambles 32 bits, and never gives two inputs the same output. The factors are Hash Prospector's.
-inline fn mix(bits: u32) -> u32 {
-  once = (bits ^ (bits >> 16)) *% 0x21f0_aaad
-  twice = (once ^ (once >> 15)) *% 0x735a_2d97
+// Records each listed start, and replaces it with that of the next spell, if that's within the
+// week. Returns how many are left.
+inline fn Scratch.advance(edit self, bank: Bank, round: Size, list: Size, count: Size) -> Size {
+  phase = bank.phases[round % 2]
+  var kept: Size = 0
+  for at in 0..count by width {
+    row = phase.next_starts(row_at(@starts[list], at), row_at(@draws, at))
+    in_week = masks.bitmask_x16(k => row[k] < week_end)
+    kept = filters.append_selected_u32(row, in_week, edit @starts[list], kept)
+
+    // This can't be done in vectors, so it's here to keep the processor's other units busy.
+    if round == 0 { continue }
+    for k in 0..width { @changes[Int(@cells[at + k])] += @gains[at + k] }
+  }
+
+  pad(edit @starts[list], kept)
+  kept
+}
+
+inline fn Phase.next_starts(self, starts: [u32; width], draws: [u32; width]) -> [u32; width] {
+  var ticks: [spell.Estimate; width] = [0; width], next = [u32(0); width]
+  for k in 0..width {
+    ticks[k] = spell.estimate(draws[k], @tick_scale[machine_of(starts[k])])
+  }
+
+  if masks.bitmask_x16(k => spell.is_doubtful(ticks[k])) != 0 {
+    for k in 0..width {
+      ticks[k] = u32(spell.hours(draws[k], @scale[machine_of(starts[k])])) << tick_bits
+    }
+  }
+
+  for k in 0..width { next[k] = starts[k] + (ticks[k] & ~u32(ticks_per_hour - 1)) }
+  next
+}
+
+inline fn machine_of(start: u32) -> Int { Int(start & (bank_size - 1)) }
+inline fn lane_of(start: u32) -> Int { Int((start >> lane_shift) & (lanes.count - 1)) }
+inline fn cell_of(start: u32) -> Cell { (start >> lane_shift) & (cell_count - 1) }
+
+inline fn row_at(items: [u32; most_starts], at: Size) -> [u32; width] {
+  require at + width <= most_starts
+
+  var row = [u32(0); width]
+  for k in 0..width { row[k] = items[at + k] }
+  row
+}
+
+// These start after the week's end, so they change nothing in it, and aren't kept.
+inline fn pad(edit starts: Starts, count: Size) {
+  require count + width <= most_starts
+
+  for k in 0..width { starts[count + k] = week_end + (u32(k) << lane_shift) }
+}
+
+// These two scramble 32 bits, and never give two inputs the same output. The factors are Hash
+// Prospector's. Since begin_mix(a ^ b) is begin_mix(a) ^ begin_mix(b), keys are kept with it done.
+inline fn begin_mix(bits: u32) -> u32 { bits ^ (bits >> 16) }
+
+inline fn end_mix(bits: u32) -> u32 {
+  twice = mix_high_bits(bits)
   twice ^ (twice >> 15)
+}
+
+// This agrees with end_mix on all but the low 17 bits.
+inline fn mix_high_bits(bits: u32) -> u32 {
+  once = bits *% 0x21f0_aaad
+  (once ^ (once >> 15)) *% 0x735a_2d97
 }

@@ -1,4 +1,4 @@
-import ./grid { Generator }
+import ./grid { Generator, Rate }
 import ./plain
 import ./samples
 
@@ -26,6 +26,28 @@ test "every lane matches a plain run of its week" (seed: u64, batch: Batch) {
   }
 }
 
+test "a fleet of many banks matches a plain run, batch after batch in the same scratch space" {
+  var rng = random.new(1)
+  size = each(bank_size, bank_size + 1, banks_at_once * bank_size + 3)
+  generators = samples.fleet(edit rng, size, grid.max_mw)
+  fleet = Fleet(generators, 7)
+  var scratch = Scratch(), available = fleet.available(0)
+  for batch in [5, 6] {
+    fleet.roll(batch, edit scratch, edit available)
+    for lane in 0..lanes.count {
+      expect available.map(row => Int(row[lane]))
+        == plain.available(generators, 7, batch * lanes.count + lane)
+    }
+  }
+}
+
+test "a whole bank can change in every hour of every week" {
+  generators = List.filled_by(bank_size, at => machine("{at}", 300_000, 1.0, 1.0))
+  for hour, row in Fleet(generators, 1).available(0) {
+    expect row.all(mw => mw == if hour % 2 == 0 { 9_600_000 } else { 0 })
+  }
+}
+
 test "a rate of 0 is never, and a rate of 1 is the next hour" {
   expect first_hours(machine("a", 5, 0.0, 0.0)) == [5, 5, 5, 5]
   expect first_hours(machine("a", 5, 1.0, 0.0)) == [5, 0, 0, 0]
@@ -33,18 +55,11 @@ test "a rate of 0 is never, and a rate of 1 is the next hour" {
   expect first_hours(Generator { ..machine("a", 5, 0.0, 1.0), broken: true }) == [0, 5, 5, 5]
 }
 
-test "even the most extreme draws keep to rates of 0 and 1" {
-  draw = each(u32(0), u32.max_value())
-  expect spell_hours(draw, spell_scale(0.0)) > hours_per_week
-  expect spell_hours(draw, spell_scale(1e-300)) > hours_per_week
-  expect spell_hours(draw, spell_scale(1.0)) == 1
-}
-
 test "machines break independently, as often as their hourly rates say" {
   // Each total shows which machines are running. Two have the same rates, to expose shared luck.
   generators = [machine("a", 1, 0.01, 0.04), machine("b", 2, 0.01, 0.04), machine("c", 4, 0.2, 0.5)]
   fleet = Fleet(generators, 1)
-  batches = 300
+  batches = 600
   hours = [1, 2, 24, 167]
   var seen = [[0; 8]; 4]
   for batch in 0..batches {

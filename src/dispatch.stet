@@ -26,7 +26,7 @@ pub type Basin {
 pub inline fn run_weeks(
   power_grid: Grid,
   rule: Rule,
-  available: [Row; hours_per_week],
+  available: [Row],
   record: fn(Hour, Flows, [Basin]),
 ) {
   var basins = power_grid.reservoirs.map(reservoir => Basin(reservoir, rule))

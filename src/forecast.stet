@@ -1,6 +1,6 @@
 // Runs many weeks under every rule, adds up their cuts, and picks the best rule.
 import parallel
-import ./breakdowns { Fleet }
+import ./breakdowns { Fleet, Scratch }
 import ./dispatch
 import ./grid { Grid, Hour, Levels, Mw, Percent, Rule, hours_per_week }
 import ./lanes { Batch, Row }
@@ -25,14 +25,19 @@ pub data Tally {
 // favor one.
 pub fn simulate(power_grid: Grid, weeks: Weeks, seed: u64) -> List<Tally> {
   fleet = Fleet(power_grid.generators, seed)
+  batches = weeks.ceil_div(lanes.count)
+  part_count = min(parts, batches)
   parallel.fold(
-    weeks.ceil_div(lanes.count),
-    parts,
+    part_count,
+    part_count,
     List.filled(power_grid.rules.size, Tally(power_grid.levels_mw)),
-    (edit tallies, batch) => {
-      available = fleet.available(batch)
-      for at, rule in power_grid.rules {
-        tallies[at].add_batch(power_grid, rule, available, weeks - batch * lanes.count)
+    (edit tallies, part) => {
+      var scratch = Scratch(), available: List<Row> = List.filled(hours_per_week, [0; lanes.count])
+      for batch in batches * part / part_count..batches * (part + 1) / part_count {
+        fleet.roll(batch, edit scratch, edit available)
+        for at, rule in power_grid.rules {
+          tallies[at].add_batch(power_grid, rule, available, weeks - batch * lanes.count)
+        }
       }
     },
     (edit tallies, take later) => {
@@ -90,7 +95,7 @@ simd fn Tally.add_batch(
   edit self,
   power_grid: Grid,
   rule: Rule,
-  available: [Row; hours_per_week],
+  available: [Row],
   weeks_left: Weeks,
 ) {
   var deepest: Row = [0; lanes.count]

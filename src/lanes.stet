@@ -2,8 +2,8 @@
 import masks
 import ./grid { Mw }
 
-// This is several vectors on any processor, so that one's result isn't waited for.
-pub const count = 64
+// One instruction can look up a lane's key in a table of this size.
+pub const count = 32
 
 pub type Lane = Int where 0 <= it < count
 
@@ -27,5 +27,5 @@ pub inline fn sum(row: Row) -> Int {
 }
 
 pub inline fn count_above(row: Row, limit: Mw) -> Int {
-  masks.bitmask_x64(lane => row[lane] > limit).count_ones()
+  masks.bitmask_x32(lane => row[lane] > limit).count_ones()
 }

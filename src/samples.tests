@@ -14,8 +14,12 @@ fn up_to(edit rng: random.Rng, high: Int) -> Int {
 
 // Their total is at most `scale`.
 pub fn generators(edit rng: random.Rng, scale: Int) -> Generators {
-  rates: List<F64> = [0.0, -0.0, 1e-300, 0.001, 0.005, 0.02, 0.05, 0.3, 1.0]
   count = rng.below(6)
+  fleet(edit rng, count, scale)
+}
+
+pub fn fleet(edit rng: random.Rng, count: Size, scale: Int) -> Generators {
+  rates: List<F64> = [0.0, -0.0, 1e-300, 0.001, 0.005, 0.02, 0.05, 0.3, 1.0]
   List.filled_by(count, index => Generator {
     name: "generator {index}",
     mw: i32(up_to(edit rng, scale / count)),
