@@ -1,5 +1,5 @@
 // Meets demand through a batch of weeks: first from generators, then from water, and last by cuts.
-import ./grid { Efficiency, Grid, Hour, Mw, Mwh, PumpMw, Reservoir, Rule, hours_per_week }
+import ./grid { Efficiency, Hour, Mw, Mwh, PumpMw, Reservoir, Rule }
 import ./lanes { Lane, Row }
 
 // Unlike a Row, this has no range to test, so one that a caller doesn't read costs nothing.
@@ -22,22 +22,8 @@ pub type Basin {
   claim every lane in 0..lanes.count { 0 <= @water[lane] <= @capacity }
   claim 1 << 31 <= Int(@reciprocal) * Int(@efficiency) < (1 << 31) + Int(@efficiency)
 
-// Calls `record` at the end of each hour. Call this from a simd fn.
-pub inline fn run_weeks(
-  power_grid: Grid,
-  rule: Rule,
-  available: [Row],
-  record: fn(Hour, Flows, [Basin]),
-) {
-  var basins = power_grid.reservoirs.map(reservoir => Basin(reservoir, rule))
-  for hour in 0..hours_per_week {
-    is_peak = power_grid.peak.has(hour)
-    flows = run_hour(edit basins, available[hour], power_grid.demand_at(hour), is_peak)
-    record(hour, flows, basins)
-  }
-}
-
-inline fn run_hour(edit basins: [Basin], available: Row, demand: Mw, is_peak: Bool) -> Flows {
+// Call this from a simd fn.
+pub inline fn run_hour(edit basins: [Basin], available: Row, demand: Mw, is_peak: Bool) -> Flows {
   // So the other claims hold by the arithmetic, and not because a guard would stop the program.
   claim never panics
 
@@ -110,7 +96,7 @@ inline fn run_hour(edit basins: [Basin], available: Row, demand: Mw, is_peak: Bo
 
 spec fn stored(basins: [Basin], lane: Lane) -> Int { basins.sum(basin => basin.water[lane]) }
 
-fn Basin.new(reservoir: Reservoir, rule: Rule) -> Basin {
+pub fn Basin.new(reservoir: Reservoir, rule: Rule) -> Basin {
   claim result.capacity == reservoir.capacity_mwh
   claim every water in result.water { water == reservoir.stored_mwh }
 
@@ -125,6 +111,59 @@ fn Basin.new(reservoir: Reservoir, rule: Rule) -> Basin {
   }
 }
 
+// Whether an off-peak hour would release the same from each of `basins` under the larger reserves
+// of `stricter`.
+pub inline fn release_alike(
+  basins: [Basin],
+  stricter: [Basin],
+  available: Row,
+  demand: Mw,
+) -> Bool {
+  require basins.size == stricter.size
+
+  var short: Row = [0; lanes.count], held_back: Row = [0; lanes.count]
+  for lane in 0..lanes.count { short[lane] = max(demand - available[lane], 0) }
+  for at, basin in basins {
+    for lane in 0..lanes.count {
+      released = basin.most_released(lane, short[lane], basin.reserve)
+      if released != basin.most_released(lane, short[lane], stricter[at].reserve) {
+        held_back[lane] = 1
+      }
+
+      short[lane] -= released
+    }
+  }
+
+  lanes.is_zero(held_back)
+}
+
+pub inline fn have_same_water(basins: [Basin], others: [Basin]) -> Bool {
+  require basins.size == others.size
+
+  var differences: i32 = 0
+  for at, basin in basins {
+    for lane in 0..lanes.count { differences |= basin.water[lane] ^ others[at].water[lane] }
+  }
+
+  differences == 0
+}
+
+pub inline fn copy_water(from: [Basin], edit to: [Basin]) {
+  require from.size == to.size, every at, basin in to { basin.capacity == from[at].capacity }
+
+  for at, edit basin in to { basin.water = from[at].water }
+}
+
+// Gives the water that this many hours would, if there were power enough for the pump's rating.
+pub inline fn Basin.pump_flat_out(edit self, hours: Hour) {
+  gain = i32(hours) * (@pump * @efficiency / 100)
+  for lane in 0..lanes.count { @water[lane] = min(@water[lane] + gain, @capacity) }
+}
+
+inline fn Basin.most_released(self, lane: Lane, short: Mw, kept: Mwh) -> Mw {
+  min(min(short, @turbine), max(@water[lane] - kept, 0))
+}
+
 // Covers what it can of each lane's shortage.
 inline fn Basin.release(edit self, edit short: Row, is_peak: Bool) {
   claim every lane in 0..lanes.count {
@@ -134,7 +173,7 @@ inline fn Basin.release(edit self, edit short: Row, is_peak: Bool) {
 
   kept: Mwh = if is_peak { 0 } else { @reserve }
   for lane in 0..lanes.count {
-    released = min(min(short[lane], @turbine), max(@water[lane] - kept, 0))
+    released = @most_released(lane, short[lane], kept)
     @water[lane] -= released
     short[lane] -= released
   }

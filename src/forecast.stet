@@ -1,8 +1,8 @@
 // Runs many weeks under every rule, adds up their cuts, and picks the best rule.
 import parallel
 import ./breakdowns { Fleet, Scratch }
-import ./dispatch
 import ./grid { Grid, Hour, Levels, Mw, Percent, Rule, hours_per_week }
+import ./groups { Groups }
 import ./lanes { Batch, Row }
 
 // The batches are shared among cores in this many parts. The answer doesn't depend on it.
@@ -25,25 +25,43 @@ pub data Tally {
 // favor one.
 pub fn simulate(power_grid: Grid, weeks: Weeks, seed: u64) -> List<Tally> {
   fleet = Fleet(power_grid.generators, seed)
+  order = List
+    .filled_by(power_grid.rules.size, at => at)
+    .sorted_by(at => power_grid.rules[at].reserve_percent)
+  rules = order.map(at => power_grid.rules[at])
   batches = weeks.ceil_div(lanes.count)
   part_count = min(parts, batches)
-  parallel.fold(
+  steps = parallel.fold(
     part_count,
     part_count,
-    List.filled(power_grid.rules.size, Tally(power_grid.levels_mw)),
-    (edit tallies, part) => {
+    List.filled(rules.size + 1, Tally(power_grid.levels_mw)),
+    (edit steps, part) => {
       var scratch = Scratch(), available: List<Row> = List.filled(hours_per_week, [0; lanes.count])
+      var groups = Groups(power_grid, rules)
       for batch in batches * part / part_count..batches * (part + 1) / part_count {
         fleet.roll(batch, edit scratch, edit available)
-        for at, rule in power_grid.rules {
-          tallies[at].add_batch(power_grid, rule, available, weeks - batch * lanes.count)
+
+        // The last batch may have more lanes than weeks. Those get enough power never to be cut.
+        for unused in weeks - batch * lanes.count..lanes.count {
+          for edit row in available { row[unused] = grid.max_mw }
         }
+
+        add_batch(edit steps, edit groups, power_grid, available)
       }
     },
-    (edit tallies, take later) => {
-      for at, tally in later { tallies[at].add(tally) }
+    (edit steps, take later) => {
+      for at, step in later { steps[at].add(step) }
     },
   )
+
+  var tallies = List.filled(rules.size, Tally(power_grid.levels_mw))
+  var sum = Tally(power_grid.levels_mw)
+  for position, rule in order {
+    sum.add(steps[position])
+    tallies[rule] = sum
+  }
+
+  tallies
 }
 
 // Returns the position of the rule with the least unserved demand.
@@ -90,42 +108,55 @@ fn add_each(edit totals: [Int], more: [Int]) {
   for at, amount in more { totals[at] += amount }
 }
 
-// The last batch may have more lanes than there are weeks left, and those lanes aren't counted.
-simd fn Tally.add_batch(
-  edit self,
-  power_grid: Grid,
-  rule: Rule,
-  available: [Row],
-  weeks_left: Weeks,
-) {
-  var deepest: Row = [0; lanes.count]
-  dispatch.run_weeks(power_grid, rule, available, (hour, flows, _) => {
-    var cut: Row = [0; lanes.count]
-    for lane in 0..lanes.count {
-      cut[lane] = if i32(lane) < i32(weeks_left) { flows.cut[lane] } else { 0 }
-      deepest[lane] = max(deepest[lane], cut[lane])
+// A group's cut is counted once for all of its rules. With the rules in order of their reserves,
+// each of `steps` is how much its rule's tally is above that of the rule before.
+simd fn add_batch(edit steps: [Tally], edit groups: Groups, power_grid: Grid, available: [Row]) {
+  var deepest: List<Row> = List.filled(steps.size - 1, [0; lanes.count])
+  groups.run_weeks(power_grid, available, (hour, first, end, cut) => {
+    if lanes.is_zero(cut) { return }
+    steps.edit_two(
+      first,
+      end,
+      (rise, fall) => add_hour(edit rise, edit fall, power_grid, hour, cut),
+    )
+    for edit row in deepest[first..end] {
+      for lane in 0..lanes.count { row[lane] = max(row[lane], cut[lane]) }
     }
-
-    if not lanes.is_zero(cut) { @add_hour(power_grid, hour, cut) }
   })
 
-  count_levels(edit @weeks_above, power_grid.levels_mw, deepest)
+  for at, row in deepest {
+    steps.edit_two(at, at + 1, (rise, fall) => {
+      count_levels(edit rise.weeks_above, edit fall.weeks_above, power_grid.levels_mw, row)
+    })
+  }
 }
 
-inline fn Tally.add_hour(edit self, power_grid: Grid, hour: Hour, cut: Row) {
+inline fn add_hour(edit rise: Tally, edit fall: Tally, power_grid: Grid, hour: Hour, cut: Row) {
   total = lanes.sum(cut)
-  @unserved_mwh += total
-  if power_grid.peak.has(hour) { @unserved_in_peak_mwh += total }
-  @cut_by_hour[hour] += total
-  @weeks_cut_by_hour[hour] += lanes.count_above(cut, 0)
-  count_levels(edit @hours_above, power_grid.levels_mw, cut)
+  count(edit rise.unserved_mwh, edit fall.unserved_mwh, total)
+  if power_grid.peak.has(hour) {
+    count(edit rise.unserved_in_peak_mwh, edit fall.unserved_in_peak_mwh, total)
+  }
+
+  count(edit rise.cut_by_hour[hour], edit fall.cut_by_hour[hour], total)
+  count(
+    edit rise.weeks_cut_by_hour[hour],
+    edit fall.weeks_cut_by_hour[hour],
+    lanes.count_above(cut, 0),
+  )
+  count_levels(edit rise.hours_above, edit fall.hours_above, power_grid.levels_mw, cut)
 }
 
-inline fn count_levels(edit above: [Int], levels: [Mw], cut: Row) {
-  above[0] += lanes.count_above(cut, 0)
+inline fn count_levels(edit rise: [Int], edit fall: [Int], levels: [Mw], cut: Row) {
+  count(edit rise[0], edit fall[0], lanes.count_above(cut, 0))
   for at, deepest_of_level in levels {
     deeper = lanes.count_above(cut, deepest_of_level)
     if deeper == 0 { return }
-    above[at + 1] += deeper
+    count(edit rise[at + 1], edit fall[at + 1], deeper)
   }
+}
+
+inline fn count(edit rise: Int, edit fall: Int, amount: Int) {
+  rise += amount
+  fall -= amount
 }

@@ -16,6 +16,17 @@ test "the totals match those of plain runs" (seed: u64, weeks: FewWeeks) {
   expect simulate(power_grid, weeks, seed) == plain_tallies(power_grid, weeks, seed)
 }
 
+test "the totals match those of plain runs as rules part and meet" (seed: u64, weeks: FewWeeks) {
+  power_grid = samples.daily_grid(seed)
+  expect simulate(power_grid, weeks, seed) == plain_tallies(power_grid, weeks, seed)
+}
+
+test "a long run's totals match those of plain runs, with several batches in each part" {
+  power_grid = samples.daily_grid(1)
+  weeks = (parts + 1) * lanes.count + 1
+  expect simulate(power_grid, weeks, 1) == plain_tallies(power_grid, weeks, 1)
+}
+
 test "the example's totals match those of plain runs, around the end of a batch" {
   power_grid = grid.parse(winter)
   weeks = each(63, 64, 65)

@@ -20,6 +20,12 @@ pub inline fn is_zero(row: Row) -> Bool {
   bits == 0
 }
 
+pub inline fn least(row: Row) -> Mw {
+  var found = row[0]
+  for lane in 0..count { found = min(found, row[lane]) }
+  found
+}
+
 pub inline fn sum(row: Row) -> Int {
   var total: i32 = 0
   for lane in 0..count { total += row[lane] }

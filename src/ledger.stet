@@ -1,6 +1,6 @@
 // Follows one simulated week hour by hour, so that a scheduler can check the simulation by hand.
 import ./breakdowns { Fleet }
-import ./dispatch
+import ./dispatch { Basin }
 import ./grid { Grid, Rule }
 import ./lanes
 
@@ -17,22 +17,25 @@ pub data Entry {
   water: List<Int>,
 }
 
-// Runs the week's whole batch, as a forecast does, and keeps the week's lane.
+// Runs the week's whole batch, by the same steps as a forecast, and keeps the week's lane.
 pub simd fn follow(power_grid: Grid, rule: Rule, seed: u64, week: Week) -> List<Entry> {
   available = Fleet(power_grid.generators, seed).available(week / lanes.count)
   lane = week % lanes.count
   var entries = List<Entry>()
-  dispatch.run_weeks(power_grid, rule, available, (hour, flows, basins) => {
+  var basins = power_grid.reservoirs.map(reservoir => Basin(reservoir, rule))
+  for hour, generation in available {
+    demand = power_grid.demand_at(hour)
+    flows = dispatch.run_hour(edit basins, generation, demand, power_grid.peak.has(hour))
     entries.push(Entry {
-      available: available[hour][lane],
+      available: generation[lane],
       generated: flows.generated[lane],
       released: flows.released[lane],
       cut: flows.cut[lane],
-      demand: power_grid.demand_at(hour),
+      demand,
       pumped: flows.pumped[lane],
       water: basins.map(basin => Int(basin.water[lane])),
     })
-  })
+  }
 
   entries
 }

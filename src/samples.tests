@@ -57,13 +57,43 @@ pub fn any_grid(seed: u64) -> Grid {
     reservoirs: List.filled_by(rng.below(4), at => reservoir(edit rng, "reservoir {at}", scale)),
     demand_mw,
     peak: Peak { from, until: rng.between(from + 1, 24) },
-    rules: List.filled_by(rng.between(1, 3), at => Rule {
+    rules: List.filled_by(rng.between(1, 6), at => Rule {
       name: "rule {at}",
       reserve_percent: up_to(edit rng, 100),
     }),
     levels_mw: List.filled_by(rng.below(4), at => i32((at + 1) * highest_demand / 4)),
     areas: [],
   }
+}
+
+// Like a real grid, this has plenty of power at night and is often short in the evening, so its
+// rules keep parting and meeting again. They're in no order, and some may be the same.
+pub fn daily_grid(seed: u64) -> Grid {
+  var rng = random.new(seed), power_grid = any_grid(seed)
+  unit = one_of(edit rng, [4, 500, 4000, 600_000])
+  power_grid.generators = List.filled_by(16, at => Generator {
+    name: "generator {at}",
+    mw: i32(rng.between(unit / 2, unit)),
+    failure_rate: 0.005,
+    repair_rate: 0.05,
+  })
+
+  power_grid.reservoirs = List.filled_by(rng.between(1, 4), at => {
+    capacity = rng.between(unit, 16 * unit)
+    Reservoir {
+      ..reservoir(edit rng, "reservoir {at}", unit),
+      capacity_mwh: i32(capacity),
+      stored_mwh: i32(up_to(edit rng, capacity)),
+    }
+  })
+
+  for hour in 0..168 {
+    units = if hour % 24 < 7 { 4 } else if hour % 24 < 15 { 9 } else { 11 }
+    power_grid.demand_mw[hour / 24][hour % 24] = i32(units * unit + rng.below(unit))
+  }
+
+  power_grid.levels_mw = [i32(unit / 2), i32(unit), i32(2 * unit)]
+  power_grid
 }
 
 // Nothing breaks here. Each day has 10 MW to spare at 00:00, and is 30 MW short at 12:00 and 50 MW
