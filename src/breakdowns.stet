@@ -14,7 +14,7 @@ import random
 import cpu/filters
 import cpu/simd512
 import ./grid { Generator, Generators, Mw, hours_per_week }
-import ./lanes { Batch, Row }
+import ./lanes { Batch, Row, Word }
 import ./spell { tick_bits, ticks_per_hour }
 
 // Machines are taken this many at a time, since one instruction can look up in a table of 32.
@@ -105,25 +105,30 @@ fn Bank.new(generators: [Generator], first_index: Size, seed: u64) -> Bank {
   bank
 }
 
-pub fn Fleet.available(self, batch: Batch) -> List<Row> {
-  var scratch = Scratch(), available: List<Row> = List.filled(hours_per_week, [0; lanes.count])
+pub fn Fleet.available<N: Word>(self, batch: Batch) -> List<Row<N>> {
+  var scratch = Scratch(), available = List.filled(hours_per_week, lanes.row_of<N>(0))
   @roll(batch, edit scratch, edit available)
   available
 }
 
 // Fills in the generation that's available in each hour.
-pub simd fn Fleet.roll(self, batch: Batch, edit scratch: Scratch, edit available: [Row]) {
+pub simd fn Fleet.roll<N: Word>(
+  self,
+  batch: Batch,
+  edit scratch: Scratch,
+  edit available: [Row<N>],
+) {
   require available.size == hours_per_week
 
   simd512.enable()
   @add_changes(batch, edit scratch)
-  var running: Row = [@starting_mw; lanes.count]
+  var running = [i32(@starting_mw); lanes.count]
   for hour, edit row in available {
     change = scratch.take_changes(hour)
-    var sum = [i32(0); lanes.count]
-    for lane in 0..lanes.count { sum[lane] = running[lane] + change[lane] }
-    for lane in 0..lanes.count { running[lane] = sum[lane] }
-    row = running
+    var words: Row<N> = [0; lanes.count]
+    for lane in 0..lanes.count { running[lane] += change[lane] }
+    for lane in 0..lanes.count { words[lane] = N.of_i32(running[lane]) }
+    row = words
   }
 
   _ = scratch.take_changes(hours_per_week)

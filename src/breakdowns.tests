@@ -7,7 +7,7 @@ fn machine(name: Str, mw: Mw, failure_rate: Rate, repair_rate: Rate) -> Generato
 }
 
 fn first_hours(generator: Generator) -> List<Int> {
-  Fleet([generator], 1).available(0)[..4].map(row => Int(row[0]))
+  Fleet([generator], 1).available<u32>(0)[..4].map(row => Int(row[0]))
 }
 
 // Whether a count is within four standard deviations of what a chance would give.
@@ -19,7 +19,7 @@ fn fits_chance(count: Int, trials: Int, chance: F64) -> Bool {
 test "every lane matches a plain run of its week" (seed: u64, batch: Batch) {
   var rng = random.new(seed)
   generators = samples.generators(edit rng, grid.max_mw)
-  available = Fleet(generators, seed).available(batch)
+  available = Fleet(generators, seed).available<u32>(batch)
   for lane in 0..lanes.count {
     expect available.map(row => Int(row[lane]))
       == plain.available(generators, seed, batch * lanes.count + lane)
@@ -31,7 +31,7 @@ test "a fleet of many banks matches a plain run, batch after batch in the same s
   size = each(bank_size, bank_size + 1, banks_at_once * bank_size + 3)
   generators = samples.fleet(edit rng, size, grid.max_mw)
   fleet = Fleet(generators, 7)
-  var scratch = Scratch(), available = fleet.available(0)
+  var scratch = Scratch(), available = fleet.available<u32>(0)
   for batch in [5, 6] {
     fleet.roll(batch, edit scratch, edit available)
     for lane in 0..lanes.count {
@@ -43,7 +43,7 @@ test "a fleet of many banks matches a plain run, batch after batch in the same s
 
 test "a whole bank can change in every hour of every week" {
   generators = List.filled_by(bank_size, at => machine("{at}", 300_000, 1.0, 1.0))
-  for hour, row in Fleet(generators, 1).available(0) {
+  for hour, row in Fleet(generators, 1).available<u32>(0) {
     expect row.all(mw => mw == if hour % 2 == 0 { 9_600_000 } else { 0 })
   }
 }
@@ -63,7 +63,7 @@ test "machines break independently, as often as their hourly rates say" {
   hours = [1, 2, 24, 167]
   var seen = [[0; 8]; 4]
   for batch in 0..batches {
-    available = fleet.available(batch)
+    available = fleet.available<u32>(batch)
     for at, hour in hours {
       for total in available[hour] { seen[at][Int(total)] += 1 }
     }

@@ -1,135 +1,160 @@
 // Meets demand through a batch of weeks: first from generators, then from water, and last by cuts.
-import ./grid { Efficiency, Hour, Mw, Mwh, PumpMw, Reservoir, Rule }
-import ./lanes { Lane, Row }
-
-// Unlike a Row, this has no range to test, so one that a caller doesn't read costs nothing.
-pub type Amounts = [i32; lanes.count]
+import masks
+import ./grid { Grid, Hour, Reservoir, Rule }
+import ./lanes { Lane, Row, Word }
+import ./ratio { Ratio }
 
 // What happens in one hour. The supply is what's generated plus what's released from reservoirs.
-pub data Flows { generated: Amounts, released: Amounts, pumped: Amounts, cut: Row }
+pub data Flows<N> { generated: Row<N>, released: Row<N>, pumped: Row<N>, cut: Row<N> }
 
-// One reservoir under one rule, with its water in each week of the batch.
-pub type Basin {
-  capacity: Mwh,
-  reserve: Mwh,
-  turbine: Mw,
-  pump: PumpMw,
-  efficiency: Efficiency,
-  reciprocal: u32,
-  pub readonly water: [Mwh; lanes.count],
+// One reservoir's machinery, which is the same under every rule. `to_water` takes up to the pump's
+// rating, and `to_power` up to the least room that an hour's pumping can't fill.
+pub type Dam<N: Word> {
+  turbine: Row<N>,
+  hourly_water: Row<N>,
+  to_water: Ratio<N>,
+  to_power: Ratio<N>,
 }
-  // It's never below empty or above full.
-  claim every lane in 0..lanes.count { 0 <= @water[lane] <= @capacity }
-  claim 1 << 31 <= Int(@reciprocal) * Int(@efficiency) < (1 << 31) + Int(@efficiency)
+
+// One reservoir under one rule. `drawn` is how far below full it is in each week of the batch, and
+// `off_peak` how far it may be drawn outside the peak.
+pub type Basin<N: Word> { capacity: Row<N>, off_peak: Row<N>, drawn: Row<N> }
+  // It's never below empty. It can't be above full, since `drawn` is never negative.
+  tested claim every lane in 0..lanes.count {
+    @drawn[lane] <= @capacity[lane] and @off_peak[lane] <= @capacity[lane]
+  }
+
+// Returns none if any of the grid's numbers doesn't fit in N.
+pub fn dams_of<N: Word>(power_grid: Grid) -> List<Dam<N>>? {
+  if max(power_grid.generator_mw(), power_grid.highest_demand()) > lanes.largest<N>() {
+    return none
+  }
+
+  var dams = List<Dam<N>>()
+  for reservoir in power_grid.reservoirs { dams.push(try Dam.of<N>(reservoir)) }
+  dams
+}
+
+pub fn wide_dams_of(power_grid: Grid) -> List<Dam<u32>> {
+  dams_of<u32>(power_grid) else panic("a grid's limits keep it within 32 bits")
+}
+
+fn Dam.of<N: Word>(reservoir: Reservoir) -> Dam<N>? {
+  if reservoir.capacity_mwh > lanes.largest<N>() { return none }
+  efficiency = Int(reservoir.efficiency_percent)
+  hourly_water = reservoir.pump_mw * efficiency / 100
+  to_water = try ratio.find<N>(efficiency, 100, reservoir.pump_mw, :down)
+  Dam {
+    hourly_water: lanes.row_of(hourly_water),
+    turbine: lanes.row_of(min(reservoir.turbine_mw, reservoir.capacity_mwh)),
+    to_water,
+    to_power: try ratio.find<N>(100, efficiency, hourly_water + 1, :up),
+  }
+}
+
+pub fn Basin.new<N: Word>(reservoir: Reservoir, rule: Rule) -> Basin<N> {
+  tested claim every capacity in result.capacity { capacity.widen() == reservoir.capacity_mwh }
+  tested claim every lane in 0..lanes.count { result.water(lane) == reservoir.stored_mwh }
+
+  capacity = Int(reservoir.capacity_mwh)
+  Basin {
+    capacity: lanes.row_of(capacity),
+    off_peak: lanes.row_of(capacity - (capacity * rule.reserve_percent).ceil_div(100)),
+    drawn: lanes.row_of(capacity - reservoir.stored_mwh),
+  }
+}
+
+pub fn Basin.water<N: Word>(self, lane: Lane) -> Int {
+  Int(@capacity[lane].widen()) - Int(@drawn[lane].widen())
+}
 
 // Call this from a simd fn.
-pub inline fn run_hour(edit basins: [Basin], available: Row, demand: Mw, is_peak: Bool) -> Flows {
+pub inline fn run_hour<N: Word>(
+  dams: [Dam<N>],
+  edit basins: [Basin<N>],
+  available: Row<N>,
+  demand: Row<N>,
+  is_peak: Bool,
+) -> Flows<N> {
+  require dams.size == basins.size
+
   // So the other claims hold by the arithmetic, and not because a guard would stop the program.
-  claim never panics
+  tested claim never panics
 
   // Supply plus cuts equals demand plus pumping.
-  claim every lane in 0..lanes.count {
-    result.generated[lane] + result.released[lane] + result.cut[lane]
-      == demand + result.pumped[lane]
+  tested claim every lane in 0..lanes.count {
+    result.generated[lane].widen() + result.released[lane].widen() + result.cut[lane].widen()
+      == demand[lane].widen() + result.pumped[lane].widen()
   }
 
-  // No flow runs backward, and no generator gives more than it has.
-  claim every lane in 0..lanes.count {
-    0 <= result.generated[lane] <= available[lane]
-      and result.released[lane] >= 0
-      and result.pumped[lane] >= 0
-  }
+  // No generator gives more than it has. No flow runs backward, since a word is never negative.
+  tested claim every lane in 0..lanes.count { result.generated[lane] <= available[lane] }
 
   // Nobody is cut while a generator is idle or a pump is running.
-  claim every lane in 0..lanes.count {
+  tested claim every lane in 0..lanes.count {
     if result.cut[lane] > 0 {
       result.generated[lane] == available[lane] and result.pumped[lane] == 0
     }
   }
 
   // What counts as full never changes.
-  claim every at, basin in basins { basin.capacity == (old basins)[at].capacity }
+  tested claim every at, basin in basins { basin.capacity == (old basins)[at].capacity }
 
   // Water is never made from nothing.
-  claim every lane in 0..lanes.count {
-    stored(basins, lane) + result.released[lane] <= stored(old basins, lane) + result.pumped[lane]
+  tested claim every lane in 0..lanes.count {
+    stored(basins, lane) + result.released[lane].widen()
+      <= stored(old basins, lane) + result.pumped[lane].widen()
   }
 
-  var short: Row = [0; lanes.count], spare: Row = [0; lanes.count]
+  var short: Row<N> = [0; lanes.count], spare: Row<N> = [0; lanes.count]
   for lane in 0..lanes.count {
-    short[lane] = max(demand - available[lane], 0)
-    spare[lane] = max(available[lane] - demand, 0)
+    short[lane] = demand[lane].above(available[lane])
+    spare[lane] = available[lane].above(demand[lane])
   }
 
-  for at in 0..basins.size {
-    invariant every lane in 0..lanes.count {
-      stored(basins, lane) + max(demand - available[lane], 0) - short[lane]
-        == stored(old basins, lane)
+  if not lanes.is_zero(short) {
+    for at in 0..basins.size { basins[at].release(dams[at], edit short, is_peak) }
+  }
+
+  if not lanes.is_zero(spare) {
+    for at in 0..basins.size {
+      if basins[at].can_refill(spare) { basins[at].refill(dams[at], edit spare) }
     }
-
-    invariant every lane in 0..lanes.count { short[lane] <= max(demand - available[lane], 0) }
-
-    if lanes.is_zero(short) { break }
-    basins[at].release(edit short, is_peak)
   }
 
-  spec drained = basins
-  for at in 0..basins.size {
-    invariant every lane in 0..lanes.count {
-      stored(basins, lane) <= stored(drained, lane) + max(available[lane] - demand, 0) - spare[lane]
-    }
-
-    invariant every lane in 0..lanes.count { spare[lane] <= max(available[lane] - demand, 0) }
-
-    if basins[at].can_refill(spare) { basins[at].refill(edit spare) }
-  }
-
-  var generated = [i32(0); lanes.count], released = generated, pumped = generated
+  var generated: Row<N> = [0; lanes.count], released = generated, pumped = generated
   for lane in 0..lanes.count {
-    generated[lane] = available[lane] - spare[lane]
-    released[lane] = max(demand - available[lane], 0) - short[lane]
-    pumped[lane] = max(available[lane] - demand, 0) - spare[lane]
+    generated[lane] = available[lane].above(spare[lane])
+    released[lane] = demand[lane].above(available[lane]).above(short[lane])
+    pumped[lane] = available[lane].above(demand[lane]).above(spare[lane])
   }
 
   Flows { generated, released, pumped, cut: short }
 }
 
-spec fn stored(basins: [Basin], lane: Lane) -> Int { basins.sum(basin => basin.water[lane]) }
-
-pub fn Basin.new(reservoir: Reservoir, rule: Rule) -> Basin {
-  claim result.capacity == reservoir.capacity_mwh
-  claim every water in result.water { water == reservoir.stored_mwh }
-
-  Basin {
-    capacity: reservoir.capacity_mwh,
-    reserve: i32((Int(reservoir.capacity_mwh) * rule.reserve_percent).ceil_div(100)),
-    turbine: reservoir.turbine_mw,
-    pump: reservoir.pump_mw,
-    efficiency: reservoir.efficiency_percent,
-    reciprocal: u32((1 << 31).ceil_div(Int(reservoir.efficiency_percent))),
-    water: [reservoir.stored_mwh; lanes.count],
-  }
+spec fn stored<N: Word>(basins: [Basin<N>], lane: Lane) -> Int {
+  basins.sum(basin => basin.water(lane))
 }
 
 // Whether an off-peak hour would release the same from each of `basins` under the larger reserves
 // of `stricter`.
-pub inline fn release_alike(
-  basins: [Basin],
-  stricter: [Basin],
-  available: Row,
-  demand: Mw,
+pub inline fn release_alike<N: Word>(
+  dams: [Dam<N>],
+  basins: [Basin<N>],
+  stricter: [Basin<N>],
+  available: Row<N>,
+  demand: Row<N>,
 ) -> Bool {
-  require basins.size == stricter.size
+  require dams.size == basins.size, dams.size == stricter.size
 
-  var short: Row = [0; lanes.count], held_back: Row = [0; lanes.count]
-  for lane in 0..lanes.count { short[lane] = max(demand - available[lane], 0) }
+  var short: Row<N> = [0; lanes.count], held_back: Row<N> = [0; lanes.count]
+  for lane in 0..lanes.count { short[lane] = demand[lane].above(available[lane]) }
   for at, basin in basins {
     for lane in 0..lanes.count {
-      released = basin.most_released(lane, short[lane], basin.reserve)
-      if released != basin.most_released(lane, short[lane], stricter[at].reserve) {
-        held_back[lane] = 1
-      }
-
+      drawn = basin.drawn[lane]
+      released = dams[at].most_released(lane, short[lane], basin.off_peak[lane].above(drawn))
+      held_back[lane] =
+        max(held_back[lane], released.above(stricter[at].off_peak[lane].above(drawn)))
       short[lane] -= released
     }
   }
@@ -137,78 +162,71 @@ pub inline fn release_alike(
   lanes.is_zero(held_back)
 }
 
-pub inline fn have_same_water(basins: [Basin], others: [Basin]) -> Bool {
+pub inline fn have_same_water<N: Word>(basins: [Basin<N>], others: [Basin<N>]) -> Bool {
   require basins.size == others.size
 
-  var differences: i32 = 0
+  var differences: u32 = 0
   for at, basin in basins {
-    for lane in 0..lanes.count { differences |= basin.water[lane] ^ others[at].water[lane] }
+    differences |= masks.bitmask_x32(lane => basin.drawn[lane] != others[at].drawn[lane])
   }
 
   differences == 0
 }
 
-pub inline fn copy_water(from: [Basin], edit to: [Basin]) {
-  require from.size == to.size, every at, basin in to { basin.capacity == from[at].capacity }
+pub inline fn copy_water<N: Word>(from: [Basin<N>], edit to: [Basin<N>]) {
+  require from.size == to.size
 
-  for at, edit basin in to { basin.water = from[at].water }
+  for at, edit basin in to { basin.drawn = from[at].drawn }
 }
 
 // Gives the water that this many hours would, if there were power enough for the pump's rating.
-pub inline fn Basin.pump_flat_out(edit self, hours: Hour) {
-  gain = i32(hours) * (@pump * @efficiency / 100)
-  for lane in 0..lanes.count { @water[lane] = min(@water[lane] + gain, @capacity) }
+pub inline fn Basin.pump_flat_out<N: Word>(edit self, dam: Dam<N>, hours: Hour) {
+  var drawn = @drawn
+  for _ in 0..hours {
+    for lane in 0..lanes.count { drawn[lane] = drawn[lane].above(dam.hourly_water[lane]) }
+  }
+
+  @drawn = drawn
 }
 
-inline fn Basin.most_released(self, lane: Lane, short: Mw, kept: Mwh) -> Mw {
-  min(min(short, @turbine), max(@water[lane] - kept, 0))
+inline fn Dam.most_released<N: Word>(self, lane: Lane, short: N, usable: N) -> N {
+  min(short, min(@turbine[lane], usable))
 }
 
 // Covers what it can of each lane's shortage.
-inline fn Basin.release(edit self, edit short: Row, is_peak: Bool) {
-  claim every lane in 0..lanes.count {
+inline fn Basin.release<N: Word>(edit self, dam: Dam<N>, edit short: Row<N>, is_peak: Bool) {
+  tested claim every lane in 0..lanes.count {
     short[lane] <= (old short)[lane]
-      and (old @water)[lane] - @water[lane] == (old short)[lane] - short[lane]
+      and (old self).water(lane) - @water(lane) == (old short)[lane].widen() - short[lane].widen()
   }
 
-  kept: Mwh = if is_peak { 0 } else { @reserve }
+  limit = if is_peak { @capacity } else { @off_peak }
+  var drawn = @drawn
   for lane in 0..lanes.count {
-    released = @most_released(lane, short[lane], kept)
-    @water[lane] -= released
+    released = dam.most_released(lane, short[lane], limit[lane].above(drawn[lane]))
+    drawn[lane] += released
     short[lane] -= released
   }
+
+  @drawn = drawn
 }
 
-inline fn Basin.can_refill(self, spare: Row) -> Bool {
-  var most: i32 = 0
-  for lane in 0..lanes.count { most = max(most, min(spare[lane], @capacity - @water[lane])) }
-  most > 0
+inline fn Basin.can_refill<N: Word>(self, spare: Row<N>) -> Bool {
+  masks.bitmask_x32(lane => (spare[lane] != 0) & (@drawn[lane] != 0)) != 0
 }
 
 // Pumps with what it can of each lane's spare power.
-inline fn Basin.refill(edit self, edit spare: Row) {
-  claim every lane in 0..lanes.count {
-    0 <= @water[lane] - (old @water)[lane] <= (old spare)[lane] - spare[lane]
+inline fn Basin.refill<N: Word>(edit self, dam: Dam<N>, edit spare: Row<N>) {
+  tested claim every lane in 0..lanes.count {
+    0 <= @water(lane) - (old self).water(lane) <= (old spare)[lane].widen() - spare[lane].widen()
   }
 
-  // These are separate loops over local rows so that they stay in registers.
-  var water = @water, pumped: [PumpMw; lanes.count] = [0; lanes.count]
+  var drawn = @drawn
   for lane in 0..lanes.count {
-    // No hour stores more than the pump's rating, so any room beyond that makes no difference.
-    room = min(@capacity - water[lane], @pump)
-    pumped[lane] = min(min(spare[lane], @pump), @power_to_store(room))
-    spare[lane] -= pumped[lane]
+    offered = min(spare[lane], dam.to_water.most[lane])
+    spare[lane] -= min(offered, dam.to_power.round_up(lane, drawn[lane]))
+    drawn[lane] = drawn[lane].above(dam.to_water.round_down(lane, offered))
   }
 
-  // An unsigned division takes fewer instructions.
-  for lane in 0..lanes.count { water[lane] += i32(u32(pumped[lane] * @efficiency) / 100) }
-  @water = water
-}
-
-// Returns 100 * energy / efficiency, rounded up. Vectors can't divide integers, and multiplying by
-// the reciprocal is five times as fast. It's exact because a pump's rating is limited.
-inline fn Basin.power_to_store(self, energy: PumpMw) -> i32 {
-  claim 100 * energy <= result * @efficiency < 100 * energy + @efficiency
-
-  i32((u64(u32(100 * energy + @efficiency - 1)) * u64(@reciprocal)) >> 31)
+  @drawn = drawn
 }

@@ -1,9 +1,11 @@
 // Runs many weeks under every rule, adds up their cuts, and picks the best rule.
 import parallel
+import cpu/simd512
 import ./breakdowns { Fleet, Scratch }
+import ./dispatch { Dam }
 import ./grid { Grid, Hour, Levels, Mw, Percent, Rule, hours_per_week }
 import ./groups { Groups }
-import ./lanes { Batch, Row }
+import ./lanes { Row, Word }
 
 // The batches are shared among cores in this many parts. The answer doesn't depend on it.
 const parts = 128
@@ -24,11 +26,20 @@ pub data Tally {
 // Returns a tally for each rule, in order. Every rule meets the same breakdowns, so luck can't
 // favor one.
 pub fn simulate(power_grid: Grid, weeks: Weeks, seed: u64) -> List<Tally> {
+  if dispatch.dams_of<u16>(power_grid) is some(dams) {
+    simulate_in(dams, power_grid, weeks, seed)
+  } else {
+    simulate_in(dispatch.wide_dams_of(power_grid), power_grid, weeks, seed)
+  }
+}
+
+fn simulate_in<N: Word>(dams: [Dam<N>], power_grid: Grid, weeks: Weeks, seed: u64) -> List<Tally> {
   fleet = Fleet(power_grid.generators, seed)
   order = List
     .filled_by(power_grid.rules.size, at => at)
     .sorted_by(at => power_grid.rules[at].reserve_percent)
   rules = order.map(at => power_grid.rules[at])
+  levels = power_grid.levels_mw.map(level => lanes.row_of<N>(min(Int(level), lanes.largest<N>())))
   batches = weeks.ceil_div(lanes.count)
   part_count = min(parts, batches)
   steps = parallel.fold(
@@ -36,17 +47,17 @@ pub fn simulate(power_grid: Grid, weeks: Weeks, seed: u64) -> List<Tally> {
     part_count,
     List.filled(rules.size + 1, Tally(power_grid.levels_mw)),
     (edit steps, part) => {
-      var scratch = Scratch(), available: List<Row> = List.filled(hours_per_week, [0; lanes.count])
-      var groups = Groups(power_grid, rules)
+      var scratch = Scratch(), available = List.filled(hours_per_week, lanes.row_of<N>(0))
+      var groups = Groups(power_grid, dams, rules)
       for batch in batches * part / part_count..batches * (part + 1) / part_count {
         fleet.roll(batch, edit scratch, edit available)
 
         // The last batch may have more lanes than weeks. Those get enough power never to be cut.
         for unused in weeks - batch * lanes.count..lanes.count {
-          for edit row in available { row[unused] = grid.max_mw }
+          for edit row in available { row[unused] = N.of_int(lanes.largest<N>()) }
         }
 
-        add_batch(edit steps, edit groups, power_grid, available)
+        add_batch(edit steps, edit groups, power_grid, levels, available)
       }
     },
     (edit steps, take later) => {
@@ -110,14 +121,21 @@ fn add_each(edit totals: [Int], more: [Int]) {
 
 // A group's cut is counted once for all of its rules. With the rules in order of their reserves,
 // each of `steps` is how much its rule's tally is above that of the rule before.
-simd fn add_batch(edit steps: [Tally], edit groups: Groups, power_grid: Grid, available: [Row]) {
-  var deepest: List<Row> = List.filled(steps.size - 1, [0; lanes.count])
+simd fn add_batch<N: Word>(
+  edit steps: [Tally],
+  edit groups: Groups<N>,
+  power_grid: Grid,
+  levels: [Row<N>],
+  available: [Row<N>],
+) {
+  simd512.enable()
+  var deepest = List.filled(steps.size - 1, lanes.row_of<N>(0))
   groups.run_weeks(power_grid, available, (hour, first, end, cut) => {
     if lanes.is_zero(cut) { return }
     steps.edit_two(
       first,
       end,
-      (rise, fall) => add_hour(edit rise, edit fall, power_grid, hour, cut),
+      (rise, fall) => add_hour(edit rise, edit fall, power_grid, levels, hour, cut),
     )
     for edit row in deepest[first..end] {
       for lane in 0..lanes.count { row[lane] = max(row[lane], cut[lane]) }
@@ -126,12 +144,19 @@ simd fn add_batch(edit steps: [Tally], edit groups: Groups, power_grid: Grid, av
 
   for at, row in deepest {
     steps.edit_two(at, at + 1, (rise, fall) => {
-      count_levels(edit rise.weeks_above, edit fall.weeks_above, power_grid.levels_mw, row)
+      count_levels(edit rise.weeks_above, edit fall.weeks_above, levels, row)
     })
   }
 }
 
-inline fn add_hour(edit rise: Tally, edit fall: Tally, power_grid: Grid, hour: Hour, cut: Row) {
+inline fn add_hour<N: Word>(
+  edit rise: Tally,
+  edit fall: Tally,
+  power_grid: Grid,
+  levels: [Row<N>],
+  hour: Hour,
+  cut: Row<N>,
+) {
   total = lanes.sum(cut)
   count(edit rise.unserved_mwh, edit fall.unserved_mwh, total)
   if power_grid.peak.has(hour) {
@@ -142,13 +167,13 @@ inline fn add_hour(edit rise: Tally, edit fall: Tally, power_grid: Grid, hour: H
   count(
     edit rise.weeks_cut_by_hour[hour],
     edit fall.weeks_cut_by_hour[hour],
-    lanes.count_above(cut, 0),
+    lanes.count_nonzero(cut),
   )
-  count_levels(edit rise.hours_above, edit fall.hours_above, power_grid.levels_mw, cut)
+  count_levels(edit rise.hours_above, edit fall.hours_above, levels, cut)
 }
 
-inline fn count_levels(edit rise: [Int], edit fall: [Int], levels: [Mw], cut: Row) {
-  count(edit rise[0], edit fall[0], lanes.count_above(cut, 0))
+inline fn count_levels<N: Word>(edit rise: [Int], edit fall: [Int], levels: [Row<N>], cut: Row<N>) {
+  count(edit rise[0], edit fall[0], lanes.count_nonzero(cut))
   for at, deepest_of_level in levels {
     deeper = lanes.count_above(cut, deepest_of_level)
     if deeper == 0 { return }

@@ -1,4 +1,4 @@
-import ./grid { Reservoir }
+import ./grid { Generator, Reservoir }
 import ./plain
 import ./samples
 
@@ -31,6 +31,24 @@ test "the example's totals match those of plain runs, around the end of a batch"
   power_grid = grid.parse(winter)
   weeks = each(63, 64, 65)
   expect simulate(power_grid, weeks, 1) == plain_tallies(power_grid, weeks, 1)
+}
+
+test "a grid runs in 16 bits up to their limit, and matches plain runs on both sides of it" {
+  var power_grid = samples.steady_grid()
+  top = each(i32(65_535), 65_536)
+  coal = Generator { name: "Coal", mw: 60_000, failure_rate: 0.1, repair_rate: 0.2 }
+  lake = Reservoir { ..power_grid.reservoirs[0], turbine_mw: 70_000, pump_mw: 2000 }
+  power_grid.generators = [coal]
+  power_grid.reservoirs = [lake]
+  power_grid.levels_mw = [65_534, 65_535, 65_536]
+  match each(0..3) {
+    0 => power_grid.generators = [Generator { ..coal, mw: top }]
+    1 => power_grid.reservoirs = [Reservoir { ..lake, capacity_mwh: top }]
+    else => power_grid.demand_mw[3] = [top; 24]
+  }
+
+  expect (dispatch.dams_of<u16>(power_grid) is not none) == (top == 65_535)
+  expect simulate(power_grid, 40, 1) == plain_tallies(power_grid, 40, 1)
 }
 
 test "a cut at a level's limit belongs to that level" {

@@ -89,6 +89,14 @@ pub fn Grid.demand_at(self, hour: Hour) -> Mw {
   @demand_mw[hour / hours_per_day][hour % hours_per_day]
 }
 
+pub fn Grid.generator_mw(self) -> Int { @generators.sum(generator => Int(generator.mw)) }
+
+pub fn Grid.highest_demand(self) -> Int {
+  var highest = 0
+  for hour in 0..hours_per_week { highest = max(highest, Int(@demand_at(hour))) }
+  highest
+}
+
 pub fn Peak.has(self, hour: Hour) -> Bool { @from <= hour % hours_per_day < @until }
 
 fn is_name(text: Str) -> Bool {

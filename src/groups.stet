@@ -4,27 +4,29 @@
 // in order of their reserves, and neighbors whose reservoirs hold the same water in every lane form
 // a group, which is run only once. A group splits before an hour that its rules would run
 // differently, and groups join again when pumping has made them the same.
-import ./dispatch { Basin }
-import ./grid { Grid, Hour, Mw, Rule, hours_per_week }
-import ./lanes { Row }
+import ./dispatch { Basin, Dam }
+import ./grid { Grid, Hour, Rule, hours_per_week }
+import ./lanes { Row, Word }
 
 // Groups are compared at least this often, and after every stretch of plenty.
 const hours_between_joins = 12
 
 // `basins` has each rule's reservoirs, but only a group's first rule has its water kept up to date.
 // For such a rule, `ends` has the position after its group's last.
-pub type Groups {
-  basins: List<List<Basin>>,
+pub type Groups<N: Word> {
+  dams: List<Dam<N>>,
+  basins: List<List<Basin<N>>>,
   ends: List<Size>,
-  starting_basins: List<Basin>,
+  starting_basins: List<Basin<N>>,
   pump_mw: Int,
 }
 
-pub fn Groups.new(power_grid: Grid, rules: [Rule]) -> Groups {
+pub fn Groups.new<N: Word>(power_grid: Grid, dams: [Dam<N>], rules: [Rule]) -> Groups<N> {
   require rules.size > 0, rules.map(rule => rule.reserve_percent).is_sorted()
 
-  basins = rules.map(rule => power_grid.reservoirs.map(reservoir => Basin(reservoir, rule)))
+  basins = rules.map(rule => power_grid.reservoirs.map(reservoir => Basin.new<N>(reservoir, rule)))
   Groups {
+    dams: copy dams,
     starting_basins: basins[0],
     basins,
     ends: List.filled(rules.size, rules.size),
@@ -34,20 +36,19 @@ pub fn Groups.new(power_grid: Grid, rules: [Rule]) -> Groups {
 
 // For each hour that may have a cut, calls `record` with the cut under the rules from one position
 // up to another. Call this from a simd fn.
-pub inline fn Groups.run_weeks(
+pub inline fn Groups.run_weeks<N: Word>(
   edit self,
   power_grid: Grid,
-  available: [Row],
-  record: fn(Hour, Size, Size, Row),
+  available: [Row<N>],
+  record: fn(Hour, Size, Size, Row<N>),
 ) {
   dispatch.copy_water(@starting_basins, edit @basins[0])
   @ends[0] = @ends.size
   var hours_of_plenty = 0
   for hour, generation in available {
     // When every pump can run flat out in every lane, a stretch of hours is a single step.
-    demand = power_grid.demand_at(hour)
-    least = lanes.least(generation)
-    if least >= demand + @pump_mw {
+    plenty = power_grid.demand_at(hour) + @pump_mw
+    if plenty <= lanes.largest<N>() and not lanes.any_below(generation, lanes.row_of<N>(plenty)) {
       hours_of_plenty += 1
       continue
     }
@@ -56,21 +57,23 @@ pub inline fn Groups.run_weeks(
     if hours_of_plenty > 0 or hour % hours_between_joins == 0 { @join() }
     hours_of_plenty = 0
 
+    demand = lanes.row_of<N>(power_grid.demand_at(hour))
+    is_short = lanes.any_below(generation, demand)
     is_peak = power_grid.peak.has(hour)
     var first: Size = 0
     while first < @ends.size {
-      if least < demand and not is_peak { @split(first, generation, demand) }
-      cut = dispatch.run_hour(edit @basins[first], generation, demand, is_peak).cut
-      if least < demand { record(hour, first, @ends[first], cut) }
+      if is_short and not is_peak { @split(first, generation, demand) }
+      cut = dispatch.run_hour(@dams, edit @basins[first], generation, demand, is_peak).cut
+      if is_short { record(hour, first, @ends[first], cut) }
       first = @ends[first]
     }
   }
 }
 
-inline fn Groups.pump_flat_out(edit self, hours: Hour) {
+inline fn Groups.pump_flat_out<N: Word>(edit self, hours: Hour) {
   var first: Size = 0
   while first < @ends.size {
-    for edit basin in @basins[first] { basin.pump_flat_out(hours) }
+    for at, edit basin in @basins[first] { basin.pump_flat_out(@dams[at], hours) }
     first = @ends[first]
   }
 }
@@ -78,17 +81,17 @@ inline fn Groups.pump_flat_out(edit self, hours: Hour) {
 // Takes rules off the end of a group until the rest would all run this off-peak hour alike. A
 // larger reserve never releases more, so if the first and the last agree, then so do those between
 // them.
-inline fn Groups.split(edit self, first: Size, available: Row, demand: Mw) {
+inline fn Groups.split<N: Word>(edit self, first: Size, available: Row<N>, demand: Row<N>) {
   while @ends[first] > first + 1 {
     last = @ends[first] - 1
-    if dispatch.release_alike(@basins[first], @basins[last], available, demand) { return }
+    if dispatch.release_alike(@dams, @basins[first], @basins[last], available, demand) { return }
     @basins.edit_two(first, last, (from, to) => dispatch.copy_water(from, edit to))
     @ends[last] = last + 1
     @ends[first] = last
   }
 }
 
-inline fn Groups.join(edit self) {
+inline fn Groups.join<N: Word>(edit self) {
   var first: Size = 0
   while @ends[first] < @ends.size {
     next = @ends[first]

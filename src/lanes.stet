@@ -1,37 +1,82 @@
 // The simulation runs a batch of weeks side by side, one in each SIMD lane.
 import masks
-import ./grid { Mw }
 
 // One instruction can look up a lane's key in a table of this size.
 pub const count = 32
 
 pub type Lane = Int where 0 <= it < count
 
-// One amount of power for each week of a batch.
-pub type Row = [Mw; count]
-
 // Weeks are numbered from 0, and batch b has those from b * count. A week's number fits in a lane.
 pub const max_weeks = 1_000_000_000
 pub type Batch = Int where 0 <= it < max_weeks / count
 
-pub inline fn is_zero(row: Row) -> Bool {
-  var bits: i32 = 0
-  for lane in 0..count { bits |= row[lane] }
-  bits == 0
+// What a lane holds. Every grid fits in a u32, and one that fits in a u16 runs twice as fast.
+pub trait Word: Number {
+  const bits: Int
+  of_i32(number: i32) -> Self
+  of_int(number: Int) -> Self
+  widen(self) -> u32 uses nothing
+
+  // Returns how much more than `other` it is, or 0.
+  above(self, other: Self) -> Self
+
+  times(self, other: Self) -> Self
+
+  // Returns self * factor / 2^(bits + fraction_bits), rounded down.
+  times_fraction(self, factor: Self) -> Self
 }
 
-pub inline fn least(row: Row) -> Mw {
-  var found = row[0]
-  for lane in 0..count { found = min(found, row[lane]) }
-  found
+pub const fraction_bits = 4
+
+pub u16 is Word {
+  bits = 16
+  inline fn of_i32(number: i32) -> u16 { u16(number) }
+  inline fn of_int(number: Int) -> u16 { u16(number) }
+  inline fn widen(self) -> u32 { self }
+  inline fn above(self, other: u16) -> u16 { @saturating_sub(other) }
+  inline fn times(self, other: u16) -> u16 { self * other }
+  inline fn times_fraction(self, factor: u16) -> u16 {
+    u16((u32(self) * u32(factor)) >> 16) >> fraction_bits
+  }
 }
 
-pub inline fn sum(row: Row) -> Int {
-  var total: i32 = 0
-  for lane in 0..count { total += row[lane] }
+pub u32 is Word {
+  bits = 32
+  inline fn of_i32(number: i32) -> u32 { u32(number) }
+  inline fn of_int(number: Int) -> u32 { u32(number) }
+  inline fn widen(self) -> u32 { self }
+  inline fn above(self, other: u32) -> u32 { max(self, other) - other }
+  inline fn times(self, other: u32) -> u32 { self * other }
+  inline fn times_fraction(self, factor: u32) -> u32 {
+    u32((u64(self) * u64(factor)) >> 32) >> fraction_bits
+  }
+}
+
+pub fn largest<N: Word>() -> Int { (1 << N.bits) - 1 }
+
+// One amount for each week of a batch.
+pub type Row<N> = [N; count]
+
+pub inline fn row_of<N: Word>(amount: Int) -> Row<N> { [N.of_int(amount); count] }
+
+pub inline fn is_zero<N: Word>(row: Row<N>) -> Bool {
+  masks.bitmask_x32(lane => row[lane] != 0) == 0
+}
+
+pub inline fn any_below<N: Word>(row: Row<N>, limits: Row<N>) -> Bool {
+  masks.bitmask_x32(lane => row[lane] < limits[lane]) != 0
+}
+
+pub inline fn sum<N: Word>(row: Row<N>) -> Int {
+  var total: u32 = 0
+  for lane in 0..count { total += row[lane].widen() }
   total
 }
 
-pub inline fn count_above(row: Row, limit: Mw) -> Int {
-  masks.bitmask_x32(lane => row[lane] > limit).count_ones()
+pub inline fn count_nonzero<N: Word>(row: Row<N>) -> Int {
+  masks.bitmask_x32(lane => row[lane] != 0).count_ones()
+}
+
+pub inline fn count_above<N: Word>(row: Row<N>, limits: Row<N>) -> Int {
+  masks.bitmask_x32(lane => row[lane] > limits[lane]).count_ones()
 }

@@ -1,8 +1,8 @@
 // Follows one simulated week hour by hour, so that a scheduler can check the simulation by hand.
 import ./breakdowns { Fleet }
-import ./dispatch { Basin }
+import ./dispatch { Basin, Dam }
 import ./grid { Grid, Rule }
-import ./lanes
+import ./lanes { Word }
 
 pub type Week = Int where 0 <= it < lanes.max_weeks
 
@@ -17,23 +17,34 @@ pub data Entry {
   water: List<Int>,
 }
 
+pub fn follow(power_grid: Grid, rule: Rule, seed: u64, week: Week) -> List<Entry> {
+  follow_in(dispatch.wide_dams_of(power_grid), power_grid, rule, seed, week)
+}
+
 // Runs the week's whole batch, by the same steps as a forecast, and keeps the week's lane.
-pub simd fn follow(power_grid: Grid, rule: Rule, seed: u64, week: Week) -> List<Entry> {
-  available = Fleet(power_grid.generators, seed).available(week / lanes.count)
+simd fn follow_in<N: Word>(
+  dams: [Dam<N>],
+  power_grid: Grid,
+  rule: Rule,
+  seed: u64,
+  week: Week,
+) -> List<Entry> {
+  available = Fleet(power_grid.generators, seed).available<N>(week / lanes.count)
   lane = week % lanes.count
   var entries = List<Entry>()
-  var basins = power_grid.reservoirs.map(reservoir => Basin(reservoir, rule))
+  var basins = power_grid.reservoirs.map(reservoir => Basin.new<N>(reservoir, rule))
   for hour, generation in available {
     demand = power_grid.demand_at(hour)
-    flows = dispatch.run_hour(edit basins, generation, demand, power_grid.peak.has(hour))
+    is_peak = power_grid.peak.has(hour)
+    flows = dispatch.run_hour(dams, edit basins, generation, lanes.row_of<N>(demand), is_peak)
     entries.push(Entry {
-      available: generation[lane],
-      generated: flows.generated[lane],
-      released: flows.released[lane],
-      cut: flows.cut[lane],
+      available: generation[lane].widen(),
+      generated: flows.generated[lane].widen(),
+      released: flows.released[lane].widen(),
+      cut: flows.cut[lane].widen(),
       demand,
-      pumped: flows.pumped[lane],
-      water: basins.map(basin => Int(basin.water[lane])),
+      pumped: flows.pumped[lane].widen(),
+      water: basins.map(basin => basin.water(lane)),
     })
   }
 

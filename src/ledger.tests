@@ -8,6 +8,15 @@ test "a week in a lane matches a plain run, hour for hour" (seed: u64, week: Wee
   }
 }
 
+test "a week in a 16-bit lane matches a plain run, hour for hour" (seed: u64, week: Week) {
+  for power_grid in [samples.any_grid(seed), samples.daily_grid(seed)] {
+    dams = dispatch.dams_of<u16>(power_grid) else continue
+    rule = power_grid.rules[0]
+    expect follow_in(dams, power_grid, rule, seed, week)
+      == plain.run_week(power_grid, rule, seed, week)
+  }
+}
+
 test "every hour balances, and neither power nor water comes from nowhere" (seed: u64, week: Week) {
   power_grid = samples.any_grid(seed)
   var before = power_grid.reservoirs.map(reservoir => Int(reservoir.stored_mwh))

@@ -8,10 +8,9 @@ import ./rotation { Rotation, Slot }
 const day_names: List<Text> = ["Mon", "Tue", "Wed", "Thu", "Fri", "Sat", "Sun"]
 
 pub fn summary(power_grid: Grid) -> Text {
-  capacity = power_grid.generators.sum(generator => Int(generator.mw))
+  capacity = power_grid.generator_mw()
   stored = power_grid.reservoirs.sum(reservoir => Int(reservoir.stored_mwh))
-  var highest = 0
-  for hour in 0..grid.hours_per_week { highest = max(highest, Int(power_grid.demand_at(hour))) }
+  highest = power_grid.highest_demand()
   "{capacity.with_commas()} MW of generators and {stored.with_commas()} MWh of water, "
     + "for demand of up to {highest.with_commas()} MW.\n"
 }

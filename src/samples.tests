@@ -41,10 +41,11 @@ fn reservoir(edit rng: random.Rng, name: Str, scale: Int) -> Reservoir {
   }
 }
 
-// The smallest scale makes ties and rounding common, and the largest reaches every limit.
+// The smallest scale makes ties and rounding common, and the largest reaches every limit. Some fit
+// in 16-bit lanes.
 pub fn any_grid(seed: u64) -> Grid {
   var rng = random.new(seed)
-  scale = one_of(edit rng, [12, 5000, 200_000, grid.max_mw])
+  scale = one_of(edit rng, [12, 600, 5000, 65_535, 200_000, grid.max_mw])
   highest_demand = scale / rng.between(1, 3)
   var demand_mw: [[Mw; 24]; 7] = [[0; 24]; 7]
   for hour in 0..168 {
