@@ -174,7 +174,7 @@ pub inline fn have_same_water<N: Word>(basins: [Basin<N>], others: [Basin<N>]) -
 }
 
 pub inline fn copy_water<N: Word>(from: [Basin<N>], edit to: [Basin<N>]) {
-  require from.size == to.size
+  require from.size == to.size, every at, basin in to { basin.capacity == from[at].capacity }
 
   for at, edit basin in to { basin.drawn = from[at].drawn }
 }

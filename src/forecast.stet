@@ -1,13 +1,14 @@
 // Runs many weeks under every rule, adds up their cuts, and picks the best rule.
 import parallel
 import cpu/simd512
-import ./breakdowns { Fleet, Scratch }
+import ./block { Block }
+import ./breakdowns { Fleet }
 import ./dispatch { Dam }
 import ./grid { Grid, Hour, Levels, Mw, Percent, Rule, hours_per_week }
 import ./groups { Groups }
 import ./lanes { Row, Word }
 
-// The batches are shared among cores in this many parts. The answer doesn't depend on it.
+// The blocks of weeks are shared among cores in this many parts. The answer doesn't depend on it.
 const parts = 128
 
 pub type Weeks = Int where 1 <= it <= lanes.max_weeks
@@ -40,24 +41,18 @@ fn simulate_in<N: Word>(dams: [Dam<N>], power_grid: Grid, weeks: Weeks, seed: u6
     .sorted_by(at => power_grid.rules[at].reserve_percent)
   rules = order.map(at => power_grid.rules[at])
   levels = power_grid.levels_mw.map(level => lanes.row_of<N>(min(Int(level), lanes.largest<N>())))
-  batches = weeks.ceil_div(lanes.count)
-  part_count = min(parts, batches)
+  blocks = weeks.ceil_div(block.weeks)
+  part_count = min(parts, blocks)
   steps = parallel.fold(
     part_count,
     part_count,
     List.filled(rules.size + 1, Tally(power_grid.levels_mw)),
     (edit steps, part) => {
-      var scratch = Scratch(), available = List.filled(hours_per_week, lanes.row_of<N>(0))
-      var groups = Groups(power_grid, dams, rules)
-      for batch in batches * part / part_count..batches * (part + 1) / part_count {
-        fleet.roll(batch, edit scratch, edit available)
-
-        // The last batch may have more lanes than weeks. Those get enough power never to be cut.
-        for unused in weeks - batch * lanes.count..lanes.count {
-          for edit row in available { row[unused] = N.of_int(lanes.largest<N>()) }
-        }
-
-        add_batch(edit steps, edit groups, power_grid, levels, available)
+      var weeks_at_hand = Block.new<N>(), groups = Groups(power_grid, dams, rules)
+      for number in blocks * part / part_count..blocks * (part + 1) / part_count {
+        weeks_at_hand.each_batch(fleet, power_grid, number, weeks, available => {
+          add_batch(edit steps, edit groups, power_grid, levels, available)
+        })
       }
     },
     (edit steps, take later) => {

@@ -21,9 +21,18 @@ test "the totals match those of plain runs as rules part and meet" (seed: u64, w
   expect simulate(power_grid, weeks, seed) == plain_tallies(power_grid, weeks, seed)
 }
 
-test "a long run's totals match those of plain runs, with several batches in each part" {
-  power_grid = samples.daily_grid(1)
-  weeks = (parts + 1) * lanes.count + 1
+test "the totals match those of plain runs when the weeks are sorted" {
+  seed = each(u64(1), 2, 3, 4, 5, 6)
+  power_grid = samples.daily_grid(seed)
+  weeks = each(block.weeks - 1, block.weeks, 2 * block.weeks + 1)
+  expect simulate(power_grid, weeks, seed) == plain_tallies(power_grid, weeks, seed)
+}
+
+test "a long run's totals match those of plain runs, with several blocks in a part" {
+  set_time_limit(120s)
+  var power_grid = samples.steady_grid()
+  power_grid.generators[0].failure_rate = 0.01
+  weeks = parts * block.weeks + 1
   expect simulate(power_grid, weeks, 1) == plain_tallies(power_grid, weeks, 1)
 }
 

@@ -91,6 +91,8 @@ pub fn Grid.demand_at(self, hour: Hour) -> Mw {
 
 pub fn Grid.generator_mw(self) -> Int { @generators.sum(generator => Int(generator.mw)) }
 
+pub fn Grid.pump_mw(self) -> Int { @reservoirs.sum(reservoir => Int(reservoir.pump_mw)) }
+
 pub fn Grid.highest_demand(self) -> Int {
   var highest = 0
   for hour in 0..hours_per_week { highest = max(highest, Int(@demand_at(hour))) }

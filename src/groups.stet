@@ -30,7 +30,7 @@ pub fn Groups.new<N: Word>(power_grid: Grid, dams: [Dam<N>], rules: [Rule]) -> G
     starting_basins: basins[0],
     basins,
     ends: List.filled(rules.size, rules.size),
-    pump_mw: power_grid.reservoirs.sum(reservoir => Int(reservoir.pump_mw)),
+    pump_mw: power_grid.pump_mw(),
   }
 }
 
@@ -47,8 +47,7 @@ pub inline fn Groups.run_weeks<N: Word>(
   var hours_of_plenty = 0
   for hour, generation in available {
     // When every pump can run flat out in every lane, a stretch of hours is a single step.
-    plenty = power_grid.demand_at(hour) + @pump_mw
-    if plenty <= lanes.largest<N>() and not lanes.any_below(generation, lanes.row_of<N>(plenty)) {
+    if lanes.all_reach(generation, power_grid.demand_at(hour) + @pump_mw) {
       hours_of_plenty += 1
       continue
     }
@@ -58,7 +57,7 @@ pub inline fn Groups.run_weeks<N: Word>(
     hours_of_plenty = 0
 
     demand = lanes.row_of<N>(power_grid.demand_at(hour))
-    is_short = lanes.any_below(generation, demand)
+    is_short = not lanes.all_reach(generation, power_grid.demand_at(hour))
     is_peak = power_grid.peak.has(hour)
     var first: Size = 0
     while first < @ends.size {

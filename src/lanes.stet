@@ -15,6 +15,7 @@ pub trait Word: Number {
   const bits: Int
   of_i32(number: i32) -> Self
   of_int(number: Int) -> Self
+  narrow(number: u32) -> Self
   widen(self) -> u32 uses nothing
 
   // Returns how much more than `other` it is, or 0.
@@ -32,6 +33,7 @@ pub u16 is Word {
   bits = 16
   inline fn of_i32(number: i32) -> u16 { u16(number) }
   inline fn of_int(number: Int) -> u16 { u16(number) }
+  inline fn narrow(number: u32) -> u16 { u16(number) }
   inline fn widen(self) -> u32 { self }
   inline fn above(self, other: u16) -> u16 { @saturating_sub(other) }
   inline fn times(self, other: u16) -> u16 { self * other }
@@ -44,6 +46,7 @@ pub u32 is Word {
   bits = 32
   inline fn of_i32(number: i32) -> u32 { u32(number) }
   inline fn of_int(number: Int) -> u32 { u32(number) }
+  inline fn narrow(number: u32) -> u32 { number }
   inline fn widen(self) -> u32 { self }
   inline fn above(self, other: u32) -> u32 { max(self, other) - other }
   inline fn times(self, other: u32) -> u32 { self * other }
@@ -63,8 +66,8 @@ pub inline fn is_zero<N: Word>(row: Row<N>) -> Bool {
   masks.bitmask_x32(lane => row[lane] != 0) == 0
 }
 
-pub inline fn any_below<N: Word>(row: Row<N>, limits: Row<N>) -> Bool {
-  masks.bitmask_x32(lane => row[lane] < limits[lane]) != 0
+pub inline fn all_reach<N: Word>(row: Row<N>, amount: Size) -> Bool {
+  amount <= largest<N>() and count_above(row_of<N>(amount), row) == 0
 }
 
 pub inline fn sum<N: Word>(row: Row<N>) -> Int {
