@@ -9,7 +9,7 @@ import ./breakdowns { Fleet, Scratch }
 import ./grid { Grid, Hour, hours_per_week }
 import ./lanes { Row, Word }
 
-const batches = 16
+const batches = 8
 pub const weeks = batches * lanes.count
 
 type Position = u32 where it < weeks

@@ -113,7 +113,12 @@ pub inline fn run_hour<N: Word>(
   }
 
   if not lanes.is_zero(short) {
-    for at in 0..basins.size { basins[at].release(dams[at], edit short, is_peak) }
+    // Each loop is compiled for its own kind of hour, and has no branch.
+    if is_peak {
+      for at in 0..basins.size { basins[at].release(dams[at], edit short, true) }
+    } else {
+      for at in 0..basins.size { basins[at].release(dams[at], edit short, false) }
+    }
   }
 
   if not lanes.is_zero(spare) {

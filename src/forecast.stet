@@ -126,7 +126,6 @@ simd fn add_batch<N: Word>(
   simd512.enable()
   var deepest = List.filled(steps.size - 1, lanes.row_of<N>(0))
   groups.run_weeks(power_grid, available, (hour, first, end, cut) => {
-    if lanes.is_zero(cut) { return }
     steps.edit_two(
       first,
       end,

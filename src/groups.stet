@@ -9,7 +9,7 @@ import ./grid { Grid, Hour, Rule, hours_per_week }
 import ./lanes { Row, Word }
 
 // Groups are compared at least this often, and after every stretch of plenty.
-const hours_between_joins = 12
+const hours_between_joins = 24
 
 // `basins` has each rule's reservoirs, but only a group's first rule has its water kept up to date.
 // For such a rule, `ends` has the position after its group's last.
@@ -34,8 +34,8 @@ pub fn Groups.new<N: Word>(power_grid: Grid, dams: [Dam<N>], rules: [Rule]) -> G
   }
 }
 
-// For each hour that may have a cut, calls `record` with the cut under the rules from one position
-// up to another. Call this from a simd fn.
+// Calls `record` with each hour's cut, if there's any, under the rules from one position up to
+// another. Call this from a simd fn.
 pub inline fn Groups.run_weeks<N: Word>(
   edit self,
   power_grid: Grid,
@@ -57,15 +57,23 @@ pub inline fn Groups.run_weeks<N: Word>(
     hours_of_plenty = 0
 
     demand = lanes.row_of<N>(power_grid.demand_at(hour))
-    is_short = not lanes.all_reach(generation, power_grid.demand_at(hour))
     is_peak = power_grid.peak.has(hour)
-    var first: Size = 0
+    may_split = not is_peak and not lanes.all_reach(generation, power_grid.demand_at(hour))
+
+    // Neighboring groups often have the same cut, which is then recorded once.
+    var first: Size = 0, cut_from: Size = 0, last_cut = lanes.row_of<N>(0)
     while first < @ends.size {
-      if is_short and not is_peak { @split(first, generation, demand) }
+      if may_split { @split(first, generation, demand) }
       cut = dispatch.run_hour(@dams, edit @basins[first], generation, demand, is_peak).cut
-      if is_short { record(hour, first, @ends[first], cut) }
+      if not lanes.are_equal(cut, last_cut) {
+        if not lanes.is_zero(last_cut) { record(hour, cut_from, first, last_cut) }
+        (cut_from, last_cut) = (first, cut)
+      }
+
       first = @ends[first]
     }
+
+    if not lanes.is_zero(last_cut) { record(hour, cut_from, first, last_cut) }
   }
 }
 

@@ -66,6 +66,10 @@ pub inline fn is_zero<N: Word>(row: Row<N>) -> Bool {
   masks.bitmask_x32(lane => row[lane] != 0) == 0
 }
 
+pub inline fn are_equal<N: Word>(row: Row<N>, other: Row<N>) -> Bool {
+  masks.bitmask_x32(lane => row[lane] != other[lane]) == 0
+}
+
 pub inline fn all_reach<N: Word>(row: Row<N>, amount: Size) -> Bool {
   amount <= largest<N>() and count_above(row_of<N>(amount), row) == 0
 }
