@@ -1,4 +1,5 @@
 // Runs many weeks under every rule, adds up their cuts, and picks the best rule.
+import cores
 import parallel
 import cpu/simd512
 import ./block { Block }
@@ -8,8 +9,8 @@ import ./grid { Grid, Hour, Levels, Mw, Percent, Rule, hours_per_week }
 import ./groups { Groups }
 import ./lanes { Row, Word }
 
-// The blocks of weeks are shared among cores in this many parts. The answer doesn't depend on it.
-const parts = 128
+// A core takes this many blocks at a time. The answer doesn't depend on it.
+const blocks_per_job = 8
 
 pub type Weeks = Int where 1 <= it <= lanes.max_weeks
 
@@ -23,6 +24,20 @@ pub data Tally {
   hours_above: List<Int>,
   weeks_above: List<Int>,
 }
+
+// All that one core needs, and its share of the totals. With the rules in order of their reserves,
+// each of `steps` is how much its rule's tally is above that of the rule before. That way a group's
+// cut is counted once for all of its rules.
+type Worker<N: Word> {
+  block: Block<N>,
+  groups: Groups<N>,
+  levels: List<Row<N>>,
+  steps: List<Tally>,
+}
+
+// A job gets an idle worker if there's one, so there are never more workers than cores.
+type Agenda<N: Word> { next_block: Size, idle: List<Box<Worker<N>>> }
+type Job<N: Word> { first_block: Size, worker: Box<Worker<N>>? }
 
 // Returns a tally for each rule, in order. Every rule meets the same breakdowns, so luck can't
 // favor one.
@@ -40,34 +55,36 @@ fn simulate_in<N: Word>(dams: [Dam<N>], power_grid: Grid, weeks: Weeks, seed: u6
     .filled_by(power_grid.rules.size, at => at)
     .sorted_by(at => power_grid.rules[at].reserve_percent)
   rules = order.map(at => power_grid.rules[at])
-  levels = power_grid.levels_mw.map(level => lanes.row_of<N>(min(Int(level), lanes.largest<N>())))
   blocks = weeks.ceil_div(block.weeks)
-  part_count = min(parts, blocks)
-  steps = parallel.fold(
-    part_count,
-    part_count,
-    List.filled(rules.size + 1, Tally(power_grid.levels_mw)),
-    (edit steps, part) => {
-      var weeks_at_hand = Block.new<N>(), groups = Groups(power_grid, dams, rules)
-      for number in blocks * part / part_count..blocks * (part + 1) / part_count {
-        weeks_at_hand.each_batch(fleet, power_grid, number, weeks, available => {
-          add_batch(edit steps, edit groups, power_grid, levels, available)
-        })
+  done = parallel.work_through(
+    Agenda<N> { next_block: 0, idle: [] },
+    at_once: cores.count(),
+    next: agenda => agenda.next_job(blocks),
+    run: job => {
+      var worker = take job.worker else Box.of(Worker(power_grid, dams, rules))
+      for number in job.first_block..min(job.first_block + blocks_per_job, blocks) {
+        worker.add_block(fleet, power_grid, number, weeks)
       }
+
+      worker
     },
-    (edit steps, take later) => {
-      for at, step in later { steps[at].add(step) }
-    },
+    finish: (agenda, worker) => agenda.idle.push(worker),
   )
 
-  var tallies = List.filled(rules.size, Tally(power_grid.levels_mw))
-  var sum = Tally(power_grid.levels_mw)
+  var sum = Tally(power_grid.levels_mw), tallies = List.filled(rules.size, sum)
   for position, rule in order {
-    sum.add(steps[position])
+    for worker in done.idle { sum.add(worker.steps[position]) }
     tallies[rule] = sum
   }
 
   tallies
+}
+
+fn Agenda.next_job<N: Word>(edit self, blocks: Size) -> Job<N>? {
+  first_block = @next_block
+  if first_block >= blocks { return none }
+  @next_block += blocks_per_job
+  Job { first_block, worker: @idle.pop() }
 }
 
 // Returns the position of the rule with the least unserved demand.
@@ -114,8 +131,27 @@ fn add_each(edit totals: [Int], more: [Int]) {
   for at, amount in more { totals[at] += amount }
 }
 
-// A group's cut is counted once for all of its rules. With the rules in order of their reserves,
-// each of `steps` is how much its rule's tally is above that of the rule before.
+fn Worker.new<N: Word>(power_grid: Grid, dams: [Dam<N>], rules: [Rule]) -> Worker<N> {
+  Worker {
+    block: Block.new<N>(),
+    groups: Groups(power_grid, dams, rules),
+    levels: power_grid.levels_mw.map(level => lanes.row_of<N>(min(Int(level), lanes.largest<N>()))),
+    steps: List.filled(rules.size + 1, Tally(power_grid.levels_mw)),
+  }
+}
+
+fn Worker.add_block<N: Word>(
+  edit self,
+  fleet: Fleet,
+  power_grid: Grid,
+  number: Size,
+  weeks: Weeks,
+) {
+  @block.each_batch(fleet, power_grid, number, weeks, available => {
+    add_batch(edit @steps, edit @groups, power_grid, @levels, available)
+  })
+}
+
 simd fn add_batch<N: Word>(
   edit steps: [Tally],
   edit groups: Groups<N>,

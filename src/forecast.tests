@@ -28,11 +28,9 @@ test "the totals match those of plain runs when the weeks are sorted" {
   expect simulate(power_grid, weeks, seed) == plain_tallies(power_grid, weeks, seed)
 }
 
-test "a long run's totals match those of plain runs, with several blocks in a part" {
-  set_time_limit(120s)
-  var power_grid = samples.steady_grid()
-  power_grid.generators[0].failure_rate = 0.01
-  weeks = parts * block.weeks + 1
+test "a long run's totals match those of plain runs, over several jobs" {
+  power_grid = samples.daily_grid(1)
+  weeks = 2 * blocks_per_job * block.weeks + 1
   expect simulate(power_grid, weeks, 1) == plain_tallies(power_grid, weeks, 1)
 }
 
