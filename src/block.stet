@@ -9,18 +9,18 @@ import ./breakdowns { Fleet, Scratch }
 import ./grid { Grid, Hour, hours_per_week }
 import ./lanes { Row, Word }
 
-const batches = 8
-pub const weeks = batches * lanes.count
+const batches_per_block = 8
+pub const weeks = batches_per_block * lanes.count
 
+// A week's place in its block.
 type Position = u32 where it < weeks
 
-// `rows` has the generation that's available in each batch and hour.
-pub type Block<N: Word> { rows: List<Row<N>>, size: Size, scratch: Scratch }
+// `batches` has the generation that's available in each batch and hour.
+pub type Block<N: Word> { batches: List<List<Row<N>>>, scratch: Scratch }
 
 pub fn Block.new<N: Word>() -> Block<N> {
   Block {
-    rows: List.filled(batches * hours_per_week, lanes.row_of<N>(0)),
-    size: 0,
+    batches: List.filled(batches_per_block, List.filled(hours_per_week, lanes.row_of<N>(0))),
     scratch: Scratch(),
   }
 }
@@ -36,69 +36,68 @@ pub inline fn Block.each_batch<N: Word>(
   run: fn([Row<N>]),
 ) {
   count = min(end - number * weeks, weeks)
-  edit rows = @rows[..count.ceil_div(lanes.count) * hours_per_week]
-  for batch in 0..count.ceil_div(lanes.count) {
-    fleet.roll(number * batches + batch, edit @scratch, edit rows.chunk(batch, hours_per_week))
+  edit batches = @batches[..count.ceil_div(lanes.count)]
+  for at, edit available in batches {
+    fleet.roll(number * batches_per_block + at, edit @scratch, edit available)
   }
 
   // The last batch may have more lanes than weeks. Those get enough power never to be cut.
   for unused in count..count.round_up(lanes.count) {
-    for edit row in rows.chunk(unused / lanes.count, hours_per_week) {
+    for edit row in batches[unused / lanes.count] {
       row[unused % lanes.count] = N.of_int(lanes.largest<N>())
     }
   }
 
-  if count == weeks { sort(edit rows, power_grid) }
-  for available in rows.chunks(hours_per_week) { run(available) }
+  if power_grid.rules.size > 1 { sort(edit batches, power_grid) }
+  for available in batches { run(available) }
 }
 
-simd fn sort<N: Word>(edit rows: [Row<N>], power_grid: Grid) {
-  require rows.size == batches * hours_per_week
-
+simd fn sort<N: Word>(edit batches: [List<Row<N>>], power_grid: Grid) {
   simd512.enable()
   simd.enable_gathers()
-  order = order_by_shortage(rows, power_grid)
+  order = order_by_shortage(batches, power_grid)
   pump_mw = power_grid.pump_mw()
   var unsorted = [u32(0); weeks]
   for hour in 0..hours_per_week {
-    var least = lanes.row_of<N>(lanes.largest<N>())
-    for batch in 0..batches {
-      row = rows[batch * hours_per_week + hour]
-      for lane in 0..lanes.count { least[lane] = min(least[lane], row[lane]) }
-    }
-
     // An hour of plenty goes the same way in every week, so there's no need to move it.
-    if lanes.all_reach(least, power_grid.demand_at(hour) + pump_mw) { continue }
-    for batch in 0..batches {
-      row = rows[batch * hours_per_week + hour]
-      for lane in 0..lanes.count { unsorted[batch * lanes.count + lane] = row[lane].widen() }
+    plenty = power_grid.demand_at(hour) + pump_mw
+    if batches.all(available => lanes.all_reach(available[hour], plenty)) { continue }
+    for at, available in batches {
+      var wide = [u32(0); lanes.count]
+      for lane in 0..lanes.count { wide[lane] = available[hour][lane].widen() }
+      unsorted[at * lanes.count..(at + 1) * lanes.count].copy_from(wide)
     }
 
-    for batch, from in order {
+    for at, from in order {
       var wide = [u32(0); lanes.count], row: Row<N> = [0; lanes.count]
       for lane in 0..lanes.count { wide[lane] = unsorted[Int(from[lane])] }
       for lane in 0..lanes.count { row[lane] = N.narrow(wide[lane]) }
-      rows[batch * hours_per_week + hour] = row
+      batches[at][hour] = row
     }
   }
 }
 
-inline fn order_by_shortage<N: Word>(rows: [Row<N>], power_grid: Grid) -> List<Row<Position>> {
+// Returns the week that belongs in each batch and lane.
+inline fn order_by_shortage<N: Word>(
+  batches: [List<Row<N>>],
+  power_grid: Grid,
+) -> List<Row<Position>> {
   var shortages = List<u32>()
-  for available in rows.chunks(hours_per_week) {
+  for available in batches {
     var shortage = [u32(0); lanes.count]
     for hour, row in available {
-      if power_grid.peak.has(hour) { continue }
-      demand = lanes.row_of<N>(power_grid.demand_at(hour))
-      for lane in 0..lanes.count { shortage[lane] += demand[lane].above(row[lane]).widen() }
+      demand = power_grid.demand_at(hour)
+      if power_grid.peak.has(hour) or lanes.all_reach(row, demand) { continue }
+      demands = lanes.row_of<N>(demand)
+      for lane in 0..lanes.count { shortage[lane] += demands[lane].above(row[lane]).widen() }
     }
 
     shortages.extend(shortage)
   }
 
-  var positions: List<Position> = List.filled_by(weeks, at => u32(at))
+  var positions: List<Position> = List.filled_by(shortages.size, at => u32(at))
   positions.sort_by_int(at => shortages[Int(at)])
-  var order: List<Row<Position>> = List.filled(batches, [0; lanes.count])
+  var order: List<Row<Position>> = List.filled(batches.size, [0; lanes.count])
   for at, position in positions { order[at / lanes.count][at % lanes.count] = position }
   order
 }

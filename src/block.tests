@@ -10,7 +10,8 @@ fn busy_hours(power_grid: Grid, available: [Int]) -> List<Int> {
 }
 
 test "a block has each of its weeks once, from the least short outside the peak to the most" {
-  power_grid = samples.daily_grid(each(u64(1), 2, 3))
+  var power_grid = samples.daily_grid(each(u64(1), 2, 3))
+  power_grid.rules = samples.steady_grid().rules
   var block = Block.new<u32>(), found = List<List<Int>>(), shortages = List<Int>()
   block.each_batch(Fleet(power_grid.generators, 9), power_grid, 2, 5000, available => {
     for lane in 0..lanes.count {

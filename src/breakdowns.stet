@@ -9,6 +9,7 @@
 //
 // Most spells outlast their week. To keep the vectors full, those that don't are packed together,
 // and each round draws the next spell of only the machines and weeks that still have one.
+import hint
 import masks
 import random
 import cpu/filters
@@ -162,9 +163,9 @@ simd fn Fleet.add_changes(self, batch: Batch, edit scratch: Scratch) {
     for round in 0..hours_per_week {
       if counts.all(count => count == 0) { break }
       for at, bank in banks {
-        if counts[at] == 0 { continue }
-        scratch.draw(bank, round, week_keys, at, counts[at])
-        counts[at] = scratch.advance(bank, round, at, counts[at])
+        if counts[at] > 0 {
+          counts[at] = scratch.run_round(bank, round, week_keys, at, counts[at])
+        }
       }
     }
   }
@@ -186,6 +187,23 @@ inline fn Bank.list_first_spells(self, week_keys: WeekKeys, edit starts: Starts)
 
   pad(edit starts, count)
   count
+}
+
+// Moves one bank's list on by a spell, and returns how many starts are left in it.
+simd fn Scratch.run_round(
+  edit self,
+  bank: Bank,
+  round: Size,
+  week_keys: WeekKeys,
+  list: Size,
+  count: Size,
+) -> Size {
+  require round < hours_per_week, list < banks_at_once, count + width <= most_starts
+
+  hint.no_inline()
+  simd512.enable()
+  @draw(bank, round, week_keys, list, count)
+  @advance(bank, round, list, count)
 }
 
 // Works out each listed spell's draw, and where and how its start changes the power. As part of the
