@@ -24,6 +24,9 @@ const bank_size = 32
 // Banks take turns at each round, so that none has to wait for its own last round to finish.
 const banks_at_once = 8
 
+// The keys of this many rounds are worked out in advance. Most fleets seldom need more.
+const saved_rounds = 16
+
 // Spells are drawn this many at a time.
 const width = 16
 
@@ -40,6 +43,7 @@ type Cell = u32 where it < cell_count
 const most_starts = bank_size * lanes.count + width
 type Starts = [u32; most_starts]
 
+type SpellKeys = [u32; bank_size]
 type WeekKeys = [u32; lanes.count]
 type Gain = i32 where -grid.max_mw <= it <= grid.max_mw
 
@@ -55,7 +59,8 @@ type Bank {
   size: Int where 0 <= it <= bank_size,
   least_short_draw: [u32; bank_size],
   phases: [Phase; 2],
-  spell_keys: [[u32; bank_size]; hours_per_week],
+  saved_keys: [SpellKeys; saved_rounds],
+  later_keys: List<random.Rng>,
 }
 
 pub type Fleet { banks: List<Bank>, starting_mw: Mw }
@@ -68,6 +73,7 @@ pub type Scratch {
   draws: [u32; most_starts] = [0; most_starts],
   cells: [Cell; most_starts] = [0; most_starts],
   gains: [Gain; most_starts] = [0; most_starts],
+  streams: List<List<random.Rng>> = List.filled(banks_at_once, []),
 }
 
 pub fn Scratch.new() -> Scratch { Scratch {} }
@@ -82,11 +88,16 @@ pub fn Fleet.new(generators: Generators, seed: u64) -> Fleet {
 }
 
 fn Bank.new(generators: [Generator], first_index: Size, seed: u64) -> Bank {
+  var streams =
+    List.filled_by(generators.size, machine => random.stream(seed, first_index + machine))
+  var saved_keys = [[u32(0); bank_size]; saved_rounds]
+  for edit keys in saved_keys { keys = next_keys(edit streams) }
   var bank = Bank {
     size: generators.size,
     least_short_draw: [0; bank_size],
     phases: [Phase {}; 2],
-    spell_keys: [[0; bank_size]; hours_per_week],
+    saved_keys,
+    later_keys: streams,
   }
 
   for machine, generator in generators {
@@ -99,11 +110,15 @@ fn Bank.new(generators: [Generator], first_index: Size, seed: u64) -> Bank {
     }
 
     bank.least_short_draw[machine] = spell.least_short_draw(bank.phases[0].scale[machine])
-    var keys = random.stream(seed, first_index + machine)
-    for edit row in bank.spell_keys { row[machine] = begin_mix(u32.wrap(keys.next())) }
   }
 
   bank
+}
+
+fn next_keys(edit streams: [random.Rng]) -> SpellKeys {
+  var keys: SpellKeys = [0; bank_size]
+  for machine, edit stream in streams { keys[machine] = begin_mix(u32.wrap(stream.next())) }
+  keys
 }
 
 pub fn Fleet.available<N: Word>(self, batch: Batch) -> List<Row<N>> {
@@ -175,7 +190,7 @@ simd fn Fleet.add_changes(self, batch: Batch, edit scratch: Scratch) {
 inline fn Bank.list_first_spells(self, week_keys: WeekKeys, edit starts: Starts) -> Size {
   var count: Size = 0
   for machine in 0..@size {
-    key = @spell_keys[0][machine]
+    key = @saved_keys[0][machine]
     least = @least_short_draw[machine]
     for first in 0..lanes.count by width {
       var row = [u32(0); width]
@@ -202,7 +217,9 @@ simd fn Scratch.run_round(
 
   hint.no_inline()
   simd512.enable()
-  @draw(bank, round, week_keys, list, count)
+  if round == saved_rounds { @streams[list] = bank.later_keys }
+  keys = if round < saved_rounds { bank.saved_keys[round] } else { next_keys(edit @streams[list]) }
+  @draw(bank, round, keys, week_keys, list, count)
   @advance(bank, round, list, count)
 }
 
@@ -212,11 +229,11 @@ inline fn Scratch.draw(
   edit self,
   bank: Bank,
   round: Size,
+  keys: SpellKeys,
   week_keys: WeekKeys,
   list: Size,
   count: Size,
 ) {
-  keys = bank.spell_keys[round]
   gain = bank.phases[round % 2].gain
   for at in 0..count by width {
     row = row_at(@starts[list], at)
