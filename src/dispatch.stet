@@ -15,12 +15,19 @@ pub type Dam<N: Word> {
   to_water: Ratio<N>,
   to_power: Ratio<N>,
 }
+  // Pumping never stores more than it takes.
+  claim every lane in 0..lanes.count {
+    every amount: N {
+      @to_water.round_down(lane, amount) <= min(amount, @hourly_water[lane])
+        and @to_power.round_up(lane, amount) >= min(amount, @hourly_water[lane])
+    }
+  }
 
 // One reservoir under one rule. `drawn` is how far below full it is in each week of the batch, and
 // `off_peak` how far it may be drawn outside the peak.
 pub type Basin<N: Word> { capacity: Row<N>, off_peak: Row<N>, drawn: Row<N> }
   // It's never below empty. It can't be above full, since `drawn` is never negative.
-  tested claim every lane in 0..lanes.count {
+  claim every lane in 0..lanes.count {
     @drawn[lane] <= @capacity[lane] and @off_peak[lane] <= @capacity[lane]
   }
 
@@ -53,8 +60,8 @@ fn Dam.of<N: Word>(reservoir: Reservoir) -> Dam<N>? {
 }
 
 pub fn Basin.new<N: Word>(reservoir: Reservoir, rule: Rule) -> Basin<N> {
-  tested claim every capacity in result.capacity { capacity.widen() == reservoir.capacity_mwh }
-  tested claim every lane in 0..lanes.count { result.water(lane) == reservoir.stored_mwh }
+  claim every capacity in result.capacity { capacity.widen() == reservoir.capacity_mwh }
+  claim every lane in 0..lanes.count { result.water(lane) == reservoir.stored_mwh }
 
   capacity = Int(reservoir.capacity_mwh)
   Basin {
@@ -79,29 +86,29 @@ pub inline fn run_hour<N: Word>(
   require dams.size == basins.size
 
   // So the other claims hold by the arithmetic, and not because a guard would stop the program.
-  tested claim never panics
+  claim never panics
 
   // Supply plus cuts equals demand plus pumping.
-  tested claim every lane in 0..lanes.count {
+  claim every lane in 0..lanes.count {
     result.generated[lane].widen() + result.released[lane].widen() + result.cut[lane].widen()
       == demand[lane].widen() + result.pumped[lane].widen()
   }
 
   // No generator gives more than it has. No flow runs backward, since a word is never negative.
-  tested claim every lane in 0..lanes.count { result.generated[lane] <= available[lane] }
+  claim every lane in 0..lanes.count { result.generated[lane] <= available[lane] }
 
   // Nobody is cut while a generator is idle or a pump is running.
-  tested claim every lane in 0..lanes.count {
+  claim every lane in 0..lanes.count {
     if result.cut[lane] > 0 {
       result.generated[lane] == available[lane] and result.pumped[lane] == 0
     }
   }
 
   // What counts as full never changes.
-  tested claim every at, basin in basins { basin.capacity == (old basins)[at].capacity }
+  claim every at, basin in basins { basin.capacity == (old basins)[at].capacity }
 
   // Water is never made from nothing.
-  tested claim every lane in 0..lanes.count {
+  claim every lane in 0..lanes.count {
     stored(basins, lane) + result.released[lane].widen()
       <= stored(old basins, lane) + result.pumped[lane].widen()
   }
@@ -115,14 +122,44 @@ pub inline fn run_hour<N: Word>(
   if not lanes.is_zero(short) {
     // Each loop is compiled for its own kind of hour, and has no branch.
     if is_peak {
-      for at in 0..basins.size { basins[at].release(dams[at], edit short, true) }
+      for at in 0..basins.size {
+        invariant every lane in 0..lanes.count {
+          stored(basins, lane) + demand[lane].above(available[lane]).widen() - short[lane].widen()
+            == stored(old basins, lane)
+        }
+
+        invariant every lane in 0..lanes.count {
+          short[lane] <= demand[lane].above(available[lane])
+        }
+
+        basins[at].release(dams[at], edit short, true)
+      }
     } else {
-      for at in 0..basins.size { basins[at].release(dams[at], edit short, false) }
+      for at in 0..basins.size {
+        invariant every lane in 0..lanes.count {
+          stored(basins, lane) + demand[lane].above(available[lane]).widen() - short[lane].widen()
+            == stored(old basins, lane)
+        }
+
+        invariant every lane in 0..lanes.count {
+          short[lane] <= demand[lane].above(available[lane])
+        }
+
+        basins[at].release(dams[at], edit short, false)
+      }
     }
   }
 
+  spec drained = basins
   if not lanes.is_zero(spare) {
     for at in 0..basins.size {
+      invariant every lane in 0..lanes.count {
+        stored(basins, lane) + spare[lane].widen()
+          <= stored(drained, lane) + available[lane].above(demand[lane]).widen()
+      }
+
+      invariant every lane in 0..lanes.count { spare[lane] <= available[lane].above(demand[lane]) }
+
       if basins[at].can_refill(spare) { basins[at].refill(dams[at], edit spare) }
     }
   }
@@ -200,7 +237,7 @@ inline fn Dam.most_released<N: Word>(self, lane: Lane, short: N, usable: N) -> N
 
 // Covers what it can of each lane's shortage.
 inline fn Basin.release<N: Word>(edit self, dam: Dam<N>, edit short: Row<N>, is_peak: Bool) {
-  tested claim every lane in 0..lanes.count {
+  claim every lane in 0..lanes.count {
     short[lane] <= (old short)[lane]
       and (old self).water(lane) - @water(lane) == (old short)[lane].widen() - short[lane].widen()
   }
@@ -222,7 +259,7 @@ inline fn Basin.can_refill<N: Word>(self, spare: Row<N>) -> Bool {
 
 // Pumps with what it can of each lane's spare power.
 inline fn Basin.refill<N: Word>(edit self, dam: Dam<N>, edit spare: Row<N>) {
-  tested claim every lane in 0..lanes.count {
+  claim every lane in 0..lanes.count {
     0 <= @water(lane) - (old self).water(lane) <= (old spare)[lane].widen() - spare[lane].widen()
   }
 

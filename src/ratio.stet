@@ -13,6 +13,13 @@ pub type Rounding = down | up
 // Returns a ratio that's exact for amounts up to `most`, if there's one that fits in N.
 pub fn find<N: Word>(numerator: Int, denominator: Int, most: Int, rounding: Rounding) -> Ratio<N>? {
   require 1 <= numerator <= 100, 1 <= denominator <= 100, most >= 0
+  claim if result is some(found) {
+    every lane in 0..lanes.count {
+      found.most[lane].widen() == most and every amount: N {
+        found.is_exact(lane, amount, numerator, denominator, rounding)
+      }
+    }
+  }
 
   common = numerator.gcd(denominator)
   (top, bottom) = (numerator / common, denominator / common)
@@ -27,23 +34,102 @@ pub fn find<N: Word>(numerator: Int, denominator: Int, most: Int, rounding: Roun
 
     error = (first * second * bottom - top * one).abs()
     if error * most < one and second <= lanes.largest<N>() {
-      return Ratio {
+      found = Ratio<N> {
         most: lanes.row_of(most),
         first: lanes.row_of(first),
         second: lanes.row_of(second),
       }
+
+      prove numerator == top * common and denominator == bottom * common
+      prove every amount in 0..=most {
+        match rounding {
+          :down => amount * first * second / one == amount * numerator / denominator
+          :up => min(amount * first, amount * first * second / one + 1)
+            == (amount * numerator + denominator - 1) / denominator
+        }
+      } by {
+        same_fraction(amount, top, bottom, common)
+        if rounding is :down {
+          near_from_above(amount, most, first * second, one, top, bottom)
+        } else {
+          near_from_below(amount, most, first * second, one, top, bottom)
+        }
+      }
+
+      return found
     }
   }
 
   none
 }
 
+pub spec fn Ratio.is_exact<N: Word>(
+  self,
+  lane: Lane,
+  amount: N,
+  numerator: Int,
+  denominator: Int,
+  rounding: Rounding,
+) -> Bool {
+  product = min(amount, @most[lane]).widen() * numerator
+  denominator > 0 and match rounding {
+    :down => @round_down(lane, amount).widen() == product / denominator
+    :up => @round_up(lane, amount).widen() == (product + denominator - 1) / denominator
+  }
+}
+
+proof fn same_fraction(amount: Int, top: Int, bottom: Int, common: Int) {
+  require amount >= 0, top > 0, bottom > 0, common > 0
+  claim amount * top * common / (bottom * common) == amount * top / bottom
+  claim (amount * top * common + bottom * common - 1) / (bottom * common)
+    == (amount * top + bottom - 1) / bottom
+}
+
+proof fn near_from_above(amount: Int, most: Int, factor: Int, one: Int, top: Int, bottom: Int) {
+  require 0 <= amount <= most, top > 0, bottom > 0, one > 0
+  require factor * bottom >= top * one, (factor * bottom - top * one) * most < one
+  claim amount * factor / one == amount * top / bottom
+
+  whole = amount * top / bottom
+  prove 0 <= (factor * bottom - top * one) * amount < one
+  prove whole * bottom * one <= amount * top * one <= (whole * bottom + bottom - 1) * one
+  prove whole * one * bottom <= amount * factor * bottom < (whole + 1) * one * bottom
+  prove whole * one <= amount * factor < (whole + 1) * one
+}
+
+proof fn near_from_below(amount: Int, most: Int, factor: Int, one: Int, top: Int, bottom: Int) {
+  require 0 <= amount <= most, top > 0, bottom > 0, one > 0, factor >= 0
+  require factor * bottom < top * one, (top * one - factor * bottom) * most < one
+  claim amount == 0 or amount * factor / one + 1 == (amount * top + bottom - 1) / bottom
+
+  if amount > 0 {
+    whole = (amount * top + bottom - 1) / bottom - 1
+    prove 0 < (top * one - factor * bottom) * amount < one
+    prove whole * bottom + 1 <= amount * top <= (whole + 1) * bottom
+    prove (whole * bottom + 1) * one <= amount * top * one <= (whole + 1) * bottom * one
+    prove whole * one * bottom <= amount * factor * bottom < (whole + 1) * one * bottom
+    prove whole * one <= amount * factor < (whole + 1) * one
+  }
+}
+
+spec fn Ratio.scaled<N: Word>(self, lane: Lane, amount: N) -> Int {
+  min(amount, @most[lane]).widen() * @first[lane].widen()
+}
+
 // These two take at most `most` of the amount.
 pub inline fn Ratio.round_down<N: Word>(self, lane: Lane, amount: N) -> N {
+  claim result.widen()
+    == @scaled(lane, amount) * @second[lane].widen() / (1 << (N.bits + lanes.fraction_bits))
+
   min(amount, @most[lane]).times(@first[lane]).times_fraction(@second[lane])
 }
 
 pub inline fn Ratio.round_up<N: Word>(self, lane: Lane, amount: N) -> N {
+  claim result.widen() == min(
+    @scaled(lane, amount),
+    @scaled(lane, amount) * @second[lane].widen() / (1 << (N.bits + lanes.fraction_bits)) + 1,
+  )
+
   scaled = min(amount, @most[lane]).times(@first[lane])
   min(scaled, scaled.times_fraction(@second[lane]) + N.of_int(1))
 }
