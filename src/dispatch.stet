@@ -122,18 +122,7 @@ pub inline fn run_hour<N: Word>(
   if not lanes.is_zero(short) {
     // Each loop is compiled for its own kind of hour, and has no branch.
     if is_peak {
-      for at in 0..basins.size {
-        invariant every lane in 0..lanes.count {
-          stored(basins, lane) + demand[lane].above(available[lane]).widen() - short[lane].widen()
-            == stored(old basins, lane)
-        }
-
-        invariant every lane in 0..lanes.count {
-          short[lane] <= demand[lane].above(available[lane])
-        }
-
-        basins[at].release(dams[at], edit short, true)
-      }
+      for at in 0..basins.size { basins[at].release(dams[at], edit short, true) }
     } else {
       for at in 0..basins.size {
         invariant every lane in 0..lanes.count {

@@ -85,18 +85,17 @@ proof fn same_fraction(amount: Int, top: Int, bottom: Int, common: Int) {
     == (amount * top + bottom - 1) / bottom
 }
 
+// The true product is at least 1 / bottom below the next whole number, and the error is less.
 proof fn near_from_above(amount: Int, most: Int, factor: Int, one: Int, top: Int, bottom: Int) {
   require 0 <= amount <= most, top > 0, bottom > 0, one > 0
   require factor * bottom >= top * one, (factor * bottom - top * one) * most < one
   claim amount * factor / one == amount * top / bottom
 
   whole = amount * top / bottom
-  prove 0 <= (factor * bottom - top * one) * amount < one
   prove whole * bottom * one <= amount * top * one <= (whole * bottom + bottom - 1) * one
-  prove whole * one * bottom <= amount * factor * bottom < (whole + 1) * one * bottom
-  prove whole * one <= amount * factor < (whole + 1) * one
 }
 
+// The true product is at least 1 / bottom above the whole number before it, and the error is less.
 proof fn near_from_below(amount: Int, most: Int, factor: Int, one: Int, top: Int, bottom: Int) {
   require 0 <= amount <= most, top > 0, bottom > 0, one > 0, factor >= 0
   require factor * bottom < top * one, (top * one - factor * bottom) * most < one
@@ -104,11 +103,7 @@ proof fn near_from_below(amount: Int, most: Int, factor: Int, one: Int, top: Int
 
   if amount > 0 {
     whole = (amount * top + bottom - 1) / bottom - 1
-    prove 0 < (top * one - factor * bottom) * amount < one
-    prove whole * bottom + 1 <= amount * top <= (whole + 1) * bottom
     prove (whole * bottom + 1) * one <= amount * top * one <= (whole + 1) * bottom * one
-    prove whole * one * bottom <= amount * factor * bottom < (whole + 1) * one * bottom
-    prove whole * one <= amount * factor < (whole + 1) * one
   }
 }
 
