@@ -9,7 +9,6 @@
 //
 // Most spells outlast their week. To keep the vectors full, those that don't are packed together,
 // and each round draws the next spell of only the machines and weeks that still have one.
-import hint
 import masks
 import random
 import cpu/filters
@@ -205,7 +204,7 @@ inline fn Bank.list_first_spells(self, week_keys: WeekKeys, edit starts: Starts)
 }
 
 // Moves one bank's list on by a spell, and returns how many starts are left in it.
-simd fn Scratch.run_round(
+inline fn Scratch.run_round(
   edit self,
   bank: Bank,
   round: Size,
@@ -215,8 +214,6 @@ simd fn Scratch.run_round(
 ) -> Size {
   require round < hours_per_week, list < banks_at_once, count + width <= most_starts
 
-  hint.no_inline()
-  simd512.enable()
   if round == saved_rounds { @streams[list] = bank.later_keys }
   keys = if round < saved_rounds { bank.saved_keys[round] } else { next_keys(edit @streams[list]) }
   @draw(bank, round, keys, week_keys, list, count)
