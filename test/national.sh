@@ -5,5 +5,9 @@ set -eu
 
 here=$(dirname "$0")
 awk -f "$here/national.awk" > grid.json
-"$PROGRAM" grid.json --weeks 200001 > plan
-sed '/^Dark hours/,$d' plan | diff "$here/national.plan" -
+
+# Cores take blocks of weeks as they come free, which mustn't change the plan.
+for cores in 1 3 8; do
+  STET_CORES=$cores "$PROGRAM" grid.json --weeks 200001 > plan
+  sed '/^Dark hours/,$d' plan | diff "$here/national.plan" -
+done
