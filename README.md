@@ -48,8 +48,20 @@ every eligible area together can't cover a cut, its hour says how many MW are `N
     tmp/shortfall --weeks 1000000 --min-chance 20 --show-week 2 < examples/winter.json
 
 It exits with 1 for a mistake in the grid, 2 for a wrong option or a file that can't be read, and 3
-if the plan can't be written. A million weeks of the example take about 0.9 s on one core and 0.25 s
-on four, where a plain run takes 22 s.
+if the plan can't be written.
+
+## Speed
+A million weeks of the example take about 0.35 s on one core and 0.1 s on four, where a plain run
+takes 22 s. Two million weeks of a national grid, with 150 generators and 21 rules, take about 0.5 s
+on four cores, in 4.7 MB. Those times are with AVX-512. With only AVX2, that grid takes twice as
+long.
+
+    awk -f test/national.awk | tmp/shortfall --weeks 2000000
+
+Rules are run as one while their reservoirs hold the same water, so a grid whose reserves often hold
+water back takes longer. So does one that needs 32-bit lanes and not 16-bit ones, because a
+reservoir, an hour's demand or the generators' total is above 65,535. Some pumps of over 1,400 MW
+need them too.
 
 ## The grid
 It's JSON, as in [examples/winter.json](examples/winter.json). An unknown field is refused.
@@ -69,10 +81,10 @@ at most 10,000,000 MW, a pump 100,000 MW, and a reservoir 1,000,000,000 MWh. [NO
 the finer rules, and the open questions.
 
 ## What's proved
-For one hour in every lane, whatever generation is available and whatever the reservoirs hold:
+No reservoir goes below empty or above full. For one hour in every lane, in 16 bits or in 32,
+whatever generation is available and whatever the reservoirs hold:
 - Supply plus cuts equals demand plus pumping, in whole megawatts, and no number overflows.
-- No reservoir goes below empty or above full. Together they lose at least what they release, and
-  gain no more than is pumped.
+- Together the reservoirs lose at least what they release, and gain no more than is pumped.
 - No more is generated than is available, and nobody is cut while a generator is idle or a pump runs.
 
 Given the rules' totals, the chosen one has the least unserved demand. Given the expected cuts:
@@ -86,8 +98,12 @@ Given the rules' totals, the chosen one has the least unserved demand. Given the
 - The lanes match a plain run (src/plain.tests), hour for hour and in their totals, on generated
   grids, and in the built program's plan for a million weeks. That's also what checks that water is
   used when it's needed, and that reserves, ratings and pumping losses are kept to.
+- The forecast's shortcuts change no total. It takes a stretch of hours in which every pump can run
+  flat out as one step, runs rules together, and sorts the weeks. The hourly proofs don't cover
+  those.
 - Machines break and are mended independently, at their rates. The plain run rolls the same dice, so
   their odds are tested against the exact ones. A chance is resolved to about one in eight million.
+  The quick logarithm that times each breakdown is checked against the exact one for every draw.
 - Reading the grid, working out the odds and the expected cuts, breaking ties, and printing the plan.
 
 Outside the hourly balance, a sum or an index that isn't proved safe is checked as the program runs.
