@@ -15,42 +15,45 @@ pub const weeks = batches_per_block * lanes.count
 // A week's place in its block.
 type Position = u32 where it < weeks
 
-// `batches` has the generation that's available in each batch and hour.
-pub type Block<N: Word> { batches: List<List<Row<N>>>, scratch: Scratch }
+// `rows` has the generation that's available in each batch and hour. Only the first `size` weeks
+// count.
+pub type Block<N: Word> {
+  rows: List<List<Row<N>>>,
+  size: Int where 0 <= it <= weeks,
+  scratch: Scratch,
+}
 
 pub fn Block.new<N: Word>() -> Block<N> {
   Block {
-    batches: List.filled(batches_per_block, List.filled(hours_per_week, lanes.row_of<N>(0))),
+    size: 0,
+    rows: List.filled(batches_per_block, List.filled(hours_per_week, lanes.row_of<N>(0))),
     scratch: Scratch(),
   }
 }
 
-// Calls `run` with each batch of the block that has this number, leaving out any week from `end`
-// on.
-pub inline fn Block.each_batch<N: Word>(
-  edit self,
-  fleet: Fleet,
-  power_grid: Grid,
-  number: Size,
-  end: Size,
-  run: fn([Row<N>]),
-) {
-  count = min(end - number * weeks, weeks)
-  edit batches = @batches[..count.ceil_div(lanes.count)]
-  for at, edit available in batches {
+// Draws the breakdowns of the block that has this number, leaving out any week from `end` on.
+pub fn Block.draw<N: Word>(edit self, fleet: Fleet, number: Size, end: Size) {
+  @size = min(end - number * weeks, weeks)
+  for at, edit available in @rows[..@size.ceil_div(lanes.count)] {
     fleet.roll(number * batches_per_block + at, edit @scratch, edit available)
   }
+}
+
+// Makes the weeks that were drawn into whole batches of ones that are alike.
+pub fn Block.arrange<N: Word>(edit self, power_grid: Grid) {
+  edit batches = @rows[..@size.ceil_div(lanes.count)]
 
   // The last batch may have more lanes than weeks. Those get enough power never to be cut.
-  for unused in count..count.round_up(lanes.count) {
+  for unused in @size..@size.round_up(lanes.count) {
     for edit row in batches[unused / lanes.count] {
       row[unused % lanes.count] = N.of_int(lanes.largest<N>())
     }
   }
 
   if power_grid.rules.size > 1 { sort(edit batches, power_grid) }
-  for available in batches { run(available) }
 }
+
+pub fn Block.batches<N: Word>(self) -> [List<Row<N>>] { @rows[..@size.ceil_div(lanes.count)] }
 
 simd fn sort<N: Word>(edit batches: [List<Row<N>>], power_grid: Grid) {
   simd512.enable()

@@ -13,7 +13,9 @@ test "a block has each of its weeks once, from the least short outside the peak 
   var power_grid = samples.daily_grid(each(u64(1), 2, 3))
   power_grid.rules = samples.steady_grid().rules
   var block = Block.new<u32>(), found = List<List<Int>>(), shortages = List<Int>()
-  block.each_batch(Fleet(power_grid.generators, 9), power_grid, 2, 5000, available => {
+  block.draw(Fleet(power_grid.generators, 9), 2, 5000)
+  block.arrange(power_grid)
+  for available in block.batches() {
     for lane in 0..lanes.count {
       week = available.map(row => Int(row[lane]))
       var shortage = 0
@@ -24,7 +26,7 @@ test "a block has each of its weeks once, from the least short outside the peak 
       found.push(busy_hours(power_grid, week))
       shortages.push(shortage)
     }
-  })
+  }
 
   expected = List.filled_by(weeks, at => {
     busy_hours(power_grid, plain.available(power_grid.generators, 9, 2 * weeks + at))

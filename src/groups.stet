@@ -4,8 +4,9 @@
 // in order of their reserves, and neighbors whose reservoirs hold the same water in every lane form
 // a group, which is run only once. A group splits before an hour that its rules would run
 // differently, and groups join again when pumping has made them the same.
+import ./counting { Counter }
 import ./dispatch { Basin, Dam }
-import ./grid { Grid, Hour, Rule, hours_per_week }
+import ./grid { Grid, Hour }
 import ./lanes { Row, Word }
 
 // Groups are compared at least this often, and after every stretch of plenty.
@@ -21,9 +22,10 @@ pub type Groups<N: Word> {
   pump_mw: Int,
 }
 
-pub fn Groups.new<N: Word>(power_grid: Grid, dams: [Dam<N>], rules: [Rule]) -> Groups<N> {
-  require rules.size > 0, rules.map(rule => rule.reserve_percent).is_sorted()
+pub fn Groups.new<N: Word>(power_grid: Grid, dams: [Dam<N>]) -> Groups<N> {
+  require power_grid.rules.map(rule => rule.reserve_percent).is_sorted()
 
+  rules = power_grid.rules
   basins = rules.map(rule => power_grid.reservoirs.map(reservoir => Basin.new<N>(reservoir, rule)))
   Groups {
     dams: copy dams,
@@ -34,13 +36,12 @@ pub fn Groups.new<N: Word>(power_grid: Grid, dams: [Dam<N>], rules: [Rule]) -> G
   }
 }
 
-// Calls `record` with each hour's cut, if there's any, under the rules from one position up to
-// another. Call this from a simd fn.
+// Counts each hour's cut under every rule. Call this from a simd fn.
 pub inline fn Groups.run_weeks<N: Word>(
   edit self,
   power_grid: Grid,
   available: [Row<N>],
-  record: fn(Hour, Size, Size, Row<N>),
+  edit counter: Counter<N>,
 ) {
   dispatch.copy_water(@starting_basins, edit @basins[0])
   @ends[0] = @ends.size
@@ -60,20 +61,20 @@ pub inline fn Groups.run_weeks<N: Word>(
     is_peak = power_grid.peak.has(hour)
     may_split = not is_peak and not lanes.all_reach(generation, power_grid.demand_at(hour))
 
-    // Neighboring groups often have the same cut, which is then recorded once.
+    // Neighboring groups often have the same cut, which is then counted once.
     var first: Size = 0, cut_from: Size = 0, last_cut = lanes.row_of<N>(0)
     while first < @ends.size {
       if may_split { @split(first, generation, demand) }
       cut = dispatch.run_hour(@dams, edit @basins[first], generation, demand, is_peak).cut
       if not lanes.are_equal(cut, last_cut) {
-        if not lanes.is_zero(last_cut) { record(hour, cut_from, first, last_cut) }
+        counter.add_cut(power_grid, hour, cut_from, first, last_cut)
         (cut_from, last_cut) = (first, cut)
       }
 
       first = @ends[first]
     }
 
-    if not lanes.is_zero(last_cut) { record(hour, cut_from, first, last_cut) }
+    counter.add_cut(power_grid, hour, cut_from, first, last_cut)
   }
 }
 

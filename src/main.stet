@@ -3,7 +3,8 @@
 // Reads a grid from the named file, or from standard input if there's none, and writes its plan.
 import cli
 import io
-import ./forecast { Weeks }
+import ./counting { Weeks }
+import ./forecast
 import ./grid { Grid, Percent }
 import ./ledger
 import ./report

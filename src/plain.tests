@@ -1,7 +1,7 @@
 // The plain run: one week, one hour and one machine at a time, in ordinary Ints. It's what the
 // lanes are checked against, so it must call nothing of theirs.
 import random
-import ./forecast { Tally }
+import ./counting { Tally }
 import ./grid { Generator, Grid, Rule }
 import ./ledger { Entry }
 

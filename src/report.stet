@@ -1,6 +1,6 @@
 // Lays out the results as text.
 import unicode { Align }
-import ./forecast { Tally, Weeks }
+import ./counting { Tally, Weeks }
 import ./grid { Area, Grid, Hour, Levels, Mw, Percent, Reservoir, Rule }
 import ./ledger { Entry }
 import ./rotation { Rotation, Slot }
