@@ -1,7 +1,8 @@
 // Meets demand through a batch of weeks: first from generators, then from water, and last by cuts.
 import masks
-import ./grid { Grid, Hour, Reservoir, Rule }
+import ./grid { Grid, Hour, Percent, Reservoir, Rule }
 import ./lanes { Lane, Row, Word }
+import ./model { Step }
 import ./ratio { Ratio }
 
 // What happens in one hour. The supply is what's generated plus what's released from reservoirs.
@@ -10,11 +11,28 @@ pub data Flows<N> { generated: Row<N>, released: Row<N>, pumped: Row<N>, cut: Ro
 // One reservoir's machinery, which is the same under every rule. `to_water` takes up to the pump's
 // rating, and `to_power` up to the least room that an hour's pumping can't fill.
 pub type Dam<N: Word> {
+  reservoir: ProofOnly<Reservoir>,
   turbine: Row<N>,
   hourly_water: Row<N>,
   to_water: Ratio<N>,
   to_power: Ratio<N>,
 }
+  // The ratings are its reservoir's. A turbine can't give more in an hour than a full reservoir
+  // has.
+  claim every lane in 0..lanes.count {
+    @turbine[lane].widen() == min(@reservoir.turbine_mw, @reservoir.capacity_mwh)
+      and @to_water.most[lane].widen() == @reservoir.pump_mw
+      and @hourly_water[lane].widen() == model.water_from(@reservoir, @reservoir.pump_mw)
+  }
+  // Both ratios are exact for its reservoir's own efficiency.
+  claim every lane in 0..lanes.count {
+    every amount: N {
+      @to_water.round_down(lane, amount).widen()
+          == model.water_from(@reservoir, min(amount.widen(), @reservoir.pump_mw))
+        and @to_power.round_up(lane, amount).widen()
+          == model.power_for(@reservoir, min(amount.widen(), @hourly_water[lane].widen() + 1))
+    }
+  }
   // Pumping never stores more than it takes.
   claim every lane in 0..lanes.count {
     every amount: N {
@@ -33,6 +51,8 @@ pub type Basin<N: Word> { capacity: Row<N>, off_peak: Row<N>, drawn: Row<N> }
 
 // Returns none if any of the grid's numbers doesn't fit in N.
 pub fn dams_of<N: Word>(power_grid: Grid) -> List<Dam<N>>? {
+  claim if result is some(found) { reservoirs_of(found) == power_grid.reservoirs }
+
   if max(power_grid.generator_mw(), power_grid.highest_demand()) > lanes.largest<N>() {
     return none
   }
@@ -43,15 +63,22 @@ pub fn dams_of<N: Word>(power_grid: Grid) -> List<Dam<N>>? {
 }
 
 pub fn wide_dams_of(power_grid: Grid) -> List<Dam<u32>> {
+  claim reservoirs_of(result) == power_grid.reservoirs
+
   dams_of<u32>(power_grid) else panic("a grid's limits keep it within 32 bits")
 }
 
+pub spec fn reservoirs_of<N: Word>(dams: [Dam<N>]) -> [Reservoir] { dams.map(dam => dam.reservoir) }
+
 fn Dam.of<N: Word>(reservoir: Reservoir) -> Dam<N>? {
+  claim if result is some(dam) { dam.reservoir == reservoir }
+
   if reservoir.capacity_mwh > lanes.largest<N>() { return none }
   efficiency = Int(reservoir.efficiency_percent)
   hourly_water = reservoir.pump_mw * efficiency / 100
   to_water = try ratio.find<N>(efficiency, 100, reservoir.pump_mw, :down)
   Dam {
+    reservoir: proof_only(reservoir),
     hourly_water: lanes.row_of(hourly_water),
     turbine: lanes.row_of(min(reservoir.turbine_mw, reservoir.capacity_mwh)),
     to_water,
@@ -60,6 +87,7 @@ fn Dam.of<N: Word>(reservoir: Reservoir) -> Dam<N>? {
 }
 
 pub fn Basin.new<N: Word>(reservoir: Reservoir, rule: Rule) -> Basin<N> {
+  claim result.is_for(reservoir, rule.reserve_percent)
   claim every capacity in result.capacity { capacity.widen() == reservoir.capacity_mwh }
   claim every lane in 0..lanes.count { result.water(lane) == reservoir.stored_mwh }
 
@@ -68,6 +96,42 @@ pub fn Basin.new<N: Word>(reservoir: Reservoir, rule: Rule) -> Basin<N> {
     capacity: lanes.row_of(capacity),
     off_peak: lanes.row_of(capacity - (capacity * rule.reserve_percent).ceil_div(100)),
     drawn: lanes.row_of(capacity - reservoir.stored_mwh),
+  }
+}
+
+// It has this reservoir's capacity, and keeps this share of that for the peak.
+pub spec fn Basin.is_for<N: Word>(self, reservoir: Reservoir, percent: Int) -> Bool {
+  every lane in 0..lanes.count {
+    @capacity[lane].widen() == reservoir.capacity_mwh
+      and @off_peak[lane].widen() == reservoir.capacity_mwh - model.reserve(reservoir, percent)
+  }
+}
+
+pub spec fn are_for<N: Word>(basins: [Basin<N>], reservoirs: [Reservoir], percent: Int) -> Bool {
+  basins.size == reservoirs.size
+    and every at, basin in basins { basin.is_for(reservoirs[at], percent) }
+}
+
+pub spec fn water_in<N: Word>(basins: [Basin<N>], lane: Lane) -> [Int] {
+  basins.map(basin => basin.water(lane))
+}
+
+// One lane's hour, as the model has it.
+pub spec fn step_in<N: Word>(
+  dams: [Dam<N>],
+  basins: [Basin<N>],
+  available: Row<N>,
+  demand: Row<N>,
+  held_percent: Int,
+  lane: Lane,
+) -> Step {
+  require dams.size == basins.size
+
+  Step {
+    reservoirs: reservoirs_of(dams),
+    water: water_in(basins, lane),
+    held_percent,
+    surplus: available[lane].widen() - demand[lane].widen(),
   }
 }
 
@@ -82,8 +146,22 @@ pub inline fn run_hour<N: Word>(
   available: Row<N>,
   demand: Row<N>,
   is_peak: Bool,
+  percent: ProofOnly<Percent>,
 ) -> Flows<N> {
   require dams.size == basins.size
+  proved require are_for(basins, reservoirs_of(dams), percent)
+  spec held = if is_peak { 0 } else { percent }
+  spec steps =
+    range_list(0, lanes.count).map(lane => step_in(dams, old basins, available, demand, held, lane))
+
+  // Every lane does just what the model does, to each reservoir.
+  claim are_for(basins, reservoirs_of(dams), percent)
+  claim every lane in 0..lanes.count {
+    water_in(basins, lane) == steps[lane].water_left()
+      and result.cut[lane].widen() == steps[lane].cut()
+      and result.released[lane].widen() == steps[lane].released()
+      and result.pumped[lane].widen() == steps[lane].pumped()
+  }
 
   // So the other claims hold by the arithmetic, and not because a guard would stop the program.
   claim never panics
@@ -119,38 +197,17 @@ pub inline fn run_hour<N: Word>(
     spare[lane] = available[lane].above(demand[lane])
   }
 
+  // Each loop is compiled for its own kind of hour, and has no branch.
   if not lanes.is_zero(short) {
-    // Each loop is compiled for its own kind of hour, and has no branch.
     if is_peak {
-      for at in 0..basins.size { basins[at].release(dams[at], edit short, true) }
+      release_in_turn(dams, edit basins, edit short, true, percent, proof_only(steps))
     } else {
-      for at in 0..basins.size {
-        invariant every lane in 0..lanes.count {
-          stored(basins, lane) + demand[lane].above(available[lane]).widen() - short[lane].widen()
-            == stored(old basins, lane)
-        }
-
-        invariant every lane in 0..lanes.count {
-          short[lane] <= demand[lane].above(available[lane])
-        }
-
-        basins[at].release(dams[at], edit short, false)
-      }
+      release_in_turn(dams, edit basins, edit short, false, percent, proof_only(steps))
     }
   }
 
-  spec drained = basins
   if not lanes.is_zero(spare) {
-    for at in 0..basins.size {
-      invariant every lane in 0..lanes.count {
-        stored(basins, lane) + spare[lane].widen()
-          <= stored(drained, lane) + available[lane].above(demand[lane]).widen()
-      }
-
-      invariant every lane in 0..lanes.count { spare[lane] <= available[lane].above(demand[lane]) }
-
-      if basins[at].can_refill(spare) { basins[at].refill(dams[at], edit spare) }
-    }
+    refill_in_turn(dams, edit basins, edit spare, percent, proof_only(steps))
   }
 
   var generated: Row<N> = [0; lanes.count], released = generated, pumped = generated
@@ -161,6 +218,110 @@ pub inline fn run_hour<N: Word>(
   }
 
   Flows { generated, released, pumped, cut: short }
+}
+
+// These are the lanes' hours, for these dams.
+spec fn are_steps_of<N: Word>(steps: [Step], dams: [Dam<N>]) -> Bool {
+  steps.size == lanes.count and every step in steps { step.reservoirs == reservoirs_of(dams) }
+}
+
+inline fn release_in_turn<N: Word>(
+  dams: [Dam<N>],
+  edit basins: [Basin<N>],
+  edit short: Row<N>,
+  is_peak: Bool,
+  percent: ProofOnly<Percent>,
+  steps: ProofOnly<[Step]>,
+) {
+  require dams.size == basins.size
+  proved require are_for(basins, reservoirs_of(dams), percent), are_steps_of(steps, dams)
+  proved require every lane in 0..lanes.count {
+    steps[lane].water == water_in(basins, lane)
+      and short[lane].widen() == steps[lane].short_after(0)
+      and steps[lane].held_percent == if is_peak { 0 } else { percent }
+  }
+
+  claim are_for(basins, reservoirs_of(dams), percent)
+  claim every lane in 0..lanes.count { short[lane].widen() == steps[lane].cut() }
+  claim every lane in 0..lanes.count {
+    every at, basin in basins {
+      basin.water(lane) == steps[lane].water[at] - steps[lane].released_by(at)
+    }
+  }
+
+  claim every lane in 0..lanes.count {
+    stored(basins, lane) + steps[lane].released() == stored(old basins, lane)
+  }
+
+  for at in 0..basins.size {
+    invariant are_for(basins, reservoirs_of(dams), percent)
+    invariant every lane in 0..lanes.count { short[lane].widen() == steps[lane].short_after(at) }
+    invariant every lane in 0..lanes.count {
+      every other, basin in basins {
+        basin.water(lane)
+          == steps[lane].water[other] - if other < at { steps[lane].released_by(other) } else { 0 }
+      }
+    }
+
+    invariant every lane in 0..lanes.count {
+      stored(basins, lane) + steps[lane].short_after(0) - short[lane].widen()
+        == stored(old basins, lane)
+    }
+
+    basins[at].release(dams[at], edit short, is_peak, percent)
+  }
+}
+
+inline fn refill_in_turn<N: Word>(
+  dams: [Dam<N>],
+  edit basins: [Basin<N>],
+  edit spare: Row<N>,
+  percent: ProofOnly<Percent>,
+  steps: ProofOnly<[Step]>,
+) {
+  require dams.size == basins.size
+  proved require are_for(basins, reservoirs_of(dams), percent), are_steps_of(steps, dams)
+  proved require every lane in 0..lanes.count {
+    spare[lane].widen() == steps[lane].spare_after(0)
+      and (spare[lane] == 0 or steps[lane].water == water_in(basins, lane))
+  }
+
+  claim are_for(basins, reservoirs_of(dams), percent)
+  claim every lane in 0..lanes.count { spare[lane].widen() == steps[lane].spare_after(dams.size) }
+  claim every lane in 0..lanes.count {
+    every at, basin in basins {
+      basin.water(lane)
+        == (old basins)[at].water(lane)
+          + model.water_from(dams[at].reservoir, steps[lane].pumped_by(at))
+    }
+  }
+
+  claim every lane in 0..lanes.count {
+    stored(basins, lane) <= stored(old basins, lane) + steps[lane].pumped()
+  }
+
+  for at in 0..basins.size {
+    invariant are_for(basins, reservoirs_of(dams), percent)
+    invariant every lane in 0..lanes.count { spare[lane].widen() == steps[lane].spare_after(at) }
+    invariant every lane in 0..lanes.count {
+      every other, basin in basins {
+        basin.water(lane)
+          == (old basins)[other].water(lane)
+            + if other < at {
+              model.water_from(dams[other].reservoir, steps[lane].pumped_by(other))
+            } else {
+              0
+            }
+      }
+    }
+
+    invariant every lane in 0..lanes.count {
+      stored(basins, lane) + spare[lane].widen()
+        <= stored(old basins, lane) + steps[lane].spare_after(0)
+    }
+
+    basins[at].refill(dams[at], edit spare, percent)
+  }
 }
 
 spec fn stored<N: Word>(basins: [Basin<N>], lane: Lane) -> Int {
@@ -225,7 +386,24 @@ inline fn Dam.most_released<N: Word>(self, lane: Lane, short: N, usable: N) -> N
 }
 
 // Covers what it can of each lane's shortage.
-inline fn Basin.release<N: Word>(edit self, dam: Dam<N>, edit short: Row<N>, is_peak: Bool) {
+inline fn Basin.release<N: Word>(
+  edit self,
+  dam: Dam<N>,
+  edit short: Row<N>,
+  is_peak: Bool,
+  percent: ProofOnly<Percent>,
+) {
+  proved require @is_for(dam.reservoir, percent)
+  claim @is_for(dam.reservoir, percent)
+  claim every lane in 0..lanes.count {
+    (old self).water(lane) - @water(lane) == model.power_released(
+      dam.reservoir,
+      (old self).water(lane),
+      if is_peak { 0 } else { percent },
+      (old short)[lane].widen(),
+    )
+  }
+
   claim every lane in 0..lanes.count {
     short[lane] <= (old short)[lane]
       and (old self).water(lane) - @water(lane) == (old short)[lane].widen() - short[lane].widen()
@@ -247,11 +425,31 @@ inline fn Basin.can_refill<N: Word>(self, spare: Row<N>) -> Bool {
 }
 
 // Pumps with what it can of each lane's spare power.
-inline fn Basin.refill<N: Word>(edit self, dam: Dam<N>, edit spare: Row<N>) {
+inline fn Basin.refill<N: Word>(
+  edit self,
+  dam: Dam<N>,
+  edit spare: Row<N>,
+  percent: ProofOnly<Percent>,
+) {
+  proved require @is_for(dam.reservoir, percent)
+  claim @is_for(dam.reservoir, percent)
+  claim every lane in 0..lanes.count {
+    pumped = model.power_pumped(dam.reservoir, (old self).water(lane), (old spare)[lane].widen())
+    spare[lane].widen() == (old spare)[lane].widen() - pumped
+      and @water(lane) == (old self).water(lane) + model.water_from(dam.reservoir, pumped)
+  }
+
   claim every lane in 0..lanes.count {
     0 <= @water(lane) - (old self).water(lane) <= (old spare)[lane].widen() - spare[lane].widen()
   }
 
+  prove every lane in 0..lanes.count {
+    shortcut_is_exact(dam.reservoir, @drawn[lane].widen(), spare[lane].widen())
+  } by {
+    refill_is_exact(dam.reservoir, @drawn[lane].widen(), spare[lane].widen())
+  }
+
+  if not @can_refill(spare) { return }
   var drawn = @drawn
   for lane in 0..lanes.count {
     offered = min(spare[lane], dam.to_water.most[lane])
@@ -260,4 +458,21 @@ inline fn Basin.refill<N: Word>(edit self, dam: Dam<N>, edit spare: Row<N>) {
   }
 
   @drawn = drawn
+}
+
+// `refill` looks at no more room than an hour can't fill, and stores all that's offered, up to
+// full.
+spec fn shortcut_is_exact(reservoir: Reservoir, room: Int, spare: Int) -> Bool {
+  offered = min(spare, reservoir.pump_mw)
+  seen = min(room, model.water_from(reservoir, reservoir.pump_mw) + 1)
+  pumped = model.power_pumped(reservoir, reservoir.capacity_mwh - room, spare)
+  pumped == min(offered, model.power_for(reservoir, seen))
+    and model.water_from(reservoir, pumped) == min(room, model.water_from(reservoir, offered))
+    and 0 <= model.water_from(reservoir, pumped) <= pumped
+    and (room > 0 or pumped == 0)
+}
+
+proof fn refill_is_exact(reservoir: Reservoir, room: Int, spare: Int) {
+  require room >= 0, spare >= 0
+  claim shortcut_is_exact(reservoir, room, spare)
 }

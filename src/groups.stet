@@ -65,7 +65,14 @@ pub inline fn Groups.run_weeks<N: Word>(
     var first: Size = 0, cut_from: Size = 0, last_cut = lanes.row_of<N>(0)
     while first < @ends.size {
       if may_split { @split(first, generation, demand) }
-      cut = dispatch.run_hour(@dams, edit @basins[first], generation, demand, is_peak).cut
+      cut = dispatch.run_hour(
+        @dams,
+        edit @basins[first],
+        generation,
+        demand,
+        is_peak,
+        proof_only(power_grid.rules[first].reserve_percent),
+      ).cut
       if not lanes.are_equal(cut, last_cut) {
         counter.add_cut(power_grid, hour, cut_from, first, last_cut)
         (cut_from, last_cut) = (first, cut)

@@ -36,7 +36,14 @@ simd fn follow_in<N: Word>(
   for hour, generation in available {
     demand = power_grid.demand_at(hour)
     is_peak = power_grid.peak.has(hour)
-    flows = dispatch.run_hour(dams, edit basins, generation, lanes.row_of<N>(demand), is_peak)
+    flows = dispatch.run_hour(
+      dams,
+      edit basins,
+      generation,
+      lanes.row_of<N>(demand),
+      is_peak,
+      proof_only(rule.reserve_percent),
+    )
     entries.push(Entry {
       available: generation[lane].widen(),
       generated: flows.generated[lane].widen(),
