@@ -121,6 +121,8 @@ fn next_keys(edit streams: [random.Rng]) -> SpellKeys {
 }
 
 pub fn Fleet.available<N: Word>(self, batch: Batch) -> List<Row<N>> {
+  claim result.size == hours_per_week
+
   var scratch = Scratch(), available = List.filled(hours_per_week, lanes.row_of<N>(0))
   @roll(batch, edit scratch, edit available)
   available

@@ -62,6 +62,19 @@ pub type Row<N> = [N; count]
 
 pub inline fn row_of<N: Word>(amount: Int) -> Row<N> { [N.of_int(amount); count] }
 
+pub spec fn amounts<N: Word>(row: Row<N>) -> [Int] {
+  claim result.size == count and every lane in 0..count { result[lane] == row[lane].widen() }
+
+  range_list(0, count).map(lane => Int(row[lane].widen()))
+}
+
+// Given a row for each hour, this is one lane's week.
+pub spec fn week_in<N: Word>(rows: [Row<N>], lane: Lane) -> [Int] {
+  claim result.size == rows.size and every hour, row in rows { result[hour] == row[lane].widen() }
+
+  rows.map(row => Int(row[lane].widen()))
+}
+
 pub inline fn is_zero<N: Word>(row: Row<N>) -> Bool {
   masks.bitmask_x32(lane => row[lane] != 0) == 0
 }

@@ -1,3 +1,5 @@
+import sim
+import ./forecast
 import ./plain
 import ./samples
 
@@ -14,6 +16,18 @@ test "a week in a 16-bit lane matches a plain run, hour for hour" (seed: u64, we
     rule = power_grid.rules[0]
     expect follow_in(dams, power_grid, rule, seed, week)
       == plain.run_week(power_grid, rule, seed, week)
+  }
+}
+
+// The weeks are at the ends of batches and blocks, where a forecast's lanes are unused or sorted.
+test "the listed week is just what that week adds to a forecast, under every rule" (seed: u64) {
+  power_grid = samples.daily_grid(seed)
+  week = sim.one_of([1, 31, 32, 255, 256, 300])
+  before = forecast.simulate(power_grid, week, seed)
+  for at, tally in forecast.simulate(power_grid, week + 1, seed) {
+    added =
+      List.filled_by(hours_per_week, hour => tally.cut_by_hour[hour] - before[at].cut_by_hour[hour])
+    expect follow(power_grid, power_grid.rules[at], seed, week).map(entry => entry.cut) == added
   }
 }
 
