@@ -4,6 +4,7 @@ import ./grid { Grid, Hour, Percent, Reservoir, Rule }
 import ./lanes { Lane, Row, Word }
 import ./model { Step }
 import ./ratio { Ratio }
+import ./shortcuts
 
 // What happens in one hour. The supply is what's generated plus what's released from reservoirs.
 pub data Flows<N> { generated: Row<N>, released: Row<N>, pumped: Row<N>, cut: Row<N> }
@@ -336,12 +337,29 @@ pub inline fn release_alike<N: Word>(
   stricter: [Basin<N>],
   available: Row<N>,
   demand: Row<N>,
+  percent: ProofOnly<Percent>,
+  stricter_percent: ProofOnly<Percent>,
 ) -> Bool {
   require dams.size == basins.size, dams.size == stricter.size
+  proved require are_for(basins, reservoirs_of(dams), percent)
+  proved require are_for(stricter, reservoirs_of(dams), stricter_percent)
+  spec steps =
+    range_list(0, lanes.count).map(lane => step_in(dams, basins, available, demand, percent, lane))
+  claim result == every step in steps { shortcuts.is_unmoved_by(step, stricter_percent) }
 
   var short: Row<N> = [0; lanes.count], held_back: Row<N> = [0; lanes.count]
   for lane in 0..lanes.count { short[lane] = demand[lane].above(available[lane]) }
   for at, basin in basins {
+    invariant every lane in 0..lanes.count { short[lane].widen() == steps[lane].short_after(at) }
+    invariant every lane in 0..lanes.count {
+      (held_back[lane] == 0) == every earlier in 0..at {
+        steps[lane].released_by(earlier) <= max(
+          steps[lane].water[earlier] - model.reserve(dams[earlier].reservoir, stricter_percent),
+          0,
+        )
+      }
+    }
+
     for lane in 0..lanes.count {
       drawn = basin.drawn[lane]
       released = dams[at].most_released(lane, short[lane], basin.off_peak[lane].above(drawn))
@@ -356,6 +374,7 @@ pub inline fn release_alike<N: Word>(
 
 pub inline fn have_same_water<N: Word>(basins: [Basin<N>], others: [Basin<N>]) -> Bool {
   require basins.size == others.size
+  claim result == every at, basin in basins { basin.drawn == others[at].drawn }
 
   var differences: u32 = 0
   for at, basin in basins {
@@ -367,14 +386,25 @@ pub inline fn have_same_water<N: Word>(basins: [Basin<N>], others: [Basin<N>]) -
 
 pub inline fn copy_water<N: Word>(from: [Basin<N>], edit to: [Basin<N>]) {
   require from.size == to.size, every at, basin in to { basin.capacity == from[at].capacity }
+  claim every at, basin in to { basin == Basin { ..(old to)[at], drawn: from[at].drawn } }
 
   for at, edit basin in to { basin.drawn = from[at].drawn }
 }
 
 // Gives the water that this many hours would, if there were power enough for the pump's rating.
 pub inline fn Basin.pump_flat_out<N: Word>(edit self, dam: Dam<N>, hours: Hour) {
+  proved require every capacity in @capacity { capacity.widen() == dam.reservoir.capacity_mwh }
+  claim @capacity == old @capacity and @off_peak == old @off_peak
+  claim every lane in 0..lanes.count {
+    @water(lane) == shortcuts.topped_up(dam.reservoir, (old self).water(lane), hours)
+  }
+
   var drawn = @drawn
-  for _ in 0..hours {
+  for hour in 0..hours {
+    invariant every lane in 0..lanes.count {
+      drawn[lane].widen() == max(@drawn[lane].widen() - hour * dam.hourly_water[lane].widen(), 0)
+    }
+
     for lane in 0..lanes.count { drawn[lane] = drawn[lane].above(dam.hourly_water[lane]) }
   }
 

@@ -64,7 +64,7 @@ pub inline fn Groups.run_weeks<N: Word>(
     // Neighboring groups often have the same cut, which is then counted once.
     var first: Size = 0, cut_from: Size = 0, last_cut = lanes.row_of<N>(0)
     while first < @ends.size {
-      if may_split { @split(first, generation, demand) }
+      if may_split { @split(power_grid, first, generation, demand) }
       cut = dispatch.run_hour(
         @dams,
         edit @basins[first],
@@ -96,10 +96,27 @@ inline fn Groups.pump_flat_out<N: Word>(edit self, hours: Hour) {
 // Takes rules off the end of a group until the rest would all run this off-peak hour alike. A
 // larger reserve never releases more, so if the first and the last agree, then so do those between
 // them.
-inline fn Groups.split<N: Word>(edit self, first: Size, available: Row<N>, demand: Row<N>) {
+inline fn Groups.split<N: Word>(
+  edit self,
+  power_grid: Grid,
+  first: Size,
+  available: Row<N>,
+  demand: Row<N>,
+) {
   while @ends[first] > first + 1 {
     last = @ends[first] - 1
-    if dispatch.release_alike(@dams, @basins[first], @basins[last], available, demand) { return }
+    if dispatch.release_alike(
+      @dams,
+      @basins[first],
+      @basins[last],
+      available,
+      demand,
+      proof_only(power_grid.rules[first].reserve_percent),
+      proof_only(power_grid.rules[last].reserve_percent),
+    ) {
+      return
+    }
+
     @basins.edit_two(first, last, (from, to) => dispatch.copy_water(from, edit to))
     @ends[last] = last + 1
     @ends[first] = last
