@@ -1,6 +1,7 @@
 // Adds up the cuts of many weeks, under every rule at once.
 import ./grid { Grid, Hour, Levels, Mw, Percent, hours_per_week }
 import ./lanes { Row, Word }
+import ./model { Measure }
 
 pub type Weeks = Int where 1 <= it <= lanes.max_weeks
 
@@ -21,10 +22,29 @@ pub data Tally {
 pub type Counter<N: Word> {
   levels: List<Row<N>>,
   pub readonly steps: List<Tally>,
-  deepest: List<Row<N>>,
+  pub readonly deepest: List<Row<N>>,
+}
+
+pub spec fn Tally.get(self, measure: Measure) -> Int {
+  match measure {
+    :unserved => @unserved_mwh
+    :unserved_in_peak => @unserved_in_peak_mwh
+    :cut_in(hour) => item(@cut_by_hour, hour)
+    :weeks_cut_in(hour) => item(@weeks_cut_by_hour, hour)
+    :hours_above(level) => item(@hours_above, level)
+    :weeks_above(level) => item(@weeks_above, level)
+  }
+}
+
+spec fn item(totals: [Int], at: Int) -> Int { totals.get(at) else 0 }
+
+pub spec fn Tally.is_for(self, levels: [Mw]) -> Bool {
+  @hours_above.size == levels.size + 1 and @weeks_above.size == levels.size + 1
 }
 
 pub fn Tally.new(levels: Levels) -> Tally {
+  claim result.is_for(levels) and every measure: Measure { result.get(measure) == 0 }
+
   Tally {
     unserved_mwh: 0,
     unserved_in_peak_mwh: 0,
@@ -36,6 +56,10 @@ pub fn Tally.new(levels: Levels) -> Tally {
 }
 
 pub fn Tally.add(edit self, other: Tally) {
+  claim every measure: Measure {
+    @get(measure) == (old self).get(measure) + other.get(measure)
+  }
+
   @unserved_mwh += other.unserved_mwh
   @unserved_in_peak_mwh += other.unserved_in_peak_mwh
   add_each(edit @cut_by_hour, other.cut_by_hour)
@@ -46,6 +70,7 @@ pub fn Tally.add(edit self, other: Tally) {
 
 fn add_each(edit totals: [Int], more: [Int]) {
   require totals.size == more.size
+  claim every at, total in totals { total == (old totals)[at] + more[at] }
 
   for at, amount in more { totals[at] += amount }
 }
@@ -53,13 +78,66 @@ fn add_each(edit totals: [Int], more: [Int]) {
 // Returns each hour's mean cut, rounded up to a whole MW, or 0 if a cut then is less likely than
 // `min_chance`. Nearly every hour has some remote risk, which would use up an area's whole turn.
 pub fn Tally.expected_cuts(self, weeks: Weeks, min_chance: Percent) -> List<Mw> {
+  claim result.size == hours_per_week
+  claim every hour, cut in result {
+    if 100 * @weeks_cut_by_hour[hour] >= min_chance * weeks {
+      (cut - 1) * weeks < @cut_by_hour[hour] <= cut * weeks
+    } else {
+      cut == 0
+    }
+  }
+
   List.filled_by(hours_per_week, hour => {
     is_likely = 100 * @weeks_cut_by_hour[hour] >= min_chance * weeks
     if is_likely { i32(@cut_by_hour[hour].ceil_div(weeks)) } else { 0 }
   })
 }
 
+pub spec fn Counter.is_for<N: Word>(self, power_grid: Grid) -> Bool {
+  are_limits_of(@levels, power_grid)
+    and @deepest.size == power_grid.rules.size
+    and @steps.size == power_grid.rules.size + 1
+    and every step in @steps { step.is_for(power_grid.levels_mw) }
+}
+
+// No cut is above the largest number in a lane, so that stands for any limit that doesn't fit.
+spec fn are_limits_of<N: Word>(levels: [Row<N>], power_grid: Grid) -> Bool {
+  levels.size == power_grid.levels_mw.size and every at, row in levels {
+    every limit in row {
+      limit.widen() == min(power_grid.levels_mw[at], (1 << N.bits) - 1)
+    }
+  }
+}
+
+// What has been counted for the rule at this position.
+pub spec fn Counter.total<N: Word>(self, rule: Int, measure: Measure) -> Int {
+  require 0 <= rule < @steps.size
+
+  @steps[..rule + 1].sum(step => step.get(measure))
+}
+
+pub spec fn Counter.is_between_batches<N: Word>(self) -> Bool {
+  every row in @deepest {
+    every cut in row { cut == 0 }
+  }
+}
+
+// What one hour of a batch adds to a total.
+pub spec fn from_hours(power_grid: Grid, measure: Measure, hour: Int, cuts: [Int]) -> Int {
+  cuts.sum(cut => model.from_hour(power_grid, measure, hour, cut))
+}
+
+// What a batch's deepest cuts add to a total.
+pub spec fn from_weeks(power_grid: Grid, measure: Measure, deepest: [Int]) -> Int {
+  deepest.sum(cut => model.from_deepest(power_grid, measure, cut))
+}
+
 pub fn Counter.new<N: Word>(power_grid: Grid) -> Counter<N> {
+  claim result.is_for(power_grid) and result.is_between_batches()
+  claim every rule in 0..power_grid.rules.size {
+    every measure: Measure { result.total(rule, measure) == 0 }
+  }
+
   Counter {
     levels: power_grid.levels_mw.map(level => lanes.row_of<N>(min(Int(level), lanes.largest<N>()))),
     steps: List.filled(power_grid.rules.size + 1, Tally(power_grid.levels_mw)),
@@ -76,6 +154,27 @@ pub inline fn Counter.add_cut<N: Word>(
   end: Size,
   cut: Row<N>,
 ) {
+  proved require @is_for(power_grid), first <= end <= power_grid.rules.size
+  claim @is_for(power_grid)
+  claim every rule in 0..power_grid.rules.size {
+    every measure: Measure {
+      added = if first <= rule < end {
+        from_hours(power_grid, measure, hour, lanes.amounts(cut))
+      } else {
+        0
+      }
+
+      @total(rule, measure) == (old self).total(rule, measure) + added
+    }
+  }
+
+  claim every rule, row in @deepest {
+    every lane, deepest in row {
+      before = (old @deepest)[rule][lane]
+      deepest == if first <= rule < end { max(before, cut[lane]) } else { before }
+    }
+  }
+
   if lanes.is_zero(cut) { return }
   levels = @levels
   @steps.edit_two(
@@ -83,21 +182,112 @@ pub inline fn Counter.add_cut<N: Word>(
     end,
     (rise, fall) => add_hour(edit rise, edit fall, power_grid, levels, hour, cut),
   )
+  prove every rule in 0..power_grid.rules.size {
+    every measure: Measure {
+      added = if first <= rule < end {
+        from_hours(power_grid, measure, hour, lanes.amounts(cut))
+      } else {
+        0
+      }
+
+      @total(rule, measure) == (old self).total(rule, measure) + added
+    }
+  } by {
+    steps_move_a_run(old @steps, @steps, first, end, rule, measure)
+  }
+
   for edit row in @deepest[first..end] {
     for lane in 0..lanes.count { row[lane] = max(row[lane], cut[lane]) }
   }
 }
 
 // Counts each week at the level of its worst cut. Call this from a simd fn.
-pub inline fn Counter.end_batch<N: Word>(edit self) {
-  levels = @levels
-  for at, edit row in @deepest {
-    @steps.edit_two(at, at + 1, (rise, fall) => {
-      count_levels(edit rise.weeks_above, edit fall.weeks_above, levels, row)
-    })
-
-    row = lanes.row_of<N>(0)
+pub inline fn Counter.end_batch<N: Word>(edit self, power_grid: ProofOnly<Grid>) {
+  proved require @is_for(power_grid)
+  claim @is_for(power_grid) and @is_between_batches()
+  claim every rule, row in old @deepest {
+    every measure: Measure {
+      @total(rule, measure)
+        == (old self).total(rule, measure) + from_weeks(power_grid, measure, lanes.amounts(row))
+    }
   }
+
+  levels = @levels
+  for at in 0..@deepest.size {
+    invariant @is_for(power_grid)
+    invariant every rule, row in @deepest {
+      if rule < at {
+        every cut in row { cut == 0 }
+      } else {
+        row == (old @deepest)[rule]
+      }
+    }
+
+    invariant every rule, row in old @deepest {
+      every measure: Measure {
+        added = if rule < at { from_weeks(power_grid, measure, lanes.amounts(row)) } else { 0 }
+        @total(rule, measure) == (old self).total(rule, measure) + added
+      }
+    }
+
+    spec before = self
+    deepest = replace(edit @deepest[at], lanes.row_of<N>(0))
+    @steps.edit_two(
+      at,
+      at + 1,
+      (rise, fall) => add_weeks(edit rise, edit fall, power_grid, levels, deepest),
+    )
+    prove every rule in 0..@deepest.size {
+      every measure: Measure {
+        added = if rule == at { from_weeks(power_grid, measure, lanes.amounts(deepest)) } else { 0 }
+        @total(rule, measure) == before.total(rule, measure) + added
+      }
+    } by {
+      steps_move_a_run(before.steps, @steps, at, at + 1, rule, measure)
+    }
+  }
+}
+
+// Raising one step and lowering a later one as much moves the totals of just the rules between
+// them.
+proof fn steps_move_a_run(
+  before: [Tally],
+  after: [Tally],
+  first: Int,
+  end: Int,
+  rule: Int,
+  measure: Measure,
+) {
+  require after.size == before.size, 0 <= first < end < before.size, 0 <= rule < before.size
+  require after == before.with_item_at(first, after[first]).with_item_at(end, after[end])
+
+  spec amount = after[first].get(measure) - before[first].get(measure)
+
+  require after[end].get(measure) == before[end].get(measure) - amount
+
+  claim after[..rule + 1].sum(step => step.get(measure))
+    == before[..rule + 1].sum(step => step.get(measure))
+      + if first <= rule < end { amount } else { 0 }
+}
+
+inline fn add_weeks<N: Word>(
+  edit rise: Tally,
+  edit fall: Tally,
+  power_grid: ProofOnly<Grid>,
+  levels: [Row<N>],
+  deepest: Row<N>,
+) {
+  proved require are_limits_of(levels, power_grid),
+    rise.is_for(power_grid.levels_mw),
+    fall.is_for(power_grid.levels_mw)
+  claim rise.is_for(power_grid.levels_mw) and fall.is_for(power_grid.levels_mw)
+  claim every measure: Measure {
+    amount = from_weeks(power_grid, measure, lanes.amounts(deepest))
+    rise.get(measure) == (old rise).get(measure) + amount
+      and fall.get(measure) == (old fall).get(measure) - amount
+  }
+
+  count_levels(edit rise.weeks_above, edit fall.weeks_above, power_grid, levels, deepest)
 }
 
 inline fn add_hour<N: Word>(
@@ -108,6 +298,16 @@ inline fn add_hour<N: Word>(
   hour: Hour,
   cut: Row<N>,
 ) {
+  proved require are_limits_of(levels, power_grid),
+    rise.is_for(power_grid.levels_mw),
+    fall.is_for(power_grid.levels_mw)
+  claim rise.is_for(power_grid.levels_mw) and fall.is_for(power_grid.levels_mw)
+  claim every measure: Measure {
+    amount = from_hours(power_grid, measure, hour, lanes.amounts(cut))
+    rise.get(measure) == (old rise).get(measure) + amount
+      and fall.get(measure) == (old fall).get(measure) - amount
+  }
+
   total = lanes.sum(cut)
   count(edit rise.unserved_mwh, edit fall.unserved_mwh, total)
   if power_grid.peak.has(hour) {
@@ -120,13 +320,39 @@ inline fn add_hour<N: Word>(
     edit fall.weeks_cut_by_hour[hour],
     lanes.count_nonzero(cut),
   )
-  count_levels(edit rise.hours_above, edit fall.hours_above, levels, cut)
+  count_levels(edit rise.hours_above, edit fall.hours_above, proof_only(power_grid), levels, cut)
 }
 
-inline fn count_levels<N: Word>(edit rise: [Int], edit fall: [Int], levels: [Row<N>], cut: Row<N>) {
+inline fn count_levels<N: Word>(
+  edit rise: [Int],
+  edit fall: [Int],
+  power_grid: ProofOnly<Grid>,
+  levels: [Row<N>],
+  cut: Row<N>,
+) {
+  proved require are_limits_of(levels, power_grid),
+    rise.size == levels.size + 1,
+    fall.size == rise.size
+  claim every level: Int {
+    amount = lanes.amounts(cut).count(mw => model.is_above(power_grid, level, mw))
+    item(rise, level) == item(old rise, level) + amount
+      and item(fall, level) == item(old fall, level) - amount
+  }
+
   count(edit rise[0], edit fall[0], lanes.count_nonzero(cut))
   for at, deepest_of_level in levels {
+    invariant every level in 0..rise.size {
+      amount = if level <= at {
+        lanes.amounts(cut).count(mw => model.is_above(power_grid, level, mw))
+      } else {
+        0
+      }
+
+      rise[level] == (old rise)[level] + amount and fall[level] == (old fall)[level] - amount
+    }
+
     deeper = lanes.count_above(cut, deepest_of_level)
+    prove deeper == lanes.amounts(cut).count(mw => model.is_above(power_grid, at + 1, mw))
     if deeper == 0 { return }
     count(edit rise[at + 1], edit fall[at + 1], deeper)
   }

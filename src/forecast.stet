@@ -111,5 +111,5 @@ simd fn add_batch<N: Word>(
 ) {
   simd512.enable()
   groups.run_weeks(power_grid, available, edit counter)
-  counter.end_batch()
+  counter.end_batch(proof_only(power_grid))
 }

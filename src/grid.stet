@@ -111,6 +111,10 @@ fn has_distinct_names(names: [Text]) -> Bool {
 }
 
 fn rises_from_zero(levels: [Mw]) -> Bool {
+  claim result == every later in 0..levels.size {
+    levels[later] > 0 and every earlier in 0..later { levels[earlier] < levels[later] }
+  }
+
   var below: Mw = 0
   for level in levels {
     if level <= below { return false }

@@ -76,27 +76,54 @@ pub spec fn week_in<N: Word>(rows: [Row<N>], lane: Lane) -> [Int] {
 }
 
 pub inline fn is_zero<N: Word>(row: Row<N>) -> Bool {
+  claim result == every amount in row { amount == 0 }
+
   masks.bitmask_x32(lane => row[lane] != 0) == 0
 }
 
 pub inline fn are_equal<N: Word>(row: Row<N>, other: Row<N>) -> Bool {
+  claim result == (row == other)
+
   masks.bitmask_x32(lane => row[lane] != other[lane]) == 0
 }
 
 pub inline fn all_reach<N: Word>(row: Row<N>, amount: Size) -> Bool {
+  claim result == every each in row { each.widen() >= amount }
+
   amount <= largest<N>() and count_above(row_of<N>(amount), row) == 0
 }
 
 pub inline fn sum<N: Word>(row: Row<N>) -> Int {
+  claim result == amounts(row).sum()
+
   var total: u32 = 0
-  for lane in 0..count { total += row[lane].widen() }
+  for lane in 0..count {
+    invariant total == amounts(row)[..lane].sum()
+
+    total += row[lane].widen()
+  }
+
   total
 }
 
 pub inline fn count_nonzero<N: Word>(row: Row<N>) -> Int {
-  masks.bitmask_x32(lane => row[lane] != 0).count_ones()
+  claim result == amounts(row).count(amount => amount > 0)
+
+  count_where(lane => row[lane] != 0)
 }
 
 pub inline fn count_above<N: Word>(row: Row<N>, limits: Row<N>) -> Int {
-  masks.bitmask_x32(lane => row[lane] > limits[lane]).count_ones()
+  claim result == range_list(0, count).count(lane => row[lane] > limits[lane])
+
+  count_where(lane => row[lane] > limits[lane])
+}
+
+inline fn count_where(test: fn(Lane) -> Bool) -> Int {
+  mask = masks.bitmask_x32(test)
+  proof ones_are_counted(mask)
+  mask.count_ones()
+}
+
+proof fn ones_are_counted(mask: u32) {
+  claim mask.count_ones() == range_list(0, count).count(lane => (u64(mask) >> lane) & 1 == 1)
 }

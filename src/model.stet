@@ -119,3 +119,62 @@ pub spec fn Run.step(self, hour: Int) -> Step {
     surplus: @surplus(hour),
   }
 }
+
+// One of the totals that a plan is made from. Each hour or level has its own.
+pub spec type Measure =
+  | unserved
+  | unserved_in_peak
+  | cut_in(Int)
+  | weeks_cut_in(Int)
+  | hours_above(Int)
+  | weeks_above(Int)
+
+// A cut at a level's limit still belongs to that level.
+pub spec fn is_above(power_grid: Grid, level: Int, cut: Int) -> Bool {
+  limits = power_grid.levels_mw
+  if level == 0 { cut > 0 } else { 0 < level <= limits.size and cut > limits[level - 1] }
+}
+
+// What one hour's cut adds to a total.
+pub spec fn from_hour(power_grid: Grid, measure: Measure, hour: Int, cut: Int) -> Int {
+  match measure {
+    :unserved => cut
+    :unserved_in_peak => if is_peak(power_grid, hour) { cut } else { 0 }
+    :cut_in(wanted) => if hour == wanted { cut } else { 0 }
+    :weeks_cut_in(wanted) => Int(hour == wanted and cut > 0)
+    :hours_above(level) => Int(is_above(power_grid, level, cut))
+    :weeks_above(_) => 0
+  }
+}
+
+// What a week's deepest cut adds to a total.
+pub spec fn from_deepest(power_grid: Grid, measure: Measure, cut: Int) -> Int {
+  Int(measure is :weeks_above(level) and is_above(power_grid, level, cut))
+}
+
+pub spec fn Run.cut(self, hour: Int) -> Int {
+  claim result >= 0
+
+  @step(hour).cut()
+}
+
+pub spec fn Run.deepest_after(self, hours: Int) -> Int {
+  claim result >= 0
+
+  if hours <= 0 { 0 } else { max(@deepest_after(hours - 1), @cut(hours - 1)) }
+}
+
+pub spec fn Run.total_after(self, hours: Int, measure: Measure) -> Int {
+  if hours <= 0 { return 0 }
+  @total_after(hours - 1, measure) + from_hour(@power_grid, measure, hours - 1, @cut(hours - 1))
+}
+
+pub spec fn Run.total(self, measure: Measure) -> Int {
+  @total_after(hours_per_week, measure)
+    + from_deepest(@power_grid, measure, @deepest_after(hours_per_week))
+}
+
+// A rule's total over some weeks, each of which is given by its hourly generation.
+pub spec fn total(power_grid: Grid, rule: Rule, weeks: [List<Int>], measure: Measure) -> Int {
+  weeks.sum(available => Run { power_grid, rule, available }.total(measure))
+}
