@@ -44,7 +44,7 @@ pub type Dam<N: Word> {
 
 // One reservoir under one rule. `drawn` is how far below full it is in each week of the batch, and
 // `off_peak` how far it may be drawn outside the peak.
-pub type Basin<N: Word> { capacity: Row<N>, off_peak: Row<N>, drawn: Row<N> }
+pub type Basin<N: Word> { capacity: Row<N>, off_peak: Row<N>, pub readonly drawn: Row<N> }
   // It's never below empty. It can't be above full, since `drawn` is never negative.
   claim every lane in 0..lanes.count {
     @drawn[lane] <= @capacity[lane] and @off_peak[lane] <= @capacity[lane]
@@ -53,6 +53,7 @@ pub type Basin<N: Word> { capacity: Row<N>, off_peak: Row<N>, drawn: Row<N> }
 // Returns none if any of the grid's numbers doesn't fit in N.
 pub fn dams_of<N: Word>(power_grid: Grid) -> List<Dam<N>>? {
   claim if result is some(found) { reservoirs_of(found) == power_grid.reservoirs }
+  claim if result is not none { has_room_for_demand<N>(power_grid) }
 
   if max(power_grid.generator_mw(), power_grid.highest_demand()) > lanes.largest<N>() {
     return none
@@ -65,8 +66,13 @@ pub fn dams_of<N: Word>(power_grid: Grid) -> List<Dam<N>>? {
 
 pub fn wide_dams_of(power_grid: Grid) -> List<Dam<u32>> {
   claim reservoirs_of(result) == power_grid.reservoirs
+  claim has_room_for_demand<u32>(power_grid)
 
   dams_of<u32>(power_grid) else panic("a grid's limits keep it within 32 bits")
+}
+
+pub spec fn has_room_for_demand<N: Word>(power_grid: Grid) -> Bool {
+  every hour in 0..grid.hours_per_week { model.demand(power_grid, hour) < 1 << N.bits }
 }
 
 pub spec fn reservoirs_of<N: Word>(dams: [Dam<N>]) -> [Reservoir] { dams.map(dam => dam.reservoir) }
@@ -88,6 +94,7 @@ fn Dam.of<N: Word>(reservoir: Reservoir) -> Dam<N>? {
 }
 
 pub fn Basin.new<N: Word>(reservoir: Reservoir, rule: Rule) -> Basin<N> {
+  require reservoir.capacity_mwh <= lanes.largest<N>()
   claim result.is_for(reservoir, rule.reserve_percent)
   claim every capacity in result.capacity { capacity.widen() == reservoir.capacity_mwh }
   claim every lane in 0..lanes.count { result.water(lane) == reservoir.stored_mwh }
@@ -392,7 +399,25 @@ pub inline fn copy_water<N: Word>(from: [Basin<N>], edit to: [Basin<N>]) {
 }
 
 // Gives the water that this many hours would, if there were power enough for the pump's rating.
-pub inline fn Basin.pump_flat_out<N: Word>(edit self, dam: Dam<N>, hours: Hour) {
+pub inline fn pump_flat_out<N: Word>(
+  dams: [Dam<N>],
+  edit basins: [Basin<N>],
+  hours: Hour,
+  percent: ProofOnly<Percent>,
+) {
+  proved require are_for(basins, reservoirs_of(dams), percent)
+  claim are_for(basins, reservoirs_of(dams), percent)
+  claim every at, basin in basins {
+    every lane in 0..lanes.count {
+      basin.water(lane)
+        == shortcuts.topped_up(reservoirs_of(dams)[at], (old basins)[at].water(lane), hours)
+    }
+  }
+
+  for at, edit basin in basins { basin.pump_flat_out(dams[at], hours) }
+}
+
+inline fn Basin.pump_flat_out<N: Word>(edit self, dam: Dam<N>, hours: Hour) {
   proved require every capacity in @capacity { capacity.widen() == dam.reservoir.capacity_mwh }
   claim @capacity == old @capacity and @off_peak == old @off_peak
   claim every lane in 0..lanes.count {

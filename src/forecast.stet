@@ -87,6 +87,8 @@ pub fn best_rule(tallies: [Tally]) -> Size {
 }
 
 fn Worker.new<N: Word>(power_grid: Grid, dams: [Dam<N>]) -> Worker<N> {
+  proved require dispatch.reservoirs_of(dams) == power_grid.reservoirs
+
   Worker {
     power_grid,
     block: Block.new<N>(),
@@ -109,7 +111,9 @@ simd fn add_batch<N: Word>(
   power_grid: Grid,
   available: [Row<N>],
 ) {
+  proved require identical(groups.power_grid, power_grid), available.size == grid.hours_per_week
+  proved require counter.is_for(power_grid), counter.is_between_batches()
+
   simd512.enable()
   groups.run_weeks(power_grid, available, edit counter)
-  counter.end_batch(proof_only(power_grid))
 }

@@ -94,6 +94,8 @@ pub fn Grid.generator_mw(self) -> Int { @generators.sum(generator => Int(generat
 pub fn Grid.pump_mw(self) -> Int { @reservoirs.sum(reservoir => Int(reservoir.pump_mw)) }
 
 pub fn Grid.highest_demand(self) -> Int {
+  claim every hour in 0..hours_per_week { @demand_at(hour) <= result }
+
   var highest = 0
   for hour in 0..hours_per_week { highest = max(highest, Int(@demand_at(hour))) }
   highest

@@ -75,6 +75,12 @@ pub spec fn week_in<N: Word>(rows: [Row<N>], lane: Lane) -> [Int] {
   rows.map(row => Int(row[lane].widen()))
 }
 
+pub spec fn weeks_in<N: Word>(rows: [Row<N>]) -> [List<Int>] {
+  claim result.size == count and every lane in 0..count { result[lane] == week_in(rows, lane) }
+
+  range_list(0, count).map(lane => week_in(rows, lane))
+}
+
 pub inline fn is_zero<N: Word>(row: Row<N>) -> Bool {
   claim result == every amount in row { amount == 0 }
 
