@@ -16,6 +16,7 @@ const blocks_per_job = 8
 // All that one core needs, and its share of the totals. Its grid has the rules in order of their
 // reserves.
 type Worker<N: Word> { power_grid: Grid, block: Block<N>, groups: Groups<N>, counter: Counter<N> }
+  claim dispatch.has_room_for_demand<N>(@power_grid)
 
 // A job gets an idle worker if there's one, so there are never more workers than cores.
 type Agenda<N: Word> { next_block: Size, idle: List<Box<Worker<N>>> }
@@ -88,6 +89,7 @@ pub fn best_rule(tallies: [Tally]) -> Size {
 
 fn Worker.new<N: Word>(power_grid: Grid, dams: [Dam<N>]) -> Worker<N> {
   proved require dispatch.reservoirs_of(dams) == power_grid.reservoirs
+  proved require dispatch.has_room_for_demand<N>(power_grid)
 
   Worker {
     power_grid,

@@ -1,6 +1,6 @@
 // Why the forecast's shortcuts are right, proved of the model.
 import ./grid { Grid, Reservoir }
-import ./model { Run, Step }
+import ./model { Measure, Run, Step }
 import ./promises
 
 pub spec fn pump_mw(reservoirs: [Reservoir]) -> Int {
@@ -85,4 +85,43 @@ pub proof fn rules_between_agree(first: Step, other: Step, last_percent: Int) {
   prove every turns in 0..first.reservoirs.size + 1 {
     other.spare_after(turns) == first.spare_after(turns)
   }
+}
+
+// They differ in nothing that a week's totals depend on.
+pub spec fn run_alike(power_grid: Grid, other: Grid) -> Bool {
+  power_grid.reservoirs == other.reservoirs
+    and power_grid.demand_mw == other.demand_mw
+    and power_grid.peak == other.peak
+    and power_grid.levels_mw == other.levels_mw
+}
+
+// It makes no difference how much power there is in an hour of plenty.
+pub proof fn alike_runs_agree(run: Run, other: Run, hours: Int, measure: Measure) {
+  require run_alike(run.power_grid, other.power_grid), run.rule == other.rule, hours >= 0
+  require every hour in 0..hours {
+    run.surplus(hour) == other.surplus(hour) or is_plenty(run, hour) and is_plenty(other, hour)
+  }
+
+  claim run.water_after(hours) == other.water_after(hours)
+  claim run.deepest_after(hours) == other.deepest_after(hours)
+  claim run.total_after(hours, measure) == other.total_after(hours, measure)
+
+  if hours > 0 {
+    last = hours - 1
+    alike_runs_agree(run, other, last, measure)
+    if run.surplus(last) == other.surplus(last) {
+      prove run.step(last) == other.step(last)
+    } else {
+      plenty_runs_every_pump(run, last)
+      plenty_runs_every_pump(other, last)
+    }
+  }
+}
+
+pub proof fn week_with_no_shortage_adds_nothing(run: Run, hours: Int, measure: Measure) {
+  require every hour in 0..hours { run.surplus(hour) >= 0 }
+  claim run.total_after(hours, measure) == 0
+  claim run.deepest_after(hours) == 0 and model.from_deepest(run.power_grid, measure, 0) == 0
+
+  if hours > 0 { week_with_no_shortage_adds_nothing(run, hours - 1, measure) }
 }
