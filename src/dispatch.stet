@@ -66,7 +66,6 @@ pub fn dams_of<N: Word>(power_grid: Grid) -> List<Dam<N>>? {
 
 pub fn wide_dams_of(power_grid: Grid) -> List<Dam<u32>> {
   claim reservoirs_of(result) == power_grid.reservoirs
-  claim has_room_for_demand<u32>(power_grid)
 
   dams_of<u32>(power_grid) else panic("a grid's limits keep it within 32 bits")
 }

@@ -1,5 +1,5 @@
 // Why the forecast's shortcuts are right, proved of the model.
-import ./grid { Grid, Reservoir }
+import ./grid { Grid, Reservoir, Rule, hours_per_week }
 import ./model { Measure, Run, Step }
 import ./promises
 
@@ -115,6 +115,29 @@ pub proof fn alike_runs_agree(run: Run, other: Run, hours: Int, measure: Measure
       plenty_runs_every_pump(run, last)
       plenty_runs_every_pump(other, last)
     }
+  }
+}
+
+pub proof fn alike_grids_agree(
+  power_grid: Grid,
+  other: Grid,
+  rule: Rule,
+  weeks: [List<Int>],
+  measure: Measure,
+) {
+  require run_alike(power_grid, other)
+  claim model.total(power_grid, rule, weeks, measure) == model.total(other, rule, weeks, measure)
+
+  prove every available in weeks {
+    Run { power_grid, rule, available }.total(measure)
+      == Run { power_grid: other, rule, available }.total(measure)
+  } by {
+    alike_runs_agree(
+      Run { power_grid, rule, available },
+      Run { power_grid: other, rule, available },
+      hours_per_week,
+      measure,
+    )
   }
 }
 
