@@ -188,6 +188,14 @@ pub fn best_rule(tallies: [Tally]) -> Size {
   claim result < tallies.size
   claim every tally in tallies { tallies[result].unserved_mwh <= tally.unserved_mwh }
 
+  // Of rules that tie, the one with less unserved in the peak wins, and then the one listed first.
+  claim every at, tally in tallies {
+    best = tallies[result]
+    best.unserved_mwh < tally.unserved_mwh
+      or best.unserved_in_peak_mwh < tally.unserved_in_peak_mwh
+      or best.unserved_in_peak_mwh == tally.unserved_in_peak_mwh and result <= at
+  }
+
   tallies.find_min_by(tally => (tally.unserved_mwh, tally.unserved_in_peak_mwh)) else never
 }
 

@@ -19,7 +19,7 @@ pub proof fn water_is_in_bounds(run: Run, hours: Int) {
   }
 }
 
-// An hour's totals are just what the reservoirs release and pump, and they balance.
+// An hour's totals are just what the reservoirs release and pump.
 pub proof fn flows_add_up(step: Step) {
   spec turns = range_list(0, step.reservoirs.size)
   claim step.released() == turns.sum(at => step.released_by(at))
@@ -32,6 +32,18 @@ pub proof fn flows_add_up(step: Step) {
   prove every n in 0..=step.reservoirs.size {
     range_list(0, n).sum(at => step.pumped_by(at)) == max(step.surplus, 0) - step.spare_after(n)
   }
+}
+
+// Supply plus cuts equals demand plus pumping, with no more generated than is available.
+pub proof fn every_hour_balances(run: Run, hour: Int) {
+  require 0 <= hour < run.available.size
+
+  spec step = run.step(hour)
+  spec demand = model.demand(run.power_grid, hour)
+  spec generated = min(run.available[hour], demand) + step.pumped()
+  claim generated + step.released() + step.cut() == demand + step.pumped()
+  claim generated <= run.available[hour]
+  claim if step.cut() > 0 { generated == run.available[hour] and step.pumped() == 0 }
 }
 
 // No turbine or pump runs backward or above its rating. Water is released only when generation is

@@ -41,13 +41,20 @@ spec fn is_distinct(dark: [Size]) -> Bool {
   }
 }
 
-// When an area's turn comes, no eligible area that still has power has had fewer dark hours.
+// When an area's turn comes, no eligible area that still has power has had fewer dark hours, or as
+// few and is listed before it.
 spec fn takes_fewest_first(areas: [Area], dark_hours: [Int], dark: [Size]) -> Bool {
   dark_hours.size == areas.size and every turn, area in dark {
     area < areas.size and every other in 0..areas.size {
-      areas[other].exempt or dark[..turn].has(other) or dark_hours[area] <= dark_hours[other]
+      areas[other].exempt or dark[..turn].has(other) or is_not_behind(dark_hours, area, other)
     }
   }
+}
+
+spec fn is_not_behind(dark_hours: [Int], area: Size, other: Size) -> Bool {
+  require area < dark_hours.size, other < dark_hours.size
+
+  dark_hours[area] < dark_hours[other] or dark_hours[area] == dark_hours[other] and area <= other
 }
 
 // Areas are added until the cut is covered and no further, or until no eligible area is left.
@@ -100,11 +107,15 @@ fn waiting_order(areas: [Area], dark_hours: [Int]) -> List<Size> {
   require dark_hours.size == areas.size
   claim is_allowed(areas, result) and has_every_eligible(areas, result)
   claim every later in 0..result.size {
-    every earlier in 0..later { dark_hours[result[earlier]] <= dark_hours[result[later]] }
+    every earlier in 0..later { is_not_behind(dark_hours, result[earlier], result[later]) }
   }
 
   var queue = List<Size>()
   for at, area in areas {
+    invariant every later in 0..queue.size {
+      queue[later] < at and every earlier in 0..later { queue[earlier] < queue[later] }
+    }
+
     if not area.exempt { queue.push(at) }
   }
 
