@@ -34,3 +34,18 @@ test "a block has each of its weeks once, from the least short outside the peak 
 
   expect found.sorted() == expected.sorted() and shortages.is_sorted()
 }
+
+test "the last block of the longest run has its own weeks, and none after the end" {
+  var power_grid = samples.daily_grid(1)
+  power_grid.rules = [power_grid.rules[0]]
+  end = each(lanes.max_weeks, lanes.max_weeks - lanes.count - 1)
+  number = (end - 1) / weeks
+  var block = Block.new<u32>()
+  block.draw(Fleet(power_grid.generators, 9), number, end)
+  block.arrange(power_grid)
+  expect number * weeks + block.size == end
+  for at in 0..block.size {
+    expect block.batches()[at / lanes.count].map(row => Int(row[at % lanes.count]))
+      == plain.available(power_grid.generators, 9, number * weeks + at)
+  }
+}

@@ -41,6 +41,22 @@ test "a fleet of many banks matches a plain run, batch after batch in the same s
   }
 }
 
+// A forecast draws in a scratch space that other weeks have used, and a listed week in a new one.
+test "a batch is the same in 16 bits after any other batch" (
+  seed: u64,
+  batch: Batch,
+  other: Batch,
+) {
+  var rng = random.new(seed)
+  size = rng.between(1, 2 * bank_size + 1)
+  fleet = Fleet(samples.fleet(edit rng, size, 65_535), seed)
+  var scratch = Scratch(), narrow = fleet.available<u16>(0)
+  fleet.roll(other, edit scratch, edit narrow)
+  fleet.roll(batch, edit scratch, edit narrow)
+  expect narrow.map(row => row.map(mw => u32(mw)))
+    == fleet.available<u32>(batch).map(row => row.list())
+}
+
 test "a whole bank can change in every hour of every week" {
   generators = List.filled_by(bank_size, at => machine("{at}", 300_000, 1.0, 1.0))
   for hour, row in Fleet(generators, 1).available<u32>(0) {

@@ -1,10 +1,13 @@
 import tasks
+import ./samples
 
 const winter: [u8] = embed "../examples/winter.json"
 
 // Returns why the example is refused after one edit.
-fn refusal(before: Str, after: Str) -> Text {
-  _ = parse(winter.replace(before, after)) catch e { return "{e}" }
+fn refusal(before: Str, after: Str) -> Text { refusal_of(winter.replace(before, after)) }
+
+fn refusal_of(source: [u8]) -> Text {
+  _ = parse(source) catch e { return "{e}" }
   "accepted"
 }
 
@@ -45,6 +48,13 @@ test "a mistake is refused with its place" {
   expect refusal(`"until": 21`, `"until": 17`) == `"peak": from must be before until`
   expect refusal(`[250, 500`, `[500, 500`)
     == `"levels_mw": must be above 0, and each above the last`
+}
+
+test "a grid with no rule is refused" {
+  source = json.encode(samples.steady_grid())
+  (before, some(rest)) = source.cut_text(`"rules":[`) else panic("it has rules")
+  (_, some(after)) = rest.cut(']') else panic("their list ends")
+  expect refusal_of(before + `"rules":[]` + after) == `"rules": needs at least one rule`
 }
 
 test "damaged input is read or refused, without a panic or a hang" (position: u16, new_byte: u8?) {

@@ -129,3 +129,65 @@ test "only a week that was simulated can be listed" with scenarios {
     expect refused.exit_code == 2 and refused.stderr.contains("--show-week is above --weeks")
   })
 }
+
+// Returns the words of each row of the table under this title.
+fn rows_under(title: Str, text: Str) -> List<List<Text>> {
+  lines = text.lines()
+  first = lines.find_where(line => line.starts_with(title)) else panic("there's no such table")
+  rows = lines[first + 2..]
+  rows[..rows.find_where(line => line.is_empty()) else rows.size].map(
+    row => row.words().map(word => copy word)
+  )
+}
+
+// Over 100 weeks, a mean or a chance is printed exactly. This returns the total that it came from.
+fn total_behind(cell: Str) -> Int {
+  number = cell.replace(",", "").trim_suffix("%").to_float() else panic("that isn't a number")
+  (if cell.ends_with("%") { number } else { 100.0 * number }).round().to_int()
+    else panic("too large")
+}
+
+// The proofs stop at the tallies, so this follows them to the page.
+test "the printed rules, odds and draft are those of 100 plain weeks" (seed: u64) {
+  var power_grid = samples.daily_grid(seed)
+  levels = power_grid.levels_mw
+  power_grid.areas =
+    List.filled_by(5, at => grid.Area { name: "area{at}", mw: levels[0], exempt: at % 3 == 0 })
+  text = plan(power_grid, Options { file: none, weeks: 100, seed, show_week: none })
+  tallies = power_grid.rules.map(rule => plain.tally(power_grid, rule, seed, 100))
+  rules = rows_under("Reserve rules", text)
+  expect rules.map(row => row[3..6].map(cell => total_behind(cell))) == tallies.map(
+    tally => [tally.unserved_mwh, tally.unserved_in_peak_mwh, tally.weeks_above[0]].list()
+  )
+
+  best = rules.find_where(row => row.has("chosen")) else panic("no rule was chosen")
+  expect tallies.all(tally => tallies[best].unserved_mwh <= tally.unserved_mwh)
+
+  weeks = List.filled_by(100, week => {
+    plain.run_week(power_grid, power_grid.rules[best], seed, week)
+      .map(entry => plain.level_of(entry.cut, power_grid))
+  })
+
+  odds = rows_under("Odds of each blackout level under rule {best}", text)
+  expect odds.size == levels.size + 2
+  for level, row in odds {
+    expect row.last_items(3).map(cell => total_behind(cell)) == [
+      weeks.count(week => week.max() == level),
+      weeks.count(week => week.any(each => each >= level)),
+      weeks.sum(week => week.count(each => each == level)),
+    ]
+  }
+
+  likely =
+    List.filled_by(168, hour => hour).filter(hour => tallies[best].weeks_cut_by_hour[hour] >= 10)
+  if likely.is_empty() { return }
+  draft = rows_under("Draft rotation", text)
+  expect draft.size == likely.size
+  for at, hour in likely {
+    row = draft[at]
+    expect row[1] == "{(hour % 24).zero_pad(2)}:00"
+    expect total_behind(row[2]) == tallies[best].weeks_cut_by_hour[hour]
+    expect row[3] == tallies[best].cut_by_hour[hour].ceil_div(100).with_commas()
+    expect not row.any(word => word.starts_with("area0") or word.starts_with("area3"))
+  }
+}

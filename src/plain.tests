@@ -73,7 +73,7 @@ pub fn run_week(power_grid: Grid, rule: Rule, seed: u64, week: Int) -> List<Entr
   entries
 }
 
-fn level_of(cut: Int, power_grid: Grid) -> Int {
+pub fn level_of(cut: Int, power_grid: Grid) -> Int {
   if cut == 0 { 0 } else { 1 + power_grid.levels_mw.count(deepest => cut > deepest) }
 }
 

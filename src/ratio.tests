@@ -26,6 +26,10 @@ test "a ratio in 16 bits is exact for every amount" {
   for efficiency in 1..=100 { _ = check_pump<u16>(efficiency, pump, amounts) }
 }
 
+test "the largest pump fits in 32 bits at any efficiency" {
+  for efficiency in 1..=100 { expect check_pump<u32>(efficiency, grid.max_pump_mw, []) }
+}
+
 test "any pump fits in 32 bits, and is exact" (efficiency: Efficiency, pump: PumpMw) {
   // The error is greatest near the ratio's limit.
   for rating in [Int(pump), grid.max_pump_mw] {

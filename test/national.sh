@@ -11,3 +11,10 @@ for cores in 1 3 8; do
   STET_CORES=$cores "$PROGRAM" grid.json --weeks 200001 > plan
   sed '/^Dark hours/,$d' plan | diff "$here/national.plan" -
 done
+
+# A reservoir that's too large for 16 bits moves the run to 32-bit lanes. This one can't be used, so
+# the plan has to be the same.
+idle='{"name": "Idle", "capacity_mwh": 65536, "stored_mwh": 0, "turbine_mw": 0, "pump_mw": 0, "efficiency_percent": 100},'
+sed "s/\"reservoirs\": \[/&$idle/" grid.json > wide.json
+grep -q Idle wide.json
+"$PROGRAM" wide.json --weeks 200001 | diff plan -
