@@ -34,6 +34,9 @@ test "a fleet of many banks matches a plain run, batch after batch in the same s
   var scratch = Scratch(), available = fleet.available<u32>(0)
   for batch in [5, 6] {
     fleet.roll(batch, edit scratch, edit available)
+
+    // What the padding left behind would change no week, but would overflow in a long run.
+    expect scratch.changes.all(change => change == 0)
     for lane in 0..lanes.count {
       expect available.map(row => Int(row[lane]))
         == plain.available(generators, 7, batch * lanes.count + lane)
