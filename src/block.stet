@@ -106,8 +106,6 @@ fn pad<N: Word>(edit batches: [List<Row<N>>], size: Size, power_grid: ProofOnly<
   }
 
   for unused in size..batches.size * lanes.count {
-    invariant is_padded(batches, old batches, size, unused)
-
     fill_lane(edit batches[unused / lanes.count], unused % lanes.count)
   }
 }
@@ -188,15 +186,6 @@ inline fn move_hour<N: Word>(
   }
 
   for at, from in order {
-    invariant are_whole(batches)
-    invariant every other in 0..hours_per_week {
-      other == hour or is_unmoved(batches, old batches, other)
-    }
-
-    invariant every done in 0..at {
-      every lane, week in order[done] { batches[done][hour][lane].widen() == unsorted[week] }
-    }
-
     var wide = [u32(0); lanes.count], row: Row<N> = [0; lanes.count]
     for lane in 0..lanes.count { wide[lane] = unsorted[Int(from[lane])] }
     for lane in 0..lanes.count { row[lane] = N.narrow(wide[lane]) }

@@ -182,19 +182,6 @@ pub inline fn Counter.add_cut<N: Word>(
     end,
     (rise, fall) => add_hour(edit rise, edit fall, power_grid, levels, hour, cut),
   )
-  prove every rule in 0..power_grid.rules.size {
-    every measure: Measure {
-      added = if first <= rule < end {
-        from_hours(power_grid, measure, hour, lanes.amounts(cut))
-      } else {
-        0
-      }
-
-      @total(rule, measure) == (old self).total(rule, measure) + added
-    }
-  } by {
-    steps_move_a_run(old @steps, @steps, first, end, rule, measure)
-  }
 
   for edit row in @deepest[first..end] {
     for lane in 0..lanes.count { row[lane] = max(row[lane], cut[lane]) }
@@ -214,15 +201,6 @@ pub inline fn Counter.end_batch<N: Word>(edit self, power_grid: ProofOnly<Grid>)
 
   levels = @levels
   for at in 0..@deepest.size {
-    invariant @is_for(power_grid)
-    invariant every rule, row in @deepest {
-      if rule < at {
-        every cut in row { cut == 0 }
-      } else {
-        row == (old @deepest)[rule]
-      }
-    }
-
     invariant every rule, row in old @deepest {
       every measure: Measure {
         added = if rule < at { from_weeks(power_grid, measure, lanes.amounts(row)) } else { 0 }
@@ -230,44 +208,13 @@ pub inline fn Counter.end_batch<N: Word>(edit self, power_grid: ProofOnly<Grid>)
       }
     }
 
-    spec before = self
     deepest = replace(edit @deepest[at], lanes.row_of<N>(0))
     @steps.edit_two(
       at,
       at + 1,
       (rise, fall) => add_weeks(edit rise, edit fall, power_grid, levels, deepest),
     )
-    prove every rule in 0..@deepest.size {
-      every measure: Measure {
-        added = if rule == at { from_weeks(power_grid, measure, lanes.amounts(deepest)) } else { 0 }
-        @total(rule, measure) == before.total(rule, measure) + added
-      }
-    } by {
-      steps_move_a_run(before.steps, @steps, at, at + 1, rule, measure)
-    }
   }
-}
-
-// Raising one step and lowering a later one as much moves the totals of just the rules between
-// them.
-proof fn steps_move_a_run(
-  before: [Tally],
-  after: [Tally],
-  first: Int,
-  end: Int,
-  rule: Int,
-  measure: Measure,
-) {
-  require after.size == before.size, 0 <= first < end < before.size, 0 <= rule < before.size
-  require after == before.with_item_at(first, after[first]).with_item_at(end, after[end])
-
-  spec amount = after[first].get(measure) - before[first].get(measure)
-
-  require after[end].get(measure) == before[end].get(measure) - amount
-
-  claim after[..rule + 1].sum(step => step.get(measure))
-    == before[..rule + 1].sum(step => step.get(measure))
-      + if first <= rule < end { amount } else { 0 }
 }
 
 inline fn add_weeks<N: Word>(

@@ -232,6 +232,7 @@ spec fn are_steps_of<N: Word>(steps: [Step], dams: [Dam<N>]) -> Bool {
   steps.size == lanes.count and every step in steps { step.reservoirs == reservoirs_of(dams) }
 }
 
+// Draws on each reservoir in the order that they're listed.
 inline fn release_in_turn<N: Word>(
   dams: [Dam<N>],
   edit basins: [Basin<N>],
@@ -261,14 +262,7 @@ inline fn release_in_turn<N: Word>(
   }
 
   for at in 0..basins.size {
-    invariant are_for(basins, reservoirs_of(dams), percent)
     invariant every lane in 0..lanes.count { short[lane].widen() == steps[lane].short_after(at) }
-    invariant every lane in 0..lanes.count {
-      every other, basin in basins {
-        basin.water(lane)
-          == steps[lane].water[other] - if other < at { steps[lane].released_by(other) } else { 0 }
-      }
-    }
 
     invariant every lane in 0..lanes.count {
       stored(basins, lane) + steps[lane].short_after(0) - short[lane].widen()
@@ -279,6 +273,7 @@ inline fn release_in_turn<N: Word>(
   }
 }
 
+// Offers what's spare to each pump in the order that they're listed.
 inline fn refill_in_turn<N: Word>(
   dams: [Dam<N>],
   edit basins: [Basin<N>],
@@ -499,8 +494,6 @@ inline fn Basin.refill<N: Word>(
 
   prove every lane in 0..lanes.count {
     shortcut_is_exact(dam.reservoir, @drawn[lane].widen(), spare[lane].widen())
-  } by {
-    refill_is_exact(dam.reservoir, @drawn[lane].widen(), spare[lane].widen())
   }
 
   if not @can_refill(spare) { return }
@@ -524,9 +517,4 @@ spec fn shortcut_is_exact(reservoir: Reservoir, room: Int, spare: Int) -> Bool {
     and model.water_from(reservoir, pumped) == min(room, model.water_from(reservoir, offered))
     and 0 <= model.water_from(reservoir, pumped) <= pumped
     and (room > 0 or pumped == 0)
-}
-
-proof fn refill_is_exact(reservoir: Reservoir, room: Int, spare: Int) {
-  require room >= 0, spare >= 0
-  claim shortcut_is_exact(reservoir, room, spare)
 }

@@ -194,8 +194,9 @@ pub inline fn Groups.run_weeks<N: Word>(
   @restart(proof_only(available))
   var hours_of_plenty = 0
   for hour, generation in available {
-    invariant identical(@power_grid, power_grid) and counter.is_for(power_grid)
     invariant 0 <= hours_of_plenty <= hour
+
+    // The water lags behind the counter, by the stretch of plenty that hasn't been pumped yet.
     invariant every skipped in hour - hours_of_plenty..hour {
       is_plenty(power_grid, available, skipped)
     }
@@ -284,7 +285,6 @@ inline fn Groups.run_hour<N: Word>(
   // Neighboring groups often have the same cut, which is then counted once.
   var first: Size = 0, cut_from: Size = 0, last_cut = lanes.row_of<N>(0)
   while first < @ends.size {
-    invariant identical(@power_grid, power_grid) and counter.is_for(power_grid)
     invariant cut_from <= first and (first == @ends.size or @is_first(first))
     invariant every rule in 0..@ends.size {
       @has_run(available, rule, if rule < first { hour + 1 } else { hour })
@@ -294,6 +294,8 @@ inline fn Groups.run_hour<N: Word>(
       is_cut_of(last_cut, power_grid, available, rule, hour)
     }
 
+    // The rules from `cut_from` up to `first` have run this hour, but it isn't counted for them
+    // yet.
     invariant every rule in 0..@ends.size {
       has_counted(
         counter,
@@ -448,9 +450,6 @@ inline fn Groups.pump_flat_out<N: Word>(edit self, hours: Hour) {
 
   var first: Size = 0
   while first < @ends.size {
-    invariant identical(@power_grid, old @power_grid)
-      and @ends == old @ends
-      and @firsts == old @firsts
     invariant first == @ends.size or @is_first(first)
     invariant every rule in 0..@ends.size {
       if rule < first {
@@ -487,7 +486,6 @@ inline fn Groups.split<N: Word>(edit self, first: Size, available: Row<N>, deman
 
   while @ends[first] > first + 1 {
     invariant identical(@power_grid, old @power_grid) and @is_first(first)
-    invariant every rule in 0..@ends.size { @has_water_of(old self, rule) }
 
     last = @ends[first] - 1
     if dispatch.release_alike(
@@ -502,7 +500,6 @@ inline fn Groups.split<N: Word>(edit self, first: Size, available: Row<N>, deman
       return
     }
 
-    spec before = self
     @basins.edit_two(first, last, (from, to) => dispatch.copy_water(from, edit to))
     @ends[last] = last + 1
     @ends[first] = last
@@ -514,7 +511,6 @@ inline fn Groups.split<N: Word>(edit self, first: Size, available: Row<N>, deman
       @percent(last),
       @percent(first),
     )
-    prove every rule in 0..@ends.size { @has_water_of(before, rule) }
   }
 }
 
@@ -524,9 +520,6 @@ inline fn Groups.join<N: Word>(edit self) {
 
   var first: Size = 0
   while @ends[first] < @ends.size {
-    invariant identical(@power_grid, old @power_grid) and @is_first(first)
-    invariant every rule in 0..@ends.size { @has_water_of(old self, rule) }
-
     next = @ends[first]
     proof next_group_follows(@firsts, @ends, first)
     if dispatch.have_same_water(@basins[first], @basins[next]) {

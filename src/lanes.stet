@@ -103,12 +103,7 @@ pub inline fn sum<N: Word>(row: Row<N>) -> Int {
   claim result == amounts(row).sum()
 
   var total: u32 = 0
-  for lane in 0..count {
-    invariant total == amounts(row)[..lane].sum()
-
-    total += row[lane].widen()
-  }
-
+  for lane in 0..count { total += row[lane].widen() }
   total
 }
 

@@ -9,14 +9,7 @@ pub proof fn water_is_in_bounds(run: Run, hours: Int) {
     0 <= run.water_after(hours)[at] <= reservoir.capacity_mwh
   }
 
-  if hours > 0 {
-    water_is_in_bounds(run, hours - 1)
-    prove every at, reservoir in run.power_grid.reservoirs {
-      0 <= run.step(hours - 1).left_in(at) <= reservoir.capacity_mwh
-    } by {
-      pumping_fits(reservoir, run.water_after(hours - 1)[at], run.step(hours - 1).spare_after(at))
-    }
-  }
+  if hours > 0 { water_is_in_bounds(run, hours - 1) }
 }
 
 // An hour's totals are just what the reservoirs release and pump.
@@ -90,7 +83,6 @@ pub proof fn spare_power_is_stored(run: Run, hour: Int, at: Int) {
 
   water_is_in_bounds(run, hour)
   spare_only_falls(run.step(hour), at + 1, run.power_grid.reservoirs.size)
-  pumping_fits(reservoir, run.water_after(hour)[at], run.step(hour).spare_after(at))
 }
 
 // Pumping stores its reservoir's own share of the power, to within a whole MWh and never more. One
@@ -105,7 +97,6 @@ pub proof fn pumping_has_its_losses(run: Run, hour: Int, at: Int) {
   claim 100 * gain <= power * reservoir.efficiency_percent < 100 * (gain + 1)
   claim (power - 1) * reservoir.efficiency_percent < 100 * (reservoir.capacity_mwh - before)
 
-  water_is_in_bounds(run, hour)
   pumping_fits(reservoir, before, run.step(hour).spare_after(at))
 }
 

@@ -34,14 +34,7 @@ pub proof fn plenty_runs_every_pump(run: Run, hour: Int) {
     step.left_in(at) == topped_up(reservoir, step.water[at], 1)
   } by {
     prove step.spare_after(at) >= reservoir.pump_mw
-    one_pump_flat_out(reservoir, step.water[at], step.spare_after(at))
   }
-}
-
-proof fn one_pump_flat_out(reservoir: Reservoir, water: Int, spare: Int) {
-  require water <= reservoir.capacity_mwh, spare >= reservoir.pump_mw
-  claim water + model.water_from(reservoir, model.power_pumped(reservoir, water, spare))
-    == topped_up(reservoir, water, 1)
 }
 
 pub proof fn stretch_is_one_step(run: Run, from: Int, until: Int) {
@@ -51,7 +44,6 @@ pub proof fn stretch_is_one_step(run: Run, from: Int, until: Int) {
     run.water_after(until)[at] == topped_up(reservoir, run.water_after(from)[at], until - from)
   }
 
-  promises.water_is_in_bounds(run, from)
   if until > from {
     stretch_is_one_step(run, from, until - 1)
     plenty_runs_every_pump(run, until - 1)
@@ -72,18 +64,9 @@ pub proof fn rules_between_agree(first: Step, other: Step, last_percent: Int) {
   require first.surplus >= 0 or is_unmoved_by(first, last_percent)
   claim other.cut() == first.cut() and other.water_left() == first.water_left()
 
-  prove every reservoir in first.reservoirs {
-    model.reserve(reservoir, first.held_percent)
-      <= model.reserve(reservoir, other.held_percent)
-      <= model.reserve(reservoir, last_percent)
-  }
-
+  // Each reservoir meets the same shortage under both rules, since those before it released alike.
   prove every turns in 0..first.reservoirs.size + 1 {
     other.short_after(turns) == first.short_after(turns)
-  }
-
-  prove every turns in 0..first.reservoirs.size + 1 {
-    other.spare_after(turns) == first.spare_after(turns)
   }
 }
 
@@ -109,9 +92,7 @@ pub proof fn alike_runs_agree(run: Run, other: Run, hours: Int, measure: Measure
   if hours > 0 {
     last = hours - 1
     alike_runs_agree(run, other, last, measure)
-    if run.surplus(last) == other.surplus(last) {
-      prove run.step(last) == other.step(last)
-    } else {
+    if run.surplus(last) != other.surplus(last) {
       plenty_runs_every_pump(run, last)
       plenty_runs_every_pump(other, last)
     }
@@ -127,18 +108,6 @@ pub proof fn alike_grids_agree(
 ) {
   require run_alike(power_grid, other)
   claim model.total(power_grid, rule, weeks, measure) == model.total(other, rule, weeks, measure)
-
-  prove every available in weeks {
-    Run { power_grid, rule, available }.total(measure)
-      == Run { power_grid: other, rule, available }.total(measure)
-  } by {
-    alike_runs_agree(
-      Run { power_grid, rule, available },
-      Run { power_grid: other, rule, available },
-      hours_per_week,
-      measure,
-    )
-  }
 }
 
 pub proof fn week_with_no_shortage_adds_nothing(run: Run, hours: Int, measure: Measure) {

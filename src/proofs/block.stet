@@ -110,11 +110,6 @@ proof fn sort_keeps_totals<N: Word>(
 
   prove range_list(0, size).sum(week => week_total(after, power_grid, rule, measure, week))
     == positions.sum(week => week_total(before, power_grid, rule, measure, week))
-  permutation_sum(
-    positions,
-    range_list(0, size),
-    week => week_total(before, power_grid, rule, measure, week),
-  )
   total_by_week(after, size, power_grid, rule, measure)
   total_by_week(before, size, power_grid, rule, measure)
 }
@@ -141,12 +136,6 @@ proof fn moved_week_is_alike<N: Word>(
 
   run = Run { power_grid, rule, available: week_at(after, week) }
   other = Run { power_grid, rule, available: week_at(before, from) }
-  prove every hour in 0..hours_per_week {
-    run.surplus(hour) == other.surplus(hour)
-      or shortcuts.is_plenty(run, hour) and shortcuts.is_plenty(other, hour)
-  } by {
-    prove is_sorted_at(after, before, order, power_grid, hour)
-  }
 
   shortcuts.alike_runs_agree(run, other, hours_per_week, measure)
 }

@@ -26,8 +26,6 @@ proof fn workers_add_up<N: Word>(
     rest = workers[..workers.size - 1]
     workers_add_up(rest, power_grid, order, position, measure)
     shortcuts.alike_grids_agree(last.power_grid, power_grid, rule, last.drawn, measure)
-    prove workers.flat_map(worker => worker.drawn)
-      == rest.flat_map(worker => worker.drawn) + last.drawn
   }
 }
 
@@ -37,7 +35,5 @@ proof fn weeks_add_up<N: Word>(workers: [Box<Worker<N>>]) {
   if workers.last() is some(last) {
     rest = workers[..workers.size - 1]
     weeks_add_up(rest)
-    prove workers.flat_map(worker => worker.drawn)
-      == rest.flat_map(worker => worker.drawn) + last.drawn
   }
 }

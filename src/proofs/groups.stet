@@ -3,12 +3,6 @@ part of groups
 proof fn next_group_follows(firsts: [Int], ends: [Size], first: Int) {
   require are_groups(firsts, ends), 0 <= first < ends.size, firsts[first] == first
   claim ends[first] == ends.size or firsts[ends[first]] == ends[first]
-
-  next = ends[first]
-  if next < ends.size and firsts[next] < next {
-    prove firsts[next - 1] == first
-    prove firsts[next - 1] == firsts[next]
-  }
 }
 
 proof fn same_water<N: Word>(
