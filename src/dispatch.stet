@@ -322,7 +322,7 @@ inline fn refill_in_turn<N: Word>(
         <= stored(old basins, lane) + steps[lane].spare_after(0)
     }
 
-    basins[at].refill(dams[at], edit spare, percent)
+    if basins[at].can_refill(spare) { basins[at].refill(dams[at], edit spare, percent) }
   }
 }
 
@@ -496,7 +496,6 @@ inline fn Basin.refill<N: Word>(
     shortcut_is_exact(dam.reservoir, @drawn[lane].widen(), spare[lane].widen())
   }
 
-  if not @can_refill(spare) { return }
   var drawn = @drawn
   for lane in 0..lanes.count {
     offered = min(spare[lane], dam.to_water.most[lane])
