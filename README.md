@@ -81,29 +81,61 @@ at most 10,000,000 MW, a pump 100,000 MW, and a reservoir 1,000,000,000 MWh. [NO
 the finer rules, and the open questions.
 
 ## What's proved
-No reservoir goes below empty or above full. For one hour in every lane, in 16 bits or in 32,
-whatever generation is available and whatever the reservoirs hold:
-- Supply plus cuts equals demand plus pumping, in whole megawatts, and no number overflows.
-- Together the reservoirs lose at least what they release, and gain no more than is pumped.
-- No more is generated than is available, and nobody is cut while a generator is idle or a pump runs.
+The proofs start from each week's available generation, whatever it is, and end at the numbers that
+the plan is printed from. They cover 16-bit and 32-bit lanes, and runs that finish.
 
-Given the rules' totals, the chosen one has the least unserved demand. Given the expected cuts:
+[src/model.stet](src/model.stet) says what a week comes to, one hour and one reservoir at a time.
+**The lanes give just what it does:**
+- Each rule's unserved demand, in all and in the peak, its cuts in each hour, and its hours and
+  weeks at each blackout level are the model's totals, over the same weeks for every rule. That
+  includes the forecast's shortcuts: taking a stretch of plenty as one step, running rules as a
+  group, counting a cut once for neighboring rules, sorting the weeks, and filling the last batch's
+  unused lanes.
+- Every hour of a week that `--show-week` lists has the model's flows, and each reservoir's water.
+  So it's what the forecast counted, provided that both drew the same breakdowns, which is only
+  tested.
+
+**In every hour of the model** ([src/promises.stet](src/promises.stet)), and so of every week:
+- Supply plus cuts equals demand plus pumping, in whole megawatts, and no more is generated than is
+  available. Nobody is cut while a generator is idle or a pump runs.
+- No reservoir goes below empty or above full, and no turbine or pump runs above its rating.
+- Nobody is cut while a turbine could give another MW. In the peak, that takes the reserve too.
+- Outside the peak, no release takes a reservoir below its reserve.
+- No power is left spare while a pump could take more and its reservoir has room.
+- Pumping stores its own reservoir's share of the power, rounded down. It takes no more than the
+  least whole MW that would fill it.
+- Each reservoir gives back no more than it began with, plus what its own pump took, less losses.
+
+**From the totals:**
+- The chosen rule has the least unserved demand. A tie goes to the one with less in the peak, and
+  then to the one listed first.
+- An hour's expected cut is its mean, rounded up, or none if its chance is under `--min-chance`.
+
+**Given the expected cuts:**
 - An exempt area is never scheduled, and no area is scheduled twice in an hour.
-- Of the eligible areas that still have power, one with the fewest dark hours goes next. Those are
-  the hours that were entered, plus the ones drafted so far.
+- Of the eligible areas that still have power, the one with the fewest dark hours goes next, and a
+  tie goes to the one listed first. Those are the hours that were entered, plus the ones drafted so
+  far.
 - Areas are added until the hour's cut is covered, and no further. Some of it is left uncovered only
   when every eligible area is dark, and that amount is exact.
 
-## What's only tested
-- The lanes match a plain run (src/plain.tests), hour for hour and in their totals, on generated
-  grids, and in the built program's plan for a million weeks. That's also what checks that water is
-  used when it's needed, and that reserves, ratings and pumping losses are kept to.
-- The forecast's shortcuts change no total. It takes a stretch of hours in which every pump can run
-  flat out as one step, runs rules together, and sorts the weeks. The hourly proofs don't cover
-  those.
-- Machines break and are mended independently, at their rates. The plain run rolls the same dice, so
-  their odds are tested against the exact ones. A chance is resolved to about one in eight million.
-  The quick logarithm that times each breakdown is checked against the exact one for every draw.
-- Reading the grid, working out the odds and the expected cuts, breaking ties, and printing the plan.
+## What's checked as it runs
+A check that fails stops the program, with no plan.
+- The cores together ran as many weeks as were asked for, all of them on this grid. A proof can't
+  follow work from core to core.
+- No sum overflows, and no index is out of range. That's proved only within one hour's dispatch.
 
-Outside the hourly balance, a sum or an index that isn't proved safe is checked as the program runs.
+## What's only tested
+- Drawing the breakdowns. Each week's generation matches a plain run's (src/plain.tests), in either
+  width, in any lane and after any other batch. Machines break and are mended independently, at
+  their rates. The plain run rolls the same dice, so their odds are tested against the exact ones. A
+  chance is resolved to about one in eight million. The quick logarithm that times each breakdown is
+  checked against the exact one for every draw.
+- That the forecast's weeks are those numbered 1 to N, once each, on any number of cores, and that
+  the listed week is the Nth of them.
+- That every grid that's accepted fits in the lanes, and that a run finishes.
+- Reading the grid, passing the chosen rule's totals on to the draft, turning totals into
+  percentages and means, and printing the plan.
+
+The model is never run, so the tests also compare the lanes with that plain run, which shares no
+code with either: on generated grids, and in the built program's plan for a million weeks.
