@@ -99,7 +99,8 @@ the plan is printed from. They cover 16-bit and 32-bit lanes, and runs that fini
 - Supply plus cuts equals demand plus pumping, in whole megawatts, and no more is generated than is
   available. Nobody is cut while a generator is idle or a pump runs.
 - No reservoir goes below empty or above full, and no turbine or pump runs above its rating.
-- Nobody is cut while a turbine could give another MW. In the peak, that takes the reserve too.
+- Nobody is cut while a turbine could give another MW, from water above the reserve or, in the peak,
+  from any water.
 - Outside the peak, no release takes a reservoir below its reserve.
 - No power is left spare while a pump could take more and its reservoir has room.
 - Pumping stores its own reservoir's share of the power, rounded down. It takes no more than the
