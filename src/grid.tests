@@ -50,6 +50,16 @@ test "a mistake is refused with its place" {
     == `"levels_mw": must be above 0, and each above the last`
 }
 
+test "an exempt area can't be listed again under a name that only looks the same" {
+  pasted = each("Hospital\u{a0}Hill", "Hospital  Hill", "Hospital Hill\u{200b}")
+  expect refusal("Old Town", pasted) == `"areas": two have the same name`
+}
+
+test "a name that shows nothing is blank" {
+  expect refusal("Old Town", "\u{200b}")
+    == `"areas[3].name": must not be blank or have control characters`
+}
+
 test "a grid with no rule is refused" {
   source = json.encode(samples.steady_grid())
   (before, some(rest)) = source.cut_text(`"rules":[`) else panic("it has rules")
