@@ -1,3 +1,4 @@
+import random
 import tasks
 import ./samples
 
@@ -58,6 +59,55 @@ test "an exempt area can't be listed again under a name that only looks the same
 test "a name that shows nothing is blank" {
   expect refusal("Old Town", "\u{200b}")
     == `"areas[3].name": must not be blank or have control characters`
+}
+
+// Returns a character with this Unicode property, of those that a name may have.
+fn any_char(edit rng: random.Rng, property: Str) -> Char {
+  ends = unicode.property_ranges(property) else panic("Unicode has that property")
+  loop {
+    at = 2 * rng.below(ends.size / 2)
+    char = Char.of(u32(rng.between(ends[at], ends[at + 1]))) else panic("it isn't a surrogate")
+    if not char.is_unsafe_to_print() { return char }
+  }
+}
+
+// Returns another way to type a name, which reads just the same.
+fn retyped(edit rng: random.Rng, name: Str) -> Text {
+  var typed = ""
+  for char in unicode.nfd(" {name} ").chars {
+    if rng.chance(0.2) {
+      typed.push_char(any_char(edit rng, "Default_Ignorable_Code_Point"))
+    }
+
+    if char == ' ' {
+      for _ in 0..rng.between(1, 2) { typed.push_char(any_char(edit rng, "White_Space")) }
+    } else {
+      typed.push_char(if rng.chance(0.2) { unicode.upper_char(char) } else { char })
+    }
+  }
+
+  typed
+}
+
+test "in every list, a name is refused just when it reads as another or as nothing" (seed: u64) {
+  var rng = random.new(seed)
+  for (list, first, second) in [
+    ("generators", "Cape Nuclear", "Blackridge 1"),
+    ("reservoirs", "High Tarn", "Long Water"),
+    ("rules", "Use freely", "Keep a quarter"),
+    ("areas", "Hospital Hill", "Waterworks"),
+  ] {
+    source = winter.replace(first, "São Tomé 1")
+    expect refusal_of(source.replace(second, retyped(edit rng, "São Tomé 1")))
+      == "\"{list}\": two have the same name"
+    expect refusal_of(source.replace(second, retyped(edit rng, "")))
+      == "\"{list}[1].name\": must not be blank or have control characters"
+
+    // Persian is spelled with a zero-width character.
+    for other in ["Sao Tome 1", "São Tomé1", "São Tomé l", "ولی\u{200c}عصر"] {
+      expect refusal_of(source.replace(second, retyped(edit rng, other))) == "accepted"
+    }
+  }
 }
 
 test "a grid with no rule is refused" {
