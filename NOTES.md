@@ -31,5 +31,6 @@
 - Of areas that tie, the one listed first goes next.
 - An area is cut whole and for a whole hour, so the draft can shed more than the expected cut.
 - Generators break independently. Adding one at the end of the list leaves the others' luck alone.
-- Two names in one list can't differ only in case or in the spaces around them.
+- Two names in one list can't differ only in case, in the spaces around them, in the kind or number
+  of spaces between their words, or in invisible characters. A name has to show something.
 - Every day has 24 hours, even in a week when the clocks change.

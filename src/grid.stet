@@ -104,12 +104,23 @@ pub fn Grid.highest_demand(self) -> Int {
 pub fn Peak.has(self, hour: Hour) -> Bool { @from <= hour % hours_per_day < @until }
 
 fn is_name(text: Str) -> Bool {
-  not unicode.trim(text).is_empty()
+  not as_seen(text).is_empty()
     and not text.chars.any(char => Int(char) < 32 or char.is_unsafe_to_print())
 }
 
 fn has_distinct_names(names: [Text]) -> Bool {
-  Set.of(names.map(name => unicode.name_key(name))).size == names.size
+  Set.of(names.map(name => unicode.name_key(as_seen(name)))).size == names.size
+}
+
+// Returns a name without its invisible characters, and with one plain space between its words. The
+// plan gives an area only by name, so one that looked like an exempt area would get that one cut.
+fn as_seen(name: Str) -> Text {
+  var visible = ""
+  for char in name.chars {
+    if not unicode.is_default_ignorable(char) { visible.push_char(char) }
+  }
+
+  unicode.words(visible).join(" ")
 }
 
 fn rises_from_zero(levels: [Mw]) -> Bool {
