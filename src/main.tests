@@ -82,6 +82,21 @@ test "the whole plan for a grid that can be worked out by hand" with scenarios {
   })
 }
 
+test "an area with a comma in its name isn't drafted as if it were two" with scenarios {
+  var power_grid = samples.steady_grid()
+  power_grid.areas = [
+    grid.Area { name: "Newtown", mw: 60, exempt: true },
+    grid.Area { name: "Newtown, East", mw: 30 },
+    grid.Area { name: "Docks", mw: 10 },
+  ]
+
+  with_tool(() => {
+    lines = run_command("--weeks 1", input: json.encode(power_grid)).stdout.lines()
+    expect lines.first_where(line => line.starts_with("Tue 18:00"))
+      == `Tue 18:00     100%           43       40  Docks, "Newtown, East", (3 MW NOT COVERED)`
+  })
+}
+
 test "a grid that's never short drafts nobody" with scenarios {
   var power_grid = samples.steady_grid()
   power_grid.demand_mw = [[100; 24]; 7]
