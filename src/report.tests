@@ -13,3 +13,26 @@ test "the levels cover every cut" {
     == ["none", "1 to 500", "501 to 1,000", "1,001 or more"]
   expect level_range([], 1) == "1 or more"
 }
+
+test "two hours' areas are printed alike only if they're the same" {
+  // The names are made of all that the draft itself prints between and around names.
+  pieces: List<Text> = ["A", ", ", `"`, `\`, "(1 MW NOT COVERED)"]
+  pairs = pieces.flat_map(first => pieces.map(second => first + second))
+  names = pieces + pairs + pairs.flat_map(pair => pieces.map(third => pair + third))
+  areas = names.map(name => Area { name, mw: 1 })
+
+  var lists: List<List<Size>> = [[]]
+  for first in 0..areas.size {
+    lists.push([first])
+    for second in 0..areas.size { lists.push([first, second]) }
+  }
+
+  var seen = Set<Text>()
+  for dark in lists {
+    for uncovered_mw in [0, 1] {
+      text = slot_text(areas, Slot { areas: dark, uncovered_mw })
+      expect not seen.has(text)
+      seen.add(text)
+    }
+  }
+}
