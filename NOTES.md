@@ -30,6 +30,8 @@
 - Of rules that tie, the one with less unserved in the peak wins, and then the one listed first.
 - Of areas that tie, the one listed first goes next.
 - An area is cut whole and for a whole hour, so the draft can shed more than the expected cut.
+- In an hour's list of areas, a name is quoted, as in JSON, if it has a comma or begins with `"` or
+  `(`.
 - Generators break independently. Adding one at the end of the list leaves the others' luck alone.
 - Two names in one list can't differ only in case, in the spaces around them, in the kind or number
   of spaces between their words, or in invisible characters. A name has to show something.

@@ -1,4 +1,5 @@
 // Lays out the results as text.
+import json
 import unicode { Align }
 import ./counting { Tally, Weeks }
 import ./grid { Area, Grid, Hour, Levels, Mw, Percent, Reservoir, Rule }
@@ -114,12 +115,21 @@ pub fn week(reservoirs: [Reservoir], rule: Rule, number: Weeks, entries: [Entry]
 }
 
 fn slot_text(areas: [Area], slot: Slot) -> Text {
-  var parts: List<Text> = slot.areas.map(area => areas[area].name)
+  var parts: List<Text> = slot.areas.map(area => listed_name(areas[area].name))
   if slot.uncovered_mw > 0 {
     parts.push("({slot.uncovered_mw.with_commas()} MW NOT COVERED)")
   }
 
   parts.join(", ")
+}
+
+// Quotes a name that could be read as two areas, as another that's quoted, or as the plan's note.
+fn listed_name(name: Str) -> Text {
+  if name.has(',') or name.starts_with(`"`) or name.starts_with("(") {
+    json.quote(name)
+  } else {
+    name
+  }
 }
 
 fn dark_hours(areas: [Area], draft: Rotation) -> Text {
