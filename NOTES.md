@@ -5,12 +5,28 @@
    least unserved demand, so every hour counts the same. But saving water mostly moves cuts out of
    the peak, and doesn't lessen their total, so the smallest reserve usually wins. A reserve can
    win with several reservoirs, by keeping more turbines in water. The report shows each rule's
-   peak cuts too, so that a scheduler can see the trade.
+   peak cuts too, so that a scheduler can see the trade. With only the example's first reservoir,
+   "Use freely" wins by 6 MWh, though "Keep a quarter" has 114 MWh less in the peak.
 2. **Which cuts are "likely" and "expected"?** We take a cut as likely if its hour has a chance of at
    least 10% (`--min-chance`), and expect that hour's mean cut over all simulated weeks, rounded up.
-   The mean includes the weeks with no cut, so a bad week needs more areas than the draft has.
+   The mean includes the weeks with no cut, so a bad week needs more areas than the draft has. In
+   the example, over half of the cuts on Wednesday at 18:00 are deeper than the 260 MW drafted, and
+   the whole draft meets about a sixth of the unserved demand. It could plan for a cut's mean depth
+   when there is one, which would draft more areas.
 3. **Is there a limit on how long one area stays dark?** The spec gives none. An area that starts
-   far behind in dark hours is in every cut until it has caught up.
+   far behind in dark hours is in every cut until it has caught up. In the example, an area at 0
+   hours when the others have 40 is in all 13 cuts, for up to five hours in a row.
+4. **Should the order of the reservoirs matter?** They're used in the order listed, which can change
+   the chosen rule. With the example's two swapped, "Use freely" wins, and leaves 1,748 MWh unserved
+   where the best was 1,930. The program could look for the best order itself.
+5. **Should the reserve be held after Sunday's peak?** It is, as if Monday's peak were to come, but
+   water that's left at the end has no value. So a shortage late on Sunday counts against a reserve,
+   and can decide the choice. The reserve could be freed then, or the water left could be credited.
+6. **Can the peak run past midnight?** It can end at 24:00, and one such as 20:00 to 01:00 is
+   refused. It's also the same on every day.
+7. **Should names that are spelled with look-alike letters be refused?** They aren't, since a check
+   for those would also refuse "Unit I" beside "Unit l". So if an exempt area is entered a second
+   time with a Cyrillic "о", that entry can be drafted.
 
 ## Rules that must always hold
 1. Every hour, supply plus cuts equals demand plus pumping, in whole megawatts.

@@ -48,7 +48,7 @@ every eligible area together can't cover a cut, its hour says how many MW are `N
     tmp/shortfall --weeks 1000000 --min-chance 20 --show-week 2 < examples/winter.json
 
 It exits with 1 for a mistake in the grid, 2 for a wrong option or a file that can't be read, and 3
-if the plan can't be written.
+if the plan can't be written. If a pipe's reader has left, as `head` does, it ends quietly with 141.
 
 ## Speed
 A million weeks of the example take about 0.35 s on one core and 0.1 s on four, where a plain run
@@ -69,7 +69,7 @@ It's JSON, as in [examples/winter.json](examples/winter.json). An unknown field 
 | Field | What it has |
 |-|-|
 | `generators` | Each one's `name`, `mw`, `failure_rate` and `repair_rate`. A rate is the chance in one hour, so a repair that takes 50 hours on average is 0.02. With `"broken": true`, it starts the week out of service. |
-| `reservoirs` | Each one's `name`, `capacity_mwh`, `stored_mwh` at the start, `turbine_mw`, `pump_mw` and round-trip `efficiency_percent`. Water is measured by the energy that it would make. |
+| `reservoirs` | Each one's `name`, `capacity_mwh`, `stored_mwh` at the start, `turbine_mw`, `pump_mw` and round-trip `efficiency_percent`. Water is measured by the energy that it would make. They're used in the order listed, which can change the chosen rule. |
 | `demand_mw` | Seven lists of 24 hours, from Monday at 00:00. |
 | `peak` | Each day's peak, `from` one hour `until` a later one, which isn't included. |
 | `rules` | Each candidate's `name` and `reserve_percent`: the share of every reservoir's capacity that may only be used in the peak. |
@@ -113,7 +113,9 @@ the plan is printed from. They cover 16-bit and 32-bit lanes, and runs that fini
 - An hour's expected cut is its mean, rounded up, or none if its chance is under `--min-chance`.
 
 **Given the expected cuts:**
-- An exempt area is never scheduled, and no area is scheduled twice in an hour.
+- An exempt area is never scheduled, and no area is scheduled twice in an hour. An area here is one
+  entry in `areas`. Refusing a second entry with the same name, and printing the right names, are
+  only tested.
 - Of the eligible areas that still have power, the one with the fewest dark hours goes next, and a
   tie goes to the one listed first. Those are the hours that were entered, plus the ones drafted so
   far.
