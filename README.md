@@ -38,6 +38,9 @@ That prints:
 at least that deep. The plan also lists each area's dark hours, before and after the draft. If
 every eligible area together can't cover a cut, its hour says how many MW are `NOT COVERED`.
 
+**A real cut is often deeper than the draft's.** "Expected MW" is the mean over all simulated weeks,
+including those with no cut in that hour, so a bad week needs more areas than the draft has.
+
 | Option | What it does |
 |-|-|
 | `--weeks N` | Simulates N weeks, up to a billion. The default is 100,000. |
@@ -77,8 +80,11 @@ It's JSON, as in [examples/winter.json](examples/winter.json). An unknown field 
 | `areas` | Each one's `name` and the `mw` that cutting it saves, and optionally `"exempt": true` and the `dark_hours` that it has already had. |
 
 All numbers but the rates are whole. To fit 32-bit lanes, any power and the generators' total can be
-at most 10,000,000 MW, a pump 100,000 MW, and a reservoir 1,000,000,000 MWh. [NOTES.md](NOTES.md) has
-the finer rules, and the open questions.
+at most 10,000,000 MW, a pump 100,000 MW, and a reservoir 1,000,000,000 MWh.
+
+Two entries of one list can't have the same name, but look-alike letters from another alphabet make
+a different name. So if an exempt area is entered a second time with a Cyrillic "о", that entry can
+be drafted. [NOTES.md](NOTES.md) has the finer rules.
 
 ## What's proved
 The proofs start from each week's available generation, whatever it is, and end at the numbers that
