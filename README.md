@@ -74,7 +74,7 @@ It's JSON, as in [examples/winter.json](examples/winter.json). An unknown field 
 | `generators` | Each one's `name`, `mw`, `failure_rate` and `repair_rate`. A rate is the chance in one hour, so a repair that takes 50 hours on average is 0.02. With `"broken": true`, it starts the week out of service. |
 | `reservoirs` | Each one's `name`, `capacity_mwh`, `stored_mwh` at the start, `turbine_mw`, `pump_mw` and round-trip `efficiency_percent`. Water is measured by the energy that it would make. They're used in the order listed, which can change the chosen rule. |
 | `demand_mw` | Seven lists of 24 hours, from Monday at 00:00. |
-| `peak` | Each day's peak, `from` one hour `until` a later one, which isn't included. |
+| `peak` | Each day's peak, `from` one hour (0 to 23) `until` another (0 to 24), which isn't included. A whole day is 0 to 24. If `until` is below `from`, it runs past midnight, so 22 to 2 includes Monday's 00:00 and 01:00, and Sunday's 22:00 and 23:00. |
 | `rules` | Each candidate's `name` and `reserve_percent`: the share of every reservoir's capacity that may only be used in the peak. |
 | `levels_mw` | The deepest cut of each blackout level, from level 1. One more level takes anything deeper. |
 | `areas` | Each one's `name` and the `mw` that cutting it saves, and optionally `"exempt": true` and the `dark_hours` that it has already had. |
@@ -108,6 +108,7 @@ the plan is printed from. They cover 16-bit and 32-bit lanes, and runs that fini
 - Nobody is cut while a turbine could give another MW, from water above the reserve or, in the peak,
   from any water.
 - Outside the peak, no release takes a reservoir below its reserve.
+- The peak is just the hours from each `from` to the next `until`, on either side of midnight.
 - No power is left spare while a pump could take more and its reservoir has room.
 - Pumping stores its own reservoir's share of the power, rounded down. It takes no more than the
   least whole MW that would fill it.

@@ -20,7 +20,8 @@ pub type Efficiency = i32 where 1 <= it <= 100
 
 // An hour of the week. Hour 0 begins at midnight at the start of Monday.
 pub type Hour = Int where 0 <= it < hours_per_week
-pub type ClockHour = Int where 0 <= it <= hours_per_day
+pub type StartHour = Int where 0 <= it < hours_per_day
+pub type EndHour = Int where 0 <= it <= hours_per_day
 
 // The chance that something happens in any one hour.
 pub type Rate = F64 where 0.0 <= it <= 1.0, "must be a chance per hour, from 0 to 1"
@@ -45,7 +46,9 @@ pub data Reservoir {
   efficiency_percent: Efficiency,
 } where stored_mwh <= capacity_mwh, "stored_mwh is above capacity_mwh"
 
-pub data Peak { from: ClockHour, until: ClockHour } where from < until, "from must be before until"
+// It runs past midnight if `until` is below `from`.
+pub data Peak { from: StartHour, until: EndHour }
+  where from != until, "from and until can't be equal"
 
 // Outside the peak, a rule keeps this share of each reservoir's capacity out of use.
 pub data Rule { name: Name, reserve_percent: Percent }
@@ -101,7 +104,10 @@ pub fn Grid.highest_demand(self) -> Int {
   highest
 }
 
-pub fn Peak.has(self, hour: Hour) -> Bool { @from <= hour % hours_per_day < @until }
+pub fn Peak.has(self, hour: Hour) -> Bool {
+  clock = hour % hours_per_day
+  if @from < @until { @from <= clock < @until } else { not (@until <= clock < @from) }
+}
 
 fn is_name(text: Str) -> Bool {
   not as_seen(text).is_empty()

@@ -24,6 +24,36 @@ test "the peak comes every day, and stops before its last hour" {
   expect [16, 17, 20, 21, 24 + 17, 167].filter(hour => peak.has(hour)) == [17, 20, 24 + 17]
 }
 
+fn hours_in(peak: Peak) -> List<Int> {
+  List.filled_by(hours_per_week, hour => hour).filter(hour => peak.has(hour))
+}
+
+test "a peak past midnight has the week's first hours and its last" {
+  night = hours_in(Peak { from: 22, until: 2 })
+  expect night.first_items(7) == [0, 1, 22, 23, 24, 25, 46]
+  expect night.last_items(3) == [145, 166, 167]
+  expect hours_in(Peak { from: 20, until: 0 }) == hours_in(Peak { from: 20, until: 24 })
+  expect hours_in(Peak { from: 0, until: 24 }).size == 168
+}
+
+test "a peak is accepted just if from is 0 to 23, until is 0 to 24, and they differ" {
+  for from in -1..=25 {
+    for until in -1..=25 {
+      expected = if not (0 <= from <= 23) {
+        `"peak.from": must be 0 to 23`
+      } else if not (0 <= until <= 24) {
+        `"peak.until": must be 0 to 24`
+      } else if from == until {
+        `"peak": from and until can't be equal`
+      } else {
+        "accepted"
+      }
+
+      expect refusal(`17, "until": 21`, "{from}, \"until\": {until}") == expected
+    }
+  }
+}
+
 test "a mistake is refused with its place" {
   expect refusal(`"exempt"`, `"exmept"`)
     == `"areas[0]": line 42: exmept isn't allowed here. Did you mean exempt?`
@@ -46,7 +76,7 @@ test "a mistake is refused with its place" {
   expect refusal(`"efficiency_percent": 78`, `"efficiency_percent": 0`)
     == `"reservoirs[0].efficiency_percent": must be 1 to 100`
   expect refusal(`[3100, `, `[`) == `"demand_mw[0]": has the wrong number of items`
-  expect refusal(`"until": 21`, `"until": 17`) == `"peak": from must be before until`
+  expect refusal(`"until": 21`, `"until": 17`) == `"peak": from and until can't be equal`
   expect refusal(`[250, 500`, `[500, 500`)
     == `"levels_mw": must be above 0, and each above the last`
 }

@@ -82,6 +82,116 @@ test "the whole plan for a grid that can be worked out by hand" with scenarios {
   })
 }
 
+// Nothing breaks or is pumped here, and demand is just what's generated except in the given hours.
+fn night_grid(from: Int, until: Int, demands: [(Int, grid.Mw)]) -> Grid {
+  var demand_mw: [[grid.Mw; 24]; 7] = [[100; 24]; 7]
+  for (hour, mw) in demands { demand_mw[hour / 24][hour % 24] = mw }
+  Grid {
+    generators: [grid.Generator { name: "Station", mw: 100, failure_rate: 0.0, repair_rate: 0.0 }],
+    reservoirs: [
+      grid.Reservoir {
+        name: "Tarn",
+        capacity_mwh: 100,
+        stored_mwh: 100,
+        turbine_mw: 50,
+        pump_mw: 0,
+        efficiency_percent: 75,
+      },
+    ],
+    demand_mw,
+    peak: grid.Peak { from, until },
+    rules: [
+      grid.Rule { name: "Use freely", reserve_percent: 0 },
+      grid.Rule { name: "Peak only", reserve_percent: 100 },
+    ],
+    levels_mw: [25],
+    areas: [
+      grid.Area { name: "Hospital Hill", mw: 20, exempt: true },
+      grid.Area { name: "Docks", mw: 20 },
+      grid.Area { name: "Old Town", mw: 20 },
+    ],
+  }
+}
+
+test "cuts in the peak after midnight break a tie between rules" with scenarios {
+  power_grid = night_grid(22, 2, [(21, 130), (22, 120), (24, 130), (25, 170), (26, 110)])
+  with_tool(() => {
+    expect run_command("--weeks 3", input: json.encode(power_grid)).stdout == """
+      100 MW of generators and 100 MWh of water, for demand of up to 170 MW.
+
+      Reserve rules, on average over 3 simulated weeks
+      Rule        Reserve  Unserved MWh  In the peak  Any cut
+      Use freely       0%         60.00        50.00     100%
+      Peak only      100%         60.00        20.00     100%  <- chosen
+
+      Odds of each blackout level under Peak only
+      Level  Cut in MW   Week's worst  Reached  Hours a week
+          0  none                  0%     100%        165.00
+          1  1 to 25               0%     100%          2.00
+          2  26 or more          100%     100%          1.00
+
+      Draft rotation for the expected cuts
+      Hour       Any cut  Expected MW  Shed MW  Areas
+      Mon 21:00     100%           30       40  Docks, Old Town
+      Tue 01:00     100%           20       20  Docks
+      Tue 02:00     100%           10       20  Old Town
+
+      Dark hours
+      Area           Before  Drafted  After
+      Hospital Hill       0        0      0  exempt
+      Docks               0        2      2
+      Old Town            0        2      2
+
+      """
+  })
+}
+
+test "a peak past midnight uses the reserve early on Monday and late on Sunday" with scenarios {
+  var power_grid = night_grid(22, 2, [(0, 110), (1, 155), (2, 107), (165, 111), (167, 143)])
+  power_grid.rules = [power_grid.rules[1]]
+  with_tool(() => {
+    text = run_command("--weeks 3 --show-week 2", input: json.encode(power_grid)).stdout
+    lines = text.lines()
+    expect lines[4] == "Peak only     100%         26.00         8.00     100%  <- chosen"
+    expect lines.last_items(168).first_items(3) == [
+      "Mon 00:00        100        100        10    0     110       0        90",
+      "Mon 01:00        100        100        50    5     155       0        40",
+      "Mon 02:00        100        100         0    7     107       0        40",
+    ]
+
+    expect lines.last_items(3) == [
+      "Sun 21:00        100        100         0   11     111       0        40",
+      "Sun 22:00        100        100         0    0     100       0        40",
+      "Sun 23:00        100        100        40    3     143       0         0",
+    ]
+  })
+}
+
+test "a peak until 0 ends at midnight, as one until 24 does" with scenarios {
+  power_grid = night_grid(20, each(0, 24), [(0, 105), (19, 107), (20, 110), (23, 160), (24, 120)])
+  with_tool(() => {
+    expect run_command("--weeks 3", input: json.encode(power_grid)).stdout.lines()[4..6] == [
+      "Use freely       0%         10.00        10.00     100%  <- chosen",
+      "Peak only      100%         42.00        10.00     100%",
+    ]
+  })
+}
+
+test "with the example's demand five hours later, the whole peak picks the reserve" with scenarios {
+  example = grid.parse(winter)
+  var later = copy example
+  for hour in 0..168 {
+    later.demand_mw[hour / 24][hour % 24] = example.demand_at((hour - 5).floor_mod(168))
+  }
+
+  (until, best) = each((2, "Keep a quarter"), (24, "Use freely"))
+  later.peak = grid.Peak { from: 22, until }
+  with_tool(() => {
+    expect run_command("--weeks 2000", input: json.encode(later)).stdout
+      .contains("Odds of each blackout level under {best}\n")
+  })
+}
+
 test "an area with a comma in its name isn't drafted as if it were two" with scenarios {
   var power_grid = samples.steady_grid()
   power_grid.areas = [

@@ -80,7 +80,12 @@ pub spec fn Step.pumped(self) -> Int { max(@surplus, 0) - @spare_after(@reservoi
 pub spec data Run { power_grid: Grid, rule: Rule, available: [Int] }
 
 pub spec fn is_peak(power_grid: Grid, hour: Int) -> Bool {
-  power_grid.peak.from <= hour % 24 < power_grid.peak.until
+  peak = power_grid.peak
+  if peak.until < peak.from {
+    hour % 24 >= peak.from or hour % 24 < peak.until
+  } else {
+    peak.from <= hour % 24 < peak.until
+  }
 }
 
 pub spec fn demand(power_grid: Grid, hour: Int) -> Int {

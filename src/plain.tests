@@ -2,7 +2,7 @@
 // lanes are checked against, so it must call nothing of theirs.
 import random
 import ./counting { Tally }
-import ./grid { Generator, Grid, Rule }
+import ./grid { Generator, Grid, Peak, Rule }
 import ./ledger { Entry }
 
 fn scramble(bits: u32) -> u32 {
@@ -42,12 +42,24 @@ pub fn available(generators: [Generator], seed: u64, week: Int) -> List<Int> {
   total
 }
 
+// Follows the clock from the peak's start to its end, and marks each hour of the day that it
+// passes.
+fn peak_hours(peak: Peak) -> [Bool; 24] {
+  var marked = [false; 24], clock = peak.from
+  loop {
+    marked[clock] = true
+    clock = (clock + 1) % 24
+    if clock == peak.until % 24 { return marked }
+  }
+}
+
 pub fn run_week(power_grid: Grid, rule: Rule, seed: u64, week: Int) -> List<Entry> {
   var water = power_grid.reservoirs.map(reservoir => Int(reservoir.stored_mwh))
   var entries = List<Entry>()
+  in_peak = peak_hours(power_grid.peak)
   for hour, capacity in available(power_grid.generators, seed, week) {
     demand = Int(power_grid.demand_mw[hour / 24][hour % 24])
-    is_peak = power_grid.peak.from <= hour % 24 < power_grid.peak.until
+    is_peak = in_peak[hour % 24]
     var generated = min(capacity, demand), released = 0, pumped = 0
     for at, reservoir in power_grid.reservoirs {
       if capacity < demand {
@@ -87,13 +99,12 @@ pub fn tally(power_grid: Grid, rule: Rule, seed: u64, weeks: Int) -> Tally {
     weeks_above: List.filled(power_grid.levels_mw.size + 1, 0),
   }
 
+  in_peak = peak_hours(power_grid.peak)
   for week in 0..weeks {
     var worst = 0
     for hour, entry in run_week(power_grid, rule, seed, week) {
       totals.unserved_mwh += entry.cut
-      if power_grid.peak.from <= hour % 24 < power_grid.peak.until {
-        totals.unserved_in_peak_mwh += entry.cut
-      }
+      if in_peak[hour % 24] { totals.unserved_in_peak_mwh += entry.cut }
 
       totals.cut_by_hour[hour] += entry.cut
       if entry.cut > 0 { totals.weeks_cut_by_hour[hour] += 1 }

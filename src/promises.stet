@@ -1,6 +1,6 @@
 // What a scheduler relies on, proved for every hour of any week that the model runs. They're worded
 // without the model's formulas, so that a slip in one of those would be caught here.
-import ./grid { Reservoir }
+import ./grid { Grid, Reservoir }
 import ./model { Run, Step }
 
 // Each reservoir stays between empty and full.
@@ -45,6 +45,16 @@ pub proof fn ratings_are_kept(step: Step, at: Int) {
   require 0 <= at < step.reservoirs.size
   claim 0 <= step.released_by(at) <= min(step.reservoirs[at].turbine_mw, max(-step.surplus, 0))
   claim 0 <= step.pumped_by(at) <= min(step.reservoirs[at].pump_mw, max(step.surplus, 0))
+}
+
+// An hour is in the peak just if the clock has struck `from` since it last struck `until`. So
+// midnight doesn't end a peak, and Monday can begin in one.
+pub proof fn peak_lasts_until_its_end(power_grid: Grid, hour: Int) {
+  require hour >= 0
+
+  spec since_from = (hour + 24 - power_grid.peak.from) % 24
+  spec since_until = (hour + 24 - power_grid.peak.until) % 24
+  claim model.is_peak(power_grid, hour) == (since_from <= since_until)
 }
 
 // Outside the peak, no release leaves a reservoir with less than the rule's share of its capacity.

@@ -57,7 +57,7 @@ pub fn any_grid(seed: u64) -> Grid {
     generators: generators(edit rng, scale),
     reservoirs: List.filled_by(rng.below(4), at => reservoir(edit rng, "reservoir {at}", scale)),
     demand_mw,
-    peak: Peak { from, until: rng.between(from + 1, 24) },
+    peak: Peak { from, until: (from + rng.between(1, 24)) % 25 },
     rules: List.filled_by(rng.between(1, 6), at => Rule {
       name: "rule {at}",
       reserve_percent: up_to(edit rng, 100),
