@@ -81,6 +81,19 @@ test "a mistake is refused with its place" {
     == `"levels_mw": must be above 0, and each above the last`
 }
 
+test "a number that's far too large or too small is refused with its field's range" {
+  far = each("3000000000", "5700000000", "-3000000000")
+  expect refusal(`"capacity_mwh": 1600`, `"capacity_mwh": ` + far)
+    == `"reservoirs[0].capacity_mwh": must be 0 to 1000000000`
+  expect refusal("5700", far) == `"demand_mw[2][18]": must be 0 to 10000000`
+  expect refusal(`"mw": 900`, `"mw": ` + far) == `"generators[0].mw": must be 0 to 10000000`
+  expect refusal(`"pump_mw": 350`, `"pump_mw": ` + far)
+    == `"reservoirs[0].pump_mw": must be 0 to 100000`
+  expect refusal(`"efficiency_percent": 78`, `"efficiency_percent": ` + far)
+    == `"reservoirs[0].efficiency_percent": must be 1 to 100`
+  expect refusal("[250,", "[{far},") == `"levels_mw[0]": must be 1 to 10000000`
+}
+
 test "an exempt area can't be listed again under a name that only looks the same" {
   pasted = each("Hospital\u{a0}Hill", "Hospital  Hill", "Hospital Hill\u{200b}")
   expect refusal("Old Town", pasted) == `"areas": two have the same name`
