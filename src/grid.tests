@@ -94,6 +94,42 @@ test "a number that's far too large or too small is refused with its field's ran
   expect refusal("[250,", "[{far},") == `"levels_mw[0]": must be 1 to 10000000`
 }
 
+// Returns the text before and after each number of a grid, in which no field narrows another's
+// range.
+fn around_each_number() -> List<(Text, Text)> {
+  var power_grid = samples.steady_grid()
+  power_grid.reservoirs = [
+    Reservoir { ..power_grid.reservoirs[0], capacity_mwh: max_mwh, stored_mwh: 0 },
+  ]
+  power_grid.levels_mw = [30]
+  source = json.encode(power_grid)
+  var found = List<(Text, Text)>()
+  for at in 1..source.size {
+    if source[at].is_digit() and source[at - 1] is ':' | ',' | '[' {
+      found.push((source[..at], source[source.skip(at, ascii_set("0123456789."))..]))
+    }
+  }
+
+  found
+}
+
+test "for every number in a grid, a refusal's range is just what would be accepted" {
+  numbers = around_each_number()
+  expect numbers.size > hours_per_week
+  digits = each("2147483648", "4294967296", "1", "0", "9".repeat(each(1..=21)))
+  entered = each("", "-") + digits
+  for (before, after) in numbers {
+    refused = refusal_of(before + entered + after)
+    if refused == "accepted" or digits.size >= 19 and refused.ends_with("is out of range") {
+      continue
+    }
+
+    [low, high] = refused.words().filter_map(word => word.to_int()) else panic("it has no range")
+    for inside in [low, high] { expect refusal_of("{before}{inside}{after}") == "accepted" }
+    for outside in [low - 1, high + 1] { expect refusal_of("{before}{outside}{after}") == refused }
+  }
+}
+
 test "an exempt area can't be listed again under a name that only looks the same" {
   pasted = each("Hospital\u{a0}Hill", "Hospital  Hill", "Hospital Hill\u{200b}")
   expect refusal("Old Town", pasted) == `"areas": two have the same name`
