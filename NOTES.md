@@ -39,4 +39,5 @@ None.
 - Two names in one list can't differ only in case, in the spaces around them, in the kind or number
   of spaces between their words, or in invisible characters. A name has to show something.
 - Names with look-alike letters from another alphabet are different names.
+- A number of 19 digits or more may be refused with just "is out of range".
 - Every day has 24 hours, even in a week when the clocks change.

@@ -76,7 +76,7 @@ It's JSON, as in [examples/winter.json](examples/winter.json). An unknown field 
 | `demand_mw` | Seven lists of 24 hours, from Monday at 00:00. |
 | `peak` | Each day's peak, `from` one hour (0 to 23) `until` another (0 to 24), which isn't included. A whole day is 0 to 24. If `until` is below `from`, it runs past midnight, so 22 to 2 includes Monday's 00:00 and 01:00, and Sunday's 22:00 and 23:00. |
 | `rules` | Each candidate's `name` and `reserve_percent`: the share of every reservoir's capacity that may only be used in the peak. |
-| `levels_mw` | The deepest cut of each blackout level, from level 1. One more level takes anything deeper. |
+| `levels_mw` | The deepest cut of each blackout level, from level 1. Each is at least 1 MW, and above the last. One more level takes anything deeper. |
 | `areas` | Each one's `name` and the `mw` that cutting it saves, and optionally `"exempt": true` and the `dark_hours` that it has already had. |
 
 All numbers but the rates are whole. To fit 32-bit lanes, any power and the generators' total can be

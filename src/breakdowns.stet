@@ -82,7 +82,7 @@ pub fn Fleet.new(generators: Generators, seed: u64) -> Fleet {
     banks: List.filled_by(generators.size.ceil_div(bank_size), at => {
       Bank(generators[at * bank_size..].first_items(bank_size), at * bank_size, seed)
     }),
-    starting_mw: i32(generators.sum(generator => if generator.broken { 0 } else { generator.mw })),
+    starting_mw: generators.sum(generator => if generator.broken { 0 } else { generator.mw }),
   }
 }
 
@@ -103,7 +103,7 @@ fn Bank.new(generators: [Generator], first_index: Size, seed: u64) -> Bank {
     for parity, edit phase in bank.phases {
       is_broken = generator.broken == (parity == 0)
       scale = spell.scale(if is_broken { generator.repair_rate } else { generator.failure_rate })
-      phase.gain[machine] = if is_broken { -generator.mw } else { generator.mw }
+      phase.gain[machine] = i32(if is_broken { -generator.mw } else { generator.mw })
       phase.scale[machine] = scale
       phase.tick_scale[machine] = spell.tick_scale(scale)
     }

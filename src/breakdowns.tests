@@ -98,7 +98,7 @@ test "machines break independently, as often as their hourly rates say" {
             running * (1.0 - generator.failure_rate) + (1.0 - running) * generator.repair_rate
         }
 
-        chance *= if (total & Int(generator.mw)) != 0 { running } else { 1.0 - running }
+        chance *= if (total & generator.mw) != 0 { running } else { 1.0 - running }
       }
 
       expect fits_chance(seen[at][total], batches * lanes.count, chance)

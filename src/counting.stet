@@ -1,5 +1,5 @@
 // Adds up the cuts of many weeks, under every rule at once.
-import ./grid { Grid, Hour, Levels, Mw, Percent, hours_per_week }
+import ./grid { Depth, Grid, Hour, Levels, Mw, Percent, hours_per_week }
 import ./lanes { Row, Word }
 import ./model { Measure }
 
@@ -38,7 +38,7 @@ pub spec fn Tally.get(self, measure: Measure) -> Int {
 
 spec fn item(totals: [Int], at: Int) -> Int { totals.get(at) else 0 }
 
-pub spec fn Tally.is_for(self, levels: [Mw]) -> Bool {
+pub spec fn Tally.is_for(self, levels: [Depth]) -> Bool {
   @hours_above.size == levels.size + 1 and @weeks_above.size == levels.size + 1
 }
 
@@ -89,7 +89,7 @@ pub fn Tally.expected_cuts(self, weeks: Weeks, min_chance: Percent) -> List<Mw> 
 
   List.filled_by(hours_per_week, hour => {
     is_likely = 100 * @weeks_cut_by_hour[hour] >= min_chance * weeks
-    if is_likely { i32(@cut_by_hour[hour].ceil_div(weeks)) } else { 0 }
+    if is_likely { @cut_by_hour[hour].ceil_div(weeks) } else { 0 }
   })
 }
 
@@ -139,7 +139,7 @@ pub fn Counter.new<N: Word>(power_grid: Grid) -> Counter<N> {
   }
 
   Counter {
-    levels: power_grid.levels_mw.map(level => lanes.row_of<N>(min(Int(level), lanes.largest<N>()))),
+    levels: power_grid.levels_mw.map(level => lanes.row_of<N>(min(level, lanes.largest<N>()))),
     steps: List.filled(power_grid.rules.size + 1, Tally(power_grid.levels_mw)),
     deepest: List.filled(power_grid.rules.size, lanes.row_of<N>(0)),
   }

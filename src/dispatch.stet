@@ -80,7 +80,7 @@ fn Dam.of<N: Word>(reservoir: Reservoir) -> Dam<N>? {
   claim if result is some(dam) { dam.reservoir == reservoir }
 
   if reservoir.capacity_mwh > lanes.largest<N>() { return none }
-  efficiency = Int(reservoir.efficiency_percent)
+  efficiency = reservoir.efficiency_percent
   hourly_water = reservoir.pump_mw * efficiency / 100
   to_water = try ratio.find<N>(efficiency, 100, reservoir.pump_mw, :down)
   Dam {
@@ -98,7 +98,7 @@ pub fn Basin.new<N: Word>(reservoir: Reservoir, rule: Rule) -> Basin<N> {
   claim every capacity in result.capacity { capacity.widen() == reservoir.capacity_mwh }
   claim every lane in 0..lanes.count { result.water(lane) == reservoir.stored_mwh }
 
-  capacity = Int(reservoir.capacity_mwh)
+  capacity = reservoir.capacity_mwh
   Basin {
     capacity: lanes.row_of(capacity),
     off_peak: lanes.row_of(capacity - (capacity * rule.reserve_percent).ceil_div(100)),

@@ -42,7 +42,7 @@ test "the example's totals match those of plain runs, around the end of a batch"
 
 test "a grid runs in 16 bits up to their limit, and matches plain runs on both sides of it" {
   var power_grid = samples.steady_grid()
-  top = each(i32(65_535), 65_536)
+  top = each(65_535, 65_536)
   coal = Generator { name: "Coal", mw: 60_000, failure_rate: 0.1, repair_rate: 0.2 }
   lake = Reservoir { ..power_grid.reservoirs[0], turbine_mw: 70_000, pump_mw: 2000 }
   power_grid.generators = [coal]

@@ -11,12 +11,15 @@ pub const max_mw = 10_000_000
 pub const max_pump_mw = 100_000
 pub const max_mwh = 1_000_000_000
 
-pub type Mw = i32 where 0 <= it <= max_mw
-pub type PumpMw = i32 where 0 <= it <= max_pump_mw
-pub type Mwh = i32 where 0 <= it <= max_mwh
+// These are Ints, since the JSON reader refuses a number that doesn't fit in a narrower type with
+// that type's range, and not with the field's.
+pub type Mw = Int where 0 <= it <= max_mw
+pub type PumpMw = Int where 0 <= it <= max_pump_mw
+pub type Mwh = Int where 0 <= it <= max_mwh
 pub type Load = Int where 1 <= it <= max_mw
+pub type Depth = Int where 1 <= it <= max_mw
 pub type Percent = Int where 0 <= it <= 100
-pub type Efficiency = i32 where 1 <= it <= 100
+pub type Efficiency = Int where 1 <= it <= 100
 
 // An hour of the week. Hour 0 begins at midnight at the start of Monday.
 pub type Hour = Int where 0 <= it < hours_per_week
@@ -71,7 +74,7 @@ pub type Areas = List<Area>
 
 // The deepest cut of each blackout level, from level 1. Level 0 is no cut, and one more level takes
 // whatever is deeper than the last.
-pub type Levels = List<Mw> where rises_from_zero(it), "must be above 0, and each above the last"
+pub type Levels = List<Depth> where rises_from_zero(it), "must be above 0, and each above the last"
 
 pub data Grid {
   generators: Generators,
@@ -92,15 +95,15 @@ pub fn Grid.demand_at(self, hour: Hour) -> Mw {
   @demand_mw[hour / hours_per_day][hour % hours_per_day]
 }
 
-pub fn Grid.generator_mw(self) -> Int { @generators.sum(generator => Int(generator.mw)) }
+pub fn Grid.generator_mw(self) -> Int { @generators.sum(generator => generator.mw) }
 
-pub fn Grid.pump_mw(self) -> Int { @reservoirs.sum(reservoir => Int(reservoir.pump_mw)) }
+pub fn Grid.pump_mw(self) -> Int { @reservoirs.sum(reservoir => reservoir.pump_mw) }
 
 pub fn Grid.highest_demand(self) -> Int {
   claim every hour in 0..hours_per_week { @demand_at(hour) <= result }
 
   var highest = 0
-  for hour in 0..hours_per_week { highest = max(highest, Int(@demand_at(hour))) }
+  for hour in 0..hours_per_week { highest = max(highest, @demand_at(hour)) }
   highest
 }
 
@@ -129,7 +132,7 @@ fn as_seen(name: Str) -> Text {
   unicode.words(visible).join(" ")
 }
 
-fn rises_from_zero(levels: [Mw]) -> Bool {
+fn rises_from_zero(levels: [Depth]) -> Bool {
   claim result == every later in 0..levels.size {
     levels[later] > 0 and every earlier in 0..later { levels[earlier] < levels[later] }
   }

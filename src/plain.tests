@@ -58,20 +58,20 @@ pub fn run_week(power_grid: Grid, rule: Rule, seed: u64, week: Int) -> List<Entr
   var entries = List<Entry>()
   in_peak = peak_hours(power_grid.peak)
   for hour, capacity in available(power_grid.generators, seed, week) {
-    demand = Int(power_grid.demand_mw[hour / 24][hour % 24])
+    demand = power_grid.demand_mw[hour / 24][hour % 24]
     is_peak = in_peak[hour % 24]
     var generated = min(capacity, demand), released = 0, pumped = 0
     for at, reservoir in power_grid.reservoirs {
       if capacity < demand {
-        reserve = (Int(reservoir.capacity_mwh) * rule.reserve_percent).ceil_div(100)
+        reserve = (reservoir.capacity_mwh * rule.reserve_percent).ceil_div(100)
         usable = if is_peak { water[at] } else { max(water[at] - reserve, 0) }
-        power = min(min(demand - generated - released, Int(reservoir.turbine_mw)), usable)
+        power = min(min(demand - generated - released, reservoir.turbine_mw), usable)
         released += power
         water[at] -= power
       } else {
-        efficiency = Int(reservoir.efficiency_percent)
-        to_fill = ((Int(reservoir.capacity_mwh) - water[at]) * 100).ceil_div(efficiency)
-        power = min(min(capacity - generated, Int(reservoir.pump_mw)), to_fill)
+        efficiency = reservoir.efficiency_percent
+        to_fill = ((reservoir.capacity_mwh - water[at]) * 100).ceil_div(efficiency)
+        power = min(min(capacity - generated, reservoir.pump_mw), to_fill)
         generated += power
         pumped += power
         water[at] += power * efficiency / 100

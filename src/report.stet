@@ -10,7 +10,7 @@ const day_names: List<Text> = ["Mon", "Tue", "Wed", "Thu", "Fri", "Sat", "Sun"]
 
 pub fn summary(power_grid: Grid) -> Text {
   capacity = power_grid.generator_mw()
-  stored = power_grid.reservoirs.sum(reservoir => Int(reservoir.stored_mwh))
+  stored = power_grid.reservoirs.sum(reservoir => reservoir.stored_mwh)
   highest = power_grid.highest_demand()
   "{capacity.with_commas()} MW of generators and {stored.with_commas()} MWh of water, "
     + "for demand of up to {highest.with_commas()} MW.\n"
@@ -71,7 +71,7 @@ pub fn schedule(areas: [Area], cuts: [Mw], draft: Rotation, tally: Tally, weeks:
     rows.push([
       hour_name(hour),
       chance(tally.weeks_cut_by_hour[hour], weeks),
-      Int(cuts[hour]).with_commas(),
+      cuts[hour].with_commas(),
       slot.areas.sum(area => Int(areas[area].mw)).with_commas(),
       slot_text(areas, slot),
     ])
@@ -153,9 +153,9 @@ fn hour_name(hour: Hour) -> Text {
 
 fn level_range(levels: Levels, level: Size) -> Text {
   if level == 0 { return "none" }
-  least = if level == 1 { 1 } else { Int(levels[level - 2]) + 1 }
+  least = if level == 1 { 1 } else { levels[level - 2] + 1 }
   most = levels.get(level - 1) else return "{least.with_commas()} or more"
-  "{least.with_commas()} to {Int(most).with_commas()}"
+  "{least.with_commas()} to {most.with_commas()}"
 }
 
 fn section(title: Str, rows: [List<Text>], alignments: [Align]) -> Text {

@@ -39,14 +39,14 @@ fn plain_draft(areas: [Area], cuts: [Int]) -> Rotation {
 
 test "it matches a plain draft" (samples: List<Sample>, cuts: List<SmallCut>) {
   areas = areas_of(samples)
-  expect draft(areas, cuts.map(cut => i32(cut))) == plain_draft(areas, cuts.map(cut => Int(cut)))
+  expect draft(areas, cuts.map(cut => Mw(cut))) == plain_draft(areas, cuts.map(cut => Int(cut)))
 }
 
 test "the gap between two eligible areas never grows beyond an hour" (
   samples: List<Sample>,
   cuts: List<SmallCut>,
 ) {
-  after = draft(areas_of(samples), cuts.map(cut => i32(cut))).dark_hours
+  after = draft(areas_of(samples), cuts.map(cut => Mw(cut))).dark_hours
   for a, one in samples {
     for b, other in samples {
       if one.exempt or other.exempt { continue }

@@ -22,7 +22,7 @@ pub fn fleet(edit rng: random.Rng, count: Size, scale: Int) -> Generators {
   rates: List<F64> = [0.0, -0.0, 1e-300, 0.001, 0.005, 0.02, 0.05, 0.3, 1.0]
   List.filled_by(count, index => Generator {
     name: "generator {index}",
-    mw: i32(up_to(edit rng, scale / count)),
+    mw: up_to(edit rng, scale / count),
     failure_rate: one_of(edit rng, rates),
     repair_rate: one_of(edit rng, rates),
     broken: rng.chance(0.2),
@@ -33,11 +33,11 @@ fn reservoir(edit rng: random.Rng, name: Str, scale: Int) -> Reservoir {
   capacity = up_to(edit rng, scale * one_of(edit rng, [1, 100]))
   Reservoir {
     name,
-    capacity_mwh: i32(capacity),
-    stored_mwh: i32(up_to(edit rng, capacity)),
-    turbine_mw: i32(up_to(edit rng, scale)),
-    pump_mw: i32(up_to(edit rng, min(scale, grid.max_pump_mw))),
-    efficiency_percent: i32(1 + up_to(edit rng, 99)),
+    capacity_mwh: capacity,
+    stored_mwh: up_to(edit rng, capacity),
+    turbine_mw: up_to(edit rng, scale),
+    pump_mw: up_to(edit rng, min(scale, grid.max_pump_mw)),
+    efficiency_percent: 1 + up_to(edit rng, 99),
   }
 }
 
@@ -49,7 +49,7 @@ pub fn any_grid(seed: u64) -> Grid {
   highest_demand = scale / rng.between(1, 3)
   var demand_mw: [[Mw; 24]; 7] = [[0; 24]; 7]
   for hour in 0..168 {
-    demand_mw[hour / 24][hour % 24] = i32(up_to(edit rng, highest_demand))
+    demand_mw[hour / 24][hour % 24] = up_to(edit rng, highest_demand)
   }
 
   from = up_to(edit rng, 23)
@@ -62,7 +62,7 @@ pub fn any_grid(seed: u64) -> Grid {
       name: "rule {at}",
       reserve_percent: up_to(edit rng, 100),
     }),
-    levels_mw: List.filled_by(rng.below(4), at => i32((at + 1) * highest_demand / 4)),
+    levels_mw: List.filled_by(rng.below(4), at => (at + 1) * highest_demand / 4),
     areas: [],
   }
 }
@@ -74,7 +74,7 @@ pub fn daily_grid(seed: u64) -> Grid {
   unit = one_of(edit rng, [4, 500, 4000, 600_000])
   power_grid.generators = List.filled_by(16, at => Generator {
     name: "generator {at}",
-    mw: i32(rng.between(unit / 2, unit)),
+    mw: rng.between(unit / 2, unit),
     failure_rate: 0.005,
     repair_rate: 0.05,
   })
@@ -83,17 +83,17 @@ pub fn daily_grid(seed: u64) -> Grid {
     capacity = rng.between(unit, 16 * unit)
     Reservoir {
       ..reservoir(edit rng, "reservoir {at}", unit),
-      capacity_mwh: i32(capacity),
-      stored_mwh: i32(up_to(edit rng, capacity)),
+      capacity_mwh: capacity,
+      stored_mwh: up_to(edit rng, capacity),
     }
   })
 
   for hour in 0..168 {
     units = if hour % 24 < 7 { 4 } else if hour % 24 < 15 { 9 } else { 11 }
-    power_grid.demand_mw[hour / 24][hour % 24] = i32(units * unit + rng.below(unit))
+    power_grid.demand_mw[hour / 24][hour % 24] = units * unit + rng.below(unit)
   }
 
-  power_grid.levels_mw = [i32(unit / 2), i32(unit), i32(2 * unit)]
+  power_grid.levels_mw = [unit / 2, unit, 2 * unit]
   power_grid
 }
 
