@@ -31,6 +31,16 @@ test "each kind of mistake has its exit code, and prints no plan" with scenarios
   })
 }
 
+test "a repeated name is refused with the places of both entries" with scenarios {
+  pasted = winter.replace("Old Town", "Hospital\u{a0}Hill").replace("Millbrook", "docks")
+  with_tool(() => {
+    expect run_command("", input: pasted) == CommandResult {
+      exit_code: 1,
+      stderr: "shortfall: \"areas\": two have the same name, areas[0] and areas[3]\n",
+    }
+  })
+}
+
 test "another seed gives other weeks" with scenarios {
   with_tool(() => {
     expect run_command("winter --weeks 10 --seed 2").stdout
