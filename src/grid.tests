@@ -189,6 +189,34 @@ test "in every list, a name is refused just when it reads as another or as nothi
   }
 }
 
+// Returns a grid in which one list has these names, each on a copy of its first entry.
+fn with_names(list: Str, names: [Text]) -> Text {
+  var tree = json.parse(winter).tree()
+  var entry = tree.at(list).item(0).tree(), entries = List<json.Tree>()
+  for name in names {
+    expect entry.put("name", :text(name))
+    entries.push(entry)
+  }
+
+  expect tree.put(list, :list(entries))
+  tree.json()
+}
+
+test "in every list, a refusal gives the first repeat and the entry that it repeats" (seed: u64) {
+  var rng = random.new(seed)
+  for list in ["generators", "reservoirs", "rules", "areas"] {
+    numbers = List.filled_by(rng.between(1, 14), _ => rng.below(30))
+    var repeats = List<Text>()
+    for later, number in numbers {
+      earlier = numbers[..later].find(number) else continue
+      repeats.push("\"{list}\": two have the same name, {list}[{earlier}] and {list}[{later}]")
+    }
+
+    names = numbers.map(number => retyped(edit rng, "São Tomé {number}"))
+    expect refusal_of(with_names(list, names)) == (repeats.first() else "accepted")
+  }
+}
+
 test "a grid with no rule is refused" {
   source = json.encode(samples.steady_grid())
   (before, some(rest)) = source.cut_text(`"rules":[`) else panic("it has rules")
