@@ -38,6 +38,8 @@ None.
 - Generators break independently. Adding one at the end of the list leaves the others' luck alone.
 - Two names in one list can't differ only in case, in the spaces around them, in the kind or number
   of spaces between their words, or in invisible characters. A name has to show something.
+- A repeated name is refused with two places, counted from 0: the first entry that repeats an
+  earlier one, and that earlier one.
 - Names with look-alike letters from another alphabet are different names.
 - A number of 19 digits or more may be refused with just "is out of range".
 - Every day has 24 hours, even in a week when the clocks change.

@@ -144,8 +144,9 @@ A check that fails stops the program, with no plan.
 - That the forecast's weeks are those numbered 1 to N, once each, on any number of cores, and that
   the listed week is the Nth of them.
 - That every grid that's accepted fits in the lanes, and that a run finishes.
-- Reading the grid, passing the chosen rule's totals on to the draft, turning totals into
-  percentages and means, and printing the plan.
+- Reading the grid, including the ranges and places that a refusal gives.
+- Passing the chosen rule's totals on to the draft, turning totals into percentages and means, and
+  printing the plan.
 
 The model is never run, so the tests also compare the lanes with that plain run, which shares no
 code with either: on generated grids, and in the built program's plan for a million weeks.

@@ -89,7 +89,22 @@ pub data Grid {
 pub Grid is Json
 
 // It's strict, because a misspelled "exempt" that was skipped would schedule a hospital.
-pub fn parse(source: [u8]) -> Grid { json.decode_strict<Grid>(source) }
+pub fn parse(source: [u8]) -> Grid {
+  json.decode_strict<Grid>(source) catch e { fail with_places_of_repeat(e, source) }
+}
+
+// A `where` has a fixed message, so this reads the refused list's names again to say which two.
+fn with_places_of_repeat(refusal: json.Error, source: [u8]) -> json.Error {
+  if refusal.reason != "two have the same name" { return refusal }
+  list = refusal.path
+
+  // The first reading stopped at this list, so this one has to overlook any mistake after it.
+  document = json.parse_with(source, json.Options { allow_duplicates: true, keep_deeper_raw: true })
+  field = document.root().entries().first_where(each => each.name == list) else panic("it was read")
+  names = field.value.items().map(entry => entry.at("name").text())
+  (earlier, later) = first_repeat(names) else panic("the list was refused for one")
+  json.Error { ..refusal, reason: "{refusal.reason}, {list}[{earlier}] and {list}[{later}]" }
+}
 
 pub fn Grid.demand_at(self, hour: Hour) -> Mw {
   @demand_mw[hour / hours_per_day][hour % hours_per_day]
@@ -117,8 +132,18 @@ fn is_name(text: Str) -> Bool {
     and not text.chars.any(char => Int(char) < 32 or char.is_unsafe_to_print())
 }
 
-fn has_distinct_names(names: [Text]) -> Bool {
-  Set.of(names.map(name => unicode.name_key(as_seen(name)))).size == names.size
+fn has_distinct_names(names: [Text]) -> Bool { first_repeat(names) is none }
+
+// Finds the first name that repeats an earlier one, and returns the earlier place and then its own.
+fn first_repeat(names: [Text]) -> (Size, Size)? {
+  var places = Map<Text, Size>()
+  for later, name in names {
+    key = unicode.name_key(as_seen(name))
+    if places.get(key) is some(earlier) { return (earlier, later) }
+    places[key] = later
+  }
+
+  none
 }
 
 // Returns a name without its invisible characters, and with one plain space between its words. The

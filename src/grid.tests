@@ -57,12 +57,14 @@ test "a peak is accepted just if from is 0 to 23, until is 0 to 24, and they dif
 test "a mistake is refused with its place" {
   expect refusal(`"exempt"`, `"exmept"`)
     == `"areas[0]": line 42: exmept isn't allowed here. Did you mean exempt?`
-  expect refusal(`"Docks"`, `" hospital hill"`) == `"areas": two have the same name`
+  expect refusal(`"Docks"`, `" hospital hill"`)
+    == `"areas": two have the same name, areas[0] and areas[4]`
   expect refusal(`"Docks"`, `" "`)
     == `"areas[4].name": must not be blank or have control characters`
   expect refusal(`"Docks"`, `"Do\ncks"`)
     == `"areas[4].name": must not be blank or have control characters`
-  expect refusal(`"Keep half"`, `"Peak only"`) == `"rules": two have the same name`
+  expect refusal(`"Keep half"`, `"Peak only"`)
+    == `"rules": two have the same name, rules[2] and rules[3]`
   expect refusal(`0.0005`, `1.5`)
     == `"generators[0].failure_rate": must be a chance per hour, from 0 to 1`
   expect refusal(`0.0005`, `"NaN"`)
@@ -132,7 +134,7 @@ test "for every number in a grid, a refusal's range is just what would be accept
 
 test "an exempt area can't be listed again under a name that only looks the same" {
   pasted = each("Hospital\u{a0}Hill", "Hospital  Hill", "Hospital Hill\u{200b}")
-  expect refusal("Old Town", pasted) == `"areas": two have the same name`
+  expect refusal("Old Town", pasted) == `"areas": two have the same name, areas[0] and areas[3]`
 }
 
 test "a name that shows nothing is blank" {
@@ -178,7 +180,7 @@ test "in every list, a name is refused just when it reads as another or as nothi
   ] {
     source = winter.replace(first, "São Tomé 1")
     expect refusal_of(source.replace(second, retyped(edit rng, "São Tomé 1")))
-      == "\"{list}\": two have the same name"
+      == "\"{list}\": two have the same name, {list}[0] and {list}[1]"
     expect refusal_of(source.replace(second, retyped(edit rng, "")))
       == "\"{list}[1].name\": must not be blank or have control characters"
 
@@ -215,6 +217,13 @@ test "in every list, a refusal gives the first repeat and the entry that it repe
     names = numbers.map(number => retyped(edit rng, "São Tomé {number}"))
     expect refusal_of(with_names(list, names)) == (repeats.first() else "accepted")
   }
+}
+
+test "a later mistake doesn't hide a repeated name's places" {
+  later =
+    each(`"rules": []`, `"peak": 1`, `"typo": 1`, `"deep": ` + "[".repeat(200) + "]".repeat(200))
+  source = winter.replace("Keep half", "Peak only").replace(`"areas"`, later + `, "areas"`)
+  expect refusal_of(source) == `"rules": two have the same name, rules[2] and rules[3]`
 }
 
 test "a grid with no rule is refused" {

@@ -36,3 +36,10 @@ expect_line '^Hospital +0 +0 +0 +exempt$'
 # The 167 * 19,800 dark hours are shared as evenly as they can be.
 test "$(grep -Ec '^A[0-9]+ +0 +166 +166$' plan)" = 6600
 test "$(grep -Ec '^A[0-9]+ +0 +165 +165$' plan)" = 13400
+
+# A name that's repeated at the far end of a long list is found.
+code=0
+sed 's/"A20000"/"hospital"/' grid.json | "$PROGRAM" > plan 2> err || code=$?
+test "$code" = 1
+test ! -s plan
+grep -Fq 'areas[0] and areas[20000]' err
