@@ -8,12 +8,16 @@ None.
 2. Every simulated week comes out exactly as a plain run of that week would, one hour at a time.
 3. A reservoir never goes below empty or above full, and never gives back more than it was given.
 4. The chosen rule leaves no more demand unserved than any other, over the same breakdowns.
-5. An exempt area is never scheduled.
-6. The eligible area with the fewest dark hours goes next.
+5. An exempt area is never scheduled, in the draft or at any level of the rota.
+6. The eligible area with the fewest dark hours goes next. In the rota, those are its dark hours at
+   the row's level.
 7. The draft adds areas until an hour's expected cut is covered, or says how much it can't cover.
 8. Reserved water is used only in the peak, and in the peak nobody is cut while a turbine could give
    more, on either side of midnight.
 9. A range that a refusal gives is that field's own range.
+10. In the rota, raising the level never gives an area its power back in that hour, and each row
+    covers its cut or says exactly how much it can't.
+11. The timetable says just what the rota does.
 
 ## Other rules
 - The peak is the same on every day. If `until` is below `from`, it's each day's hours from `from`
@@ -34,7 +38,16 @@ None.
   until it has caught up.
 - An area is cut whole and for a whole hour, so the draft can shed more than the expected cut.
 - In an hour's list of areas, a name is quoted, as in JSON, if it has a comma or begins with `"` or
-  `(`.
+  `(`. A name that has a column to itself, as in the timetable, is never quoted.
+- Each level of the rota keeps its own count. An area's dark hours at a level are those that were
+  entered, plus the earlier hours in which the rota has it at that level or a lower one. So an hour
+  also counts at the levels above its last row.
+- A row of the rota is sized on its level's limit, even if no week's cut in that hour was that deep.
+  So it can say `NOT COVERED` though nothing lies beyond the rota.
+- A stretch in the timetable ends where the area's level changes. It runs across midnight, but not
+  from Sunday to Monday. One that ends at midnight is until the next day's `00:00`, or `Sun 24:00`.
+- If no area is in the rota, there's no timetable. If the draft would have no hours, `--by-level`
+  changes nothing.
 - Generators break independently. Adding one at the end of the list leaves the others' luck alone.
 - Two names in one list can't differ only in case, in the spaces around them, in the kind or number
   of spaces between their words, or in invisible characters. A name has to show something.
