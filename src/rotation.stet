@@ -12,17 +12,17 @@ pub fn draft(areas: [Area], cuts: [Mw]) -> Rotation {
   claim result.slots.size == cuts.size
   claim every slot in result.slots { is_allowed(areas, slot.areas) }
   claim every hour, slot in result.slots {
-    takes_fewest_first(areas, hours_after(areas, result.slots[..hour]), slot.areas)
+    takes_fewest_first(areas, hours_after(areas, result.slots[..hour]), [], slot.areas)
   }
 
-  claim every hour, slot in result.slots { covers(areas, cuts[hour], slot) }
+  claim every hour, slot in result.slots { covers(areas, cuts[hour], [], slot) }
   claim result.dark_hours == hours_after(areas, result.slots)
 
   var slots = List<Slot>(), dark_hours = areas.map(area => Int(area.dark_hours))
   for hour, cut in cuts {
     invariant slots.size == hour and dark_hours == hours_after(areas, slots)
 
-    slot = fill_slot(areas, dark_hours, cut)
+    slot = fill_slot(areas, dark_hours, [], cut)
     add_hour(edit dark_hours, slot.areas)
     slots.push(slot)
   }
@@ -42,11 +42,14 @@ spec fn is_distinct(dark: [Size]) -> Bool {
 }
 
 // When an area's turn comes, no eligible area that still has power has had fewer dark hours, or as
-// few and is listed before it.
-spec fn takes_fewest_first(areas: [Area], dark_hours: [Int], dark: [Size]) -> Bool {
+// few and is listed before it. The areas in `kept` were dark before the first turn.
+spec fn takes_fewest_first(areas: [Area], dark_hours: [Int], kept: [Size], dark: [Size]) -> Bool {
   dark_hours.size == areas.size and every turn, area in dark {
     area < areas.size and every other in 0..areas.size {
-      areas[other].exempt or dark[..turn].has(other) or is_not_behind(dark_hours, area, other)
+      areas[other].exempt
+        or kept.has(other)
+        or dark[..turn].has(other)
+        or is_not_behind(dark_hours, area, other)
     }
   }
 }
@@ -58,10 +61,10 @@ spec fn is_not_behind(dark_hours: [Int], area: Size, other: Size) -> Bool {
 }
 
 // Areas are added until the cut is covered and no further, or until no eligible area is left.
-spec fn covers(areas: [Area], cut: Int, slot: Slot) -> Bool {
-  slot.uncovered_mw == max(cut - shed(areas, slot.areas), 0)
-    and (slot.areas.size == 0 or shed(areas, slot.areas[..slot.areas.size - 1]) < cut)
-    and (slot.uncovered_mw == 0 or has_every_eligible(areas, slot.areas))
+spec fn covers(areas: [Area], cut: Int, kept: [Size], slot: Slot) -> Bool {
+  slot.uncovered_mw == max(cut - shed(areas, kept + slot.areas), 0)
+    and (slot.areas.size == 0 or shed(areas, kept + slot.areas[..slot.areas.size - 1]) < cut)
+    and (slot.uncovered_mw == 0 or has_every_eligible(areas, kept + slot.areas))
 }
 
 spec fn has_every_eligible(areas: [Area], dark: [Size]) -> Bool {
@@ -86,13 +89,17 @@ fn add_hour(edit dark_hours: [Int], dark: [Size]) {
   for area in dark { dark_hours[area] += 1 }
 }
 
-fn fill_slot(areas: [Area], dark_hours: [Int], cut: Mw) -> Slot {
+// Returns the areas that a cut needs besides those in `kept`, which are already dark.
+fn fill_slot(areas: [Area], dark_hours: [Int], kept: [Size], cut: Mw) -> Slot {
   require dark_hours.size == areas.size
-  claim is_allowed(areas, result.areas)
-  claim takes_fewest_first(areas, dark_hours, result.areas)
-  claim covers(areas, cut, result)
+  proved require is_allowed(areas, kept)
+  claim is_allowed(areas, kept + result.areas)
+  claim takes_fewest_first(areas, dark_hours, kept, result.areas)
+  claim covers(areas, cut, kept, result)
 
-  var queue = waiting_order(areas, dark_hours), needed = Int(cut), taken: Size = 0
+  var needed = cut - kept.sum(area => Int(areas[area].mw))
+  if needed <= 0 { return Slot { areas: [], uncovered_mw: 0 } }
+  var queue = waiting_order(areas, dark_hours, kept), taken: Size = 0
   while needed > 0 and taken < queue.size {
     needed -= areas[queue[taken]].mw
     taken += 1
@@ -102,21 +109,29 @@ fn fill_slot(areas: [Area], dark_hours: [Int], cut: Mw) -> Slot {
   Slot { areas: queue, uncovered_mw: max(needed, 0) }
 }
 
-// Returns the eligible areas, with the fewest dark hours first. Ties stay in the order listed.
-fn waiting_order(areas: [Area], dark_hours: [Int]) -> List<Size> {
+// Returns the eligible areas that still have power, with the fewest dark hours first. Ties stay in
+// the order listed.
+fn waiting_order(areas: [Area], dark_hours: [Int], kept: [Size]) -> List<Size> {
   require dark_hours.size == areas.size
-  claim is_allowed(areas, result) and has_every_eligible(areas, result)
+  claim is_allowed(areas, result)
+  claim every at, area in areas { result.has(at) == not (area.exempt or kept.has(at)) }
   claim every later in 0..result.size {
     every earlier in 0..later { is_not_behind(dark_hours, result[earlier], result[later]) }
   }
 
-  var queue = List<Size>()
+  var has_power = List.filled(areas.size, true), queue = List<Size>()
+  for turn, area in kept {
+    invariant every at in 0..areas.size { has_power[at] == not kept[..turn].has(at) }
+
+    has_power[area] = false
+  }
+
   for at, area in areas {
     invariant every later in 0..queue.size {
       queue[later] < at and every earlier in 0..later { queue[earlier] < queue[later] }
     }
 
-    if not area.exempt { queue.push(at) }
+    if has_power[at] and not area.exempt { queue.push(at) }
   }
 
   queue.sort_by(at => dark_hours[at])
