@@ -2,8 +2,10 @@
 // lanes are checked against, so it must call nothing of theirs.
 import random
 import ./counting { Tally }
-import ./grid { Generator, Grid, Peak, Rule }
+import ./grid { Area, Generator, Grid, Peak, Rule }
 import ./ledger { Entry }
+import ./rota { Rota, Row }
+import ./rotation { Slot }
 
 fn scramble(bits: u32) -> u32 {
   var x = bits
@@ -117,4 +119,44 @@ pub fn tally(power_grid: Grid, rule: Rule, seed: u64, weeks: Int) -> Tally {
   }
 
   totals
+}
+
+// Follows the ticket's words. It keeps no counts, and reads them from the earlier hours each time.
+pub fn draft_rota(power_grid: Grid, deepest: [Int]) -> Rota {
+  areas = power_grid.areas
+  var hours = List<List<Row>>()
+  for worst in deepest {
+    var rows = List<Row>(), shed_mw = 0
+    var waiting = List.filled_by(areas.size, at => Size(at)).filter(at => not areas[at].exempt)
+    for level in 1..=level_of(worst, power_grid) {
+      cut_mw = if level <= power_grid.levels_mw.size {
+        power_grid.levels_mw[level - 1]
+      } else {
+        worst
+      }
+
+      var added = List<Size>()
+      while shed_mw < cut_mw {
+        next = waiting.find_min_by(at => (dark_hours(areas, hours, level, at), at)) else break
+        shed_mw += areas[waiting[next]].mw
+        added.push(waiting.remove(next))
+      }
+
+      uncovered_mw = max(cut_mw - shed_mw, 0)
+      rows.push(Row { cut_mw, shed_mw, added: Slot { areas: added, uncovered_mw } })
+    }
+
+    hours.push(rows)
+  }
+
+  counts = List.filled_by(power_grid.levels_mw.size + 1, below => {
+    List.filled_by(areas.size, at => dark_hours(areas, hours, below + 1, at))
+  })
+
+  Rota { hours, dark_hours: counts }
+}
+
+fn dark_hours(areas: [Area], hours: [List<Row>], level: Size, area: Size) -> Int {
+  Int(areas[area].dark_hours)
+    + hours.count(rows => rows.first_items(level).any(row => row.added.areas.has(area)))
 }

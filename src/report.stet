@@ -72,7 +72,7 @@ pub fn schedule(areas: [Area], cuts: [Mw], draft: Rotation, tally: Tally, weeks:
       hour_name(hour),
       chance(tally.weeks_cut_by_hour[hour], weeks),
       cuts[hour].with_commas(),
-      slot.areas.sum(area => Int(areas[area].mw)).with_commas(),
+      rotation.shed_mw(areas, slot.areas).with_commas(),
       slot_text(areas, slot),
     ])
   }

@@ -80,7 +80,9 @@ spec fn hours_after(areas: [Area], slots: [Slot]) -> [Int] {
     .map(at => areas[at].dark_hours + slots.count(slot => slot.areas.has(at)))
 }
 
-fn add_hour(edit dark_hours: [Int], dark: [Size]) {
+pub fn shed_mw(areas: [Area], dark: [Size]) -> Int { dark.sum(area => Int(areas[area].mw)) }
+
+pub fn add_hour(edit dark_hours: [Int], dark: [Size]) {
   proved require is_distinct(dark)
   claim every at in 0..dark_hours.size {
     dark_hours[at] == (old dark_hours)[at] + if dark.has(at) { 1 } else { 0 }
@@ -90,14 +92,14 @@ fn add_hour(edit dark_hours: [Int], dark: [Size]) {
 }
 
 // Returns the areas that a cut needs besides those in `kept`, which are already dark.
-fn fill_slot(areas: [Area], dark_hours: [Int], kept: [Size], cut: Mw) -> Slot {
+pub fn fill_slot(areas: [Area], dark_hours: [Int], kept: [Size], cut: Mw) -> Slot {
   require dark_hours.size == areas.size
   proved require is_allowed(areas, kept)
   claim is_allowed(areas, kept + result.areas)
   claim takes_fewest_first(areas, dark_hours, kept, result.areas)
   claim covers(areas, cut, kept, result)
 
-  var needed = cut - kept.sum(area => Int(areas[area].mw))
+  var needed = cut - shed_mw(areas, kept)
   if needed <= 0 { return Slot { areas: [], uncovered_mw: 0 } }
   var queue = waiting_order(areas, dark_hours, kept), taken: Size = 0
   while needed > 0 and taken < queue.size {

@@ -41,6 +41,16 @@ fn reservoir(edit rng: random.Rng, name: Str, scale: Int) -> Reservoir {
   }
 }
 
+// With a small `scale`, ties, exact fits and cuts that can't be covered are all common.
+pub fn areas(edit rng: random.Rng, scale: Int) -> List<Area> {
+  List.filled_by(rng.below(9), at => Area {
+    name: "area{at}",
+    mw: rng.between(1, scale),
+    exempt: rng.chance(0.2),
+    dark_hours: one_of(edit rng, [u32(0), 0, 0, 1, 1, 2, 5, u32.max_value()]),
+  })
+}
+
 // The smallest scale makes ties and rounding common, and the largest reaches every limit. Some fit
 // in 16-bit lanes.
 pub fn any_grid(seed: u64) -> Grid {
