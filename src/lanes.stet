@@ -107,6 +107,12 @@ pub inline fn sum<N: Word>(row: Row<N>) -> Int {
   total
 }
 
+pub inline fn highest<N: Word>(row: Row<N>) -> Int {
+  var most: N = 0
+  for lane in 0..count { most = max(most, row[lane]) }
+  most.widen()
+}
+
 pub inline fn count_nonzero<N: Word>(row: Row<N>) -> Int {
   claim result == amounts(row).count(amount => amount > 0)
 

@@ -6,6 +6,7 @@ import ./grid { Area, Generator, Grid, Peak, Rule }
 import ./ledger { Entry }
 import ./rota { Rota, Row }
 import ./rotation { Slot }
+import ./survey { Depths, Survey }
 
 fn scramble(bits: u32) -> u32 {
   var x = bits
@@ -119,6 +120,26 @@ pub fn tally(power_grid: Grid, rule: Rule, seed: u64, weeks: Int) -> Tally {
   }
 
   totals
+}
+
+// Returns each week's hourly cuts.
+pub fn cuts(power_grid: Grid, rule: Rule, seed: u64, weeks: Int) -> List<List<Int>> {
+  List.filled_by(weeks, week => run_week(power_grid, rule, seed, week).map(entry => entry.cut))
+}
+
+pub fn survey_of(power_grid: Grid, covered_mw: [Size], weeks: [List<Int>]) -> Survey {
+  hours = List.filled_by(168, hour => {
+    deepest = weeks.map(week => week[hour]).max() else panic("there are no weeks")
+    weeks_above = List.filled_by(level_of(deepest, power_grid), level => {
+      weeks.count(week => level_of(week[hour], power_grid) > level)
+    })
+
+    Depths { deepest, weeks_above }
+  })
+
+  beyond =
+    weeks.map(week => List.filled_by(168, hour => max(week[hour] - covered_mw[hour], 0)).sum())
+  Survey { hours, beyond_mwh: beyond.sum(), weeks_beyond: beyond.count(mwh => mwh > 0) }
 }
 
 // Follows the ticket's words. It keeps no counts, and reads them from the earlier hours each time.
