@@ -1,8 +1,9 @@
-// shortfall [FILE] [--weeks N] [--seed N] [--min-chance PERCENT] [--show-week N]
+// shortfall [FILE] [--weeks N] [--seed N] [--min-chance PERCENT] [--by-level] [--show-week N]
 //
 // Reads a grid from the named file, or from standard input if there's none, and writes its plan.
 import cli
 import io
+import ./by_level
 import ./counting { Weeks }
 import ./forecast
 import ./grid { Grid, Percent }
@@ -16,6 +17,7 @@ data Options {
   weeks: Weeks = 100_000,    // simulate N weeks
   seed: u64 = 1,             // choose another set of breakdowns
   min_chance: Percent = 10,  // draft only the hours with at least this chance of a cut
+  by_level: Bool = false,    // draft a rota for each blackout level, not for the expected cuts
   show_week: Weeks?,         // also list the Nth simulated week, hour by hour
 } where (show_week else 1) <= weeks, "--show-week is above --weeks"
 
@@ -26,12 +28,22 @@ fn plan(power_grid: Grid, options: Options) -> Text {
   tallies = forecast.simulate(power_grid, weeks, options.seed)
   best = forecast.best_rule(tallies)
   cuts = tallies[best].expected_cuts(weeks, options.min_chance)
-  draft = rotation.draft(power_grid.areas, cuts)
   rule = power_grid.rules[best]
+  areas = power_grid.areas
+  schedule = if options.by_level and cuts.any(cut => cut > 0) {
+    report.schedule_by_level(
+      areas,
+      by_level.plan(power_grid, rule, cuts, weeks, options.seed),
+      weeks,
+    )
+  } else {
+    report.schedule(areas, cuts, rotation.draft(areas, cuts), tallies[best], weeks)
+  }
+
   text = report.summary(power_grid)
     + report.rules(power_grid, tallies, best, weeks)
     + report.odds(power_grid.levels_mw, rule, tallies[best], weeks)
-    + report.schedule(power_grid.areas, cuts, draft, tallies[best], weeks)
+    + schedule
     + report.left_out(cuts, tallies[best], options.min_chance)
 
   number = options.show_week else return text

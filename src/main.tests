@@ -326,3 +326,319 @@ test "the printed rules, odds and draft are those of 100 plain weeks" (seed: u64
     expect not row.any(word => word.starts_with("area0") or word.starts_with("area3"))
   }
 }
+
+// Every week of this grid has just the given cuts, each of which is an hour and its MW.
+fn grid_with_cuts(levels_mw: grid.Levels, cuts: [(Int, grid.Mw)]) -> Grid {
+  var power_grid = night_grid(17, 21, cuts.map(((hour, mw)) => (hour, grid.Mw(100 + mw))))
+  var areas: List<grid.Area> = [grid.Area { name: "Hospital Hill", mw: 20, exempt: true }]
+  for name in ["Docks", "Old Town", "Millbrook", "Eastfield", "Lakeside"] {
+    areas.push(grid.Area { name, mw: 10 })
+  }
+
+  Grid { ..power_grid, reservoirs: [], rules: [power_grid.rules[0]], levels_mw, areas }
+}
+
+// Returns a plan from its rota on. What comes before has to be as it is without --by-level.
+fn from_rota_on(options: Str, power_grid: Grid) -> Text {
+  input = json.encode(power_grid)
+  without = run_command(options, input: input).stdout
+  text = run_command("{options} --by-level", input: input).stdout
+  text.strip_prefix(without.cut_text("Draft rotation").0) else panic("the plan's start has changed")
+}
+
+test "each level of the rota takes its own turns" with scenarios {
+  power_grid = grid_with_cuts([10, 20], [(17, 20), (18, 35), (19, 10), (20, 11), (42, 21)])
+  with_tool(() => {
+    expect from_rota_on("--weeks 3", power_grid) == """
+      Rota for each blackout level
+      Hour       Level  Reached  Cut MW  Shed MW  Areas added
+      Mon 17:00      1     100%      10       10  Docks
+      Mon 17:00      2     100%      20       20  Old Town
+      Mon 18:00      1     100%      10       10  Old Town
+      Mon 18:00      2     100%      20       20  Millbrook
+      Mon 18:00      3     100%      35       40  Eastfield, Lakeside
+      Mon 19:00      1     100%      10       10  Millbrook
+      Mon 20:00      1     100%      10       10  Eastfield
+      Mon 20:00      2     100%      20       20  Lakeside
+      Tue 18:00      1     100%      10       10  Lakeside
+      Tue 18:00      2     100%      20       20  Docks
+      Tue 18:00      3     100%      21       30  Old Town
+
+      Dark hours at each level
+      Area           Before  Level 1  Level 2  Level 3
+      Hospital Hill       0        0        0        0  exempt
+      Docks               0        1        2        2
+      Old Town            0        1        2        3
+      Millbrook           0        1        2        2
+      Eastfield           0        1        1        2
+      Lakeside            0        1        2        3
+
+      Timetable by area
+      Area       From       Until      From level
+      Docks      Mon 17:00  Mon 18:00           1
+      Docks      Tue 18:00  Tue 19:00           2
+      Old Town   Mon 17:00  Mon 18:00           2
+      Old Town   Mon 18:00  Mon 19:00           1
+      Old Town   Tue 18:00  Tue 19:00           3
+      Millbrook  Mon 18:00  Mon 19:00           2
+      Millbrook  Mon 19:00  Mon 20:00           1
+      Eastfield  Mon 18:00  Mon 19:00           3
+      Eastfield  Mon 20:00  Mon 21:00           1
+      Lakeside   Mon 18:00  Mon 19:00           3
+      Lakeside   Mon 20:00  Mon 21:00           2
+      Lakeside   Tue 18:00  Tue 19:00           1
+
+      The rota covers every cut in 100% of weeks, and 0 MWh a week lie beyond it.
+
+      """
+  })
+}
+
+test "a row of the rota may need no more areas, or run out of them" with scenarios {
+  var power_grid = grid_with_cuts([10, 20, 50, 80, 150], [(66, 100), (67, 15)])
+  power_grid.areas = [
+    power_grid.areas[0],
+    grid.Area { name: "Docks, East", mw: 25 },
+    grid.Area { name: "Old Town", mw: 10, dark_hours: 3 },
+    grid.Area { name: "Millbrook", mw: 30, dark_hours: 1 },
+  ]
+
+  with_tool(() => {
+    expect from_rota_on("--weeks 3", power_grid) == """
+      Rota for each blackout level
+      Hour       Level  Reached  Cut MW  Shed MW  Areas added
+      Wed 18:00      1     100%      10       25  "Docks, East"
+      Wed 18:00      2     100%      20       25  (no more)
+      Wed 18:00      3     100%      50       55  Millbrook
+      Wed 18:00      4     100%      80       65  Old Town, (15 MW NOT COVERED)
+      Wed 18:00      5     100%     150       65  (85 MW NOT COVERED)
+      Wed 19:00      1     100%      10       25  "Docks, East"
+      Wed 19:00      2     100%      20       25  (no more)
+
+      Dark hours at each level
+      Area           Before  Level 1  Level 2  Level 3  Level 4  Level 5  Level 6
+      Hospital Hill       0        0        0        0        0        0        0  exempt
+      Docks, East         0        2        2        2        2        2        2
+      Old Town            3        3        3        3        4        4        4
+      Millbrook           1        1        1        2        2        2        2
+
+      Timetable by area
+      Area         From       Until      From level
+      Docks, East  Wed 18:00  Wed 20:00           1
+      Old Town     Wed 18:00  Wed 19:00           4
+      Millbrook    Wed 18:00  Wed 19:00           3
+
+      The rota covers every cut in 0% of weeks, and 35.00 MWh a week lie beyond it.
+
+      """
+  })
+}
+
+test "the timetable runs across midnight, and ends at Sun 24:00" with scenarios {
+  var power_grid = grid_with_cuts([], [(0, 5), (23, 7), (24, 18), (119, 1), (166, 10), (167, 11)])
+  power_grid.areas = [
+    grid.Area { name: "Docks", mw: 10, dark_hours: 40 },
+    grid.Area { name: "Old Town", mw: 10 },
+  ]
+  with_tool(() => {
+    expect from_rota_on("--weeks 3", power_grid) == """
+      Rota for each blackout level
+      Hour       Level  Reached  Cut MW  Shed MW  Areas added
+      Mon 00:00      1     100%       5       10  Old Town
+      Mon 23:00      1     100%       7       10  Old Town
+      Tue 00:00      1     100%      18       20  Old Town, Docks
+      Fri 23:00      1     100%       1       10  Old Town
+      Sun 22:00      1     100%      10       10  Old Town
+      Sun 23:00      1     100%      11       20  Old Town, Docks
+
+      Dark hours at each level
+      Area      Before  Level 1
+      Docks         40       42
+      Old Town       0        6
+
+      Timetable by area
+      Area      From       Until      From level
+      Docks     Tue 00:00  Tue 01:00           1
+      Docks     Sun 23:00  Sun 24:00           1
+      Old Town  Mon 00:00  Mon 01:00           1
+      Old Town  Mon 23:00  Tue 01:00           1
+      Old Town  Fri 23:00  Sat 00:00           1
+      Old Town  Sun 22:00  Sun 24:00           1
+
+      The rota covers every cut in 100% of weeks, and 0 MWh a week lie beyond it.
+
+      """
+  })
+}
+
+test "a rota with no area in it has no timetable" with scenarios {
+  var power_grid = grid_with_cuts([25], [(90, 30)])
+  power_grid.areas = [power_grid.areas[0]]
+  with_tool(() => {
+    expect from_rota_on("--weeks 3", power_grid) == """
+      Rota for each blackout level
+      Hour       Level  Reached  Cut MW  Shed MW  Areas added
+      Thu 18:00      1     100%      25        0  (25 MW NOT COVERED)
+      Thu 18:00      2     100%      30        0  (30 MW NOT COVERED)
+
+      Dark hours at each level
+      Area           Before  Level 1  Level 2
+      Hospital Hill       0        0        0  exempt
+
+      The rota covers every cut in 0% of weeks, and 30.00 MWh a week lie beyond it.
+
+      """
+  })
+}
+
+test "with no hour to draft, --by-level changes nothing" with scenarios {
+  options = each("--weeks 3", "winter --weeks 64 --min-chance 100")
+  input = json.encode(grid_with_cuts([25], []))
+  with_tool(() => {
+    without = run_command(options, input: input)
+    expect without.stdout.contains("No cut is likely enough")
+    expect run_command("{options} --by-level", input: input) == without
+  })
+}
+
+fn unreliable_grid() -> Grid {
+  var demand_mw: [[grid.Mw; 24]; 7] = [[0; 24]; 7]
+  (demand_mw[0][8], demand_mw[3][18], demand_mw[5][18]) = (75, 110, 75)
+  demand_mw[2][16..20].copy_from([100, 110, 125, 115])
+  Grid {
+    generators: List.filled_by(5, at => grid.Generator {
+      name: "Unit {at + 1}",
+      mw: [40, 30, 20, 20, 10][at],
+      failure_rate: 0.02,
+      repair_rate: 0.1,
+    }),
+    reservoirs: [
+      grid.Reservoir {
+        name: "Tarn",
+        capacity_mwh: 40,
+        stored_mwh: 40,
+        turbine_mw: 15,
+        pump_mw: 10,
+        efficiency_percent: 75,
+      },
+    ],
+    demand_mw,
+    peak: grid.Peak { from: 17, until: 21 },
+    rules: [
+      grid.Rule { name: "Peak only", reserve_percent: 100 },
+      grid.Rule { name: "Keep half", reserve_percent: 50 },
+    ],
+    levels_mw: [10, 25],
+    areas: [
+      grid.Area { name: "Hospital Hill", mw: 20, exempt: true },
+      grid.Area { name: "Docks", mw: 15, dark_hours: 1 },
+      grid.Area { name: "Old Town", mw: 9 },
+      grid.Area { name: "Millbrook", mw: 11 },
+      grid.Area { name: "Eastfield", mw: 13, dark_hours: 2 },
+      grid.Area { name: "Lakeside", mw: 8 },
+    ],
+  }
+}
+
+test "the rota's figures come from the chosen rule's weeks" with scenarios {
+  power_grid = unreliable_grid()
+  with_tool(() => {
+    expect from_rota_on("--weeks 200", power_grid) == """
+      Rota for each blackout level
+      Hour       Level  Reached  Cut MW  Shed MW  Areas added
+      Wed 16:00      1   24.50%      10       20  Old Town, Millbrook
+      Wed 16:00      2   12.50%      25       28  Lakeside
+      Wed 16:00      3    4.00%      75       56  Docks, Eastfield, (19 MW NOT COVERED)
+      Wed 17:00      1   30.50%      10       23  Lakeside, Docks
+      Wed 17:00      2   24.00%      25       32  Old Town
+      Wed 17:00      3    8.50%      85       56  Millbrook, Eastfield, (29 MW NOT COVERED)
+      Wed 18:00      1   50.00%      10       20  Old Town, Millbrook
+      Wed 18:00      2   31.50%      25       35  Docks
+      Wed 18:00      3   22.50%     105       56  Lakeside, Eastfield, (49 MW NOT COVERED)
+      Wed 19:00      1   33.50%      10       23  Lakeside, Docks
+      Wed 19:00      2   29.50%      25       34  Millbrook
+      Wed 19:00      3   18.00%     105       56  Old Town, Eastfield, (49 MW NOT COVERED)
+      Thu 18:00      1   39.00%      10       20  Old Town, Millbrook
+      Thu 18:00      2   28.50%      25       33  Eastfield
+      Thu 18:00      3   10.50%      65       56  Lakeside, Docks, (9 MW NOT COVERED)
+
+      Dark hours at each level
+      Area           Before  Level 1  Level 2  Level 3
+      Hospital Hill       0        0        0        0  exempt
+      Docks               1        3        4        6
+      Old Town            0        3        4        5
+      Millbrook           0        3        4        5
+      Eastfield           2        2        3        7
+      Lakeside            0        2        3        5
+
+      Timetable by area
+      Area       From       Until      From level
+      Docks      Wed 16:00  Wed 17:00           3
+      Docks      Wed 17:00  Wed 18:00           1
+      Docks      Wed 18:00  Wed 19:00           2
+      Docks      Wed 19:00  Wed 20:00           1
+      Docks      Thu 18:00  Thu 19:00           3
+      Old Town   Wed 16:00  Wed 17:00           1
+      Old Town   Wed 17:00  Wed 18:00           2
+      Old Town   Wed 18:00  Wed 19:00           1
+      Old Town   Wed 19:00  Wed 20:00           3
+      Old Town   Thu 18:00  Thu 19:00           1
+      Millbrook  Wed 16:00  Wed 17:00           1
+      Millbrook  Wed 17:00  Wed 18:00           3
+      Millbrook  Wed 18:00  Wed 19:00           1
+      Millbrook  Wed 19:00  Wed 20:00           2
+      Millbrook  Thu 18:00  Thu 19:00           1
+      Eastfield  Wed 16:00  Wed 20:00           3
+      Eastfield  Thu 18:00  Thu 19:00           2
+      Lakeside   Wed 16:00  Wed 17:00           2
+      Lakeside   Wed 17:00  Wed 18:00           1
+      Lakeside   Wed 18:00  Wed 19:00           3
+      Lakeside   Wed 19:00  Wed 20:00           1
+      Lakeside   Thu 18:00  Thu 19:00           3
+
+      The rota covers every cut in 87.00% of weeks, and 3.29 MWh a week lie beyond it.
+
+      Not drafted: 2 hours whose chance of a cut is under 10%.
+
+      """
+  })
+}
+
+test "--min-chance applies to the rota, and --show-week follows it" with scenarios {
+  options = "--weeks 70 --min-chance 40 --show-week 2"
+  with_tool(() => {
+    without = run_command(options, input: json.encode(unreliable_grid())).stdout
+    text = from_rota_on(options, unreliable_grid())
+    (tables, listing) = text.cut_text("\nSimulated week")
+    expect listing is not none and listing == without.cut_text("\nSimulated week").1
+    expect tables == """
+      Rota for each blackout level
+      Hour       Level  Reached  Cut MW  Shed MW  Areas added
+      Wed 18:00      1   51.43%      10       20  Old Town, Millbrook
+      Wed 18:00      2   32.86%      25       28  Lakeside
+      Wed 18:00      3   27.14%     105       56  Docks, Eastfield, (49 MW NOT COVERED)
+
+      Dark hours at each level
+      Area           Before  Level 1  Level 2  Level 3
+      Hospital Hill       0        0        0        0  exempt
+      Docks               1        1        1        2
+      Old Town            0        1        1        1
+      Millbrook           0        1        1        1
+      Eastfield           2        2        2        3
+      Lakeside            0        0        1        1
+
+      Timetable by area
+      Area       From       Until      From level
+      Docks      Wed 18:00  Wed 19:00           3
+      Old Town   Wed 18:00  Wed 19:00           1
+      Millbrook  Wed 18:00  Wed 19:00           1
+      Eastfield  Wed 18:00  Wed 19:00           3
+      Lakeside   Wed 18:00  Wed 19:00           2
+
+      The rota covers every cut in 34.29% of weeks, and 35.23 MWh a week lie beyond it.
+
+      Not drafted: 6 hours whose chance of a cut is under 40%.
+
+      """
+  })
+}

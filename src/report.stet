@@ -1,10 +1,13 @@
 // Lays out the results as text.
 import json
 import unicode { Align }
+import ./by_level
 import ./counting { Tally, Weeks }
 import ./grid { Area, Grid, Hour, Levels, Mw, Percent, Reservoir, Rule }
 import ./ledger { Entry }
+import ./rota { Rota }
 import ./rotation { Rotation, Slot }
+import ./timetable { Stretch }
 
 const day_names: List<Text> = ["Mon", "Tue", "Wed", "Thu", "Fri", "Sat", "Sun"]
 
@@ -81,6 +84,15 @@ pub fn schedule(areas: [Area], cuts: [Mw], draft: Rotation, tally: Tally, weeks:
     + dark_hours(areas, draft)
 }
 
+pub fn schedule_by_level(areas: [Area], plan: by_level.Plan, weeks: Weeks) -> Text {
+  covered = chance(weeks - plan.survey.weeks_beyond, weeks)
+  beyond = mean(plan.survey.beyond_mwh, weeks)
+  rota_table(areas, plan, weeks)
+    + dark_hours_by_level(areas, plan.rota)
+    + timetable_by_area(areas, plan.timetable)
+    + "\nThe rota covers every cut in {covered} of weeks, and {beyond} MWh a week lie beyond it.\n"
+}
+
 // Says how much risk the draft leaves out, if there's any.
 pub fn left_out(cuts: [Mw], tally: Tally, min_chance: Percent) -> Text {
   var hours = 0
@@ -110,7 +122,7 @@ pub fn week(reservoirs: [Reservoir], rule: Rule, number: Weeks, entries: [Entry]
   section(
     "Simulated week {number.with_commas()} under {rule.name}, in MW",
     rows,
-    List.filled_by(rows[0].size, column => if column == 0 { Align.left } else { Align.right }),
+    label_then_numbers(rows[0].size),
   )
 }
 
@@ -120,7 +132,7 @@ fn slot_text(areas: [Area], slot: Slot) -> Text {
     parts.push("({slot.uncovered_mw.with_commas()} MW NOT COVERED)")
   }
 
-  parts.join(", ")
+  if parts.is_empty() { "(no more)" } else { parts.join(", ") }
 }
 
 // Quotes a name that could be read as two areas, as another that's quoted, or as the plan's note.
@@ -145,6 +157,60 @@ fn dark_hours(areas: [Area], draft: Rotation) -> Text {
   }
 
   section("Dark hours", rows, [:left, :right, :right, :right])
+}
+
+fn rota_table(areas: [Area], plan: by_level.Plan, weeks: Weeks) -> Text {
+  var rows: List<List<Text>> = [["Hour", "Level", "Reached", "Cut MW", "Shed MW", "Areas added"]]
+  for hour, levels in plan.rota.hours {
+    for below, row in levels {
+      rows.push([
+        hour_name(hour),
+        "{below + 1}",
+        chance(plan.survey.hours[hour].weeks_above[below], weeks),
+        row.cut_mw.with_commas(),
+        row.shed_mw.with_commas(),
+        slot_text(areas, row.added),
+      ])
+    }
+  }
+
+  section("Rota for each blackout level", rows, [:left, :right, :right, :right, :right])
+}
+
+fn dark_hours_by_level(areas: [Area], drafted: Rota) -> Text {
+  var headings: List<Text> = ["Area", "Before"]
+  for level in 1..=drafted.dark_hours.size { headings.push("Level {level}") }
+  var rows: List<List<Text>> = [headings]
+  for at, area in areas {
+    var row: List<Text> = [area.name, "{area.dark_hours}"]
+    for counts in drafted.dark_hours { row.push("{counts[at]}") }
+    if area.exempt { row.push("exempt") }
+    rows.push(row)
+  }
+
+  section("Dark hours at each level", rows, label_then_numbers(headings.size))
+}
+
+fn timetable_by_area(areas: [Area], stretches: [List<Stretch>]) -> Text {
+  if stretches.all(each => each.is_empty()) { return "" }
+  var rows: List<List<Text>> = [["Area", "From", "Until", "From level"]]
+  for at, area in areas {
+    for stretch in stretches[at] {
+      until = if stretch.until == grid.hours_per_week {
+        "Sun 24:00"
+      } else {
+        hour_name(stretch.until)
+      }
+
+      rows.push([area.name, hour_name(stretch.from), until, "{stretch.level}"])
+    }
+  }
+
+  section("Timetable by area", rows, [:left, :left, :left, :right])
+}
+
+fn label_then_numbers(columns: Size) -> List<Align> {
+  List.filled_by(columns, column => if column == 0 { Align.left } else { Align.right })
 }
 
 fn hour_name(hour: Hour) -> Text {
