@@ -107,8 +107,8 @@ pub fn fill_slot(areas: [Area], dark_hours: [Int], kept: [Size], cut: Mw) -> Slo
     taken += 1
   }
 
-  queue.truncate(taken)
-  Slot { areas: queue, uncovered_mw: max(needed, 0) }
+  // A truncated queue would keep room for every area, in each of the rota's rows.
+  Slot { areas: copy queue[..taken], uncovered_mw: max(needed, 0) }
 }
 
 // Returns the eligible areas that still have power, with the fewest dark hours first. Ties stay in

@@ -37,6 +37,16 @@ expect_line '^Hospital +0 +0 +0 +exempt$'
 test "$(grep -Ec '^A[0-9]+ +0 +166 +166$' plan)" = 6600
 test "$(grep -Ec '^A[0-9]+ +0 +165 +165$' plan)" = 13400
 
+# Each of the 99 levels that are reached takes 200 more areas. At level 1, that's 167 * 200 hours.
+"$PROGRAM" grid.json --weeks 2001 --by-level > plan
+test "$(grep -Ec '^... ..:00 +[0-9]+ +100% .* A[0-9]+$' plan)" = $((167 * 99))
+expect_line '^Sun 23:00 +99 +100% +9,900,000 +9,900,000 +A'
+expect_line '^Hospital( +0){101} +exempt$'
+test "$(grep -c Hospital plan)" = 1
+test "$(grep -Ec '^A[0-9]+ +0 +2 ' plan)" = 13400
+test "$(grep -Ec '^A[0-9]+ +0 +1 ' plan)" = 6600
+expect_line '^The rota covers every cut in 100% of weeks, and 0 MWh a week lie beyond it.$'
+
 # A name that's repeated at the far end of a long list is found.
 code=0
 sed 's/"A20000"/"hospital"/' grid.json | "$PROGRAM" > plan 2> err || code=$?
