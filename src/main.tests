@@ -1,5 +1,6 @@
 // These tests run the real main on a simulated machine.
 import json
+import random
 import server/scenarios { CommandResult, run_command }
 import ./plain
 import ./samples
@@ -641,4 +642,48 @@ test "--min-chance applies to the rota, and --show-week follows it" with scenari
 
       """
   })
+}
+
+// Returns the hour of the week that's printed as these two words.
+fn hour_behind(day: Str, clock: Str) -> Int {
+  days = "MonTueWedThuFriSatSun".find_bytes(day) else panic("that isn't a day")
+  days / 3 * 24 + (clock.trim_suffix(":00").to_int() else panic("that isn't an hour"))
+}
+
+// The proofs stop before the printing, so this reads the tables as a resident would.
+test "the printed timetable says just what the printed rota does, in the draft's hours" (
+  seed: u64,
+) {
+  var rng = random.new(seed), power_grid = samples.daily_grid(seed)
+  power_grid.areas = samples.areas(edit rng, power_grid.levels_mw[1])
+  options = Options { file: none, weeks: 40, seed, min_chance: rng.below(30), show_week: none }
+  without = plan(power_grid, options)
+  text = plan(power_grid, Options { ..options, by_level: true })
+  if not without.contains("Draft rotation") {
+    expect text == without
+    return
+  }
+
+  rota = rows_under("Rota for each", text)
+  expect rota.filter(row => row[2] == "1").map(row => (row[0], row[1], row[3]))
+    == rows_under("Draft rotation", without).map(row => (row[0], row[1], row[2]))
+
+  // Each is a name, an hour and a level.
+  var in_rota = List<(Text, Int, Text)>(), in_timetable = List<(Text, Int, Text)>()
+  for area in power_grid.areas {
+    for row in rota.filter(row => row.any(word => word.trim_suffix(",") == area.name)) {
+      expect not area.exempt
+      in_rota.push((area.name, hour_behind(row[0], row[1]), row[2]))
+    }
+  }
+
+  expect text.contains("Timetable") == not in_rota.is_empty()
+  if in_rota.is_empty() { return }
+  for row in rows_under("Timetable", text) {
+    for hour in hour_behind(row[1], row[2])..hour_behind(row[3], row[4]) {
+      in_timetable.push((row[0], hour, row[5]))
+    }
+  }
+
+  expect in_timetable == in_rota
 }

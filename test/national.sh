@@ -18,3 +18,13 @@ idle='{"name": "Idle", "capacity_mwh": 65536, "stored_mwh": 0, "turbine_mw": 0, 
 sed "s/\"reservoirs\": \[/&$idle/" grid.json > wide.json
 grep -q Idle wide.json
 "$PROGRAM" wide.json --weeks 200001 | diff plan -
+
+# The rota comes from a second run, which has to meet the same weeks. So its level 1 is reached in
+# just the draft's hours, and as often as they have any cut.
+"$PROGRAM" grid.json --weeks 200001 --by-level > rota
+awk '$2 ~ /:00$/ { print $1, $2, $3 }' plan > any_cut
+test -s any_cut
+awk '$2 ~ /:00$/ && $3 == 1 { print $1, $2, $4 }' rota | diff any_cut -
+for cores in 1 3 8; do
+  STET_CORES=$cores "$PROGRAM" wide.json --weeks 200001 --by-level | diff rota -
+done

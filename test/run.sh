@@ -16,3 +16,7 @@ grep -q 'the output is incomplete' err
 # for these weeks.
 "$PROGRAM" winter.json --weeks 1000000 > plan
 diff "$(dirname "$0")/winter.plan" plan
+
+# So does the rota, for the default 100,000 weeks.
+"$PROGRAM" winter.json --by-level > plan
+diff "$(dirname "$0")/winter_by_level.plan" plan
