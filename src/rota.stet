@@ -1,5 +1,5 @@
 // Says who goes dark at each blackout level, an hour at a time.
-import ./grid { Area, Levels, Mw }
+import ./grid { Area, Depth, Levels, Mw }
 import ./rotation { Slot }
 
 // One level of one hour. `shed_mw` includes the areas that the lower levels added.
@@ -11,9 +11,18 @@ pub data Rota { hours: List<List<Row>>, dark_hours: List<List<Int>> }
 
 // `deepest` has each hour's deepest cut, or 0 to leave the hour out.
 pub fn draft(areas: [Area], levels: Levels, deepest: [Mw]) -> Rota {
+  claim result.hours.size == deepest.size
+  claim every hour, rows in result.hours { has_levels(rows, levels, deepest[hour]) }
+  claim every rows in result.hours { covers_each_level(areas, rows) }
+  claim every hour, rows in result.hours { takes_turns(areas, result.hours[..hour], rows) }
+  claim result.dark_hours.size == levels.size + 1
+    and are_counts_after(result.dark_hours, areas, result.hours)
+
   var hours = List<List<Row>>()
   var dark_hours = List.filled(levels.size + 1, areas.map(area => Int(area.dark_hours)))
-  for cut in deepest {
+  for hour, cut in deepest {
+    invariant hours.size == hour and are_counts_after(dark_hours, areas, hours)
+
     rows = fill_hour(areas, dark_hours, level_cuts(levels, cut))
     add_hour(edit dark_hours, rows)
     hours.push(rows)
@@ -22,8 +31,67 @@ pub fn draft(areas: [Area], levels: Levels, deepest: [Mw]) -> Rota {
   Rota { hours, dark_hours }
 }
 
+// The areas that are dark at the last of these rows. No row gives one its power back.
+pub spec fn dark_in(rows: [Row]) -> [Size] { rows.flat_map(row => row.added.areas) }
+
+pub spec fn has_levels(rows: [Row], levels: [Depth], deepest: Int) -> Bool {
+  are_level_cuts(rows.map(row => row.cut_mw), levels, deepest)
+}
+
+// Each level is sized on its limit, and the last level on the deepest cut. They end at the first
+// that's enough for that cut.
+spec fn are_level_cuts(cuts: [Mw], levels: [Depth], deepest: Int) -> Bool {
+  cuts.size <= levels.size + 1 and (cuts.size == 0) == (deepest == 0) and every at, cut in cuts {
+    cut == (if at < levels.size { levels[at] } else { deepest })
+      and (deepest <= cut) == (at == cuts.size - 1)
+  }
+}
+
+// With the lower levels' areas, each row covers its cut or says exactly how much it can't. It takes
+// no area that's exempt or already dark, and no more than it needs.
+pub spec fn covers_each_level(areas: [Area], rows: [Row]) -> Bool {
+  every at, row in rows {
+    rotation.is_allowed(areas, dark_in(rows[..at + 1]))
+      and row.shed_mw == rotation.shed(areas, dark_in(rows[..at + 1]))
+      and rotation.covers(areas, row.cut_mw, dark_in(rows[..at]), row.added)
+  }
+}
+
+// Each row takes the areas with the fewest dark hours at its own level.
+pub spec fn takes_turns(areas: [Area], earlier: [List<Row>], rows: [Row]) -> Bool {
+  every at, row in rows {
+    rotation.takes_fewest_first(
+      areas,
+      hours_at(areas, earlier, at + 1),
+      dark_in(rows[..at]),
+      row.added.areas,
+    )
+  }
+}
+
+// Each area's entered hours, plus those in which it's dark at this level.
+spec fn hours_at(areas: [Area], hours: [List<Row>], level: Int) -> [Int] {
+  require level >= 0
+
+  range_list(0, areas.size).map(area => {
+    areas[area].dark_hours + hours.count(rows => is_dark(rows, level, area))
+  })
+}
+
+spec fn is_dark(rows: [Row], level: Int, area: Size) -> Bool {
+  require level >= 0
+
+  dark_in(rows[..min(level, rows.size)]).has(area)
+}
+
+pub spec fn are_counts_after(dark_hours: [List<Int>], areas: [Area], hours: [List<Row>]) -> Bool {
+  every at, counts in dark_hours { counts == hours_at(areas, hours, at + 1) }
+}
+
 // Returns the cut to cover at each level, from 1 up to the one that `deepest` is at.
 fn level_cuts(levels: Levels, deepest: Mw) -> List<Mw> {
+  claim are_level_cuts(result, levels, deepest)
+
   var cuts = List<Mw>()
   if deepest == 0 { return cuts }
   for limit in levels {
@@ -36,8 +104,16 @@ fn level_cuts(levels: Levels, deepest: Mw) -> List<Mw> {
 }
 
 fn fill_hour(areas: [Area], dark_hours: [List<Int>], cuts: [Mw]) -> List<Row> {
+  require cuts.size <= dark_hours.size
+  claim result.map(row => row.cut_mw) == cuts and covers_each_level(areas, result)
+  claim every at, row in result {
+    rotation.takes_fewest_first(areas, dark_hours[at], dark_in(result[..at]), row.added.areas)
+  }
+
   var rows = List<Row>(), dark = List<Size>()
   for at, cut_mw in cuts {
+    invariant rows.size == at and dark == dark_in(rows) and rotation.is_allowed(areas, dark)
+
     added = rotation.fill_slot(areas, dark_hours[at], dark, cut_mw)
     dark.extend(added.areas)
     rows.push(Row { cut_mw, shed_mw: rotation.shed_mw(areas, dark), added })
@@ -48,8 +124,17 @@ fn fill_hour(areas: [Area], dark_hours: [List<Int>], cuts: [Mw]) -> List<Row> {
 
 // An area's hour counts at the level that added it and at every higher one, reached or not.
 fn add_hour(edit dark_hours: [List<Int>], rows: [Row]) {
+  proved require every at in 0..rows.size { rotation.is_distinct(dark_in(rows[..at + 1])) }
+  claim every at, counts in dark_hours {
+    before = (old dark_hours)[at]
+    counts.size == before.size
+      and every area, count in counts { count == before[area] + Int(is_dark(rows, at + 1, area)) }
+  }
+
   var dark = List<Size>()
   for at, edit counts in dark_hours {
+    invariant dark == dark_in(rows[..min(at, rows.size)])
+
     if rows.get(at) is some(row) { dark.extend(row.added.areas) }
     rotation.add_hour(edit counts, dark)
   }

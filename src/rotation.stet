@@ -31,11 +31,11 @@ pub fn draft(areas: [Area], cuts: [Mw]) -> Rotation {
 }
 
 // No exempt area is dark, and none is listed twice.
-spec fn is_allowed(areas: [Area], dark: [Size]) -> Bool {
+pub spec fn is_allowed(areas: [Area], dark: [Size]) -> Bool {
   (every area in dark { area < areas.size and not areas[area].exempt }) and is_distinct(dark)
 }
 
-spec fn is_distinct(dark: [Size]) -> Bool {
+pub spec fn is_distinct(dark: [Size]) -> Bool {
   every later in 0..dark.size {
     every earlier in 0..later { dark[earlier] != dark[later] }
   }
@@ -43,7 +43,12 @@ spec fn is_distinct(dark: [Size]) -> Bool {
 
 // When an area's turn comes, no eligible area that still has power has had fewer dark hours, or as
 // few and is listed before it. The areas in `kept` were dark before the first turn.
-spec fn takes_fewest_first(areas: [Area], dark_hours: [Int], kept: [Size], dark: [Size]) -> Bool {
+pub spec fn takes_fewest_first(
+  areas: [Area],
+  dark_hours: [Int],
+  kept: [Size],
+  dark: [Size],
+) -> Bool {
   dark_hours.size == areas.size and every turn, area in dark {
     area < areas.size and every other in 0..areas.size {
       areas[other].exempt
@@ -61,7 +66,7 @@ spec fn is_not_behind(dark_hours: [Int], area: Size, other: Size) -> Bool {
 }
 
 // Areas are added until the cut is covered and no further, or until no eligible area is left.
-spec fn covers(areas: [Area], cut: Int, kept: [Size], slot: Slot) -> Bool {
+pub spec fn covers(areas: [Area], cut: Int, kept: [Size], slot: Slot) -> Bool {
   slot.uncovered_mw == max(cut - shed(areas, kept + slot.areas), 0)
     and (slot.areas.size == 0 or shed(areas, kept + slot.areas[..slot.areas.size - 1]) < cut)
     and (slot.uncovered_mw == 0 or has_every_eligible(areas, kept + slot.areas))
@@ -71,7 +76,7 @@ spec fn has_every_eligible(areas: [Area], dark: [Size]) -> Bool {
   every at in 0..areas.size { areas[at].exempt or dark.has(at) }
 }
 
-spec fn shed(areas: [Area], dark: [Size]) -> Int {
+pub spec fn shed(areas: [Area], dark: [Size]) -> Int {
   dark.sum(area => if area < areas.size { areas[area].mw } else { 0 })
 }
 
