@@ -1,7 +1,9 @@
 // Works out all that --by-level prints.
+part proofs/by_level
+
 import ./counting { Weeks }
-import ./grid { Grid, Mw, Rule, hours_per_week }
-import ./rota { Rota }
+import ./grid { Area, Grid, Mw, Rule, hours_per_week }
+import ./rota { Rota, Row }
 import ./survey { Survey }
 import ./timetable { Stretch }
 
@@ -9,6 +11,11 @@ pub data Plan { survey: Survey, rota: Rota, timetable: List<List<Stretch>> }
 
 // The rota has the hours that have an expected cut, as the draft would.
 pub fn plan(power_grid: Grid, rule: Rule, expected_cuts: [Mw], weeks: Weeks, seed: u64) -> Plan {
+  claim result.timetable.size == power_grid.areas.size
+  claim every area, stretches in result.timetable {
+    timetable.is_timetable_of(stretches, result.rota.hours, area)
+  }
+
   // An hour's last row either covers its deepest cut, or sheds every eligible area. So what lies
   // beyond it is what lies beyond all of those areas, which can be counted before there's a rota.
   areas = power_grid.areas
@@ -21,5 +28,9 @@ pub fn plan(power_grid: Grid, rule: Rule, expected_cuts: [Mw], weeks: Weeks, see
   })
 
   drafted = rota.draft(areas, power_grid.levels_mw, deepest)
+  prove every rows in drafted.hours { timetable.adds_each_once(rows) } by {
+    nobody_is_added_twice(areas, rows)
+  }
+
   Plan { timetable: timetable.by_area(areas.size, drafted.hours), survey: found, rota: drafted }
 }

@@ -31,8 +31,14 @@ pub fn draft(areas: [Area], levels: Levels, deepest: [Mw]) -> Rota {
   Rota { hours, dark_hours }
 }
 
-// The areas that are dark at the last of these rows. No row gives one its power back.
+// The areas that are dark at the last of these rows.
 pub spec fn dark_in(rows: [Row]) -> [Size] { rows.flat_map(row => row.added.areas) }
+
+// Raising the level never gives an area its power back.
+pub proof fn stays_dark(rows: [Row], at: Int, level: Int) {
+  require 0 <= at < level <= rows.size
+  claim every area in rows[at].added.areas { dark_in(rows[..level]).has(area) }
+}
 
 pub spec fn has_levels(rows: [Row], levels: [Depth], deepest: Int) -> Bool {
   are_level_cuts(rows.map(row => row.cut_mw), levels, deepest)
