@@ -17,5 +17,7 @@ test "the rota, and what lies beyond it, are those of plain weeks" (seed: u64) {
   shed_mw: List<Size> = drafted.hours.map(rows => rows.map(row => row.shed_mw).max() else 0)
   planned = plan(power_grid, rule, expected_cuts, 40, seed)
   expect planned.rota == drafted
-  expect planned.survey == plain.survey_of(power_grid, shed_mw, weeks)
+  found = planned.survey
+  expect (found.hours, found.beyond_mwh, found.weeks_beyond)
+    == plain.survey_of(power_grid, shed_mw, weeks)
 }

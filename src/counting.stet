@@ -36,7 +36,7 @@ pub spec fn Tally.get(self, measure: Measure) -> Int {
   }
 }
 
-spec fn item(totals: [Int], at: Int) -> Int { totals.get(at) else 0 }
+pub spec fn item(totals: [Int], at: Int) -> Int { totals.get(at) else 0 }
 
 pub spec fn Tally.is_for(self, levels: [Depth]) -> Bool {
   @hours_above.size == levels.size + 1 and @weeks_above.size == levels.size + 1

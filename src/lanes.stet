@@ -108,6 +108,8 @@ pub inline fn sum<N: Word>(row: Row<N>) -> Int {
 }
 
 pub inline fn highest<N: Word>(row: Row<N>) -> Int {
+  claim amounts(row).has(result) and every amount in amounts(row) { amount <= result }
+
   var most: N = 0
   for lane in 0..count { most = max(most, row[lane]) }
   most.widen()

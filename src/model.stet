@@ -163,6 +163,12 @@ pub spec fn Run.cut(self, hour: Int) -> Int {
   @step(hour).cut()
 }
 
+pub spec fn Run.cuts(self) -> [Int] {
+  claim result.size == hours_per_week and every hour, cut in result { cut == @cut(hour) }
+
+  range_list(0, hours_per_week).map(hour => @cut(hour))
+}
+
 pub spec fn Run.deepest_after(self, hours: Int) -> Int {
   claim result >= 0
 

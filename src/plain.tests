@@ -6,7 +6,7 @@ import ./grid { Area, Generator, Grid, Peak, Rule }
 import ./ledger { Entry }
 import ./rota { Rota, Row }
 import ./rotation { Slot }
-import ./survey { Depths, Survey }
+import ./survey { Depths }
 
 fn scramble(bits: u32) -> u32 {
   var x = bits
@@ -127,7 +127,12 @@ pub fn cuts(power_grid: Grid, rule: Rule, seed: u64, weeks: Int) -> List<List<In
   List.filled_by(weeks, week => run_week(power_grid, rule, seed, week).map(entry => entry.cut))
 }
 
-pub fn survey_of(power_grid: Grid, covered_mw: [Size], weeks: [List<Int>]) -> Survey {
+// Returns each hour's depths, the MWh that lie beyond, and the weeks in which any do.
+pub fn survey_of(
+  power_grid: Grid,
+  covered_mw: [Size],
+  weeks: [List<Int>],
+) -> (List<Depths>, Int, Int) {
   hours = List.filled_by(168, hour => {
     deepest = weeks.map(week => week[hour]).max() else panic("there are no weeks")
     weeks_above = List.filled_by(level_of(deepest, power_grid), level => {
@@ -139,7 +144,7 @@ pub fn survey_of(power_grid: Grid, covered_mw: [Size], weeks: [List<Int>]) -> Su
 
   beyond =
     weeks.map(week => List.filled_by(168, hour => max(week[hour] - covered_mw[hour], 0)).sum())
-  Survey { hours, beyond_mwh: beyond.sum(), weeks_beyond: beyond.count(mwh => mwh > 0) }
+  (hours, beyond.sum(), beyond.count(mwh => mwh > 0))
 }
 
 // Follows the ticket's words. It keeps no counts, and reads them from the earlier hours each time.

@@ -12,7 +12,8 @@ fn expect_plain_survey(power_grid: Grid, weeks: Weeks, seed: u64) {
   })
 
   rule = power_grid.rules[0]
-  expect run(power_grid, rule, covered_mw, weeks, seed)
+  found = run(power_grid, rule, covered_mw, weeks, seed)
+  expect (found.hours, found.beyond_mwh, found.weeks_beyond)
     == plain.survey_of(power_grid, covered_mw, plain.cuts(power_grid, rule, seed, weeks))
 }
 
