@@ -2,8 +2,9 @@
 part proofs/by_level
 
 import ./counting { Weeks }
-import ./grid { Area, Grid, Mw, Rule, hours_per_week }
+import ./grid { Area, Depth, Grid, Mw, Rule, hours_per_week }
 import ./rota { Rota, Row }
+import ./rotation
 import ./survey { Survey }
 import ./timetable { Stretch }
 
@@ -11,6 +12,28 @@ pub data Plan { survey: Survey, rota: Rota, timetable: List<List<Stretch>> }
 
 // The rota has the hours that have an expected cut, as the draft would.
 pub fn plan(power_grid: Grid, rule: Rule, expected_cuts: [Mw], weeks: Weeks, seed: u64) -> Plan {
+  require expected_cuts.size == hours_per_week
+
+  // The figures are the model's, and what lies beyond is measured from the rota's own "Shed MW".
+  claim result.survey.drawn.size == weeks
+  claim result.survey.is_of(power_grid, rule, result.rota.hours.map(rows => rota.most_shed(rows)))
+
+  claim result.rota.hours.size == hours_per_week
+    and result.survey.hours.size == hours_per_week
+    and every hour, rows in result.rota.hours {
+      if expected_cuts[hour] == 0 {
+        rows.size == 0
+      } else {
+        rota.has_levels(rows, power_grid.levels_mw, result.survey.hours[hour].deepest)
+      }
+    }
+
+  claim every hour, rows in result.rota.hours {
+    rota.covers_each_level(power_grid.areas, rows)
+      and rota.takes_turns(power_grid.areas, result.rota.hours[..hour], rows)
+  }
+
+  claim rota.are_counts_after(result.rota.dark_hours, power_grid.areas, result.rota.hours)
   claim result.timetable.size == power_grid.areas.size
   claim every area, stretches in result.timetable {
     timetable.is_timetable_of(stretches, result.rota.hours, area)
@@ -32,5 +55,14 @@ pub fn plan(power_grid: Grid, rule: Rule, expected_cuts: [Mw], weeks: Weeks, see
     nobody_is_added_twice(areas, rows)
   }
 
+  spec shed_mw = drafted.hours.map(rows => rota.most_shed(rows))
+  prove every hour in 0..hours_per_week {
+    min(shed_mw[hour], found.hours[hour].deepest)
+      == min(covered_mw[hour], found.hours[hour].deepest)
+  } by {
+    sheds_enough_or_all(areas, power_grid.levels_mw, deepest[hour], drafted.hours[hour])
+  }
+
+  proof survey.spare_cover_is_ignored(found, power_grid, rule, covered_mw, shed_mw)
   Plan { timetable: timetable.by_area(areas.size, drafted.hours), survey: found, rota: drafted }
 }

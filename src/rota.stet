@@ -40,6 +40,33 @@ pub proof fn stays_dark(rows: [Row], at: Int, level: Int) {
   claim every area in rows[at].added.areas { dark_in(rows[..level]).has(area) }
 }
 
+// Whichever level is declared for a simulated cut, that level has a row, and the control room isn't
+// left short while an eligible area has power.
+pub proof fn every_cut_is_met(
+  areas: [Area],
+  levels: Levels,
+  deepest: Mw,
+  rows: [Row],
+  level: Int,
+  cut: Int,
+) {
+  require has_levels(rows, levels, deepest), covers_each_level(areas, rows)
+  require 0 < cut <= deepest, 1 <= level <= levels.size + 1
+  require level == 1 or levels[level - 2] < cut, level > levels.size or cut <= levels[level - 1]
+  claim level <= rows.size
+    and (cut <= rows[level - 1].shed_mw
+      or rotation.has_every_eligible(areas, dark_in(rows[..level])))
+}
+
+pub spec fn most_shed(rows: [Row]) -> Int { rows.last()?.shed_mw else 0 }
+
+pub proof fn last_row_sheds_most(areas: [Area], rows: [Row]) {
+  require covers_each_level(areas, rows)
+  claim every at, row in rows { row.shed_mw <= most_shed(rows) } by {
+    prove dark_in(rows) == dark_in(rows[..at + 1]) + dark_in(rows[at + 1..])
+  }
+}
+
 pub spec fn has_levels(rows: [Row], levels: [Depth], deepest: Int) -> Bool {
   are_level_cuts(rows.map(row => row.cut_mw), levels, deepest)
 }

@@ -72,7 +72,7 @@ pub spec fn covers(areas: [Area], cut: Int, kept: [Size], slot: Slot) -> Bool {
     and (slot.uncovered_mw == 0 or has_every_eligible(areas, kept + slot.areas))
 }
 
-spec fn has_every_eligible(areas: [Area], dark: [Size]) -> Bool {
+pub spec fn has_every_eligible(areas: [Area], dark: [Size]) -> Bool {
   every at in 0..areas.size { areas[at].exempt or dark.has(at) }
 }
 

@@ -28,7 +28,7 @@ pub data Survey {
 }
 
 // Each of its weeks' hourly cuts, as the model has them.
-pub spec fn Survey.cuts(self, power_grid: Grid, rule: Rule) -> [List<Int>] {
+spec fn Survey.cuts(self, power_grid: Grid, rule: Rule) -> [List<Int>] {
   @drawn.map(available => Run { power_grid, rule, available }.cuts())
 }
 
@@ -56,7 +56,7 @@ spec fn count_above(power_grid: Grid, level: Int, cuts: [Int]) -> Int {
   cuts.count(cut => model.is_above(power_grid, level, cut))
 }
 
-pub spec fn beyond(cuts: [Int], covered_mw: [Int]) -> Int {
+spec fn beyond(cuts: [Int], covered_mw: [Int]) -> Int {
   beyond_after(cuts, covered_mw, hours_per_week)
 }
 

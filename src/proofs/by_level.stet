@@ -13,3 +13,41 @@ proof fn nobody_is_added_twice(areas: [Area], rows: [Row]) {
     prove rota.dark_in(rows[..higher + 1]) == rota.dark_in(rows[..higher]) + row.added.areas
   }
 }
+
+proof fn sheds_enough_or_all(areas: [Area], levels: [Depth], deepest: Mw, rows: [Row]) {
+  require rota.has_levels(rows, levels, deepest), rota.covers_each_level(areas, rows)
+
+  spec eligible = areas.sum(area => if area.exempt { 0 } else { area.mw })
+  claim min(rota.most_shed(rows), deepest) == min(eligible, deepest)
+
+  if rows.last() is some(top) {
+    dark = rota.dark_in(rows)
+    prove dark == rota.dark_in(rows[..rows.size - 1]) + top.added.areas
+    prove deepest <= top.cut_mw
+    shed_by_position(areas, dark)
+    positions = range_list(0, areas.size)
+    prove eligible == positions.sum(at => if areas[at].exempt { 0 } else { areas[at].mw })
+    prove rotation.shed(areas, dark) <= eligible
+    prove if rotation.has_every_eligible(areas, dark) { rotation.shed(areas, dark) == eligible }
+  }
+}
+
+proof fn shed_by_position(areas: [Area], dark: [Size]) {
+  require rotation.is_allowed(areas, dark)
+  claim rotation.shed(areas, dark) == range_list(0, areas.size).sum(at => shed_by(areas, dark, at))
+
+  if dark.last() is some(last) {
+    rest = dark[..dark.size - 1]
+    shed_by_position(areas, rest)
+    sum_differs_at(
+      range_list(0, areas.size),
+      last,
+      at => shed_by(areas, dark, at),
+      at => shed_by(areas, rest, at),
+    )
+  }
+}
+
+spec fn shed_by(areas: [Area], dark: [Size], at: Int) -> Int {
+  if 0 <= at < areas.size and dark.any(area => area == at) { areas[at].mw } else { 0 }
+}

@@ -20,3 +20,26 @@ proof fn uncut_weeks_add_nothing(
     prove every level: Int { count_above(power_grid, level, cuts_in(uncut, hour)) == 0 }
   }
 }
+
+// It makes no difference how far an hour is covered past its deepest cut.
+pub proof fn spare_cover_is_ignored(
+  survey: Survey,
+  power_grid: Grid,
+  rule: Rule,
+  covered_mw: [Int],
+  other_mw: [Int],
+) {
+  require survey.is_of(power_grid, rule, covered_mw)
+  require every hour, depths in survey.hours {
+    min(item(covered_mw, hour), depths.deepest) == min(item(other_mw, hour), depths.deepest)
+  }
+
+  claim survey.is_of(power_grid, rule, other_mw)
+
+  weeks = survey.cuts(power_grid, rule)
+  prove every at, week in weeks { beyond(week, covered_mw) == beyond(week, other_mw) } by {
+    prove every hour, depths in survey.hours { item(week, hour) <= depths.deepest } by {
+      prove cuts_in(weeks, hour)[at] == item(week, hour)
+    }
+  }
+}
