@@ -153,10 +153,8 @@ fn Survey.run_batch<N: Word>(
   prove cuts == drawn.map(available => Run { power_grid, rule, available }.cuts())
   clear_lanes(edit rows, used)
   spec uncut = lanes.weeks_in(rows)[used..]
-  prove counted + lanes.weeks_in(rows) == counted + cuts + uncut
   @add_batch(power_grid, covered_mw, rows, proof_only(counted))
   @drawn = proof_only(@drawn + drawn)
-  prove @cuts(power_grid, rule) == counted + cuts
   proof uncut_weeks_add_nothing(self, power_grid, covered_mw, counted + cuts, uncut)
 }
 

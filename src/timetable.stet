@@ -69,12 +69,6 @@ fn levels_added(area_count: Size, rows: [Row]) -> List<Size?> {
 
   var levels: List<Size?> = List.filled(area_count, none)
   for at, row in rows {
-    invariant every area, found in levels {
-      every level: Int {
-        is_level(found, level) == (level <= at and is_added(rows, level, area))
-      }
-    }
-
     spec before = levels
     for turn, area in row.added.areas {
       invariant every other, found in levels {

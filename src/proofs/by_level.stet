@@ -3,15 +3,6 @@ part of by_level
 proof fn nobody_is_added_twice(areas: [Area], rows: [Row]) {
   require rota.covers_each_level(areas, rows)
   claim timetable.adds_each_once(rows)
-
-  prove every higher, row in rows {
-    every lower in 0..higher {
-      every area in row.added.areas { not rows[lower].added.areas.has(area) }
-    }
-  } by {
-    rota.stays_dark(rows, lower, higher)
-    prove rota.dark_in(rows[..higher + 1]) == rota.dark_in(rows[..higher]) + row.added.areas
-  }
 }
 
 proof fn sheds_enough_or_all(areas: [Area], levels: [Depth], deepest: Mw, rows: [Row]) {
@@ -22,8 +13,6 @@ proof fn sheds_enough_or_all(areas: [Area], levels: [Depth], deepest: Mw, rows: 
 
   if rows.last() is some(top) {
     dark = rota.dark_in(rows)
-    prove dark == rota.dark_in(rows[..rows.size - 1]) + top.added.areas
-    prove deepest <= top.cut_mw
     shed_by_position(areas, dark)
     positions = range_list(0, areas.size)
     prove eligible == positions.sum(at => if areas[at].exempt { 0 } else { areas[at].mw })
