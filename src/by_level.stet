@@ -33,6 +33,7 @@ pub fn plan(power_grid: Grid, rule: Rule, expected_cuts: [Mw], weeks: Weeks, see
       and rota.takes_turns(power_grid.areas, result.rota.hours[..hour], rows)
   }
 
+  claim result.rota.dark_hours.size == power_grid.levels_mw.size + 1
   claim rota.are_counts_after(result.rota.dark_hours, power_grid.areas, result.rota.hours)
   claim result.timetable.size == power_grid.areas.size
   claim every area, stretches in result.timetable {

@@ -541,6 +541,46 @@ fn unreliable_grid() -> Grid {
   }
 }
 
+test "without --by-level, a grid with breakdowns gets the draft" with scenarios {
+  with_tool(() => {
+    expect run_command("--weeks 200", input: json.encode(unreliable_grid())).stdout == """
+      120 MW of generators and 40 MWh of water, for demand of up to 125 MW.
+
+      Reserve rules, on average over 200 simulated weeks
+      Rule       Reserve  Unserved MWh  In the peak  Any cut
+      Peak only     100%         47.23        37.88   78.00%
+      Keep half      50%         45.95        41.53   76.50%  <- chosen
+
+      Odds of each blackout level under Keep half
+      Level  Cut in MW   Week's worst  Reached  Hours a week
+          0  none              23.50%     100%        166.16
+          1  1 to 10           22.50%   76.50%          0.56
+          2  11 to 25          23.00%   54.00%          0.65
+          3  26 or more        31.00%   31.00%          0.64
+
+      Draft rotation for the expected cuts
+      Hour       Any cut  Expected MW  Shed MW  Areas
+      Wed 16:00   24.50%            4        9  Old Town
+      Wed 17:00   30.50%            8       11  Millbrook
+      Wed 18:00   50.00%           15       23  Lakeside, Docks
+      Wed 19:00   33.50%           12       20  Old Town, Millbrook
+      Thu 18:00   39.00%            9       23  Lakeside, Docks
+
+      Dark hours
+      Area           Before  Drafted  After
+      Hospital Hill       0        0      0  exempt
+      Docks               1        2      3
+      Old Town            0        2      2
+      Millbrook           0        2      2
+      Eastfield           2        0      2
+      Lakeside            0        2      2
+
+      Not drafted: 2 hours whose chance of a cut is under 10%.
+
+      """
+  })
+}
+
 test "the rota's figures come from the chosen rule's weeks" with scenarios {
   power_grid = unreliable_grid()
   with_tool(() => {
