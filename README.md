@@ -2,7 +2,7 @@
 
 Simulates a week of generator breakdowns and stored water use many times, with one week in each SIMD
 lane. It picks the reserve rule that leaves the least demand unserved, gives the odds of each
-blackout level, and drafts a fair rotation of areas for the expected cuts.
+blackout level, and drafts a fair rotation of areas for the expected cuts, or a rota for each level.
 
     stet build -o tmp/shortfall
     tmp/shortfall examples/winter.json
@@ -40,18 +40,64 @@ every eligible area together can't cover a cut, its hour says how many MW are `N
 
 **A real cut is often deeper than the draft's.** "Expected MW" is the mean over all simulated weeks,
 including those with no cut in that hour, so a bad week needs more areas than the draft has.
+`--by-level` plans for those weeks too.
 
 | Option | What it does |
 |-|-|
 | `--weeks N` | Simulates N weeks, up to a billion. The default is 100,000. |
 | `--seed N` | Chooses another set of breakdowns. The same file and options always give the same plan. |
 | `--min-chance PERCENT` | Drafts only the hours with at least this chance of a cut. The default is 10. |
+| `--by-level` | Prints a rota for each blackout level, in place of the draft and its dark hours. |
 | `--show-week N` | Also lists the Nth simulated week under the chosen rule, hour by hour. |
 
     tmp/shortfall --weeks 1000000 --min-chance 20 --show-week 2 < examples/winter.json
 
 It exits with 1 for a mistake in the grid, 2 for a wrong option or a file that can't be read, and 3
 if the plan can't be written. If a pipe's reader has left, as `head` does, it ends quietly with 141.
+
+## A rota for each level
+    tmp/shortfall examples/winter.json --by-level
+
+For the hours that the draft would have, that tells the control room who goes dark at each level,
+and residents when their turns come:
+
+    Rota for each blackout level
+    Hour       Level  Reached  Cut MW  Shed MW  Areas added
+    Tue 17:00      1   11.63%     250      330  Old Town, Millbrook, Eastfield
+    Tue 17:00      2    4.93%     500      620  Westmoor, Docks
+    Tue 17:00      3    1.88%     750      840  Sandy Bay, Northgate
+    Tue 17:00      4    0.97%   1,000      920  Lakeside, (80 MW NOT COVERED)
+    Tue 17:00      5    0.43%   2,650      920  (1,730 MW NOT COVERED)
+    ...
+
+    Dark hours at each level
+    Area           Before  Level 1  Level 2  Level 3  Level 4  Level 5
+    Hospital Hill       0        0        0        0        0        0  exempt
+    Waterworks          0        0        0        0        0        0  exempt
+    Northgate           3        6       10       13       16       16
+    Old Town            0        6        9       13       13       13
+    ...
+
+    Timetable by area
+    Area       From       Until      From level
+    Northgate  Tue 17:00  Tue 19:00           3
+    Northgate  Tue 19:00  Tue 20:00           2
+    ...
+
+    The rota covers every cut in 75.80% of weeks, and 948.63 MWh a week lie beyond it.
+
+- At a level, **its own row's areas go dark, and so do those of that hour's lower levels.** "Shed MW"
+  is their total. A row that needs no other area says `(no more)`.
+- An hour has a row for each level that any simulated week reached then. "Reached" is the chance of
+  that level or a higher one in that hour.
+- "Cut MW" is the level's limit in `levels_mw`. The last level has none, so it takes the hour's
+  deepest simulated cut, which tends to grow with `--weeks`.
+- Each level keeps its own count of dark hours, as if it were declared in all of the rota's hours.
+  The area with the fewest at a row's level goes next.
+- In the timetable, an area is dark if the level that's declared is its "From level" or higher.
+  "Until" isn't included.
+- What lies beyond is the part of a simulated cut above its hour's largest "Shed MW", or all of it
+  in an hour that the rota doesn't have. A lower `--min-chance` gives the rota more hours.
 
 ## Speed
 A million weeks of the example take about 0.35 s on one core and 0.1 s on four, where a plain run
@@ -65,6 +111,9 @@ Rules are run as one while their reservoirs hold the same water, so a grid whose
 water back takes longer. So does one that needs 32-bit lanes and not 16-bit ones, because a
 reservoir, an hour's demand or the generators' total is above 65,535. Some pumps of over 1,400 MW
 need them too.
+
+`--by-level` runs the weeks a second time, under the chosen rule alone. Both grids then take about
+one and a half times as long, and memory still doesn't grow with `--weeks`.
 
 ## The grid
 It's JSON, as in [examples/winter.json](examples/winter.json). An unknown field is refused.
@@ -129,10 +178,25 @@ the plan is printed from. They cover 16-bit and 32-bit lanes, and runs that fini
 - Areas are added until the hour's cut is covered, and no further. Some of it is left uncovered only
   when every eligible area is dark, and that amount is exact.
 
+**With `--by-level`** ([src/by_level.stet](src/by_level.stet)), given the rule and the expected cuts:
+- Each hour's deepest cut, the weeks that reach each level then, and what lies beyond the rota are
+  the model's, over as many weeks as were asked for. That those have the forecast's breakdowns is
+  only tested.
+- An hour with no expected cut has no rows. Any other has one for each level up to its deepest
+  cut's, with the right "Cut MW".
+- Raising the level never gives an area its power back in that hour. Each row adds areas until its
+  cut is covered, and no further. Some is left uncovered only when every eligible area is dark, and
+  that amount and "Shed MW" are exact.
+- At every level, an exempt area is never scheduled, and none is added twice in an hour. Of the
+  eligible areas that still have power, the one with the fewest dark hours at that level goes next,
+  and a tie goes to the one listed first. The counts at the week's end are exact.
+- The timetable has an area in an hour, at a level, just when the rota adds it there. Its stretches
+  are in time order, and no two could be joined.
+
 ## What's checked as it runs
 A check that fails stops the program, with no plan.
-- The cores together ran as many weeks as were asked for, all of them on this grid. A proof can't
-  follow work from core to core.
+- The forecast's cores together ran as many weeks as were asked for, all of them on this grid. A
+  proof can't follow its work from core to core.
 - No sum overflows, and no index is out of range. That's proved only within one hour's dispatch.
 
 ## What's only tested
@@ -141,12 +205,13 @@ A check that fails stops the program, with no plan.
   their rates. The plain run rolls the same dice, so their odds are tested against the exact ones. A
   chance is resolved to about one in eight million. The quick logarithm that times each breakdown is
   checked against the exact one for every draw.
-- That the forecast's weeks are those numbered 1 to N, once each, on any number of cores, and that
-  the listed week is the Nth of them.
+- That the forecast's weeks are those numbered 1 to N, once each, on any number of cores, that the
+  rota's are the same ones, and that the listed week is the Nth of them.
 - That every grid that's accepted fits in the lanes, and that a run finishes.
 - Reading the grid, including the ranges and places that a refusal gives.
-- Passing the chosen rule's totals on to the draft, turning totals into percentages and means, and
-  printing the plan.
+- Passing the chosen rule and its totals on to the draft or the rota, turning totals into
+  percentages and means, and printing the plan.
 
 The model is never run, so the tests also compare the lanes with that plain run, which shares no
-code with either: on generated grids, and in the built program's plan for a million weeks.
+code with either: on generated grids, and in the built program's plan for a million weeks. The
+rota is compared with a plain one too.
