@@ -1,7 +1,11 @@
 # Notes
 
 ## Open questions about the spec
-None.
+**What should happen when an exempt area shares its feeder with others?** The feeder ticket has all
+of a feeder's areas go dark when one's turn comes, which would break rule 5. For now that feeder is
+never switched, which keeps rules 5 and 12. So its other areas keep their power all week, the rest
+take their turns, and a cut can be `NOT COVERED` while they have power. The tables don't mark them
+`exempt`. The other way to keep both rules would be to refuse such a grid.
 
 ## Rules that must always hold
 1. Every hour, supply plus cuts equals demand plus pumping, in whole megawatts.
@@ -10,14 +14,18 @@ None.
 4. The chosen rule leaves no more demand unserved than any other, over the same breakdowns.
 5. An exempt area is never scheduled, in the draft or at any level of the rota.
 6. The eligible area with the fewest dark hours goes next. In the rota, those are its dark hours at
-   the row's level.
-7. The draft adds areas until an hour's expected cut is covered, or says how much it can't cover.
+   the row's level. An area is eligible unless it, or another on its feeder, is exempt. The rest of
+   its feeder goes with it, whatever their dark hours.
+7. The draft adds areas, a whole feeder at a time, until an hour's expected cut is covered, or says
+   how much it can't cover.
 8. Reserved water is used only in the peak, and in the peak nobody is cut while a turbine could give
    more, on either side of midnight.
 9. A range that a refusal gives is that field's own range.
 10. In the rota, raising the level never gives an area its power back in that hour, and each row
     covers its cut or says exactly how much it can't.
 11. The timetable says just what the rota does.
+12. In every hour, and at every level, a feeder's areas are either all dark or all have power.
+13. "Shed MW" and the dark hours count each area that goes dark, exactly once.
 
 ## Other rules
 - The peak is the same on every day. If `until` is below `from`, it's each day's hours from `from`
@@ -36,6 +44,8 @@ None.
 - Of areas that tie, the one listed first goes next.
 - There's no limit on an area's dark hours in a row. One that starts far behind is in every cut
   until it has caught up.
+- An area that shares a feeder goes dark on the others' turns too, so it can stay ahead of the rest
+  in dark hours for good.
 - An area is cut whole and for a whole hour, so the draft can shed more than the expected cut.
 - In an hour's list of areas, a name is quoted, as in JSON, if it has a comma or begins with `"` or
   `(`. A name that has a column to itself, as in the timetable, is never quoted.
@@ -51,6 +61,7 @@ None.
 - Generators break independently. Adding one at the end of the list leaves the others' luck alone.
 - Two names in one list can't differ only in case, in the spaces around them, in the kind or number
   of spaces between their words, or in invisible characters. A name has to show something.
+- A `feeder` of `null` is refused, as a `name` of `null` is. An area with none leaves the field out.
 - A repeated name is refused with two places, counted from 0: the first entry that repeats an
   earlier one, and that earlier one.
 - Names with look-alike letters from another alphabet are different names.
