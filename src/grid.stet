@@ -56,7 +56,15 @@ pub data Peak { from: StartHour, until: EndHour }
 // Outside the peak, a rule keeps this share of each reservoir's capacity out of use.
 pub data Rule { name: Name, reserve_percent: Percent }
 
-pub data Area { name: Name, mw: Load, exempt: Bool = false, dark_hours: u32 = 0 }
+pub data Area {
+  name: Name,
+  mw: Load,
+  exempt: Bool = false,
+  dark_hours: u32 = 0,
+  feeder: Name? = none,
+}
+
+pub Area is Json { null_is_none = false }
 
 pub type Generators = List<Generator>
   where has_distinct_names(it.map(each => each.name)), "two have the same name",
@@ -138,13 +146,16 @@ fn has_distinct_names(names: [Text]) -> Bool { first_repeat(names) is none }
 fn first_repeat(names: [Text]) -> (Size, Size)? {
   var places = Map<Text, Size>()
   for later, name in names {
-    key = unicode.name_key(as_seen(name))
+    key = name_key(name)
     if places.get(key) is some(earlier) { return (earlier, later) }
     places[key] = later
   }
 
   none
 }
+
+// Two spellings are the same name if they have the same key.
+pub fn name_key(name: Str) -> Text { unicode.name_key(as_seen(name)) }
 
 // Returns a name without its invisible characters, and with one plain space between its words. The
 // plan gives an area only by name, so one that looked like an exempt area would get that one cut.

@@ -1,5 +1,6 @@
 import random
 import tasks
+import ./feeders { Feeders }
 import ./samples
 
 const winter: [u8] = embed "../examples/winter.json"
@@ -142,6 +143,13 @@ test "a name that shows nothing is blank" {
     == `"areas[3].name": must not be blank or have control characters`
 }
 
+test "a feeder that wouldn't do as a name is refused as that name is, with its own place" {
+  bad = each(`""`, `" "`, `"\u200b"`, `"Har\nbor"`, `"\u001b[2J"`, "null", "7", `["Harbor"]`)
+  refused = refusal(`"Waterworks"`, `"Waterworks", "feeder": ` + bad)
+  expect refused.starts_with(`"areas[1].feeder": `)
+  expect refused == refusal(`"Waterworks"`, bad).replace(".name", ".feeder")
+}
+
 // Returns a character with this Unicode property, of those that a name may have.
 fn any_char(edit rng: random.Rng, property: Str) -> Char {
   ends = unicode.property_ranges(property) else panic("Unicode has that property")
@@ -188,6 +196,15 @@ test "in every list, a name is refused just when it reads as another or as nothi
     for other in ["Sao Tome 1", "São Tomé1", "São Tomé l", "ولی\u{200c}عصر"] {
       expect refusal_of(source.replace(second, retyped(edit rng, other))) == "accepted"
     }
+  }
+}
+
+test "two spellings are one feeder just when they'd be a repeated name" (seed: u64) {
+  var rng = random.new(seed)
+  for other in ["São Tomé 1", "Sao Tome 1", "São Tomé1", "São Tomé l"] {
+    names = [retyped(edit rng, "São Tomé 1"), retyped(edit rng, other)]
+    areas = List.filled_by(2, at => Area { name: "area {at}", mw: 1, feeder: Name(names[at]) })
+    expect Feeders(areas).switched_with(0).has(1) == (other == "São Tomé 1")
   }
 }
 
