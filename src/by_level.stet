@@ -2,6 +2,7 @@
 part proofs/by_level
 
 import ./counting { Weeks }
+import ./feeders
 import ./grid { Area, Depth, Grid, Mw, Rule, hours_per_week }
 import ./rota { Rota, Row }
 import ./rotation
@@ -43,7 +44,7 @@ pub fn plan(power_grid: Grid, rule: Rule, expected_cuts: [Mw], weeks: Weeks, see
   // An hour's last row either covers its deepest cut, or sheds every eligible area. So what lies
   // beyond it is what lies beyond all of those areas, which can be counted before there's a rota.
   areas = power_grid.areas
-  eligible_mw = areas.sum(area => if area.exempt { 0 } else { area.mw })
+  eligible_mw = feeders.eligible_mw(areas)
   covered_mw: List<Size> = expected_cuts.map(cut => if cut > 0 { eligible_mw } else { 0 })
   found = survey.run(power_grid, rule, covered_mw, weeks, seed)
 

@@ -25,6 +25,16 @@ pub fn Feeders.new(areas: [Area]) -> Feeders {
 // Returns all of the areas on this one's feeder, including itself, in the order listed.
 pub fn Feeders.switched_with(self, area: Size) -> [Size] { @areas_by_number[@number_by_area[area]] }
 
+// Returns the most that can be shed.
+pub fn eligible_mw(areas: [Area]) -> Int {
+  var total = 0
+  for at, is_eligible in Feeders(areas).eligible {
+    if is_eligible { total += areas[at].mw }
+  }
+
+  total
+}
+
 fn numbers_of(areas: [Area]) -> List<Size> {
   var numbers = List<Size>(), by_key = Map<Text, Size>()
   for at, area in areas {

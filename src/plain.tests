@@ -147,13 +147,30 @@ pub fn survey_of(
   (hours, beyond.sum(), beyond.count(mwh => mwh > 0))
 }
 
+// Returns an area and then the others on its feeder. The samples' spellings differ only in case.
+pub fn whole_feeder(areas: [Area], first: Size) -> List<Size> {
+  var together: List<Size> = [first]
+  feeder = areas[first].feeder else return together
+  for at, area in areas {
+    if at != first and area.feeder is some(name) and name.equals_no_case_ascii(feeder) {
+      together.push(at)
+    }
+  }
+
+  together
+}
+
+pub fn is_spared(areas: [Area], area: Size) -> Bool {
+  whole_feeder(areas, area).any(at => areas[at].exempt)
+}
+
 // Follows the ticket's words. It keeps no counts, and reads them from the earlier hours each time.
 pub fn draft_rota(power_grid: Grid, deepest: [Int]) -> Rota {
   areas = power_grid.areas
   var hours = List<List<Row>>()
   for worst in deepest {
     var rows = List<Row>(), shed_mw = 0
-    var waiting = List.filled_by(areas.size, at => Size(at)).filter(at => not areas[at].exempt)
+    var waiting = List.filled_by(areas.size, at => Size(at)).filter(at => not is_spared(areas, at))
     for level in 1..=level_of(worst, power_grid) {
       cut_mw = if level <= power_grid.levels_mw.size {
         power_grid.levels_mw[level - 1]
@@ -164,8 +181,10 @@ pub fn draft_rota(power_grid: Grid, deepest: [Int]) -> Rota {
       var added = List<Size>()
       while shed_mw < cut_mw {
         next = waiting.find_min_by(at => (dark_hours(areas, hours, level, at), at)) else break
-        shed_mw += areas[waiting[next]].mw
-        added.push(waiting.remove(next))
+        together = whole_feeder(areas, waiting[next])
+        shed_mw += together.sum(at => areas[at].mw)
+        added.extend(together)
+        waiting.retain(at => not together.has(at))
       }
 
       uncovered_mw = max(cut_mw - shed_mw, 0)

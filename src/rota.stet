@@ -1,4 +1,5 @@
 // Says who goes dark at each blackout level, an hour at a time.
+import ./feeders { Feeders }
 import ./grid { Area, Depth, Levels, Mw }
 import ./rotation { Slot }
 
@@ -18,12 +19,13 @@ pub fn draft(areas: [Area], levels: Levels, deepest: [Mw]) -> Rota {
   claim result.dark_hours.size == levels.size + 1
     and are_counts_after(result.dark_hours, areas, result.hours)
 
+  wiring = Feeders(areas)
   var hours = List<List<Row>>()
   var dark_hours = List.filled(levels.size + 1, areas.map(area => Int(area.dark_hours)))
   for hour, cut in deepest {
     invariant hours.size == hour and are_counts_after(dark_hours, areas, hours)
 
-    rows = fill_hour(areas, dark_hours, level_cuts(levels, cut))
+    rows = fill_hour(areas, wiring, dark_hours, level_cuts(levels, cut))
     add_hour(edit dark_hours, rows)
     hours.push(rows)
   }
@@ -136,7 +138,7 @@ fn level_cuts(levels: Levels, deepest: Mw) -> List<Mw> {
   cuts
 }
 
-fn fill_hour(areas: [Area], dark_hours: [List<Int>], cuts: [Mw]) -> List<Row> {
+fn fill_hour(areas: [Area], wiring: Feeders, dark_hours: [List<Int>], cuts: [Mw]) -> List<Row> {
   require cuts.size <= dark_hours.size
   claim result.map(row => row.cut_mw) == cuts and covers_each_level(areas, result)
   claim every at, row in result {
@@ -147,7 +149,7 @@ fn fill_hour(areas: [Area], dark_hours: [List<Int>], cuts: [Mw]) -> List<Row> {
   for at, cut_mw in cuts {
     invariant rows.size == at and dark == dark_in(rows) and rotation.is_allowed(areas, dark)
 
-    added = rotation.fill_slot(areas, dark_hours[at], dark, cut_mw)
+    added = rotation.fill_slot(areas, wiring, dark_hours[at], dark, cut_mw)
     dark.extend(added.areas)
     rows.push(Row { cut_mw, shed_mw: rotation.shed_mw(areas, dark), added })
   }

@@ -1,8 +1,10 @@
 // Shares the expected cuts among areas, an hour at a time.
+import ./feeders { Feeders }
 import ./grid { Area, Mw }
 
 // The areas that go dark in one hour, by their positions, in the order that their turns came.
-// `uncovered_mw` is what's left of the cut once every eligible area is dark.
+// Each turn brings the rest of its feeder. `uncovered_mw` is what's left of the cut once every
+// eligible area is dark.
 pub data Slot { areas: List<Size>, uncovered_mw: Int }
 
 // It has a slot for each hour, and each area's dark hours at the end, including earlier weeks'.
@@ -18,11 +20,12 @@ pub fn draft(areas: [Area], cuts: [Mw]) -> Rotation {
   claim every hour, slot in result.slots { covers(areas, cuts[hour], [], slot) }
   claim result.dark_hours == hours_after(areas, result.slots)
 
+  wiring = Feeders(areas)
   var slots = List<Slot>(), dark_hours = areas.map(area => Int(area.dark_hours))
   for hour, cut in cuts {
     invariant slots.size == hour and dark_hours == hours_after(areas, slots)
 
-    slot = fill_slot(areas, dark_hours, [], cut)
+    slot = fill_slot(areas, wiring, dark_hours, [], cut)
     add_hour(edit dark_hours, slot.areas)
     slots.push(slot)
   }
@@ -97,7 +100,7 @@ pub fn add_hour(edit dark_hours: [Int], dark: [Size]) {
 }
 
 // Returns the areas that a cut needs besides those in `kept`, which are already dark.
-pub fn fill_slot(areas: [Area], dark_hours: [Int], kept: [Size], cut: Mw) -> Slot {
+pub fn fill_slot(areas: [Area], wiring: Feeders, dark_hours: [Int], kept: [Size], cut: Mw) -> Slot {
   require dark_hours.size == areas.size
   proved require is_allowed(areas, kept)
   claim is_allowed(areas, kept + result.areas)
@@ -106,39 +109,41 @@ pub fn fill_slot(areas: [Area], dark_hours: [Int], kept: [Size], cut: Mw) -> Slo
 
   var needed = cut - shed_mw(areas, kept)
   if needed <= 0 { return Slot { areas: [], uncovered_mw: 0 } }
-  var queue = waiting_order(areas, dark_hours, kept), taken: Size = 0
-  while needed > 0 and taken < queue.size {
-    needed -= areas[queue[taken]].mw
-    taken += 1
+  var waiting = wiring.eligible, added = List<Size>()
+  added.reserve(areas.size)
+  for area in kept { waiting[area] = false }
+  for next in waiting_order(waiting, dark_hours) {
+    if not waiting[next] { continue }
+    added.push(next)
+    for other in wiring.switched_with(next) {
+      waiting[other] = false
+      needed -= areas[other].mw
+      if other != next { added.push(other) }
+    }
+
+    if needed <= 0 { break }
   }
 
-  // A truncated queue would keep room for every area, in each of the rota's rows.
-  Slot { areas: copy queue[..taken], uncovered_mw: max(needed, 0) }
+  // Without a copy, the list would keep room for every area, in each of the rota's rows.
+  Slot { areas: copy added[..], uncovered_mw: max(needed, 0) }
 }
 
-// Returns the eligible areas that still have power, with the fewest dark hours first. Ties stay in
-// the order listed.
-fn waiting_order(areas: [Area], dark_hours: [Int], kept: [Size]) -> List<Size> {
-  require dark_hours.size == areas.size
-  claim is_allowed(areas, result)
-  claim every at, area in areas { result.has(at) == not (area.exempt or kept.has(at)) }
+// Returns the waiting areas, with the fewest dark hours first. Ties stay in the order listed.
+fn waiting_order(waiting: [Bool], dark_hours: [Int]) -> List<Size> {
+  require dark_hours.size == waiting.size
+  claim every area in result { area < waiting.size }
+  claim every at, is_waiting in waiting { result.has(at) == is_waiting }
   claim every later in 0..result.size {
     every earlier in 0..later { is_not_behind(dark_hours, result[earlier], result[later]) }
   }
 
-  var has_power = List.filled(areas.size, true), queue = List<Size>()
-  for turn, area in kept {
-    invariant every at in 0..areas.size { has_power[at] == not kept[..turn].has(at) }
-
-    has_power[area] = false
-  }
-
-  for at, area in areas {
+  var queue = List<Size>()
+  for at, is_waiting in waiting {
     invariant every later in 0..queue.size {
       queue[later] < at and every earlier in 0..later { queue[earlier] < queue[later] }
     }
 
-    if has_power[at] and not area.exempt { queue.push(at) }
+    if is_waiting { queue.push(at) }
   }
 
   queue.sort_by(at => dark_hours[at])

@@ -1,3 +1,7 @@
+import random
+import ./plain
+import ./samples as grids
+
 // The numbers are small, so that ties, exact fits and cuts that can't be covered are common.
 type Small = Int where 0 <= it <= 4
 type SmallCut = Int where 0 <= it <= 15
@@ -19,16 +23,18 @@ fn plain_draft(areas: [Area], cuts: [Int]) -> Rotation {
     var dark = List<Size>(), shed = 0
     while shed < cut {
       var next: Size? = none
-      for at, area in areas {
-        if area.exempt or dark.has(at) { continue }
+      for at in 0..areas.size {
+        if plain.is_spared(areas, at) or dark.has(at) { continue }
         if next is some(best) and dark_hours[best] <= dark_hours[at] { continue }
         next = at
       }
 
       chosen = next else break
-      dark.push(chosen)
-      dark_hours[chosen] += 1
-      shed += areas[chosen].mw
+      for area in plain.whole_feeder(areas, chosen) {
+        dark.push(area)
+        dark_hours[area] += 1
+        shed += areas[area].mw
+      }
     }
 
     slots.push(Slot { areas: dark, uncovered_mw: max(cut - shed, 0) })
@@ -39,6 +45,12 @@ fn plain_draft(areas: [Area], cuts: [Int]) -> Rotation {
 
 test "it matches a plain draft" (samples: List<Sample>, cuts: List<SmallCut>) {
   areas = areas_of(samples)
+  expect draft(areas, cuts.map(cut => Mw(cut))) == plain_draft(areas, cuts.map(cut => Int(cut)))
+}
+
+test "it matches a plain draft when areas share feeders" (seed: u64, cuts: List<SmallCut>) {
+  var rng = random.new(seed)
+  areas = grids.areas(edit rng, 5)
   expect draft(areas, cuts.map(cut => Mw(cut))) == plain_draft(areas, cuts.map(cut => Int(cut)))
 }
 
@@ -73,7 +85,8 @@ test "with no areas, all of a cut is uncovered" {
 
 test "areas that are already dark count toward a cut, and aren't taken again" {
   areas = List.filled_by(3, at => Area { name: "area {at}", mw: 10 })
-  expect fill_slot(areas, [0, 2, 1], [0], 10) == Slot { areas: [], uncovered_mw: 0 }
-  expect fill_slot(areas, [0, 2, 1], [0], 11) == Slot { areas: [2], uncovered_mw: 0 }
-  expect fill_slot(areas, [0, 2, 1], [0], 35) == Slot { areas: [2, 1], uncovered_mw: 5 }
+  wiring = Feeders(areas)
+  expect fill_slot(areas, wiring, [0, 2, 1], [0], 10) == Slot { areas: [], uncovered_mw: 0 }
+  expect fill_slot(areas, wiring, [0, 2, 1], [0], 11) == Slot { areas: [2], uncovered_mw: 0 }
+  expect fill_slot(areas, wiring, [0, 2, 1], [0], 35) == Slot { areas: [2, 1], uncovered_mw: 5 }
 }

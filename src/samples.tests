@@ -43,11 +43,14 @@ fn reservoir(edit rng: random.Rng, name: Str, scale: Int) -> Reservoir {
 
 // With a small `scale`, ties, exact fits and cuts that can't be covered are all common.
 pub fn areas(edit rng: random.Rng, scale: Int) -> List<Area> {
+  on_feeders = one_of(edit rng, [0.0, 0.5, 0.9])
+  names: List<grid.Name> = ["north", "North", "south", "west", "area0"]
   List.filled_by(rng.below(9), at => Area {
     name: "area{at}",
     mw: rng.between(1, scale),
     exempt: rng.chance(0.2),
     dark_hours: one_of(edit rng, [u32(0), 0, 0, 1, 1, 2, 5, u32.max_value()]),
+    feeder: if rng.chance(on_feeders) { one_of(edit rng, names) } else { none },
   })
 }
 
