@@ -47,6 +47,20 @@ test "$(grep -Ec '^A[0-9]+ +0 +2 ' plan)" = 13400
 test "$(grep -Ec '^A[0-9]+ +0 +1 ' plan)" = 6600
 expect_line '^The rota covers every cut in 100% of weeks, and 0 MWh a week lie beyond it.$'
 
+# Each area's last digit puts it on one of ten feeders of 1,000,000 MW, so every cut takes them all.
+sed -E 's/"A[0-9]*([0-9])"/&,"feeder":"F\1"/g' grid.json > feeders.json
+"$PROGRAM" feeders.json --weeks 1 > plan
+expect_line '^Sun 23:00 +100% +9,900,000 +10,000,000 +A1, A11, A21, .* A19991, A2, A12, '
+test "$(grep -Ec '^A[0-9]+ +0 +167 +167$' plan)" = 20000
+
+# With the hospital on one of them, the other nine leave 900,000 MW in each of the 167 hours.
+sed 's/"exempt": true/&, "feeder": "f0"/' feeders.json | "$PROGRAM" --weeks 1 --by-level > plan
+expect_line '^Sun 23:00 +1 +100% +100,000 +1,000,000 +A'
+expect_line '^Sun 23:00 +99 +100% +9,900,000 +9,000,000 +\(900,000 MW NOT COVERED\)$'
+test "$(grep -c Hospital plan)" = 1
+test "$(grep -Ec '^A[0-9]*0( +0){101}$' plan)" = 2000
+expect_line '^The rota covers every cut in 0% of weeks, and 150,300,000.00 MWh a week lie beyond it.$'
+
 # A name that's repeated at the far end of a long list is found.
 code=0
 sed 's/"A20000"/"hospital"/' grid.json | "$PROGRAM" > plan 2> err || code=$?
