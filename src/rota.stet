@@ -25,7 +25,7 @@ pub fn draft(areas: [Area], levels: Levels, deepest: [Mw]) -> Rota {
   for hour, cut in deepest {
     invariant hours.size == hour and are_counts_after(dark_hours, areas, hours)
 
-    rows = fill_hour(areas, wiring, dark_hours, level_cuts(levels, cut))
+    rows = fill_hour(wiring, dark_hours, level_cuts(levels, cut))
     add_hour(edit dark_hours, rows)
     hours.push(rows)
   }
@@ -83,10 +83,11 @@ spec fn are_level_cuts(cuts: [Mw], levels: [Depth], deepest: Int) -> Bool {
 }
 
 // With the lower levels' areas, each row covers its cut or says exactly how much it can't. It takes
-// no area that's exempt or already dark, and no more than it needs.
+// whole feeders, no area that's exempt or already dark, and no more feeders than it needs.
 pub spec fn covers_each_level(areas: [Area], rows: [Row]) -> Bool {
   every at, row in rows {
     rotation.is_allowed(areas, dark_in(rows[..at + 1]))
+      and rotation.lists_feeders_together(areas, row.added.areas)
       and row.shed_mw == rotation.shed(areas, dark_in(rows[..at + 1]))
       and rotation.covers(areas, row.cut_mw, dark_in(rows[..at]), row.added)
   }
@@ -138,18 +139,24 @@ fn level_cuts(levels: Levels, deepest: Mw) -> List<Mw> {
   cuts
 }
 
-fn fill_hour(areas: [Area], wiring: Feeders, dark_hours: [List<Int>], cuts: [Mw]) -> List<Row> {
+fn fill_hour(wiring: Feeders, dark_hours: [List<Int>], cuts: [Mw]) -> List<Row> {
   require cuts.size <= dark_hours.size
-  claim result.map(row => row.cut_mw) == cuts and covers_each_level(areas, result)
+  claim result.map(row => row.cut_mw) == cuts and covers_each_level(wiring.areas, result)
   claim every at, row in result {
-    rotation.takes_fewest_first(areas, dark_hours[at], dark_in(result[..at]), row.added.areas)
+    rotation.takes_fewest_first(
+      wiring.areas,
+      dark_hours[at],
+      dark_in(result[..at]),
+      row.added.areas,
+    )
   }
 
+  areas = wiring.areas
   var rows = List<Row>(), dark = List<Size>()
   for at, cut_mw in cuts {
     invariant rows.size == at and dark == dark_in(rows) and rotation.is_allowed(areas, dark)
 
-    added = rotation.fill_slot(areas, wiring, dark_hours[at], dark, cut_mw)
+    added = rotation.fill_slot(wiring, dark_hours[at], dark, cut_mw)
     dark.extend(added.areas)
     rows.push(Row { cut_mw, shed_mw: rotation.shed_mw(areas, dark), added })
   }

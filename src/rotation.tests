@@ -54,6 +54,7 @@ test "it matches a plain draft when areas share feeders" (seed: u64, cuts: List<
   expect draft(areas, cuts.map(cut => Mw(cut))) == plain_draft(areas, cuts.map(cut => Int(cut)))
 }
 
+// These areas have no feeders. One that shares a feeder also goes dark on the others' turns.
 test "the gap between two eligible areas never grows beyond an hour" (
   samples: List<Sample>,
   cuts: List<SmallCut>,
@@ -86,7 +87,7 @@ test "with no areas, all of a cut is uncovered" {
 test "areas that are already dark count toward a cut, and aren't taken again" {
   areas = List.filled_by(3, at => Area { name: "area {at}", mw: 10 })
   wiring = Feeders(areas)
-  expect fill_slot(areas, wiring, [0, 2, 1], [0], 10) == Slot { areas: [], uncovered_mw: 0 }
-  expect fill_slot(areas, wiring, [0, 2, 1], [0], 11) == Slot { areas: [2], uncovered_mw: 0 }
-  expect fill_slot(areas, wiring, [0, 2, 1], [0], 35) == Slot { areas: [2, 1], uncovered_mw: 5 }
+  expect fill_slot(wiring, [0, 2, 1], [0], 10) == Slot { areas: [], uncovered_mw: 0 }
+  expect fill_slot(wiring, [0, 2, 1], [0], 11) == Slot { areas: [2], uncovered_mw: 0 }
+  expect fill_slot(wiring, [0, 2, 1], [0], 35) == Slot { areas: [2, 1], uncovered_mw: 5 }
 }

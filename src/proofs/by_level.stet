@@ -8,21 +8,20 @@ proof fn nobody_is_added_twice(areas: [Area], rows: [Row]) {
 proof fn sheds_enough_or_all(areas: [Area], levels: [Depth], deepest: Mw, rows: [Row]) {
   require rota.has_levels(rows, levels, deepest), rota.covers_each_level(areas, rows)
 
-  spec eligible = areas.sum(area => if area.exempt { 0 } else { area.mw })
+  spec eligible = range_list(0, areas.size).sum(area => feeders.offered_by(areas, area))
   claim min(rota.most_shed(rows), deepest) == min(eligible, deepest)
 
   if rows.last() is some(top) {
     dark = rota.dark_in(rows)
     shed_by_position(areas, dark)
-    positions = range_list(0, areas.size)
-    prove eligible == positions.sum(at => if areas[at].exempt { 0 } else { areas[at].mw })
+    rotation.no_exempt_area_loses_power(areas, dark)
     prove rotation.shed(areas, dark) <= eligible
     prove if rotation.has_every_eligible(areas, dark) { rotation.shed(areas, dark) == eligible }
   }
 }
 
 proof fn shed_by_position(areas: [Area], dark: [Size]) {
-  require rotation.is_allowed(areas, dark)
+  require rotation.is_distinct(dark), every area in dark { area < areas.size }
   claim rotation.shed(areas, dark) == range_list(0, areas.size).sum(at => shed_by(areas, dark, at))
 
   if dark.last() is some(last) {

@@ -1,0 +1,102 @@
+part of rotation
+
+spec fn are_waiting(areas: [Area], dark: [Size], waiting: [Bool]) -> Bool {
+  waiting.size == areas.size and every at, is_waiting in waiting {
+    is_waiting == (is_eligible(areas, at) and not dark.has(at))
+  }
+}
+
+// `taken` is `next`, and then the rest of its feeder in order.
+spec fn is_turn_of(areas: [Area], next: Size, taken: [Size]) -> Bool {
+  taken.size > 0
+    and taken[0] == next
+    and (every area in taken { area < areas.size and are_joined(areas, next, area) })
+    and (every area in 0..areas.size {
+      if are_joined(areas, next, area) { taken.has(area) }
+    })
+    and every later in 1..taken.size {
+      taken[later] != next and every earlier in 1..later { taken[earlier] < taken[later] }
+    }
+}
+
+spec fn without(group: [Size], next: Size) -> [Size] { group.filter(area => area != next) }
+
+proof fn leaving_one_out(areas: [Area], next: Size, group: [Size]) {
+  require feeders.rises(group)
+  claim feeders.rises(without(group, next))
+  claim shed(areas, group)
+    == shed(areas, without(group, next)) + if group.has(next) { shed(areas, [next]) } else { 0 }
+
+  if group.size > 0 { leaving_one_out(areas, next, group[..group.size - 1]) }
+}
+
+proof fn moving_one_first(areas: [Area], next: Size, group: [Size]) {
+  require next < areas.size, feeders.is_feeder_of(areas, next, group)
+
+  spec taken = [next] + without(group, next)
+  claim every area: Size { taken.has(area) == group.has(area) }
+  claim is_turn_of(areas, next, taken)
+  claim shed(areas, taken) == shed(areas, group)
+
+  prove are_joined(areas, next, next) and group.has(next)
+  leaving_one_out(areas, next, group)
+}
+
+proof fn turn_is_allowed(areas: [Area], dark: [Size], next: Size, taken: [Size]) {
+  require is_allowed(areas, dark), is_turn_of(areas, next, taken)
+  require is_eligible(areas, next), not dark.has(next)
+  claim is_allowed(areas, dark + taken)
+
+  prove every area in dark { not are_joined(areas, area, next) }
+}
+
+proof fn turn_is_listed_together(
+  areas: [Area],
+  kept: [Size],
+  before: [Size],
+  next: Size,
+  taken: [Size],
+) {
+  require lists_feeders_together(areas, before), is_turn_of(areas, next, taken)
+  require has_whole_feeders(areas, kept + before), not (kept + before).has(next)
+  claim lists_feeders_together(areas, before + taken)
+
+  prove every area in before {
+    (kept + before).has(area) and not are_joined(areas, area, next)
+  }
+}
+
+proof fn turn_is_fair(
+  areas: [Area],
+  dark_hours: [Int],
+  kept: [Size],
+  before: [Size],
+  next: Size,
+  taken: [Size],
+  waiting: [Bool],
+) {
+  require takes_fewest_first(areas, dark_hours, kept, before), is_turn_of(areas, next, taken)
+  require are_waiting(areas, kept + before, waiting)
+  require every other, is_waiting in waiting {
+    if is_waiting { is_not_behind(dark_hours, next, other) }
+  }
+
+  claim takes_fewest_first(areas, dark_hours, kept, before + taken)
+
+  prove every at in 0..=before.size { (before + taken)[..at] == before[..at] }
+}
+
+proof fn turn_is_needed(
+  areas: [Area],
+  cut: Int,
+  kept: [Size],
+  before: [Size],
+  next: Size,
+  taken: [Size],
+) {
+  require needs_every_turn(areas, cut, kept, before), is_turn_of(areas, next, taken)
+  require shed(areas, kept + before) < cut
+  claim needs_every_turn(areas, cut, kept, before + taken)
+
+  prove every at in 0..=before.size { (before + taken)[..at] == before[..at] }
+}
