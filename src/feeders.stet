@@ -15,6 +15,7 @@ pub type Feeders {
 
 spec type Breaker = own(Int) | named(Text)
 
+// `returns _` only leaves out a run that stops while it makes the key.
 spec fn breaker_of(areas: [Area], at: Int) -> Breaker {
   opaque
 
@@ -93,14 +94,6 @@ pub fn Feeders.new(areas: [Area]) -> Feeders {
 
   // Cutting any area on an exempt area's feeder would cut that one too.
   eligible = number_by_area.map(number => not has_exempt[number])
-  prove every at, found in eligible {
-    if found { is_eligible(areas, at) }
-  }
-
-  prove every at, found in eligible {
-    if not found { not is_eligible(areas, at) }
-  }
-
   Feeders { areas, number_by_area, areas_by_number, eligible }
 }
 

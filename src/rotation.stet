@@ -169,22 +169,20 @@ pub fn fill_slot(wiring: Feeders, dark_hours: [Int], kept: [Size], cut: Mw) -> S
     invariant needed > 0 and needed == cut - shed(areas, kept + added)
     invariant are_waiting(areas, kept + added, waiting)
     invariant every earlier in 0..place { not waiting[queue[earlier]] }
+
+    // The rules hold after every turn, and each has its lemma below.
     invariant is_allowed(areas, kept + added)
-    invariant lists_feeders_together(areas, added)
-    invariant takes_fewest_first(areas, dark_hours, kept, added)
-    invariant needs_every_turn(areas, cut, kept, added)
+      and lists_feeders_together(areas, added)
+      and takes_fewest_first(areas, dark_hours, kept, added)
+      and needs_every_turn(areas, cut, kept, added)
 
     if not waiting[next] { continue }
     spec before = added
     spec was_waiting = waiting
-    prove every other, is_waiting in waiting {
-      if is_waiting { is_not_behind(dark_hours, next, other) }
-    }
 
     needed -= take_turn(wiring, next, edit waiting, edit added)
     spec taken = added[before.size..]
     prove added == before + taken
-    prove kept + added == (kept + before) + taken
     proof turn_is_allowed(areas, kept + before, next, taken)
     proof turn_is_listed_together(areas, kept, before, next, taken)
     proof turn_is_fair(areas, dark_hours, kept, before, next, taken, was_waiting)
@@ -221,7 +219,6 @@ fn take_turn(wiring: Feeders, next: Size, edit waiting: [Bool], edit added: List
     if area != next { added.push(area) }
   }
 
-  prove added[start..] == [next] + without(group, next)
   proof moving_one_first(wiring.areas, next, group)
   total
 }

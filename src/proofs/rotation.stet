@@ -21,15 +21,6 @@ spec fn is_turn_of(areas: [Area], next: Size, taken: [Size]) -> Bool {
 
 spec fn without(group: [Size], next: Size) -> [Size] { group.filter(area => area != next) }
 
-proof fn leaving_one_out(areas: [Area], next: Size, group: [Size]) {
-  require feeders.rises(group)
-  claim feeders.rises(without(group, next))
-  claim shed(areas, group)
-    == shed(areas, without(group, next)) + if group.has(next) { shed(areas, [next]) } else { 0 }
-
-  if group.size > 0 { leaving_one_out(areas, next, group[..group.size - 1]) }
-}
-
 proof fn moving_one_first(areas: [Area], next: Size, group: [Size]) {
   require next < areas.size, feeders.is_feeder_of(areas, next, group)
 
@@ -39,15 +30,12 @@ proof fn moving_one_first(areas: [Area], next: Size, group: [Size]) {
   claim shed(areas, taken) == shed(areas, group)
 
   prove are_joined(areas, next, next) and group.has(next)
-  leaving_one_out(areas, next, group)
 }
 
 proof fn turn_is_allowed(areas: [Area], dark: [Size], next: Size, taken: [Size]) {
   require is_allowed(areas, dark), is_turn_of(areas, next, taken)
   require is_eligible(areas, next), not dark.has(next)
   claim is_allowed(areas, dark + taken)
-
-  prove every area in dark { not are_joined(areas, area, next) }
 }
 
 proof fn turn_is_listed_together(
@@ -60,10 +48,6 @@ proof fn turn_is_listed_together(
   require lists_feeders_together(areas, before), is_turn_of(areas, next, taken)
   require has_whole_feeders(areas, kept + before), not (kept + before).has(next)
   claim lists_feeders_together(areas, before + taken)
-
-  prove every area in before {
-    (kept + before).has(area) and not are_joined(areas, area, next)
-  }
 }
 
 proof fn turn_is_fair(
@@ -82,8 +66,6 @@ proof fn turn_is_fair(
   }
 
   claim takes_fewest_first(areas, dark_hours, kept, before + taken)
-
-  prove every at in 0..=before.size { (before + taken)[..at] == before[..at] }
 }
 
 proof fn turn_is_needed(
@@ -97,6 +79,4 @@ proof fn turn_is_needed(
   require needs_every_turn(areas, cut, kept, before), is_turn_of(areas, next, taken)
   require shed(areas, kept + before) < cut
   claim needs_every_turn(areas, cut, kept, before + taken)
-
-  prove every at in 0..=before.size { (before + taken)[..at] == before[..at] }
 }
