@@ -126,7 +126,7 @@ It's JSON, as in [examples/winter.json](examples/winter.json). An unknown field 
 | `peak` | Each day's peak, `from` one hour (0 to 23) `until` another (0 to 24), which isn't included. A whole day is 0 to 24. If `until` is below `from`, it runs past midnight, so 22 to 2 includes Monday's 00:00 and 01:00, and Sunday's 22:00 and 23:00. |
 | `rules` | Each candidate's `name` and `reserve_percent`: the share of every reservoir's capacity that may only be used in the peak. |
 | `levels_mw` | The deepest cut of each blackout level, from level 1. Each is at least 1 MW, and above the last. One more level takes anything deeper. |
-| `areas` | Each one's `name` and the `mw` that cutting it saves, and optionally `"exempt": true` and the `dark_hours` that it has already had. |
+| `areas` | Each one's `name` and the `mw` that cutting it saves, and optionally `"exempt": true`, the `dark_hours` that it has already had, and the name of its [`feeder`](#feeders). |
 
 All numbers but the rates are whole. To fit 32-bit lanes, any power and the generators' total can be
 at most 10,000,000 MW, a pump 100,000 MW, and a reservoir 1,000,000,000 MWh.
@@ -134,6 +134,21 @@ at most 10,000,000 MW, a pump 100,000 MW, and a reservoir 1,000,000,000 MWh.
 Two entries of one list can't have the same name, but look-alike letters from another alphabet make
 a different name. So if an exempt area is entered a second time with a Cyrillic "о", that entry can
 be drafted. [NOTES.md](NOTES.md) has the finer rules.
+
+## Feeders
+Give the same `feeder` to areas that one breaker switches together:
+
+    {"name": "Docks", "mw": 150, "feeder": "Harbor"}
+
+- When an area's turn comes, the others on its feeder go dark with it, even if it was enough alone.
+  They're listed straight after it, in the order of `areas`, and with `--by-level` in the same row.
+  Each counts toward "Shed MW", gets the dark hour, and has it in the timetable.
+- Turns still go by each area's own dark hours. An area with no `feeder`, or alone on its feeder, is
+  switched by itself.
+- **A feeder with an exempt area on it is never switched.** Its other areas aren't eligible, so a cut
+  can be `NOT COVERED` while they have power. The tables don't mark them `exempt`.
+- A `feeder` follows the rules for names, so "North 1" and "north 1" are one feeder, and a blank one
+  is refused. Having an area's name doesn't join it to that area. Feeders' names aren't printed.
 
 ## What's proved
 The proofs start from each week's available generation, whatever it is, and end at the numbers that
@@ -172,11 +187,14 @@ the plan is printed from. They cover 16-bit and 32-bit lanes, and runs that fini
 - An exempt area is never scheduled, and no area is scheduled twice in an hour. An area here is one
   entry in `areas`. Refusing a second entry with the same name, and printing the right names, are
   only tested.
-- Of the eligible areas that still have power, the one with the fewest dark hours goes next, and a
-  tie goes to the one listed first. Those are the hours that were entered, plus the ones drafted so
-  far.
-- Areas are added until the hour's cut is covered, and no further. Some of it is left uncovered only
-  when every eligible area is dark, and that amount is exact.
+- In every hour, a feeder's areas are all dark or all have power. Which spellings are one feeder is
+  only tested.
+- Of the eligible areas that still have power, the one with the fewest dark hours has the next turn,
+  and a tie goes to the one listed first. Those are the hours that were entered, plus one for each
+  hour that it's been dark so far. The rest of its feeder comes straight after it, in the order
+  listed. The counts at the week's end are exact.
+- Feeders are added until the hour's cut is covered, and no further. Some of it is left uncovered
+  only when every eligible area is dark, and that amount is exact.
 
 **With `--by-level`** ([src/by_level.stet](src/by_level.stet)), given the rule and the expected cuts:
 - Each hour's deepest cut, the weeks that reach each level then, and what lies beyond the rota are
@@ -184,12 +202,14 @@ the plan is printed from. They cover 16-bit and 32-bit lanes, and runs that fini
   only tested.
 - An hour with no expected cut has no rows. Any other has one for each level up to its deepest
   cut's, with the right "Cut MW".
-- Raising the level never gives an area its power back in that hour. Each row adds areas until its
+- Raising the level never gives an area its power back in that hour. Each row adds feeders until its
   cut is covered, and no further. Some is left uncovered only when every eligible area is dark, and
   that amount and "Shed MW" are exact.
-- At every level, an exempt area is never scheduled, and none is added twice in an hour. Of the
-  eligible areas that still have power, the one with the fewest dark hours at that level goes next,
-  and a tie goes to the one listed first. The counts at the week's end are exact.
+- At every level, an exempt area is never scheduled, none is added twice in an hour, and a feeder's
+  areas are all dark or all have power.
+- Of the eligible areas that still have power, the one with the fewest dark hours at that level has
+  the next turn, and a tie goes to the one listed first. The rest of its feeder comes straight after
+  it, in the order listed. The counts at the week's end are exact.
 - The timetable has an area in an hour, at a level, just when the rota adds it there. Its stretches
   are in time order, and no two could be joined.
 
@@ -210,8 +230,8 @@ A check that fails stops the program, with no plan.
 - That every grid that's accepted fits in the lanes, and that a run finishes.
 - Reading the grid, including the ranges and places that a refusal gives.
 - Passing the chosen rule and its totals on to the draft or the rota, turning totals into
-  percentages and means, and printing the plan.
+  percentages and means, and printing the plan, which includes adding up the draft's "Shed MW".
 
 The model is never run, so the tests also compare the lanes with that plain run, which shares no
 code with either: on generated grids, and in the built program's plan for a million weeks. The
-rota is compared with a plain one too.
+draft and the rota are compared with plain ones too, with and without feeders.
