@@ -157,10 +157,9 @@ the plan is printed from. They cover 16-bit and 32-bit lanes, and runs that fini
 [src/model.stet](src/model.stet) says what a week comes to, one hour and one reservoir at a time.
 **The lanes give just what it does:**
 - Each rule's unserved demand, in all and in the peak, its cuts in each hour, and its hours and
-  weeks at each blackout level are the model's totals, over the same weeks for every rule. That
-  includes the forecast's shortcuts: taking a stretch of plenty as one step, running rules as a
-  group, counting a cut once for neighboring rules, sorting the weeks, and filling the last batch's
-  unused lanes.
+  weeks at each blackout level are the model's totals, over the same weeks for every rule. These
+  totals are the *forecast*. None of its shortcuts for speed, such as running several rules as one,
+  changes them.
 - Every hour of a week that `--show-week` lists has the model's flows, and each reservoir's water.
   So it's what the forecast counted, provided that both drew the same breakdowns, which is only
   tested.
@@ -183,33 +182,29 @@ the plan is printed from. They cover 16-bit and 32-bit lanes, and runs that fini
   then to the one listed first.
 - An hour's expected cut is its mean, rounded up, or none if its chance is under `--min-chance`.
 
-**Given the expected cuts:**
-- An exempt area is never scheduled, and no area is scheduled twice in an hour. An area here is one
-  entry in `areas`. Refusing a second entry with the same name, and printing the right names, are
-  only tested.
-- In every hour, a feeder's areas are all dark or all have power. Which spellings are one feeder is
-  only tested.
+**In every hour of the draft, and at every level of the rota,** given the cuts to cover:
+- An exempt area is never scheduled, and nor is any other on its feeder. The rest are *eligible*.
+- A feeder's areas are all dark or all have power, and no area is listed twice in an hour.
 - Of the eligible areas that still have power, the one with the fewest dark hours has the next turn,
-  and a tie goes to the one listed first. Those are the hours that were entered, plus one for each
-  hour that it's been dark so far. The rest of its feeder comes straight after it, in the order
-  listed. The counts at the week's end are exact.
-- Feeders are added until the hour's cut is covered, and no further. Some of it is left uncovered
-  only when every eligible area is dark, and that amount is exact.
+  and a tie goes to the one listed first. The rest of its feeder comes straight after it, in the
+  order listed, whatever their dark hours.
+- An area's dark hours are those that were entered, plus one for each hour that it's been dark. That
+  holds at each turn and at the week's end. In the rota, each level has its own count.
+- Turns are taken until the cut is covered, and no further. Some of it is left uncovered only when
+  every eligible area is dark, and that amount is exact.
 
-**With `--by-level`** ([src/by_level.stet](src/by_level.stet)), given the rule and the expected cuts:
+Those proofs take each entry in `areas` as a different area, and take the program's word on which
+`feeder` names match. **Matching names is only tested.** If two spellings of one area or one feeder
+aren't matched, the plan can cut an exempt area, or list just part of a feeder.
+
+**Also with `--by-level`** ([src/by_level.stet](src/by_level.stet)), given the chosen rule and the
+expected cuts:
 - Each hour's deepest cut, the weeks that reach each level then, and what lies beyond the rota are
   the model's, over as many weeks as were asked for. That those have the forecast's breakdowns is
   only tested.
-- An hour with no expected cut has no rows. Any other has one for each level up to its deepest
-  cut's, with the right "Cut MW".
-- Raising the level never gives an area its power back in that hour. Each row adds feeders until its
-  cut is covered, and no further. Some is left uncovered only when every eligible area is dark, and
-  that amount and "Shed MW" are exact.
-- At every level, an exempt area is never scheduled, none is added twice in an hour, and a feeder's
-  areas are all dark or all have power.
-- Of the eligible areas that still have power, the one with the fewest dark hours at that level has
-  the next turn, and a tie goes to the one listed first. The rest of its feeder comes straight after
-  it, in the order listed. The counts at the week's end are exact.
+- An hour with no expected cut has no rows. Any other has one for each level that its deepest cut
+  reaches, with the right "Cut MW" and "Shed MW".
+- Raising the level never gives an area its power back in that hour.
 - The timetable has an area in an hour, at a level, just when the rota adds it there. Its stretches
   are in time order, and no two could be joined.
 
@@ -228,7 +223,7 @@ A check that fails stops the program, with no plan.
 - That the forecast's weeks are those numbered 1 to N, once each, on any number of cores, that the
   rota's are the same ones, and that the listed week is the Nth of them.
 - That every grid that's accepted fits in the lanes, and that a run finishes.
-- Reading the grid, including the ranges and places that a refusal gives.
+- Reading the grid, including which names match, and the ranges and places that a refusal gives.
 - Passing the chosen rule and its totals on to the draft or the rota, turning totals into
   percentages and means, and printing the plan, which includes adding up the draft's "Shed MW".
 
