@@ -1,11 +1,7 @@
 # Notes
 
 ## Open questions about the spec
-**What should happen when an exempt area shares its feeder with others?** The feeder ticket has all
-of a feeder's areas go dark when one's turn comes, which would break rule 5. For now that feeder is
-never switched, which keeps rules 5 and 12. So its other areas keep their power all week, the rest
-take their turns, and a cut can be `NOT COVERED` while they have power. The tables don't mark them
-`exempt`. The other way to keep both rules would be to refuse such a grid.
+None.
 
 ## Rules that must always hold
 1. Every hour, supply plus cuts equals demand plus pumping, in whole megawatts.
@@ -46,6 +42,7 @@ take their turns, and a cut can be `NOT COVERED` while they have power. The tabl
   until it has caught up.
 - An area that shares a feeder goes dark on the others' turns too, so it can stay ahead of the rest
   in dark hours for good.
+- A feeder with an exempt area is never switched, and the grid isn't refused.
 - An area is cut whole and for a whole hour, so the draft can shed more than the expected cut.
 - In an hour's list of areas, a name is quoted, as in JSON, if it has a comma or begins with `"` or
   `(`. A name that has a column to itself, as in the timetable, is never quoted.
@@ -59,11 +56,15 @@ take their turns, and a cut can be `NOT COVERED` while they have power. The tabl
 - If no area is in the rota, there's no timetable. If the draft would have no hours, `--by-level`
   changes nothing.
 - Generators break independently. Adding one at the end of the list leaves the others' luck alone.
+- Generators are as entered in Monday's first hour, and can first break or be mended for 01:00.
 - Two names in one list can't differ only in case, in the spaces around them, in the kind or number
   of spaces between their words, or in invisible characters. A name has to show something.
+- Invisible characters are just those that Unicode calls default ignorable, so the Braille blank,
+  U+2800, is an ordinary character.
 - A `feeder` of `null` is refused, as a `name` of `null` is. An area with none leaves the field out.
 - A repeated name is refused with two places, counted from 0: the first entry that repeats an
   earlier one, and that earlier one.
-- Names with look-alike letters from another alphabet are different names.
+- Accents, punctuation, full-width forms and look-alike letters from another alphabet make a
+  different name.
 - A number of 19 digits or more may be refused with just "is out of range".
 - Every day has 24 hours, even in a week when the clocks change.

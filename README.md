@@ -131,9 +131,18 @@ It's JSON, as in [examples/winter.json](examples/winter.json). An unknown field 
 All numbers but the rates are whole. To fit 32-bit lanes, any power and the generators' total can be
 at most 10,000,000 MW, a pump 100,000 MW, and a reservoir 1,000,000,000 MWh.
 
-Two entries of one list can't have the same name, but look-alike letters from another alphabet make
-a different name. So if an exempt area is entered a second time with a Cyrillic "о", that entry can
-be drafted. [NOTES.md](NOTES.md) has the finer rules.
+Generators are as entered in Monday's first hour, and can first break or be mended for 01:00. So the
+plan shows no risk from a new breakdown at Monday 00:00.
+
+Two entries of one list can't have the same name. Names match whatever their case, their invisible
+characters, the spaces around them, and the kind or number of spaces between their words.
+- **Accents, punctuation, full-width forms and look-alike letters from another alphabet make a
+  different name.** So "Évry" isn't "EVRY", and if an exempt area is entered a second time with a
+  Cyrillic "о", that entry can be drafted.
+- Invisible characters are just those that Unicode calls default ignorable. The Braille blank,
+  U+2800, is an ordinary character, so a name that has it can look blank, or look like another.
+
+[NOTES.md](NOTES.md) has the finer rules.
 
 ## Feeders
 Give the same `feeder` to areas that one breaker switches together:
@@ -148,7 +157,8 @@ Give the same `feeder` to areas that one breaker switches together:
 - **A feeder with an exempt area on it is never switched.** Its other areas aren't eligible, so a cut
   can be `NOT COVERED` while they have power. The tables don't mark them `exempt`.
 - A `feeder` follows the rules for names, so "North 1" and "north 1" are one feeder, and a blank one
-  is refused. Having an area's name doesn't join it to that area. Feeders' names aren't printed.
+  or `null` is refused. Having an area's name doesn't join it to that area. Feeders' names aren't
+  printed.
 
 ## What's proved
 The proofs start from each week's available generation, whatever it is, and end at the numbers that

@@ -143,6 +143,17 @@ test "a name that shows nothing is blank" {
     == `"areas[3].name": must not be blank or have control characters`
 }
 
+test "an accent, punctuation, a full-width form or the Braille blank makes a different name" {
+  other = each(
+    "Hôspital Hill",
+    "Hospital Hill.",
+    "\u{ff28}ospital Hill",
+    "Hospital Hill\u{2800}",
+    "\u{2800}",
+  )
+  expect refusal("Old Town", other) == "accepted"
+}
+
 test "a feeder that wouldn't do as a name is refused as that name is, with its own place" {
   bad = each(`""`, `" "`, `"\u200b"`, `"Har\nbor"`, `"\u001b[2J"`, "null", "7", `["Harbor"]`)
   refused = refusal(`"Waterworks"`, `"Waterworks", "feeder": ` + bad)
