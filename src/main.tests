@@ -952,6 +952,76 @@ test "an exempt area's feeder stays on, and the plan says what that leaves short
   })
 }
 
+// Returns a plan from its Feeders table on. That has to come straight after the odds.
+fn from_feeders_on(options: Str, power_grid: Grid) -> Text {
+  sections = run_command(options, input: json.encode(power_grid)).stdout
+    .split_text("\n\n")
+    .map(each => copy each)
+  expect sections[2].starts_with("Odds of each blackout level")
+  sections[3..].join("\n\n")
+}
+
+test "a mistyped feeder shows as a row of its own" with scenarios {
+  var power_grid = grid_with_cuts([10, 20], [(17, 10), (18, 3), (19, 25), (42, 50)])
+  power_grid.areas = [
+    grid.Area { name: "Docks, East", mw: 10, feeder: "North 1" },
+    grid.Area { name: "Old Town", mw: 10, feeder: "North1" },
+    grid.Area { name: "Eastfield", mw: 10 },
+    grid.Area { name: "Hospital Hill", mw: 20, exempt: true, feeder: " north  1" },
+    grid.Area { name: "Millbrook", mw: 5, feeder: "Évry" },
+    grid.Area { name: "Lakeside", mw: 7, feeder: "EVRY" },
+  ]
+
+  with_tool(() => {
+    expect from_feeders_on("--weeks 3", power_grid) == """
+      Feeders
+      Feeder   Can be cut  Areas
+      North 1  never       "Docks, East", Hospital Hill
+      North1   yes         Old Town
+      Évry     yes         Millbrook
+      EVRY     yes         Lakeside
+
+      Draft rotation for the expected cuts
+      Hour       Any cut  Expected MW  Shed MW  Areas
+      Mon 17:00     100%           10       10  Old Town
+      Mon 18:00     100%            3       10  Eastfield
+      Mon 19:00     100%           25       32  Millbrook, Lakeside, Old Town, Eastfield
+      Tue 18:00     100%           50       32  Millbrook, Lakeside, Old Town, Eastfield, (18 MW NOT COVERED)
+
+      Dark hours
+      Area           Before  Drafted  After
+      Docks, East         0        0      0
+      Old Town            0        3      3
+      Eastfield           0        3      3
+      Hospital Hill       0        0      0  exempt
+      Millbrook           0        2      2
+      Lakeside            0        2      2
+
+      """
+  })
+}
+
+test "feeders are listed even if nothing is drafted" with scenarios {
+  var power_grid = grid_with_cuts([10], [])
+  power_grid.areas = [
+    grid.Area { name: "Hospital Hill", mw: 20, exempt: true, feeder: "Hill" },
+    grid.Area { name: "Docks", mw: 10, feeder: "Harbor, West" },
+    grid.Area { name: "Old Town", mw: 10, feeder: "HARBOR, WEST" },
+  ]
+
+  with_tool(() => {
+    expect from_feeders_on(each("--weeks 3", "--weeks 3 --by-level"), power_grid) == """
+      Feeders
+      Feeder        Can be cut  Areas
+      Hill          never       Hospital Hill
+      Harbor, West  yes         Docks, Old Town
+
+      No cut is likely enough to draft an area for.
+
+      """
+  })
+}
+
 // Returns the hour of the week that's printed as these two words.
 fn hour_behind(day: Str, clock: Str) -> Int {
   days = "MonTueWedThuFriSatSun".find_bytes(day) else panic("that isn't a day")
