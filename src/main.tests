@@ -1065,3 +1065,38 @@ test "the printed timetable says just what the printed rota does, in the draft's
 
   expect in_timetable == in_rota
 }
+
+// Returns the positions of the areas that a printed row names, in its order.
+fn areas_in(row: [Text], areas: [grid.Area]) -> List<Size> {
+  row.filter_map(word => areas.find_where(area => area.name == word.trim_suffix(",")))
+}
+
+test "the printed feeders are those that the printed draft or rota switches" (seed: u64) {
+  var rng = random.new(seed)
+  var power_grid =
+    grid_with_cuts([3, 8], List.filled_by(9, hour => (hour, grid.Mw(rng.between(1, 15)))))
+  areas = samples.areas(edit rng, 5)
+  power_grid.areas = areas
+  (by_level, title) = each((false, "Draft rotation"), (true, "Rota for each"))
+  text = plan(power_grid, Options { file: none, weeks: 1, by_level, show_week: none })
+  expect text.contains("Feeders") == areas.any(area => area.feeder is not none)
+  if not text.contains("Feeders") { return }
+
+  var expected = List<(Text, Text, List<Size>)>()
+  for at, area in areas {
+    name = area.feeder else continue
+    if expected.any(row => row.2.has(at)) { continue }
+    can_be_cut = if plain.is_spared(areas, at) { "never" } else { "yes" }
+    expected.push((name, can_be_cut, plain.whole_feeder(areas, at)))
+  }
+
+  printed = rows_under("Feeders", text).map(row => (row[0], row[1], areas_in(row[2..], areas)))
+  expect printed == expected
+  for row in rows_under(title, text) {
+    dark = areas_in(row, areas)
+    for (_, can_be_cut, group) in printed {
+      count = group.count(area => dark.has(area))
+      expect count == 0 or count == group.size and can_be_cut == "yes"
+    }
+  }
+}
