@@ -22,6 +22,8 @@ None.
 11. The timetable says just what the rota does.
 12. In every hour, and at every level, a feeder's areas are either all dark or all have power.
 13. "Shed MW" and the dark hours count each area that goes dark, exactly once.
+14. The Feeders table groups areas just as the plan switches them, and no area in a `never` row is
+    scheduled.
 
 ## Other rules
 - The peak is the same on every day. If `until` is below `from`, it's each day's hours from `from`

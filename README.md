@@ -157,8 +157,18 @@ Give the same `feeder` to areas that one breaker switches together:
 - **A feeder with an exempt area on it is never switched.** Its other areas aren't eligible, so a cut
   can be `NOT COVERED` while they have power. The tables don't mark them `exempt`.
 - A `feeder` follows the rules for names, so "North 1" and "north 1" are one feeder, and a blank one
-  or `null` is refused. Having an area's name doesn't join it to that area. Feeders' names aren't
-  printed.
+  or `null` is refused. Having an area's name doesn't join it to that area.
+
+If any area has a `feeder`, the plan lists the feeders straight after the odds, even if nothing is
+drafted. **Check that table for a mistyped feeder,** which gets a row of its own:
+
+    Feeders
+    Feeder   Can be cut  Areas
+    North 1  never       Hospital Hill
+    North1   yes         Old Town
+
+Rows are in the order of their first areas, and spelled as those areas spell them. A row says
+`never` just when one of its areas is exempt.
 
 ## What's proved
 The proofs start from each week's available generation, whatever it is, and end at the numbers that
@@ -202,6 +212,10 @@ the plan is printed from. They cover 16-bit and 32-bit lanes, and runs that fini
   holds at each turn and at the week's end. In the rota, each level has its own count.
 - Turns are taken until the cut is covered, and no further. Some of it is left uncovered only when
   every eligible area is dark, and that amount is exact.
+
+**The Feeders table** has one row for each named feeder, in the order of their first areas and with
+their spelling. A row has just the areas that are switched together, in the order listed. It says
+`never` just when one is exempt, and then none of them is scheduled.
 
 Those proofs take each entry in `areas` as a different area, and take the program's word on which
 `feeder` names match. **Matching names is only tested.** If two spellings of one area or one feeder

@@ -104,6 +104,46 @@ pub fn Feeders.switched_with(self, area: Size) -> [Size] {
   @areas_by_number[@number_by_area[area]]
 }
 
+// A feeder as the plan lists it, with its first area's spelling.
+pub data Listed { name: grid.Name, areas: List<Size>, can_be_cut: Bool }
+
+// Returns the feeders that have names, in the order of their first areas.
+pub fn list(areas: [Area]) -> List<Listed> {
+  claim every feeder in result { is_listing(areas, feeder) }
+  claim rises(result.map(feeder => feeder.areas[0]))
+  claim every at, area in areas {
+    (area.feeder is not none) == any feeder in result { feeder.areas.has(at) }
+  }
+
+  wiring = Feeders(areas)
+  var listed = List<Listed>()
+  for at, area in areas {
+    invariant every feeder in listed { is_listing(areas, feeder) and feeder.areas[0] < at }
+    invariant rises(listed.map(feeder => feeder.areas[0]))
+    invariant every earlier in 0..at {
+      if areas[earlier].feeder is not none {
+        any feeder in listed { feeder.areas.has(earlier) }
+      }
+    }
+
+    name = area.feeder else continue
+    group = wiring.switched_with(at)
+    if group[0] == at {
+      listed.push(Listed { name, areas: group, can_be_cut: wiring.eligible[at] })
+    }
+  }
+
+  listed
+}
+
+spec fn is_listing(areas: [Area], feeder: Listed) -> Bool {
+  feeder.areas.first() is some(first)
+    and is_feeder_of(areas, first, feeder.areas)
+    and areas[first].feeder == feeder.name
+    and feeder.can_be_cut == (every area in feeder.areas { not areas[area].exempt })
+    and every area in feeder.areas { is_eligible(areas, area) == feeder.can_be_cut }
+}
+
 // Returns the most that can be shed.
 pub fn eligible_mw(areas: [Area]) -> Int {
   claim result == range_list(0, areas.size).sum(area => offered_by(areas, area))

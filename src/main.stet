@@ -43,6 +43,7 @@ fn plan(power_grid: Grid, options: Options) -> Text {
   text = report.summary(power_grid)
     + report.rules(power_grid, tallies, best, weeks)
     + report.odds(power_grid.levels_mw, rule, tallies[best], weeks)
+    + report.feeder_table(areas)
     + schedule
     + report.left_out(cuts, tallies[best], options.min_chance)
 

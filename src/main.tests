@@ -684,12 +684,13 @@ test "--min-chance applies to the rota, and --show-week follows it" with scenari
   })
 }
 
-// Returns a plan from its draft on. What comes before has to be as it is without the feeders.
-fn from_draft_on(options: Str, power_grid: Grid) -> Text {
+// Returns a plan from its Feeders table on. What comes before has to be as it is without feeders.
+fn from_feeders_on(options: Str, power_grid: Grid) -> Text {
   areas = power_grid.areas.map(area => grid.Area { ..area, feeder: none })
   without = run_command(options, input: json.encode(Grid { ..power_grid, areas })).stdout
   text = run_command(options, input: json.encode(power_grid)).stdout
-  text.strip_prefix(without.cut_text("Draft rotation").0) else panic("the plan's start has changed")
+  through_odds = without.cut_text("Draft rotation").0.cut_text("No cut is likely").0
+  text.strip_prefix(through_odds) else panic("the plan's start has changed")
 }
 
 test "an area's turn takes its whole feeder, in the draft and the rota" with scenarios {
@@ -704,7 +705,11 @@ test "an area's turn takes its whole feeder, in the draft and the rota" with sce
   ]
 
   with_tool(() => {
-    expect from_draft_on("--weeks 3", power_grid) == """
+    expect from_feeders_on("--weeks 3", power_grid) == """
+      Feeders
+      Feeder  Can be cut  Areas
+      Harbor  yes         Docks, Millbrook, Lakeside
+
       Draft rotation for the expected cuts
       Hour       Any cut  Expected MW  Shed MW  Areas
       Mon 17:00     100%           10       10  Old Town
@@ -783,7 +788,13 @@ test "a feeder may be spelled in two ways, or have an area's name" with scenario
   ]
 
   with_tool(() => {
-    expect from_draft_on("--weeks 3", power_grid) == """
+    expect from_feeders_on("--weeks 3", power_grid) == """
+      Feeders
+      Feeder    Can be cut  Areas
+      North 1   yes         Old Town, "Docks, East"
+      North1    yes         Millbrook
+      Lakeside  yes         Eastfield
+
       Draft rotation for the expected cuts
       Hour       Any cut  Expected MW  Shed MW  Areas
       Fri 16:00     100%            5       20  Old Town, "Docks, East"
@@ -810,7 +821,12 @@ test "feeders take turns in a grid with breakdowns" with scenarios {
   power_grid.areas =
     List.filled_by(6, at => grid.Area { ..power_grid.areas[at], feeder: feeders[at] })
   with_tool(() => {
-    expect from_draft_on("--weeks 200", power_grid) == """
+    expect from_feeders_on("--weeks 200", power_grid) == """
+      Feeders
+      Feeder  Can be cut  Areas
+      F1      yes         Docks, Lakeside
+      F2      yes         Old Town, Eastfield
+
       Draft rotation for the expected cuts
       Hour       Any cut  Expected MW  Shed MW  Areas
       Wed 16:00   24.50%            4       22  Old Town, Eastfield
@@ -915,7 +931,11 @@ test "an exempt area's feeder stays on, and the plan says what that leaves short
   ]
 
   with_tool(() => {
-    expect from_draft_on("--weeks 3", power_grid) == """
+    expect from_feeders_on("--weeks 3", power_grid) == """
+      Feeders
+      Feeder  Can be cut  Areas
+      Harbor  never       Docks, Clinic
+
       Draft rotation for the expected cuts
       Hour       Any cut  Expected MW  Shed MW  Areas
       Mon 17:00     100%            5       10  Old Town
@@ -950,15 +970,6 @@ test "an exempt area's feeder stays on, and the plan says what that leaves short
 
       """
   })
-}
-
-// Returns a plan from its Feeders table on. That has to come straight after the odds.
-fn from_feeders_on(options: Str, power_grid: Grid) -> Text {
-  sections = run_command(options, input: json.encode(power_grid)).stdout
-    .split_text("\n\n")
-    .map(each => copy each)
-  expect sections[2].starts_with("Odds of each blackout level")
-  sections[3..].join("\n\n")
 }
 
 test "a mistyped feeder shows as a row of its own" with scenarios {

@@ -3,6 +3,7 @@ import json
 import unicode { Align }
 import ./by_level
 import ./counting { Tally, Weeks }
+import ./feeders
 import ./grid { Area, Grid, Hour, Levels, Mw, Percent, Reservoir, Rule }
 import ./ledger { Entry }
 import ./rota { Rota }
@@ -64,6 +65,21 @@ pub fn odds(levels: Levels, rule: Rule, tally: Tally, weeks: Weeks) -> Text {
     :right,
     :right,
   ])
+}
+
+pub fn feeder_table(areas: [Area]) -> Text {
+  listed = feeders.list(areas)
+  if listed.is_empty() { return "" }
+  var rows: List<List<Text>> = [["Feeder", "Can be cut", "Areas"]]
+  for feeder in listed {
+    rows.push([
+      feeder.name,
+      if feeder.can_be_cut { "yes" } else { "never" },
+      feeder.areas.map(area => listed_name(areas[area].name)).join(", "),
+    ])
+  }
+
+  section("Feeders", rows, [])
 }
 
 pub fn schedule(areas: [Area], cuts: [Mw], draft: Rotation, tally: Tally, weeks: Weeks) -> Text {

@@ -57,7 +57,9 @@ test "$(grep -Ec '^A[0-9]+ +0 +167 +167$' plan)" = 20000
 sed 's/"exempt": true/&, "feeder": "f0"/' feeders.json | "$PROGRAM" --weeks 1 --by-level > plan
 expect_line '^Sun 23:00 +1 +100% +100,000 +1,000,000 +A'
 expect_line '^Sun 23:00 +99 +100% +9,900,000 +9,000,000 +\(900,000 MW NOT COVERED\)$'
-test "$(grep -c Hospital plan)" = 1
+expect_line '^f0 +never +Hospital, A10, A20, .* A20000$'
+test "$(grep -Ec '^F[1-9] +yes +A' plan)" = 9
+test "$(grep -c Hospital plan)" = 2
 test "$(grep -Ec '^A[0-9]*0( +0){101}$' plan)" = 2000
 expect_line '^The rota covers every cut in 0% of weeks, and 150,300,000.00 MWh a week lie beyond it.$'
 
