@@ -689,7 +689,7 @@ fn from_feeders_on(options: Str, power_grid: Grid) -> Text {
   areas = power_grid.areas.map(area => grid.Area { ..area, feeder: none })
   without = run_command(options, input: json.encode(Grid { ..power_grid, areas })).stdout
   text = run_command(options, input: json.encode(power_grid)).stdout
-  through_odds = without.cut_text("Draft rotation").0.cut_text("No cut is likely").0
+  through_odds = without.split_text("\n\n").map(section => "{section}\n\n")[..3].join("")
   text.strip_prefix(through_odds) else panic("the plan's start has changed")
 }
 
@@ -1030,6 +1030,75 @@ test "feeders are listed even if nothing is drafted" with scenarios {
       No cut is likely enough to draft an area for.
 
       """
+  })
+}
+
+test "a Turkish feeder is the same one in capitals" with scenarios {
+  var power_grid = grid_with_cuts([10, 20], [(17, 10), (18, 3), (19, 25), (42, 50)])
+  power_grid.areas = [
+    grid.Area { name: "Hospital Hill", mw: 20, exempt: true, feeder: "Kadıköy" },
+    grid.Area { name: "Old Town", mw: 10, feeder: "KADIKÖY" },
+    grid.Area { name: "Docks", mw: 10, feeder: "İzmir" },
+    grid.Area { name: "Eastfield", mw: 10 },
+    grid.Area { name: "Millbrook", mw: 5, feeder: "izmir" },
+    grid.Area { name: "Lakeside", mw: 7, dark_hours: 1, feeder: "IZMIR" },
+  ]
+
+  with_tool(() => {
+    expect from_feeders_on("--weeks 3 --by-level", power_grid) == """
+      Feeders
+      Feeder   Can be cut  Areas
+      Kadıköy  never       Hospital Hill, Old Town
+      İzmir    yes         Docks, Millbrook, Lakeside
+
+      Rota for each blackout level
+      Hour       Level  Reached  Cut MW  Shed MW  Areas added
+      Mon 17:00      1     100%      10       22  Docks, Millbrook, Lakeside
+      Mon 18:00      1     100%      10       10  Eastfield
+      Mon 19:00      1     100%      10       22  Docks, Millbrook, Lakeside
+      Mon 19:00      2     100%      20       22  (no more)
+      Mon 19:00      3     100%      25       32  Eastfield
+      Tue 18:00      1     100%      10       10  Eastfield
+      Tue 18:00      2     100%      20       32  Docks, Millbrook, Lakeside
+      Tue 18:00      3     100%      50       32  (18 MW NOT COVERED)
+
+      Dark hours at each level
+      Area           Before  Level 1  Level 2  Level 3
+      Hospital Hill       0        0        0        0  exempt
+      Old Town            0        0        0        0
+      Docks               0        2        3        3
+      Eastfield           0        2        2        3
+      Millbrook           0        2        3        3
+      Lakeside            1        3        4        4
+
+      Timetable by area
+      Area       From       Until      From level
+      Docks      Mon 17:00  Mon 18:00           1
+      Docks      Mon 19:00  Mon 20:00           1
+      Docks      Tue 18:00  Tue 19:00           2
+      Eastfield  Mon 18:00  Mon 19:00           1
+      Eastfield  Mon 19:00  Mon 20:00           3
+      Eastfield  Tue 18:00  Tue 19:00           1
+      Millbrook  Mon 17:00  Mon 18:00           1
+      Millbrook  Mon 19:00  Mon 20:00           1
+      Millbrook  Tue 18:00  Tue 19:00           2
+      Lakeside   Mon 17:00  Mon 18:00           1
+      Lakeside   Mon 19:00  Mon 20:00           1
+      Lakeside   Tue 18:00  Tue 19:00           2
+
+      The rota covers every cut in 0% of weeks, and 18.00 MWh a week lie beyond it.
+
+      """
+  })
+}
+
+test "a Turkish name in capitals is refused as a repeat" with scenarios {
+  input = winter.replace("Hospital Hill", "Kadıköy").replace("Northgate", "KADIKÖY")
+  with_tool(() => {
+    expect run_command("--weeks 1", input: input) == CommandResult {
+      exit_code: 1,
+      stderr: "shortfall: \"areas\": two have the same name, areas[0] and areas[2]\n",
+    }
   })
 }
 
