@@ -219,6 +219,61 @@ test "two spellings are one feeder just when they'd be a repeated name" (seed: u
   }
 }
 
+test "every letter of every alphabet matches its other cases" {
+  for code in 0..=0x10_ffff {
+    char = Char.of(u32(code)) else continue
+    if not unicode.is_upper(char) and not unicode.is_lower(char) { continue }
+    letter = "{char}"
+    for other in [unicode.upper(letter), unicode.lower(letter), unicode.lower_simple(letter)] {
+      expect name_key(other) == name_key(letter)
+    }
+  }
+}
+
+// These go above a letter, below it, through it or after it. The second is the dot of "İ".
+const marks: List<Text> = [
+  "",
+  "\u{307}",
+  "\u{301}",
+  "\u{323}",
+  "\u{328}",
+  "\u{335}",
+  "\u{345}",
+  "\u{200b}",
+  "z",
+]
+
+test "the four forms of i are one letter, whatever marks follow and however they're composed" {
+  for first in marks {
+    for second in marks {
+      for letter in ["I", "i", "İ", "ı"] {
+        name = "K{letter}{first}{second}"
+        for typed in [name, unicode.nfc(name), unicode.nfd(name), unicode.lower(name)] {
+          expect name_key(typed) == name_key("Ki{first}{second}")
+        }
+      }
+    }
+  }
+}
+
+test "an accent on an i still counts, and so does a dot on anything else" {
+  expect has_distinct_names(["i", "í", "î", "ị", "į", "í\u{307}", "iz", "iż", "j", "j\u{307}", "l"])
+}
+
+test "spellings that Unicode's default rules match are one name" {
+  pieces = marks + ["I", "i", "İ", "ı", "Ị", "į", "Í", "ﬁ", "F", "ι"]
+  var keys = Map<Text, Text>()
+  for first in pieces {
+    for second in pieces {
+      for third in pieces {
+        name = first + second + third
+        key = name_key(name)
+        expect keys.get_or_insert(unicode.name_key(as_seen(name)), key) == key
+      }
+    }
+  }
+}
+
 // Returns a grid in which one list has these names, each on a copy of its first entry.
 fn with_names(list: Str, names: [Text]) -> Text {
   var tree = json.parse(winter).tree()
