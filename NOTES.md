@@ -61,6 +61,8 @@ None.
 - Generators are as entered in Monday's first hour, and can first break or be mended for 01:00.
 - Two names in one list can't differ only in case, in the spaces around them, in the kind or number
   of spaces between their words, or in invisible characters. A name has to show something.
+- Wherever names are matched, "I", "i", "İ" and "ı" are one letter. So a combining dot straight
+  above any of them is ignored, though any other accent counts.
 - Invisible characters are just those that Unicode calls default ignorable, so the Braille blank,
   U+2800, is an ordinary character.
 - A `feeder` of `null` is refused, as a `name` of `null` is. An area with none leaves the field out.

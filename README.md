@@ -136,6 +136,7 @@ plan shows no risk from a new breakdown at Monday 00:00.
 
 Two entries of one list can't have the same name. Names match whatever their case, their invisible
 characters, the spaces around them, and the kind or number of spaces between their words.
+- "I", "i", "İ" and "ı" count as one letter, so "Kadıköy" is "KADIKÖY", and "Kadiköy" too.
 - **Accents, punctuation, full-width forms and look-alike letters from another alphabet make a
   different name.** So "Évry" isn't "EVRY", and if an exempt area is entered a second time with a
   Cyrillic "о", that entry can be drafted.

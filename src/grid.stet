@@ -155,7 +155,27 @@ fn first_repeat(names: [Text]) -> (Size, Size)? {
 }
 
 // Two spellings are the same name if they have the same key.
-pub fn name_key(name: Str) -> Text { unicode.name_key(as_seen(name)) }
+pub fn name_key(name: Str) -> Text { with_plain_i(unicode.name_key(as_seen(name))) }
+
+const dot_above: Char = '\u{307}'
+
+// Turkish pairs "ı" with "I" and "i" with "İ", so all four are one letter. Unicode's key keeps "ı",
+// and has "İ" as an "i" and a dot, with any marks below the letter between them.
+fn with_plain_i(key: Str) -> Text {
+  var plain = "", is_on_i = false
+  for char in unicode.nfd(key.replace("ı", "i")).chars {
+    if is_on_i and char == dot_above { continue }
+    plain.push_char(char)
+    is_on_i = char == 'i' or is_on_i and is_mark_before_dot(char)
+  }
+
+  plain
+}
+
+// Whether NFD, which sorts a letter's marks, puts this ahead of a dot above.
+fn is_mark_before_dot(char: Char) -> Bool {
+  unicode.nfd("{dot_above}{char}") == "{char}{dot_above}"
+}
 
 // Returns a name without its invisible characters, and with one plain space between its words. The
 // plan gives an area only by name, so one that looked like an exempt area would get that one cut.
