@@ -395,6 +395,73 @@ test "each level of the rota takes its own turns" with scenarios {
   })
 }
 
+// Each of its eight levels takes one more of 20 equal areas.
+fn with_equal_blocks(power_grid: Grid, mw: grid.Load) -> Grid {
+  Grid {
+    ..power_grid,
+    levels_mw: List.filled_by(8, at => mw * (at + 1)),
+    areas: List.filled_by(20, at => grid.Area { name: "Block {at + 1}", mw }),
+  }
+}
+
+test "equal areas share the example's level 7 evenly" with scenarios {
+  power_grid = with_equal_blocks(grid.parse(winter), 100)
+  with_tool(() => {
+    text = from_rota_on("--weeks 2000", power_grid)
+    level_7 = rows_under("Dark hours at each level", text).map(row => row[9])
+    expect Set.of(level_7).keys().sorted() == ["4", "5"]
+  })
+}
+
+test "a tie in the rota goes by the dark hours at the levels above" with scenarios {
+  cuts = List.filled_by(13, at => (56 + at, grid.Mw(80)))
+  with_tool(() => {
+    text = from_rota_on("--weeks 3", with_equal_blocks(grid_with_cuts([], cuts), 10))
+    blocks = rows_under("Rota for each", text).map(row => row[7])
+    expect blocks.chunks(8).map(hour => hour.join(" ")) == [
+      "1 2 3 4 5 6 7 8",
+      "9 10 11 12 13 14 15 16",
+      "17 18 19 20 8 16 1 2",
+      "7 15 6 14 16 3 4 5",
+      "13 5 8 16 9 10 11 12",
+      "20 12 4 17 18 19 2 1",
+      "14 16 7 11 15 1 3 6",
+      "19 6 2 10 3 9 13 17",
+      "8 3 1 18 20 5 12 4",
+      "11 4 13 15 17 7 9 10",
+      "5 9 12 2 14 18 19 20",
+      "10 17 20 6 7 8 11 13",
+      "15 14 18 19 1 2 4 3",
+    ]
+
+    expect text.contains("""
+      Dark hours at each level
+      Area      Before  Level 1  Level 2  Level 3  Level 4  Level 5  Level 6  Level 7  Level 8  Level 9
+      Block 1        0        1        1        2        2        3        4        5        6        6
+      Block 2        0        0        1        2        3        3        4        5        6        6
+      Block 3        0        0        1        2        2        3        4        5        6        6
+      Block 4        0        0        1        2        3        3        3        5        6        6
+      Block 5        0        1        2        2        2        3        4        4        5        5
+      Block 6        0        0        1        2        3        3        4        4        5        5
+      Block 7        0        1        1        2        2        3        4        5        5        5
+      Block 8        0        1        1        2        2        3        4        4        5        5
+      Block 9        0        1        2        2        2        3        4        5        5        5
+      Block 10       0        1        2        2        3        3        4        4        5        5
+      Block 11       0        1        1        2        3        3        3        5        5        5
+      Block 12       0        0        1        2        3        3        3        4        5        5
+      Block 13       0        1        1        2        2        3        3        4        5        5
+      Block 14       0        1        2        2        3        4        5        5        5        5
+      Block 15       0        1        2        2        3        4        4        5        5        5
+      Block 16       0        0        1        1        2        3        4        4        5        5
+      Block 17       0        1        2        2        3        4        4        4        5        5
+      Block 18       0        0        1        2        3        4        5        5        5        5
+      Block 19       0        1        1        2        3        3        4        5        5        5
+      Block 20       0        1        1        2        3        4        4        4        5        5
+
+      """)
+  })
+}
+
 test "a row of the rota may need no more areas, or run out of them" with scenarios {
   var power_grid = grid_with_cuts([10, 20, 50, 80, 150], [(66, 100), (67, 15)])
   power_grid.areas = [
