@@ -31,7 +31,7 @@ pub fn plan(power_grid: Grid, rule: Rule, expected_cuts: [Mw], weeks: Weeks, see
 
   claim every hour, rows in result.rota.hours {
     rota.covers_each_level(power_grid.areas, rows)
-      and rota.takes_turns(power_grid.areas, result.rota.hours[..hour], rows)
+      and rota.takes_turns(power_grid.areas, power_grid.levels_mw, result.rota.hours[..hour], rows)
   }
 
   claim result.rota.dark_hours.size == power_grid.levels_mw.size + 1

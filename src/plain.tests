@@ -167,6 +167,7 @@ pub fn is_spared(areas: [Area], area: Size) -> Bool {
 // Follows the ticket's words. It keeps no counts, and reads them from the earlier hours each time.
 pub fn draft_rota(power_grid: Grid, deepest: [Int]) -> Rota {
   areas = power_grid.areas
+  last_level = power_grid.levels_mw.size + 1
   var hours = List<List<Row>>()
   for worst in deepest {
     var rows = List<Row>(), shed_mw = 0
@@ -178,9 +179,13 @@ pub fn draft_rota(power_grid: Grid, deepest: [Int]) -> Rota {
         worst
       }
 
+      from_here_up = List.filled_by(areas.size, at => {
+        List.filled_by(last_level - level + 1, up => dark_hours(areas, hours, level + up, at))
+      })
+
       var added = List<Size>()
       while shed_mw < cut_mw {
-        next = waiting.find_min_by(at => (dark_hours(areas, hours, level, at), at)) else break
+        next = waiting.find_min_by(at => (from_here_up[at], at)) else break
         together = whole_feeder(areas, waiting[next])
         shed_mw += together.sum(at => areas[at].mw)
         added.extend(together)
@@ -194,7 +199,7 @@ pub fn draft_rota(power_grid: Grid, deepest: [Int]) -> Rota {
     hours.push(rows)
   }
 
-  counts = List.filled_by(power_grid.levels_mw.size + 1, below => {
+  counts = List.filled_by(last_level, below => {
     List.filled_by(areas.size, at => dark_hours(areas, hours, below + 1, at))
   })
 

@@ -15,7 +15,7 @@ pub fn draft(areas: [Area], levels: Levels, deepest: [Mw]) -> Rota {
   claim result.hours.size == deepest.size
   claim every hour, rows in result.hours { has_levels(rows, levels, deepest[hour]) }
   claim every rows in result.hours { covers_each_level(areas, rows) }
-  claim every hour, rows in result.hours { takes_turns(areas, result.hours[..hour], rows) }
+  claim every hour, rows in result.hours { takes_turns(areas, levels, result.hours[..hour], rows) }
   claim result.dark_hours.size == levels.size + 1
     and are_counts_after(result.dark_hours, areas, result.hours)
 
@@ -93,15 +93,12 @@ pub spec fn covers_each_level(areas: [Area], rows: [Row]) -> Bool {
   }
 }
 
-// Each row takes the areas with the fewest dark hours at its own level.
-pub spec fn takes_turns(areas: [Area], earlier: [List<Row>], rows: [Row]) -> Bool {
-  every at, row in rows {
-    rotation.takes_fewest_first(
-      areas,
-      hours_at(areas, earlier, at + 1),
-      dark_in(rows[..at]),
-      row.added.areas,
-    )
+// Each row takes the areas with the fewest dark hours at its own level. A tie goes by each higher
+// level in turn, reached or not.
+pub spec fn takes_turns(areas: [Area], levels: [Depth], earlier: [List<Row>], rows: [Row]) -> Bool {
+  counts = range_list(0, levels.size + 1).map(at => hours_at(areas, earlier, at + 1))
+  rows.size <= counts.size and every at, row in rows {
+    rotation.takes_fewest_first(areas, counts[at..], dark_in(rows[..at]), row.added.areas)
   }
 }
 
@@ -145,7 +142,7 @@ fn fill_hour(wiring: Feeders, dark_hours: [List<Int>], cuts: [Mw]) -> List<Row> 
   claim every at, row in result {
     rotation.takes_fewest_first(
       wiring.areas,
-      dark_hours[at],
+      dark_hours[at..],
       dark_in(result[..at]),
       row.added.areas,
     )

@@ -17,7 +17,7 @@ pub fn draft(areas: [Area], cuts: [Mw]) -> Rotation {
   claim every slot in result.slots { is_allowed(areas, slot.areas) }
   claim every slot in result.slots { lists_feeders_together(areas, slot.areas) }
   claim every hour, slot in result.slots {
-    takes_fewest_first(areas, hours_after(areas, result.slots[..hour]), [], slot.areas)
+    takes_fewest_first(areas, [hours_after(areas, result.slots[..hour])], [], slot.areas)
   }
 
   claim every hour, slot in result.slots { covers(areas, cuts[hour], [], slot) }
@@ -82,29 +82,33 @@ pub spec fn is_distinct(dark: [Size]) -> Bool {
   }
 }
 
-// When an area's turn comes, no eligible area that still has power has had fewer dark hours, or as
-// few and is listed before it. The areas in `kept` were dark before the first turn.
+// When an area's turn comes, it's behind no eligible area that still has power. The areas in `kept`
+// were dark before the first turn.
 pub spec fn takes_fewest_first(
   areas: [Area],
-  dark_hours: [Int],
+  counts: [List<Int>],
   kept: [Size],
   dark: [Size],
 ) -> Bool {
-  dark_hours.size == areas.size and every turn, area in dark {
+  every turn, area in dark {
     area < areas.size and every other in 0..areas.size {
       not is_turn(areas, dark, turn)
         or not is_eligible(areas, other)
         or kept.has(other)
         or dark[..turn].has(other)
-        or is_not_behind(dark_hours, area, other)
+        or is_not_behind(counts, area, other)
     }
   }
 }
 
-spec fn is_not_behind(dark_hours: [Int], area: Size, other: Size) -> Bool {
-  require area < dark_hours.size, other < dark_hours.size
-
-  dark_hours[area] < dark_hours[other] or dark_hours[area] == dark_hours[other] and area <= other
+// Each of `counts` has every area's dark hours. The first count in which two areas differ decides,
+// for the one with fewer. If they never differ, the one listed first goes first.
+spec fn is_not_behind(counts: [List<Int>], area: Size, other: Size) -> Bool {
+  hours = counts.first() else return area <= other
+  area < hours.size
+    and other < hours.size
+    and (hours[area] < hours[other]
+      or hours[area] == hours[other] and is_not_behind(counts[1..], area, other))
 }
 
 // Feeders are added until the cut is covered and no further, or until no eligible area is left.
@@ -150,7 +154,7 @@ pub fn fill_slot(wiring: Feeders, dark_hours: [Int], kept: [Size], cut: Mw) -> S
   proved require is_allowed(wiring.areas, kept)
   claim is_allowed(wiring.areas, kept + result.areas)
   claim lists_feeders_together(wiring.areas, result.areas)
-  claim takes_fewest_first(wiring.areas, dark_hours, kept, result.areas)
+  claim takes_fewest_first(wiring.areas, [dark_hours], kept, result.areas)
   claim covers(wiring.areas, cut, kept, result)
 
   areas = wiring.areas
@@ -173,7 +177,7 @@ pub fn fill_slot(wiring: Feeders, dark_hours: [Int], kept: [Size], cut: Mw) -> S
     // The rules hold after every turn, and each has its lemma below.
     invariant is_allowed(areas, kept + added)
       and lists_feeders_together(areas, added)
-      and takes_fewest_first(areas, dark_hours, kept, added)
+      and takes_fewest_first(areas, [dark_hours], kept, added)
       and needs_every_turn(areas, cut, kept, added)
 
     if not waiting[next] { continue }
@@ -185,7 +189,7 @@ pub fn fill_slot(wiring: Feeders, dark_hours: [Int], kept: [Size], cut: Mw) -> S
     prove added == before + taken
     proof turn_is_allowed(areas, kept + before, next, taken)
     proof turn_is_listed_together(areas, kept, before, next, taken)
-    proof turn_is_fair(areas, dark_hours, kept, before, next, taken, was_waiting)
+    proof turn_is_fair(areas, [dark_hours], kept, before, next, taken, was_waiting)
     proof turn_is_needed(areas, cut, kept, before, next, taken)
     if needed <= 0 { break }
   }
@@ -229,7 +233,7 @@ fn waiting_order(waiting: [Bool], dark_hours: [Int]) -> List<Size> {
   claim every area in result { area < waiting.size }
   claim every at, is_waiting in waiting { result.has(at) == is_waiting }
   claim every later in 0..result.size {
-    every earlier in 0..later { is_not_behind(dark_hours, result[earlier], result[later]) }
+    every earlier in 0..later { is_not_behind([dark_hours], result[earlier], result[later]) }
   }
 
   var queue = List<Size>()

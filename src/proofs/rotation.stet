@@ -52,20 +52,20 @@ proof fn turn_is_listed_together(
 
 proof fn turn_is_fair(
   areas: [Area],
-  dark_hours: [Int],
+  counts: [List<Int>],
   kept: [Size],
   before: [Size],
   next: Size,
   taken: [Size],
   waiting: [Bool],
 ) {
-  require takes_fewest_first(areas, dark_hours, kept, before), is_turn_of(areas, next, taken)
+  require takes_fewest_first(areas, counts, kept, before), is_turn_of(areas, next, taken)
   require are_waiting(areas, kept + before, waiting)
   require every other, is_waiting in waiting {
-    if is_waiting { is_not_behind(dark_hours, next, other) }
+    if is_waiting { is_not_behind(counts, next, other) }
   }
 
-  claim takes_fewest_first(areas, dark_hours, kept, before + taken)
+  claim takes_fewest_first(areas, counts, kept, before + taken)
 }
 
 proof fn turn_is_needed(
