@@ -11,7 +11,9 @@ None.
 5. An exempt area is never scheduled, in the draft or at any level of the rota.
 6. The eligible area with the fewest dark hours goes next. In the rota, those are its dark hours at
    the row's level. An area is eligible unless it, or another on its feeder, is exempt. The rest of
-   its feeder goes with it, whatever their dark hours.
+   its feeder goes with it, whatever their dark hours. A tie in the rota goes to the area with fewer
+   at the next level up, and so on through the last level, reached or not. Any tie that's left, or
+   one in the draft, goes to the area listed first.
 7. The draft adds areas, a whole feeder at a time, until an hour's expected cut is covered, or says
    how much it can't cover.
 8. Reserved water is used only in the peak, and in the peak nobody is cut while a turbine could give
@@ -39,7 +41,6 @@ None.
 - Of rules that tie, the one with less unserved in the peak wins, and then the one listed first.
 - A cut is likely if its hour's chance is at least `--min-chance`. Its expected depth is the mean
   over all simulated weeks, including those with no cut, rounded up.
-- Of areas that tie, the one listed first goes next.
 - There's no limit on an area's dark hours in a row. One that starts far behind is in every cut
   until it has caught up.
 - An area that shares a feeder goes dark on the others' turns too, so it can stay ahead of the rest

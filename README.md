@@ -74,14 +74,14 @@ and residents when their turns come:
     Area           Before  Level 1  Level 2  Level 3  Level 4  Level 5
     Hospital Hill       0        0        0        0        0        0  exempt
     Waterworks          0        0        0        0        0        0  exempt
-    Northgate           3        6       10       13       16       16
-    Old Town            0        6        9       13       13       13
+    Northgate           3        6        9       13       16       16
+    Old Town            0        6       10       13       13       13
     ...
 
     Timetable by area
     Area       From       Until      From level
     Northgate  Tue 17:00  Tue 19:00           3
-    Northgate  Tue 19:00  Tue 20:00           2
+    Northgate  Tue 19:00  Tue 20:00           4
     ...
 
     The rota covers every cut in 75.80% of weeks, and 948.63 MWh a week lie beyond it.
@@ -93,7 +93,8 @@ and residents when their turns come:
 - "Cut MW" is the level's limit in `levels_mw`. The last level has none, so it takes the hour's
   deepest simulated cut, which tends to grow with `--weeks`.
 - Each level keeps its own count of dark hours, as if it were declared in all of the rota's hours.
-  The area with the fewest at a row's level goes next.
+  The area with the fewest at a row's level goes next. A tie goes to the one with fewer at the next
+  level up, and so on through the last level, reached or not, and then to the one listed first.
 - In the timetable, an area is dark if the level that's declared is its "From level" or higher.
   "Until" isn't included.
 - What lies beyond is the part of a simulated cut above its hour's largest "Shed MW", or all of it
@@ -206,9 +207,10 @@ the plan is printed from. They cover 16-bit and 32-bit lanes, and runs that fini
 **In every hour of the draft, and at every level of the rota,** given the cuts to cover:
 - An exempt area is never scheduled, and nor is any other on its feeder. The rest are *eligible*.
 - A feeder's areas are all dark or all have power, and no area is listed twice in an hour.
-- Of the eligible areas that still have power, the one with the fewest dark hours has the next turn,
-  and a tie goes to the one listed first. The rest of its feeder comes straight after it, in the
-  order listed, whatever their dark hours.
+- Of the eligible areas that still have power, the one with the fewest dark hours has the next turn.
+  In the rota, a tie goes by each higher level's count in turn. Any tie that's left goes to the one
+  listed first. The rest of its feeder comes straight after it, in the order listed, whatever their
+  dark hours.
 - An area's dark hours are those that were entered, plus one for each hour that it's been dark. That
   holds at each turn and at the week's end. In the rota, each level has its own count.
 - Turns are taken until the cut is covered, and no further. Some of it is left uncovered only when

@@ -355,39 +355,39 @@ test "each level of the rota takes its own turns" with scenarios {
       Hour       Level  Reached  Cut MW  Shed MW  Areas added
       Mon 17:00      1     100%      10       10  Docks
       Mon 17:00      2     100%      20       20  Old Town
-      Mon 18:00      1     100%      10       10  Old Town
-      Mon 18:00      2     100%      20       20  Millbrook
-      Mon 18:00      3     100%      35       40  Eastfield, Lakeside
-      Mon 19:00      1     100%      10       10  Millbrook
-      Mon 20:00      1     100%      10       10  Eastfield
-      Mon 20:00      2     100%      20       20  Lakeside
-      Tue 18:00      1     100%      10       10  Lakeside
+      Mon 18:00      1     100%      10       10  Millbrook
+      Mon 18:00      2     100%      20       20  Eastfield
+      Mon 18:00      3     100%      35       40  Lakeside, Docks
+      Mon 19:00      1     100%      10       10  Lakeside
+      Mon 20:00      1     100%      10       10  Old Town
+      Mon 20:00      2     100%      20       20  Millbrook
+      Tue 18:00      1     100%      10       10  Eastfield
       Tue 18:00      2     100%      20       20  Docks
       Tue 18:00      3     100%      21       30  Old Town
 
       Dark hours at each level
       Area           Before  Level 1  Level 2  Level 3
       Hospital Hill       0        0        0        0  exempt
-      Docks               0        1        2        2
+      Docks               0        1        2        3
       Old Town            0        1        2        3
       Millbrook           0        1        2        2
-      Eastfield           0        1        1        2
-      Lakeside            0        1        2        3
+      Eastfield           0        1        2        2
+      Lakeside            0        1        1        2
 
       Timetable by area
       Area       From       Until      From level
       Docks      Mon 17:00  Mon 18:00           1
+      Docks      Mon 18:00  Mon 19:00           3
       Docks      Tue 18:00  Tue 19:00           2
       Old Town   Mon 17:00  Mon 18:00           2
-      Old Town   Mon 18:00  Mon 19:00           1
+      Old Town   Mon 20:00  Mon 21:00           1
       Old Town   Tue 18:00  Tue 19:00           3
-      Millbrook  Mon 18:00  Mon 19:00           2
-      Millbrook  Mon 19:00  Mon 20:00           1
-      Eastfield  Mon 18:00  Mon 19:00           3
-      Eastfield  Mon 20:00  Mon 21:00           1
+      Millbrook  Mon 18:00  Mon 19:00           1
+      Millbrook  Mon 20:00  Mon 21:00           2
+      Eastfield  Mon 18:00  Mon 19:00           2
+      Eastfield  Tue 18:00  Tue 19:00           1
       Lakeside   Mon 18:00  Mon 19:00           3
-      Lakeside   Mon 20:00  Mon 21:00           2
-      Lakeside   Tue 18:00  Tue 19:00           1
+      Lakeside   Mon 19:00  Mon 20:00           1
 
       The rota covers every cut in 100% of weeks, and 0 MWh a week lie beyond it.
 
@@ -657,52 +657,49 @@ test "the rota's figures come from the chosen rule's weeks" with scenarios {
       Wed 16:00      1   24.50%      10       20  Old Town, Millbrook
       Wed 16:00      2   12.50%      25       28  Lakeside
       Wed 16:00      3    4.00%      75       56  Docks, Eastfield, (19 MW NOT COVERED)
-      Wed 17:00      1   30.50%      10       23  Lakeside, Docks
-      Wed 17:00      2   24.00%      25       32  Old Town
-      Wed 17:00      3    8.50%      85       56  Millbrook, Eastfield, (29 MW NOT COVERED)
-      Wed 18:00      1   50.00%      10       20  Old Town, Millbrook
-      Wed 18:00      2   31.50%      25       35  Docks
+      Wed 17:00      1   30.50%      10       17  Lakeside, Old Town
+      Wed 17:00      2   24.00%      25       28  Millbrook
+      Wed 17:00      3    8.50%      85       56  Docks, Eastfield, (29 MW NOT COVERED)
+      Wed 18:00      1   50.00%      10       15  Docks
+      Wed 18:00      2   31.50%      25       35  Old Town, Millbrook
       Wed 18:00      3   22.50%     105       56  Lakeside, Eastfield, (49 MW NOT COVERED)
-      Wed 19:00      1   33.50%      10       23  Lakeside, Docks
-      Wed 19:00      2   29.50%      25       34  Millbrook
+      Wed 19:00      1   33.50%      10       19  Lakeside, Millbrook
+      Wed 19:00      2   29.50%      25       34  Docks
       Wed 19:00      3   18.00%     105       56  Old Town, Eastfield, (49 MW NOT COVERED)
-      Thu 18:00      1   39.00%      10       20  Old Town, Millbrook
-      Thu 18:00      2   28.50%      25       33  Eastfield
-      Thu 18:00      3   10.50%      65       56  Lakeside, Docks, (9 MW NOT COVERED)
+      Thu 18:00      1   39.00%      10       13  Eastfield
+      Thu 18:00      2   28.50%      25       30  Old Town, Lakeside
+      Thu 18:00      3   10.50%      65       56  Millbrook, Docks, (9 MW NOT COVERED)
 
       Dark hours at each level
       Area           Before  Level 1  Level 2  Level 3
       Hospital Hill       0        0        0        0  exempt
-      Docks               1        3        4        6
-      Old Town            0        3        4        5
-      Millbrook           0        3        4        5
-      Eastfield           2        2        3        7
-      Lakeside            0        2        3        5
+      Docks               1        2        3        6
+      Old Town            0        2        4        5
+      Millbrook           0        2        4        5
+      Eastfield           2        3        3        7
+      Lakeside            0        2        4        5
 
       Timetable by area
       Area       From       Until      From level
-      Docks      Wed 16:00  Wed 17:00           3
-      Docks      Wed 17:00  Wed 18:00           1
-      Docks      Wed 18:00  Wed 19:00           2
-      Docks      Wed 19:00  Wed 20:00           1
+      Docks      Wed 16:00  Wed 18:00           3
+      Docks      Wed 18:00  Wed 19:00           1
+      Docks      Wed 19:00  Wed 20:00           2
       Docks      Thu 18:00  Thu 19:00           3
-      Old Town   Wed 16:00  Wed 17:00           1
-      Old Town   Wed 17:00  Wed 18:00           2
-      Old Town   Wed 18:00  Wed 19:00           1
+      Old Town   Wed 16:00  Wed 18:00           1
+      Old Town   Wed 18:00  Wed 19:00           2
       Old Town   Wed 19:00  Wed 20:00           3
-      Old Town   Thu 18:00  Thu 19:00           1
+      Old Town   Thu 18:00  Thu 19:00           2
       Millbrook  Wed 16:00  Wed 17:00           1
-      Millbrook  Wed 17:00  Wed 18:00           3
-      Millbrook  Wed 18:00  Wed 19:00           1
-      Millbrook  Wed 19:00  Wed 20:00           2
-      Millbrook  Thu 18:00  Thu 19:00           1
+      Millbrook  Wed 17:00  Wed 19:00           2
+      Millbrook  Wed 19:00  Wed 20:00           1
+      Millbrook  Thu 18:00  Thu 19:00           3
       Eastfield  Wed 16:00  Wed 20:00           3
-      Eastfield  Thu 18:00  Thu 19:00           2
+      Eastfield  Thu 18:00  Thu 19:00           1
       Lakeside   Wed 16:00  Wed 17:00           2
       Lakeside   Wed 17:00  Wed 18:00           1
       Lakeside   Wed 18:00  Wed 19:00           3
       Lakeside   Wed 19:00  Wed 20:00           1
-      Lakeside   Thu 18:00  Thu 19:00           3
+      Lakeside   Thu 18:00  Thu 19:00           2
 
       The rota covers every cut in 87.00% of weeks, and 3.29 MWh a week lie beyond it.
 
@@ -804,39 +801,37 @@ test "an area's turn takes its whole feeder, in the draft and the rota" with sce
       Mon 19:00      1     100%      10       10  Old Town
       Mon 19:00      2     100%      20       32  Millbrook, Docks, Lakeside
       Mon 19:00      3     100%      30       32  (no more)
-      Mon 20:00      1     100%      10       22  Millbrook, Docks, Lakeside
-      Tue 18:00      1     100%      10       10  Eastfield
-      Tue 18:00      2     100%      20       20  Old Town
-      Tue 18:00      3     100%      30       42  Millbrook, Docks, Lakeside
-      Tue 18:00      4     100%      50       42  (8 MW NOT COVERED)
+      Mon 20:00      1     100%      10       10  Eastfield
+      Tue 18:00      1     100%      10       22  Millbrook, Docks, Lakeside
+      Tue 18:00      2     100%      20       22  (no more)
+      Tue 18:00      3     100%      30       32  Old Town
+      Tue 18:00      4     100%      50       42  Eastfield, (8 MW NOT COVERED)
 
       Dark hours at each level
       Area           Before  Level 1  Level 2  Level 3  Level 4
       Hospital Hill       0        0        0        0        0  exempt
-      Docks               2        4        5        6        6
-      Old Town            0        2        3        3        3
-      Millbrook           0        2        3        4        4
-      Eastfield           1        2        2        2        2
-      Lakeside            1        3        4        5        5
+      Docks               2        4        5        5        5
+      Old Town            0        2        2        3        3
+      Millbrook           0        2        3        3        3
+      Eastfield           1        2        2        2        3
+      Lakeside            1        3        4        4        4
 
       Timetable by area
       Area       From       Until      From level
       Docks      Mon 18:00  Mon 19:00           1
       Docks      Mon 19:00  Mon 20:00           2
-      Docks      Mon 20:00  Mon 21:00           1
-      Docks      Tue 18:00  Tue 19:00           3
+      Docks      Tue 18:00  Tue 19:00           1
       Old Town   Mon 17:00  Mon 18:00           1
       Old Town   Mon 19:00  Mon 20:00           1
-      Old Town   Tue 18:00  Tue 19:00           2
+      Old Town   Tue 18:00  Tue 19:00           3
       Millbrook  Mon 18:00  Mon 19:00           1
       Millbrook  Mon 19:00  Mon 20:00           2
-      Millbrook  Mon 20:00  Mon 21:00           1
-      Millbrook  Tue 18:00  Tue 19:00           3
-      Eastfield  Tue 18:00  Tue 19:00           1
+      Millbrook  Tue 18:00  Tue 19:00           1
+      Eastfield  Mon 20:00  Mon 21:00           1
+      Eastfield  Tue 18:00  Tue 19:00           4
       Lakeside   Mon 18:00  Mon 19:00           1
       Lakeside   Mon 19:00  Mon 20:00           2
-      Lakeside   Mon 20:00  Mon 21:00           1
-      Lakeside   Tue 18:00  Tue 19:00           3
+      Lakeside   Tue 18:00  Tue 19:00           1
 
       The rota covers every cut in 0% of weeks, and 8.00 MWh a week lie beyond it.
 
@@ -921,55 +916,55 @@ test "feeders take turns in a grid with breakdowns" with scenarios {
       Wed 16:00      1   24.50%      10       22  Old Town, Eastfield
       Wed 16:00      2   12.50%      25       33  Millbrook
       Wed 16:00      3    4.00%      75       56  Lakeside, Docks, (19 MW NOT COVERED)
-      Wed 17:00      1   30.50%      10       11  Millbrook
-      Wed 17:00      2   24.00%      25       34  Lakeside, Docks
-      Wed 17:00      3    8.50%      85       56  Old Town, Eastfield, (29 MW NOT COVERED)
-      Wed 18:00      1   50.00%      10       23  Lakeside, Docks
-      Wed 18:00      2   31.50%      25       45  Old Town, Eastfield
-      Wed 18:00      3   22.50%     105       56  Millbrook, (49 MW NOT COVERED)
+      Wed 17:00      1   30.50%      10       23  Lakeside, Docks
+      Wed 17:00      2   24.00%      25       45  Old Town, Eastfield
+      Wed 17:00      3    8.50%      85       56  Millbrook, (29 MW NOT COVERED)
+      Wed 18:00      1   50.00%      10       11  Millbrook
+      Wed 18:00      2   31.50%      25       34  Lakeside, Docks
+      Wed 18:00      3   22.50%     105       56  Old Town, Eastfield, (49 MW NOT COVERED)
       Wed 19:00      1   33.50%      10       22  Old Town, Eastfield
       Wed 19:00      2   29.50%      25       33  Millbrook
       Wed 19:00      3   18.00%     105       56  Lakeside, Docks, (49 MW NOT COVERED)
-      Thu 18:00      1   39.00%      10       11  Millbrook
-      Thu 18:00      2   28.50%      25       34  Lakeside, Docks
-      Thu 18:00      3   10.50%      65       56  Old Town, Eastfield, (9 MW NOT COVERED)
+      Thu 18:00      1   39.00%      10       23  Lakeside, Docks
+      Thu 18:00      2   28.50%      25       45  Old Town, Eastfield
+      Thu 18:00      3   10.50%      65       56  Millbrook, (9 MW NOT COVERED)
 
       Dark hours at each level
       Area           Before  Level 1  Level 2  Level 3
       Hospital Hill       0        0        0        0  exempt
-      Docks               1        2        4        6
-      Old Town            0        2        3        5
-      Millbrook           0        2        4        5
-      Eastfield           2        4        5        7
-      Lakeside            0        1        3        5
+      Docks               1        3        4        6
+      Old Town            0        2        4        5
+      Millbrook           0        1        3        5
+      Eastfield           2        4        6        7
+      Lakeside            0        2        3        5
 
       Timetable by area
       Area       From       Until      From level
       Docks      Wed 16:00  Wed 17:00           3
-      Docks      Wed 17:00  Wed 18:00           2
-      Docks      Wed 18:00  Wed 19:00           1
+      Docks      Wed 17:00  Wed 18:00           1
+      Docks      Wed 18:00  Wed 19:00           2
       Docks      Wed 19:00  Wed 20:00           3
-      Docks      Thu 18:00  Thu 19:00           2
+      Docks      Thu 18:00  Thu 19:00           1
       Old Town   Wed 16:00  Wed 17:00           1
-      Old Town   Wed 17:00  Wed 18:00           3
-      Old Town   Wed 18:00  Wed 19:00           2
+      Old Town   Wed 17:00  Wed 18:00           2
+      Old Town   Wed 18:00  Wed 19:00           3
       Old Town   Wed 19:00  Wed 20:00           1
-      Old Town   Thu 18:00  Thu 19:00           3
+      Old Town   Thu 18:00  Thu 19:00           2
       Millbrook  Wed 16:00  Wed 17:00           2
-      Millbrook  Wed 17:00  Wed 18:00           1
-      Millbrook  Wed 18:00  Wed 19:00           3
+      Millbrook  Wed 17:00  Wed 18:00           3
+      Millbrook  Wed 18:00  Wed 19:00           1
       Millbrook  Wed 19:00  Wed 20:00           2
-      Millbrook  Thu 18:00  Thu 19:00           1
+      Millbrook  Thu 18:00  Thu 19:00           3
       Eastfield  Wed 16:00  Wed 17:00           1
-      Eastfield  Wed 17:00  Wed 18:00           3
-      Eastfield  Wed 18:00  Wed 19:00           2
+      Eastfield  Wed 17:00  Wed 18:00           2
+      Eastfield  Wed 18:00  Wed 19:00           3
       Eastfield  Wed 19:00  Wed 20:00           1
-      Eastfield  Thu 18:00  Thu 19:00           3
+      Eastfield  Thu 18:00  Thu 19:00           2
       Lakeside   Wed 16:00  Wed 17:00           3
-      Lakeside   Wed 17:00  Wed 18:00           2
-      Lakeside   Wed 18:00  Wed 19:00           1
+      Lakeside   Wed 17:00  Wed 18:00           1
+      Lakeside   Wed 18:00  Wed 19:00           2
       Lakeside   Wed 19:00  Wed 20:00           3
-      Lakeside   Thu 18:00  Thu 19:00           2
+      Lakeside   Thu 18:00  Thu 19:00           1
 
       The rota covers every cut in 87.00% of weeks, and 3.29 MWh a week lie beyond it.
 

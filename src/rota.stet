@@ -2,6 +2,7 @@
 import ./feeders { Feeders }
 import ./grid { Area, Depth, Levels, Mw }
 import ./rotation { Slot }
+import ./turns { Queue }
 
 // One level of one hour. `shed_mw` includes the areas that the lower levels added.
 pub data Row { cut_mw: Mw, shed_mw: Int, added: Slot }
@@ -25,6 +26,7 @@ pub fn draft(areas: [Area], levels: Levels, deepest: [Mw]) -> Rota {
   for hour, cut in deepest {
     invariant hours.size == hour and are_counts_after(dark_hours, areas, hours)
 
+    prove dark_hours == hours_by_level(areas, levels, hours)
     rows = fill_hour(wiring, dark_hours, level_cuts(levels, cut))
     add_hour(edit dark_hours, rows)
     hours.push(rows)
@@ -96,10 +98,14 @@ pub spec fn covers_each_level(areas: [Area], rows: [Row]) -> Bool {
 // Each row takes the areas with the fewest dark hours at its own level. A tie goes by each higher
 // level in turn, reached or not.
 pub spec fn takes_turns(areas: [Area], levels: [Depth], earlier: [List<Row>], rows: [Row]) -> Bool {
-  counts = range_list(0, levels.size + 1).map(at => hours_at(areas, earlier, at + 1))
+  counts = hours_by_level(areas, levels, earlier)
   rows.size <= counts.size and every at, row in rows {
     rotation.takes_fewest_first(areas, counts[at..], dark_in(rows[..at]), row.added.areas)
   }
+}
+
+spec fn hours_by_level(areas: [Area], levels: [Depth], hours: [List<Row>]) -> [List<Int>] {
+  range_list(0, levels.size + 1).map(at => hours_at(areas, hours, at + 1))
 }
 
 // Each area's entered hours, plus those in which it's dark at this level.
@@ -149,16 +155,36 @@ fn fill_hour(wiring: Feeders, dark_hours: [List<Int>], cuts: [Mw]) -> List<Row> 
   }
 
   areas = wiring.areas
+  queues = level_queues(areas.size, dark_hours, cuts.size)
   var rows = List<Row>(), dark = List<Size>()
   for at, cut_mw in cuts {
     invariant rows.size == at and dark == dark_in(rows) and rotation.is_allowed(areas, dark)
 
-    added = rotation.fill_slot(wiring, dark_hours[at], dark, cut_mw)
+    added = rotation.fill_slot(wiring, queues[at], dark, cut_mw)
     dark.extend(added.areas)
     rows.push(Row { cut_mw, shed_mw: rotation.shed_mw(areas, dark), added })
   }
 
   rows
+}
+
+// Returns the queue of each level that's reached. It ranks from the last level down, so that a tie
+// at one level keeps its order from the level above.
+fn level_queues(area_count: Size, dark_hours: [List<Int>], reached: Size) -> List<Queue> {
+  require reached <= dark_hours.size
+  claim result.size == reached and every at, queue in result { queue.counts == dark_hours[at..] }
+
+  if reached == 0 { return [] }
+  var queues = List.filled(reached, Queue(0)), queue = Queue(area_count)
+  for at, hours in reverse dark_hours {
+    invariant queue.counts == dark_hours[at..]
+    invariant every above in at..reached { queues[above].counts == dark_hours[above..] }
+
+    queue = queue.ranked_by(hours)
+    if at < reached { queues[at] = queue }
+  }
+
+  queues
 }
 
 // An area's hour counts at the level that added it and at every higher one, reached or not.

@@ -18,14 +18,14 @@ test "a level is sized on its limit, and the last one on the deepest cut" {
   expect level_cuts([], 7) == [7]
 }
 
-test "an hour at level 2 doesn't spare an area its turn at level 1" {
+test "an hour at level 2 puts off an area's turn at level 1, but doesn't spare it" {
   areas = [
     Area { name: "Hospital", mw: 50, exempt: true },
     Area { name: "North", mw: 10 },
     Area { name: "South", mw: 10 },
     Area { name: "West", mw: 10 },
   ]
-  rota = draft(areas, [10, 20], [20, 20])
-  expect rota.hours.map(rows => rows.map(row => row.added.areas)) == [[[1], [2]], [[2], [3]]]
-  expect rota.dark_hours == [[0, 1, 1, 0], [0, 1, 2, 1], [0, 1, 2, 1]]
+  rota = draft(areas, [10, 20], [20, 20, 10])
+  expect rota.hours.map(rows => rows.map(row => row.added.areas)) == [[[1], [2]], [[3], [1]], [[2]]]
+  expect rota.dark_hours == [[0, 1, 1, 1], [0, 2, 2, 1], [0, 2, 2, 1]]
 }

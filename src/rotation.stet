@@ -3,6 +3,7 @@ part proofs/rotation
 
 import ./feeders { Feeders, are_joined, is_eligible }
 import ./grid { Area, Mw }
+import ./turns { Queue, is_not_behind }
 
 // The areas that go dark in one hour, by their positions, in the order that their turns came.
 // Each turn brings the rest of its feeder. `uncovered_mw` is what's left of the cut once every
@@ -28,7 +29,7 @@ pub fn draft(areas: [Area], cuts: [Mw]) -> Rotation {
   for hour, cut in cuts {
     invariant slots.size == hour and dark_hours == hours_after(areas, slots)
 
-    slot = fill_slot(wiring, dark_hours, [], cut)
+    slot = fill_slot(wiring, Queue(areas.size).ranked_by(dark_hours), [], cut)
     add_hour(edit dark_hours, slot.areas)
     slots.push(slot)
   }
@@ -101,16 +102,6 @@ pub spec fn takes_fewest_first(
   }
 }
 
-// Each of `counts` has every area's dark hours. The first count in which two areas differ decides,
-// for the one with fewer. If they never differ, the one listed first goes first.
-spec fn is_not_behind(counts: [List<Int>], area: Size, other: Size) -> Bool {
-  hours = counts.first() else return area <= other
-  area < hours.size
-    and other < hours.size
-    and (hours[area] < hours[other]
-      or hours[area] == hours[other] and is_not_behind(counts[1..], area, other))
-}
-
 // Feeders are added until the cut is covered and no further, or until no eligible area is left.
 pub spec fn covers(areas: [Area], cut: Int, kept: [Size], slot: Slot) -> Bool {
   slot.uncovered_mw == max(cut - shed(areas, kept + slot.areas), 0)
@@ -149,12 +140,12 @@ pub fn add_hour(edit dark_hours: [Int], dark: [Size]) {
 }
 
 // Returns the areas that a cut needs besides those in `kept`, which are already dark.
-pub fn fill_slot(wiring: Feeders, dark_hours: [Int], kept: [Size], cut: Mw) -> Slot {
-  require dark_hours.size == wiring.areas.size
+pub fn fill_slot(wiring: Feeders, queue: Queue, kept: [Size], cut: Mw) -> Slot {
+  require queue.areas.size == wiring.areas.size
   proved require is_allowed(wiring.areas, kept)
   claim is_allowed(wiring.areas, kept + result.areas)
   claim lists_feeders_together(wiring.areas, result.areas)
-  claim takes_fewest_first(wiring.areas, [dark_hours], kept, result.areas)
+  claim takes_fewest_first(wiring.areas, queue.counts, kept, result.areas)
   claim covers(wiring.areas, cut, kept, result)
 
   areas = wiring.areas
@@ -168,16 +159,15 @@ pub fn fill_slot(wiring: Feeders, dark_hours: [Int], kept: [Size], cut: Mw) -> S
     waiting[area] = false
   }
 
-  queue = waiting_order(waiting, dark_hours)
-  for place, next in queue {
+  for place, next in queue.areas {
     invariant needed > 0 and needed == cut - shed(areas, kept + added)
     invariant are_waiting(areas, kept + added, waiting)
-    invariant every earlier in 0..place { not waiting[queue[earlier]] }
+    invariant every earlier in 0..place { not waiting[queue.areas[earlier]] }
 
     // The rules hold after every turn, and each has its lemma below.
     invariant is_allowed(areas, kept + added)
       and lists_feeders_together(areas, added)
-      and takes_fewest_first(areas, [dark_hours], kept, added)
+      and takes_fewest_first(areas, queue.counts, kept, added)
       and needs_every_turn(areas, cut, kept, added)
 
     if not waiting[next] { continue }
@@ -189,7 +179,7 @@ pub fn fill_slot(wiring: Feeders, dark_hours: [Int], kept: [Size], cut: Mw) -> S
     prove added == before + taken
     proof turn_is_allowed(areas, kept + before, next, taken)
     proof turn_is_listed_together(areas, kept, before, next, taken)
-    proof turn_is_fair(areas, [dark_hours], kept, before, next, taken, was_waiting)
+    proof turn_is_fair(areas, queue.counts, kept, before, next, taken, was_waiting)
     proof turn_is_needed(areas, cut, kept, before, next, taken)
     if needed <= 0 { break }
   }
@@ -225,26 +215,4 @@ fn take_turn(wiring: Feeders, next: Size, edit waiting: [Bool], edit added: List
 
   proof moving_one_first(wiring.areas, next, group)
   total
-}
-
-// Returns the waiting areas, with the fewest dark hours first. Ties stay in the order listed.
-fn waiting_order(waiting: [Bool], dark_hours: [Int]) -> List<Size> {
-  require dark_hours.size == waiting.size
-  claim every area in result { area < waiting.size }
-  claim every at, is_waiting in waiting { result.has(at) == is_waiting }
-  claim every later in 0..result.size {
-    every earlier in 0..later { is_not_behind([dark_hours], result[earlier], result[later]) }
-  }
-
-  var queue = List<Size>()
-  for at, is_waiting in waiting {
-    invariant every later in 0..queue.size {
-      queue[later] < at and every earlier in 0..later { queue[earlier] < queue[later] }
-    }
-
-    if is_waiting { queue.push(at) }
-  }
-
-  queue.sort_by(at => dark_hours[at])
-  queue
 }
