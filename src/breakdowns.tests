@@ -105,3 +105,100 @@ test "machines break independently, as often as their hourly rates say" {
     }
   }
 }
+
+// Each is a seed, and two spells that it gives the same key, or nearly. A spell is a generator's
+// position and how many it has had. Seeds like these are too rare to draw, so a search found them.
+const clashes: List<(u64, (Size, Size), (Size, Size))> = [
+  // First breakdowns, in one bank and in two.
+  (90_845_596, (2, 0), (4, 0)),
+  (574_050, (54, 0), (89, 0)),
+
+  // Repairs, and spells on both sides of the saved rounds.
+  (2_516_504, (31, 1), (56, 1)),
+  (770_518, (17, 0), (25, 1)),
+  (72_740, (33, 1), (48, 0)),
+  (1_286_116, (29, 15), (44, 16)),
+  (923_130, (31, 20), (42, 20)),
+  (915_856, (45, 0), (50, 20)),
+  (2_883_905, (45, 20), (62, 0)),
+
+  // Keys that differ only in their top three bits, in each way that they can.
+  (10_114_284, (3, 0), (40, 0)),
+  (653_314, (45, 0), (63, 0)),
+  (3_129_751, (20, 0), (55, 0)),
+  (38_178, (57, 0), (60, 0)),
+  (3_777_524, (27, 0), (49, 0)),
+  (106_039, (15, 0), (29, 0)),
+  (1_528_645, (2, 0), (44, 0)),
+]
+
+// Only two of these generate, so that a total shows which are running: `one` has 1 MW, and
+// `last` 2.
+fn fleet_with_pair(one: Size, last: Size, rate: Rate) -> List<Generator> {
+  List.filled_by(last + 1, at => machine("{at}", Int(at == one) + 2 * Int(at == last), rate, rate))
+}
+
+// Returns how long each spell lasts in one lane, for the generator of 1 MW or the one of 2.
+fn spell_lengths(available: [Row<u32>], lane: Int, mw: u32) -> List<Int> {
+  available.chunks_by(row => row[lane] & mw).map(hours => hours.size)
+}
+
+test "one generator's spell says nothing of another's, even if their keys clash" {
+  (seed, one, other) = clashes[each(0..clashes.size)]
+  rate = 0.3
+  fleet = Fleet(fleet_with_pair(one.0, other.0, rate), seed)
+  batches = 200
+  var seen = Map<(Int, Int), Int>()
+  for batch in 0..batches {
+    available = fleet.available<u32>(batch)
+    for lane in 0..lanes.count {
+      seen.increment(
+        (spell_lengths(available, lane, 1)[one.1], spell_lengths(available, lane, 2)[other.1])
+      )
+    }
+  }
+
+  for hours in 1..=6 {
+    for other_hours in 1..=6 {
+      chance = rate * rate * (1.0 - rate).powi(hours + other_hours - 2)
+      expect fits_chance(seen.get((hours, other_hours)) else 0, batches * lanes.count, chance)
+    }
+  }
+}
+
+test "adding a generator leaves the others' luck alone, even if its key clashes" {
+  (seed, one, other) = clashes[each(0..clashes.size)]
+  generators = fleet_with_pair(one.0, other.0, 0.3)
+  expect Fleet(generators, seed).available<u32>(0).map(row => row.map(mw => mw & 1))
+    == Fleet(copy generators[..other.0], seed).available<u32>(0).map(row => row.list())
+}
+
+// This depends on the generation in every hour of 320 weeks.
+fn fingerprint(generators: Generators, seed: u64) -> u32 {
+  fleet = Fleet(generators, seed)
+  var hash: u32 = 0
+  for batch in 0..10 {
+    for row in fleet.available<u32>(batch) {
+      for mw in row { hash = hash *% 31 +% mw }
+    }
+  }
+
+  hash
+}
+
+// Schedulers rerun old plans, so these numbers must never change.
+test "breakdowns stay as they've always been, unless two generators' luck would be tied" {
+  expect fingerprint(fleet_with_pair(2, 4, 0.02), 1) == 1_249_611_273
+
+  // A generator's key is like another of its own.
+  expect fingerprint(fleet_with_pair(0, 61, 0.3), 3_127_173) == 505_079_065
+
+  // No week has a 21st spell, whose key is another generator's first.
+  expect fingerprint(fleet_with_pair(45, 50, 0.02), 915_856) == 1_823_760_638
+  expect fingerprint(fleet_with_pair(45, 62, 0.02), 2_883_905) == 2_480_381_120
+
+  // With a rate of 0 or 1, luck has no part in the earlier generator's spell.
+  var generators = fleet_with_pair(0, 4, 0.02)
+  generators[2].failure_rate = each(0.0, 1.0)
+  expect fingerprint(generators, 90_845_596) == 2_518_139_277
+}
