@@ -111,7 +111,8 @@ long.
 Rules are run as one while their reservoirs hold the same water, so a grid whose reserves often hold
 water back takes longer. So does one that needs 32-bit lanes and not 16-bit ones, because a
 reservoir, an hour's demand or the generators' total is above 65,535. Some pumps of over 1,400 MW
-need them too.
+need them too. With a few seeds in a thousand, the national grid takes up to a sixth longer, to keep
+two generators' luck apart.
 
 `--by-level` runs the weeks a second time, under the chosen rule alone. Both grids then take about
 one and a half times as long, and memory still doesn't grow with `--weeks`.
@@ -247,6 +248,9 @@ A check that fails stops the program, with no plan.
   their rates. The plain run rolls the same dice, so their odds are tested against the exact ones. A
   chance is resolved to about one in eight million. The quick logarithm that times each breakdown is
   checked against the exact one for every draw.
+- That no seed ties two generators' luck. Where one would give them the same dice in a week, or
+  nearly, the later generator rolls others ([src/dice.stet](src/dice.stet)). That's tested on 16 such
+  seeds. Much weaker ties can remain, as [NOTES.md](NOTES.md) says.
 - That the forecast's weeks are those numbered 1 to N, once each, on any number of cores, that the
   rota's are the same ones, and that the listed week is the Nth of them.
 - That every grid that's accepted fits in the lanes, and that a run finishes.

@@ -4,8 +4,8 @@
 // repair rate. That seldom happens, so a lane doesn't draw every hour. It draws the length of each
 // spell of running or of repair, which has the same odds and takes a few draws a week.
 //
-// A draw depends only on the seed, the week, the machine and how many spells it has had. So a week
-// is the same in any lane, on any core and under any rule.
+// A draw depends only on the seed, the week, how many spells the machine has had, and the machines
+// up to it in the list. So a week is the same in any lane, on any core and under any rule.
 //
 // Most spells outlast their week. To keep the vectors full, those that don't are packed together,
 // and each round draws the next spell of only the machines and weeks that still have one.
@@ -13,6 +13,7 @@ import masks
 import random
 import cpu/filters
 import cpu/simd512
+import ./dice { Dice, Spell, end_mix, mix_high_bits, most_spells }
 import ./grid { Generator, Generators, Mw, hours_per_week }
 import ./lanes { Batch, Row, Word }
 import ./spell { tick_bits, ticks_per_hour }
@@ -54,15 +55,18 @@ type Phase {
   tick_scale: [F32; bank_size] = [0.0; bank_size],
 }
 
+// `clashing` has a mask for each round, with a bit for each machine that may need a spare draw.
 type Bank {
+  first_index: Size,
   size: Int where 0 <= it <= bank_size,
   least_short_draw: [u32; bank_size],
   phases: [Phase; 2],
   saved_keys: [SpellKeys; saved_rounds],
   later_keys: List<random.Rng>,
+  clashing: [u32; most_spells] = [0; most_spells],
 }
 
-pub type Fleet { banks: List<Bank>, starting_mw: Mw }
+pub type Fleet { banks: List<Bank>, luck: Dice, starting_mw: Mw }
 
 // Room to work in, which is kept from one batch to the next. `changes` is the power that's gained
 // in each hour and lane, and is all zeros between batches.
@@ -78,20 +82,23 @@ pub type Scratch {
 pub fn Scratch.new() -> Scratch { Scratch {} }
 
 pub fn Fleet.new(generators: Generators, seed: u64) -> Fleet {
+  luck = Dice(generators, seed)
   Fleet {
     banks: List.filled_by(generators.size.ceil_div(bank_size), at => {
-      Bank(generators[at * bank_size..].first_items(bank_size), at * bank_size, seed)
+      Bank(generators[at * bank_size..].first_items(bank_size), at * bank_size, luck)
     }),
+    luck,
     starting_mw: generators.sum(generator => if generator.broken { 0 } else { generator.mw }),
   }
 }
 
-fn Bank.new(generators: [Generator], first_index: Size, seed: u64) -> Bank {
+fn Bank.new(generators: [Generator], first_index: Size, luck: Dice) -> Bank {
   var streams =
-    List.filled_by(generators.size, machine => random.stream(seed, first_index + machine))
+    List.filled_by(generators.size, machine => random.stream(luck.seed, first_index + machine))
   var saved_keys = [[u32(0); bank_size]; saved_rounds]
   for edit keys in saved_keys { keys = next_keys(edit streams) }
   var bank = Bank {
+    first_index,
     size: generators.size,
     least_short_draw: [0; bank_size],
     phases: [Phase {}; 2],
@@ -101,14 +108,20 @@ fn Bank.new(generators: [Generator], first_index: Size, seed: u64) -> Bank {
 
   for machine, generator in generators {
     for parity, edit phase in bank.phases {
-      is_broken = generator.broken == (parity == 0)
-      scale = spell.scale(if is_broken { generator.repair_rate } else { generator.failure_rate })
+      is_broken = dice.is_broken_in(generator, parity)
+      scale = spell.scale(dice.rate_in(generator, parity))
       phase.gain[machine] = i32(if is_broken { -generator.mw } else { generator.mw })
       phase.scale[machine] = scale
       phase.tick_scale[machine] = spell.tick_scale(scale)
     }
 
     bank.least_short_draw[machine] = spell.least_short_draw(bank.phases[0].scale[machine])
+    for clash in luck.clashes[first_index + machine] {
+      bank.clashing[clash.round] |= 1 << machine
+
+      // A spare draw may end the first spell, even if the usual one wouldn't.
+      if clash.round == 0 { bank.least_short_draw[machine] = 0 }
+    }
   }
 
   bank
@@ -116,7 +129,7 @@ fn Bank.new(generators: [Generator], first_index: Size, seed: u64) -> Bank {
 
 fn next_keys(edit streams: [random.Rng]) -> SpellKeys {
   var keys: SpellKeys = [0; bank_size]
-  for machine, edit stream in streams { keys[machine] = begin_mix(u32.wrap(stream.next())) }
+  for machine, edit stream in streams { keys[machine] = dice.next_key(edit stream) }
   keys
 }
 
@@ -165,9 +178,7 @@ inline fn Scratch.take_changes(edit self, hour: Size) -> [i32; lanes.count] {
 simd fn Fleet.add_changes(self, batch: Batch, edit scratch: Scratch) {
   simd512.enable()
   var week_keys = [u32(0); lanes.count]
-  for lane in 0..lanes.count {
-    week_keys[lane] = begin_mix(end_mix(begin_mix(u32(batch * lanes.count + lane))))
-  }
+  for lane in 0..lanes.count { week_keys[lane] = dice.week_key(batch * lanes.count + lane) }
 
   for banks in @banks.chunks(banks_at_once) {
     var counts: [Size; banks_at_once] = [0; banks_at_once]
@@ -175,12 +186,11 @@ simd fn Fleet.add_changes(self, batch: Batch, edit scratch: Scratch) {
       counts[at] = bank.list_first_spells(week_keys, edit scratch.starts[at])
     }
 
-    // A spell lasts for at least an hour, so no round after these has any.
-    for round in 0..hours_per_week {
+    for round in 0..most_spells {
       if counts.all(count => count == 0) { break }
       for at, bank in banks {
         if counts[at] > 0 {
-          counts[at] = scratch.run_round(bank, round, week_keys, at, counts[at])
+          counts[at] = scratch.run_round(bank, @luck, round, batch, week_keys, at, counts[at])
         }
       }
     }
@@ -209,17 +219,45 @@ inline fn Bank.list_first_spells(self, week_keys: WeekKeys, edit starts: Starts)
 inline fn Scratch.run_round(
   edit self,
   bank: Bank,
+  luck: Dice,
   round: Size,
+  batch: Batch,
   week_keys: WeekKeys,
   list: Size,
   count: Size,
 ) -> Size {
-  require round < hours_per_week, list < banks_at_once, count + width <= most_starts
+  require round < most_spells, list < banks_at_once, count + width <= most_starts
 
   if round == saved_rounds { @streams[list] = bank.later_keys }
   keys = if round < saved_rounds { bank.saved_keys[round] } else { next_keys(edit @streams[list]) }
   @draw(bank, round, keys, week_keys, list, count)
+  if bank.clashing[round] != 0 {
+    bank.use_spare_draws(luck, round, batch, @starts[list], count, edit @draws)
+  }
+
   @advance(bank, round, list, count)
+}
+
+// Few spells have a clash, so this takes them one at a time.
+inline fn Bank.use_spare_draws(
+  self,
+  luck: Dice,
+  round: Size,
+  batch: Batch,
+  starts: Starts,
+  count: Size,
+  edit draws: [u32],
+) {
+  machines = @clashing[round]
+  for first in 0..count by width {
+    row = row_at(starts, first)
+    if masks.bitmask_x16(k => (machines >> machine_of(row[k])) & 1 != 0) == 0 { continue }
+    for at in first..min(first + width, count) {
+      own = Spell { generator: @first_index + machine_of(starts[at]), round }
+      week = batch * lanes.count + lane_of(starts[at])
+      if luck.spare_draw(own, week) is some(spare) { draws[at] = spare }
+    }
+  }
 }
 
 // Works out each listed spell's draw, and where and how its start changes the power. As part of the
@@ -298,19 +336,4 @@ inline fn pad(edit starts: Starts, count: Size) {
   require count + width <= most_starts
 
   for k in 0..width { starts[count + k] = week_end + (u32(k) << lane_shift) }
-}
-
-// These two scramble 32 bits, and never give two inputs the same output. The factors are Hash
-// Prospector's. Since begin_mix(a ^ b) is begin_mix(a) ^ begin_mix(b), keys are kept with it done.
-inline fn begin_mix(bits: u32) -> u32 { bits ^ (bits >> 16) }
-
-inline fn end_mix(bits: u32) -> u32 {
-  twice = mix_high_bits(bits)
-  twice ^ (twice >> 15)
-}
-
-// This agrees with end_mix on all but the low 17 bits.
-inline fn mix_high_bits(bits: u32) -> u32 {
-  once = bits *% 0x21f0_aaad
-  (once ^ (once >> 15)) *% 0x735a_2d97
 }

@@ -166,6 +166,29 @@ test "one generator's spell says nothing of another's, even if their keys clash"
   }
 }
 
+// At these rates, a spell comes in some weeks and not in others.
+test "a seed whose keys clash matches a plain run" {
+  (seed, one, other) = clashes[each(0..clashes.size)]
+  generators = fleet_with_pair(one.0, other.0, each(0.005, 0.12))
+  available = Fleet(generators, seed).available<u32>(3)
+  for lane in 0..lanes.count {
+    expect available.map(row => Int(row[lane]))
+      == plain.available(generators, seed, 3 * lanes.count + lane)
+  }
+}
+
+test "a fleet so large that one clash often depends on another matches a plain run" {
+  generators = List.filled_by(8000, at => Generator {
+    ..machine("{at}", 1 + at % 1000, 0.5, 0.8),
+    broken: at % 3 == 0,
+  })
+
+  available = Fleet(generators, 1).available<u32>(0)
+  for lane in 0..4 {
+    expect available.map(row => Int(row[lane])) == plain.available(generators, 1, lane)
+  }
+}
+
 test "adding a generator leaves the others' luck alone, even if its key clashes" {
   (seed, one, other) = clashes[each(0..clashes.size)]
   generators = fleet_with_pair(one.0, other.0, 0.3)

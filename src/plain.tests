@@ -17,24 +17,32 @@ fn scramble(bits: u32) -> u32 {
   x ^ (x >> 15)
 }
 
-// To get the same weeks, the plain run has to roll the same dice. breakdowns.tests checks their
-// odds against the rates.
-fn roll_spell(edit keys: random.Rng, week: Int, rate: F64) -> Int {
-  draw = scramble(scramble(u32(week)) ^ u32.wrap(keys.next()))
+fn spell_hours(draw: u32, rate: F64) -> Int {
   if rate == 0.0 { return 1000 }
   uniform = F32((F64(draw / 512) + 0.5) / 8_388_608.0)
   1 + (uniform.ln() * F32(1.0 / (-rate).log1p())).to_int_clamped(0, 1000)
 }
 
+// To get the same weeks, the plain run has to roll the same dice. breakdowns.tests checks their
+// odds against the rates. A generator rolls a spare if an earlier one has rolled its die this week.
 pub fn available(generators: [Generator], seed: u64, week: Int) -> List<Int> {
-  var total = List.filled(168, 0)
+  var total = List.filled(168, 0), first_to_roll = Map<u32, Int>()
   for index, generator in generators {
-    var keys = random.stream(seed, index), is_broken = generator.broken, hours_left = 0
+    var keys = random.stream(seed, index), is_broken = generator.broken, hours_left = 0, spells = 0
     for hour in 0..168 {
       if hours_left == 0 {
         if hour > 0 { is_broken = not is_broken }
         rate = if is_broken { generator.repair_rate } else { generator.failure_rate }
-        hours_left = roll_spell(edit keys, week, rate)
+        key = u32.wrap(keys.next())
+        die = (key ^ (key >> 16)) & 0x1fff_ffff
+        var draw = scramble(scramble(u32(week)) ^ key)
+        if rate != 0.0 and rate != 1.0 and first_to_roll.get_or_insert(die, index) != index {
+          var spare = random.stream(seed, -1 - (index * 168 + spells) * 1_000_000_000 - week)
+          draw = u32.wrap(spare.next())
+        }
+
+        hours_left = spell_hours(draw, rate)
+        spells += 1
       }
 
       if not is_broken { total[hour] += generator.mw }
