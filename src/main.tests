@@ -42,6 +42,16 @@ test "a repeated name is refused with the places of both entries" with scenarios
   })
 }
 
+test "a repeated name is refused alike if its list's key has an escape" with scenarios {
+  escaped = winter.replace(`"areas"`, `"\u0061reas"`).replace("Docks", "Lakeside")
+  with_tool(() => {
+    expect run_command("", input: escaped) == CommandResult {
+      exit_code: 1,
+      stderr: "shortfall: \"areas\": two have the same name, areas[4] and areas[7]\n",
+    }
+  })
+}
+
 test "another seed gives other weeks" with scenarios {
   with_tool(() => {
     expect run_command("winter --weeks 10 --seed 2").stdout
