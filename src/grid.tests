@@ -302,6 +302,33 @@ test "in every list, a refusal gives the first repeat and the entry that it repe
   }
 }
 
+// Returns the same JSON, with some of the letters in its keys and strings written as escapes.
+fn with_escapes(edit rng: random.Rng, source: Str) -> Text {
+  share = rng.float()
+  var escaped = "", is_in_string = false
+  for char in source.chars {
+    if char == '"' { is_in_string = not is_in_string }
+    if is_in_string and char != '"' and rng.chance(share) {
+      escaped.add(`\u` + Int(char).hex(4))
+    } else {
+      escaped.push_char(char)
+    }
+  }
+
+  escaped
+}
+
+test "in every list, escapes don't change how names are read or refused" (seed: u64) {
+  var rng = random.new(seed)
+  for list in ["generators", "reservoirs", "rules", "areas"] {
+    distinct = with_names(list, ["Docks", "Kadıköy", "Old Town"])
+    expect parse(with_escapes(edit rng, distinct)) == parse(distinct)
+    repeated = with_names(list, ["Hospital Hill", "Docks", "Old Town", "Docks"])
+    expect refusal_of(with_escapes(edit rng, repeated))
+      == "\"{list}\": two have the same name, {list}[1] and {list}[3]"
+  }
+}
+
 test "a later mistake doesn't hide a repeated name's places" {
   later =
     each(`"rules": []`, `"peak": 1`, `"typo": 1`, `"deep": ` + "[".repeat(200) + "]".repeat(200))
