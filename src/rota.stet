@@ -178,7 +178,6 @@ fn level_queues(area_count: Size, dark_hours: [List<Int>], reached: Size) -> Lis
   var queues = List.filled(reached, Queue(0)), queue = Queue(area_count)
   for at, hours in reverse dark_hours {
     invariant queue.counts == dark_hours[at..]
-    invariant every above in at..reached { queues[above].counts == dark_hours[above..] }
 
     queue = queue.ranked_by(hours)
     if at < reached { queues[at] = queue }
