@@ -1,4 +1,6 @@
 # Reviews
+The bugs and questions below, up to the second review, have since been fixed, or settled in NOTES.md
+and README.md.
 
 ## 2027-01-08, at 1f8bb5d
 Two bugs, both in reading the grid. No wrong number was found in the simulation, the draft or the
