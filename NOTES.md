@@ -1,13 +1,5 @@
 # Notes
 
-## Open questions about the spec
-**May more old plans change, to remove the weaker ties between generators?** Ties come in all
-strengths, so rule 15 can't be met exactly while most seeds keep their breakdowns. For now, the
-strong ones are removed, which changes the national grid's plan for about one seed in 500. The worst
-that a search has found among the rest moves the chance of two generators both breaking by 3.5
-points. A given pair has one of over 1 point in about one seed in 100 million. Removing most of
-those would change 16 times as many plans, and removing every tie would change them all.
-
 ## Rules that must always hold
 1. Every hour, supply plus cuts equals demand plus pumping, in whole megawatts.
 2. Every simulated week comes out exactly as a plain run of that week would, one hour at a time.
@@ -31,7 +23,10 @@ those would change 16 times as many plans, and removing every tie would change t
 13. "Shed MW" and the dark hours count each area that goes dark, exactly once.
 14. The Feeders table groups areas just as the plan switches them, and no area in a `never` row is
     scheduled.
-15. Generators break independently under every seed.
+15. Generators break independently, apart from the weak ties that README.md gives as a limit. In a
+    week where a seed would give two of them the same dice, or nearly, the one listed later draws
+    again.
+16. A seed's breakdowns stay the same from one version to the next, so that old plans can be rerun.
 
 ## Other rules
 - The peak is the same on every day. If `until` is below `from`, it's each day's hours from `from`
@@ -64,9 +59,7 @@ those would change 16 times as many plans, and removing every tie would change t
   from Sunday to Monday. One that ends at midnight is until the next day's `00:00`, or `Sun 24:00`.
 - If no area is in the rota, there's no timetable. If the draft would have no hours, `--by-level`
   changes nothing.
-- A seed's breakdowns stay the same from one version to the next, so that old plans can be rerun.
-  The exception is a week in which it would tie two generators' luck, where the one that's listed
-  later draws again. Adding a generator at the end of the list leaves the others' luck alone.
+- Adding a generator at the end of the list leaves the others' breakdowns alone.
 - Generators are as entered in Monday's first hour, and can first break or be mended for 01:00.
 - Two names in one list can't differ only in case, in the spaces around them, in the kind or number
   of spaces between their words, or in invisible characters. A name has to show something.

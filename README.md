@@ -248,9 +248,11 @@ A check that fails stops the program, with no plan.
   their rates. The plain run rolls the same dice, so their odds are tested against the exact ones. A
   chance is resolved to about one in eight million. The quick logarithm that times each breakdown is
   checked against the exact one for every draw.
-- That no seed ties two generators' luck. Where one would give them the same dice in a week, or
-  nearly, the later generator rolls others ([src/dice.stet](src/dice.stet)). That's tested on 16 such
-  seeds. Much weaker ties can remain, as [NOTES.md](NOTES.md) says.
+- That no seed ties two generators' luck strongly. Where one would give them the same dice in a
+  week, or nearly, the later generator rolls others ([src/dice.stet](src/dice.stet)). That's tested
+  on 16 such seeds. Weaker ties remain, so that old plans don't change. The worst that a search has
+  found moves the chance of two generators both breaking by 3.5 percentage points. A given pair has
+  a tie of over 1 point in about one seed in 100 million.
 - That the forecast's weeks are those numbered 1 to N, once each, on any number of cores, that the
   rota's are the same ones, and that the listed week is the Nth of them.
 - That every grid that's accepted fits in the lanes, and that a run finishes.
