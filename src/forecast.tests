@@ -1,11 +1,6 @@
 import ./grid { Generator, Reservoir }
 import ./plain
-import ./samples
-
-const winter: [u8] = embed "../examples/winter.json"
-
-// This is enough for whole batches, and for a last one that's partly used.
-type FewWeeks = Int where 1 <= it <= 140
+import ./samples { FewWeeks, winter }
 
 fn plain_tallies(power_grid: Grid, weeks: Int, seed: u64) -> List<Tally> {
   power_grid.rules.map(rule => plain.tally(power_grid, rule, seed, weeks))

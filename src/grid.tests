@@ -1,9 +1,7 @@
 import random
 import tasks
 import ./feeders { Feeders }
-import ./samples
-
-const winter: [u8] = embed "../examples/winter.json"
+import ./samples { winter }
 
 // Returns why the example is refused after one edit.
 fn refusal(before: Str, after: Str) -> Text { refusal_of(winter.replace(before, after)) }

@@ -3,9 +3,7 @@ import json
 import random
 import server/scenarios { CommandResult, run_command }
 import ./plain
-import ./samples
-
-const winter: [u8] = embed "../examples/winter.json"
+import ./samples { grid_with_cuts, grid_with_peak, unreliable_grid, winter }
 
 fn with_tool(scene: fn()) {
   scenarios.run(main, autostart: false, files: [("winter", winter)], scene)
@@ -103,39 +101,8 @@ test "the whole plan for a grid that can be worked out by hand" with scenarios {
   })
 }
 
-// Nothing breaks or is pumped here, and demand is just what's generated except in the given hours.
-fn night_grid(from: Int, until: Int, demands: [(Int, grid.Mw)]) -> Grid {
-  var demand_mw: [[grid.Mw; 24]; 7] = [[100; 24]; 7]
-  for (hour, mw) in demands { demand_mw[hour / 24][hour % 24] = mw }
-  Grid {
-    generators: [grid.Generator { name: "Station", mw: 100, failure_rate: 0.0, repair_rate: 0.0 }],
-    reservoirs: [
-      grid.Reservoir {
-        name: "Tarn",
-        capacity_mwh: 100,
-        stored_mwh: 100,
-        turbine_mw: 50,
-        pump_mw: 0,
-        efficiency_percent: 75,
-      },
-    ],
-    demand_mw,
-    peak: grid.Peak { from, until },
-    rules: [
-      grid.Rule { name: "Use freely", reserve_percent: 0 },
-      grid.Rule { name: "Peak only", reserve_percent: 100 },
-    ],
-    levels_mw: [25],
-    areas: [
-      grid.Area { name: "Hospital Hill", mw: 20, exempt: true },
-      grid.Area { name: "Docks", mw: 20 },
-      grid.Area { name: "Old Town", mw: 20 },
-    ],
-  }
-}
-
 test "cuts in the peak after midnight break a tie between rules" with scenarios {
-  power_grid = night_grid(22, 2, [(21, 130), (22, 120), (24, 130), (25, 170), (26, 110)])
+  power_grid = grid_with_peak(22, 2, [(21, 30), (22, 20), (24, 30), (25, 70), (26, 10)])
   with_tool(() => {
     expect run_command("--weeks 3", input: json.encode(power_grid)).stdout == """
       100 MW of generators and 100 MWh of water, for demand of up to 170 MW.
@@ -168,7 +135,7 @@ test "cuts in the peak after midnight break a tie between rules" with scenarios 
 }
 
 test "a peak past midnight uses the reserve early on Monday and late on Sunday" with scenarios {
-  var power_grid = night_grid(22, 2, [(0, 110), (1, 155), (2, 107), (165, 111), (167, 143)])
+  var power_grid = grid_with_peak(22, 2, [(0, 10), (1, 55), (2, 7), (165, 11), (167, 43)])
   power_grid.rules = [power_grid.rules[1]]
   with_tool(() => {
     text = run_command("--weeks 3 --show-week 2", input: json.encode(power_grid)).stdout
@@ -189,7 +156,7 @@ test "a peak past midnight uses the reserve early on Monday and late on Sunday" 
 }
 
 test "a peak until 0 ends at midnight, as one until 24 does" with scenarios {
-  power_grid = night_grid(20, each(0, 24), [(0, 105), (19, 107), (20, 110), (23, 160), (24, 120)])
+  power_grid = grid_with_peak(20, each(0, 24), [(0, 5), (19, 7), (20, 10), (23, 60), (24, 20)])
   with_tool(() => {
     expect run_command("--weeks 3", input: json.encode(power_grid)).stdout.lines()[4..6] == [
       "Use freely       0%         10.00        10.00     100%  <- chosen",
@@ -336,17 +303,6 @@ test "the printed rules, odds and draft are those of 100 plain weeks" (seed: u64
     expect row[3] == tallies[best].cut_by_hour[hour].ceil_div(100).with_commas()
     expect not row.any(word => word.starts_with("area0") or word.starts_with("area3"))
   }
-}
-
-// Every week of this grid has just the given cuts, each of which is an hour and its MW.
-fn grid_with_cuts(levels_mw: grid.Levels, cuts: [(Int, grid.Mw)]) -> Grid {
-  var power_grid = night_grid(17, 21, cuts.map(((hour, mw)) => (hour, grid.Mw(100 + mw))))
-  var areas: List<grid.Area> = [grid.Area { name: "Hospital Hill", mw: 20, exempt: true }]
-  for name in ["Docks", "Old Town", "Millbrook", "Eastfield", "Lakeside"] {
-    areas.push(grid.Area { name, mw: 10 })
-  }
-
-  Grid { ..power_grid, reservoirs: [], rules: [power_grid.rules[0]], levels_mw, areas }
 }
 
 // Returns a plan from its rota on. What comes before has to be as it is without --by-level.
@@ -577,45 +533,6 @@ test "with no hour to draft, --by-level changes nothing" with scenarios {
     expect without.stdout.contains("No cut is likely enough")
     expect run_command("{options} --by-level", input: input) == without
   })
-}
-
-fn unreliable_grid() -> Grid {
-  var demand_mw: [[grid.Mw; 24]; 7] = [[0; 24]; 7]
-  (demand_mw[0][8], demand_mw[3][18], demand_mw[5][18]) = (75, 110, 75)
-  demand_mw[2][16..20].copy_from([100, 110, 125, 115])
-  Grid {
-    generators: List.filled_by(5, at => grid.Generator {
-      name: "Unit {at + 1}",
-      mw: [40, 30, 20, 20, 10][at],
-      failure_rate: 0.02,
-      repair_rate: 0.1,
-    }),
-    reservoirs: [
-      grid.Reservoir {
-        name: "Tarn",
-        capacity_mwh: 40,
-        stored_mwh: 40,
-        turbine_mw: 15,
-        pump_mw: 10,
-        efficiency_percent: 75,
-      },
-    ],
-    demand_mw,
-    peak: grid.Peak { from: 17, until: 21 },
-    rules: [
-      grid.Rule { name: "Peak only", reserve_percent: 100 },
-      grid.Rule { name: "Keep half", reserve_percent: 50 },
-    ],
-    levels_mw: [10, 25],
-    areas: [
-      grid.Area { name: "Hospital Hill", mw: 20, exempt: true },
-      grid.Area { name: "Docks", mw: 15, dark_hours: 1 },
-      grid.Area { name: "Old Town", mw: 9 },
-      grid.Area { name: "Millbrook", mw: 11 },
-      grid.Area { name: "Eastfield", mw: 13, dark_hours: 2 },
-      grid.Area { name: "Lakeside", mw: 8 },
-    ],
-  }
 }
 
 test "without --by-level, a grid with breakdowns gets the draft" with scenarios {

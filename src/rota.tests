@@ -1,8 +1,6 @@
 import random
 import ./plain
-import ./samples
-
-type SmallCut = Int where 0 <= it <= 15
+import ./samples { SmallCut }
 
 test "it matches a plain rota" (seed: u64, deepest: List<SmallCut>) {
   var rng = random.new(seed), power_grid = samples.steady_grid()

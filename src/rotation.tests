@@ -1,18 +1,17 @@
 import random
 import ./plain
-import ./samples as grids
+import ./samples { SmallCut }
 
 // The numbers are small, so that ties, exact fits and cuts that can't be covered are common.
 type Small = Int where 0 <= it <= 4
-type SmallCut = Int where 0 <= it <= 15
-data Sample { size: Small, exempt: Bool, dark_hours: Small }
+data SmallArea { size: Small, exempt: Bool, dark_hours: Small }
 
-fn areas_of(samples: [Sample]) -> List<Area> {
-  List.filled_by(samples.size, at => Area {
+fn areas_of(small_areas: [SmallArea]) -> List<Area> {
+  List.filled_by(small_areas.size, at => Area {
     name: "area {at}",
-    mw: 1 + samples[at].size,
-    exempt: samples[at].exempt,
-    dark_hours: u32(samples[at].dark_hours),
+    mw: 1 + small_areas[at].size,
+    exempt: small_areas[at].exempt,
+    dark_hours: u32(small_areas[at].dark_hours),
   })
 }
 
@@ -43,25 +42,25 @@ fn plain_draft(areas: [Area], cuts: [Int]) -> Rotation {
   Rotation { slots, dark_hours }
 }
 
-test "it matches a plain draft" (samples: List<Sample>, cuts: List<SmallCut>) {
-  areas = areas_of(samples)
+test "it matches a plain draft" (small_areas: List<SmallArea>, cuts: List<SmallCut>) {
+  areas = areas_of(small_areas)
   expect draft(areas, cuts.map(cut => Mw(cut))) == plain_draft(areas, cuts.map(cut => Int(cut)))
 }
 
 test "it matches a plain draft when areas share feeders" (seed: u64, cuts: List<SmallCut>) {
   var rng = random.new(seed)
-  areas = grids.areas(edit rng, 5)
+  areas = samples.areas(edit rng, 5)
   expect draft(areas, cuts.map(cut => Mw(cut))) == plain_draft(areas, cuts.map(cut => Int(cut)))
 }
 
 // These areas have no feeders. One that shares a feeder also goes dark on the others' turns.
 test "the gap between two eligible areas never grows beyond an hour" (
-  samples: List<Sample>,
+  small_areas: List<SmallArea>,
   cuts: List<SmallCut>,
 ) {
-  after = draft(areas_of(samples), cuts.map(cut => Mw(cut))).dark_hours
-  for a, one in samples {
-    for b, other in samples {
+  after = draft(areas_of(small_areas), cuts.map(cut => Mw(cut))).dark_hours
+  for a, one in small_areas {
+    for b, other in small_areas {
       if one.exempt or other.exempt { continue }
       expect after[a] - after[b] <= max(one.dark_hours - other.dark_hours, 1)
     }

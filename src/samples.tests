@@ -1,6 +1,14 @@
 // Grids for tests. The generated ones lean toward the ends of each range.
 import random
-import ./grid { Area, Generator, Generators, Grid, Mw, Peak, Reservoir, Rule }
+import ./grid { Area, Generator, Generators, Grid, Levels, Mw, Peak, Reservoir, Rule }
+
+pub const winter: [u8] = embed "../examples/winter.json"
+
+// This is enough for whole batches, and for a last one that's partly used.
+pub type FewWeeks = Int where 1 <= it <= 140
+
+// Against small areas, these often tie, fit exactly or can't be covered.
+pub type SmallCut = Int where 0 <= it <= 15
 
 fn one_of<T: Copy>(edit rng: random.Rng, choices: [T]) -> T {
   rng.choice(choices) else panic("there's nothing to choose from")
@@ -135,6 +143,95 @@ pub fn steady_grid() -> Grid {
       Area { name: "Clinic", mw: 60, exempt: true },
       Area { name: "North", mw: 30, dark_hours: 1 },
       Area { name: "South", mw: 10 },
+    ],
+  }
+}
+
+// Nothing breaks here and there's no water, so every week has just the given cuts. Each is an hour
+// and its MW.
+pub fn grid_with_cuts(levels_mw: Levels, cuts: [(Int, Mw)]) -> Grid {
+  var demand_mw: [[Mw; 24]; 7] = [[100; 24]; 7]
+  for (hour, mw) in cuts { demand_mw[hour / 24][hour % 24] = 100 + mw }
+  var areas: List<Area> = [Area { name: "Hospital Hill", mw: 20, exempt: true }]
+  for name in ["Docks", "Old Town", "Millbrook", "Eastfield", "Lakeside"] {
+    areas.push(Area { name, mw: 10 })
+  }
+
+  Grid {
+    generators: [Generator { name: "Station", mw: 100, failure_rate: 0.0, repair_rate: 0.0 }],
+    reservoirs: [],
+    demand_mw,
+    peak: Peak { from: 17, until: 21 },
+    rules: [Rule { name: "Use freely", reserve_percent: 0 }],
+    levels_mw,
+    areas,
+  }
+}
+
+// Generation is short by just the given MW in the given hours. There's one reservoir, with no pump,
+// which the second rule keeps for the peak.
+pub fn grid_with_peak(from: Int, until: Int, shortages: [(Int, Mw)]) -> Grid {
+  Grid {
+    ..grid_with_cuts([25], shortages),
+    reservoirs: [
+      Reservoir {
+        name: "Tarn",
+        capacity_mwh: 100,
+        stored_mwh: 100,
+        turbine_mw: 50,
+        pump_mw: 0,
+        efficiency_percent: 75,
+      },
+    ],
+    peak: Peak { from, until },
+    rules: [
+      Rule { name: "Use freely", reserve_percent: 0 },
+      Rule { name: "Peak only", reserve_percent: 100 },
+    ],
+    areas: [
+      Area { name: "Hospital Hill", mw: 20, exempt: true },
+      Area { name: "Docks", mw: 20 },
+      Area { name: "Old Town", mw: 20 },
+    ],
+  }
+}
+
+// Its generators often break, and only seven hours have any demand, so its plan is short.
+pub fn unreliable_grid() -> Grid {
+  var demand_mw: [[Mw; 24]; 7] = [[0; 24]; 7]
+  (demand_mw[0][8], demand_mw[3][18], demand_mw[5][18]) = (75, 110, 75)
+  demand_mw[2][16..20].copy_from([100, 110, 125, 115])
+  Grid {
+    generators: List.filled_by(5, at => Generator {
+      name: "Unit {at + 1}",
+      mw: [40, 30, 20, 20, 10][at],
+      failure_rate: 0.02,
+      repair_rate: 0.1,
+    }),
+    reservoirs: [
+      Reservoir {
+        name: "Tarn",
+        capacity_mwh: 40,
+        stored_mwh: 40,
+        turbine_mw: 15,
+        pump_mw: 10,
+        efficiency_percent: 75,
+      },
+    ],
+    demand_mw,
+    peak: Peak { from: 17, until: 21 },
+    rules: [
+      Rule { name: "Peak only", reserve_percent: 100 },
+      Rule { name: "Keep half", reserve_percent: 50 },
+    ],
+    levels_mw: [10, 25],
+    areas: [
+      Area { name: "Hospital Hill", mw: 20, exempt: true },
+      Area { name: "Docks", mw: 15, dark_hours: 1 },
+      Area { name: "Old Town", mw: 9 },
+      Area { name: "Millbrook", mw: 11 },
+      Area { name: "Eastfield", mw: 13, dark_hours: 2 },
+      Area { name: "Lakeside", mw: 8 },
     ],
   }
 }

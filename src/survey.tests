@@ -1,9 +1,6 @@
 import random
 import ./plain
-import ./samples
-
-// This is enough for whole batches, and for a last one that's partly used.
-type FewWeeks = Int where 1 <= it <= 140
+import ./samples { FewWeeks }
 
 fn expect_plain_survey(power_grid: Grid, weeks: Weeks, seed: u64) {
   var rng = random.new(seed)
