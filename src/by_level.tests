@@ -2,14 +2,14 @@ import random
 import ./plain
 import ./samples
 
-// This finds what lies beyond as the ticket words it, from the finished rota's "Shed MW".
+// This finds what lies beyond as README.md words it, from the finished rota's "Shed MW".
 test "the rota, and what lies beyond it, are those of plain weeks" (seed: u64) {
   var rng = random.new(seed), power_grid = samples.daily_grid(seed)
   power_grid.areas = samples.areas(edit rng, power_grid.levels_mw[2])
   expected_cuts: List<Mw> = List.filled_by(168, _ => rng.below(3))
   rule = power_grid.rules[0]
   weeks = plain.cuts(power_grid, rule, seed, 40)
-  drafted = plain.draft_rota(power_grid, List.filled_by(168, hour => {
+  drafted = plain.rota_of(power_grid, List.filled_by(168, hour => {
     deepest = weeks.map(week => week[hour]).max() else panic("there are 40 weeks")
     if expected_cuts[hour] == 0 { 0 } else { deepest }
   }))

@@ -1,11 +1,11 @@
-// The plain run: one week, one hour and one machine at a time, in ordinary Ints. It's what the
-// lanes are checked against, so it must call nothing of theirs.
+// The plain models: a run of one week, an hour and a generator at a time in ordinary Ints, and then
+// the draft and the rota. The program is checked against them, so they must call none of its code.
 import random
 import ./counting { Tally }
 import ./grid { Area, Generator, Grid, Peak, Rule }
 import ./ledger { Entry }
 import ./rota { Rota, Row }
-import ./rotation { Slot }
+import ./rotation { Rotation, Slot }
 import ./survey { Depths }
 
 fn scramble(bits: u32) -> u32 {
@@ -172,8 +172,35 @@ pub fn is_spared(areas: [Area], area: Size) -> Bool {
   whole_feeder(areas, area).any(at => areas[at].exempt)
 }
 
-// Follows the ticket's words. It keeps no counts, and reads them from the earlier hours each time.
-pub fn draft_rota(power_grid: Grid, deepest: [Int]) -> Rota {
+// Looks through all of the areas for each one that goes next.
+pub fn draft_of(areas: [Area], cuts: [Int]) -> Rotation {
+  var slots = List<Slot>(), dark_hours = areas.map(area => Int(area.dark_hours))
+  for cut in cuts {
+    var dark = List<Size>(), shed = 0
+    while shed < cut {
+      var next: Size? = none
+      for at in 0..areas.size {
+        if is_spared(areas, at) or dark.has(at) { continue }
+        if next is some(best) and dark_hours[best] <= dark_hours[at] { continue }
+        next = at
+      }
+
+      chosen = next else break
+      for area in whole_feeder(areas, chosen) {
+        dark.push(area)
+        dark_hours[area] += 1
+        shed += areas[area].mw
+      }
+    }
+
+    slots.push(Slot { areas: dark, uncovered_mw: max(cut - shed, 0) })
+  }
+
+  Rotation { slots, dark_hours }
+}
+
+// It keeps no counts of dark hours, and reads them from the earlier hours each time.
+pub fn rota_of(power_grid: Grid, deepest: [Int]) -> Rota {
   areas = power_grid.areas
   last_level = power_grid.levels_mw.size + 1
   var hours = List<List<Row>>()

@@ -7,7 +7,7 @@ test "it matches a plain rota" (seed: u64, deepest: List<SmallCut>) {
   power_grid.areas = samples.areas(edit rng, 5)
   power_grid.levels_mw = List.filled_by(16, at => grid.Depth(at + 1)).filter(_ => rng.chance(0.2))
   expect draft(power_grid.areas, power_grid.levels_mw, deepest.map(cut => Mw(cut)))
-    == plain.draft_rota(power_grid, deepest.map(cut => Int(cut)))
+    == plain.rota_of(power_grid, deepest.map(cut => Int(cut)))
 }
 
 test "a level is sized on its limit, and the last one on the deepest cut" {

@@ -15,42 +15,15 @@ fn areas_of(small_areas: [SmallArea]) -> List<Area> {
   })
 }
 
-// Follows the spec's words: looks through all of the areas for each one that goes next.
-fn plain_draft(areas: [Area], cuts: [Int]) -> Rotation {
-  var slots = List<Slot>(), dark_hours = areas.map(area => Int(area.dark_hours))
-  for cut in cuts {
-    var dark = List<Size>(), shed = 0
-    while shed < cut {
-      var next: Size? = none
-      for at in 0..areas.size {
-        if plain.is_spared(areas, at) or dark.has(at) { continue }
-        if next is some(best) and dark_hours[best] <= dark_hours[at] { continue }
-        next = at
-      }
-
-      chosen = next else break
-      for area in plain.whole_feeder(areas, chosen) {
-        dark.push(area)
-        dark_hours[area] += 1
-        shed += areas[area].mw
-      }
-    }
-
-    slots.push(Slot { areas: dark, uncovered_mw: max(cut - shed, 0) })
-  }
-
-  Rotation { slots, dark_hours }
-}
-
 test "it matches a plain draft" (small_areas: List<SmallArea>, cuts: List<SmallCut>) {
   areas = areas_of(small_areas)
-  expect draft(areas, cuts.map(cut => Mw(cut))) == plain_draft(areas, cuts.map(cut => Int(cut)))
+  expect draft(areas, cuts.map(cut => Mw(cut))) == plain.draft_of(areas, cuts.map(cut => Int(cut)))
 }
 
 test "it matches a plain draft when areas share feeders" (seed: u64, cuts: List<SmallCut>) {
   var rng = random.new(seed)
   areas = samples.areas(edit rng, 5)
-  expect draft(areas, cuts.map(cut => Mw(cut))) == plain_draft(areas, cuts.map(cut => Int(cut)))
+  expect draft(areas, cuts.map(cut => Mw(cut))) == plain.draft_of(areas, cuts.map(cut => Int(cut)))
 }
 
 // These areas have no feeders. One that shares a feeder also goes dark on the others' turns.
