@@ -16,14 +16,24 @@ fn fits_chance(count: Int, trials: Int, chance: F64) -> Bool {
   (F64(count) - mean).abs() <= 4.0 * (mean * (1.0 - chance)).sqrt()
 }
 
-test "every lane matches a plain run of its week" (seed: u64, batch: Batch) {
-  var rng = random.new(seed)
-  generators = samples.generators(edit rng, grid.max_mw)
-  available = Fleet(generators, seed).available<u32>(batch)
-  for lane in 0..lanes.count {
+// Compares the first lanes of a batch, or all of them, with plain runs of their weeks.
+fn expect_plain_weeks(
+  available: [Row<u32>],
+  generators: Generators,
+  seed: u64,
+  batch: Batch,
+  lane_count: Size = lanes.count,
+) {
+  for lane in 0..lane_count {
     expect available.map(row => Int(row[lane]))
       == plain.available(generators, seed, batch * lanes.count + lane)
   }
+}
+
+test "every lane matches a plain run of its week" (seed: u64, batch: Batch) {
+  var rng = random.new(seed)
+  generators = samples.generators(edit rng, grid.max_mw)
+  expect_plain_weeks(Fleet(generators, seed).available<u32>(batch), generators, seed, batch)
 }
 
 test "a fleet of many banks matches a plain run, batch after batch in the same scratch space" {
@@ -37,10 +47,7 @@ test "a fleet of many banks matches a plain run, batch after batch in the same s
 
     // What the padding left behind would change no week, but would overflow in a long run.
     expect scratch.changes.all(change => change == 0)
-    for lane in 0..lanes.count {
-      expect available.map(row => Int(row[lane]))
-        == plain.available(generators, 7, batch * lanes.count + lane)
-    }
+    expect_plain_weeks(available, generators, 7, batch)
   }
 }
 
@@ -170,11 +177,7 @@ test "one generator's spell says nothing of another's, even if their keys clash"
 test "a seed whose keys clash matches a plain run" {
   (seed, one, other) = clashes[each(0..clashes.size)]
   generators = fleet_with_pair(one.0, other.0, each(0.005, 0.12))
-  available = Fleet(generators, seed).available<u32>(3)
-  for lane in 0..lanes.count {
-    expect available.map(row => Int(row[lane]))
-      == plain.available(generators, seed, 3 * lanes.count + lane)
-  }
+  expect_plain_weeks(Fleet(generators, seed).available<u32>(3), generators, seed, 3)
 }
 
 test "a fleet so large that one clash often depends on another matches a plain run" {
@@ -183,10 +186,7 @@ test "a fleet so large that one clash often depends on another matches a plain r
     broken: at % 3 == 0,
   })
 
-  available = Fleet(generators, 1).available<u32>(0)
-  for lane in 0..4 {
-    expect available.map(row => Int(row[lane])) == plain.available(generators, 1, lane)
-  }
+  expect_plain_weeks(Fleet(generators, 1).available<u32>(0), generators, 1, 0, lane_count: 4)
 }
 
 test "adding a generator leaves the others' luck alone, even if its key clashes" {
