@@ -305,18 +305,21 @@ test "the printed rules, odds and draft are those of 100 plain weeks" (seed: u64
   }
 }
 
-// Returns a plan from its rota on. What comes before has to be as it is without --by-level.
-fn from_rota_on(options: Str, power_grid: Grid) -> Text {
-  input = json.encode(power_grid)
-  without = run_command(options, input: input).stdout
-  text = run_command("{options} --by-level", input: input).stdout
-  text.strip_prefix(without.cut_text("Draft rotation").0) else panic("the plan's start has changed")
+// Returns what a plan has after its odds. Neither feeders nor --by-level may change what comes
+// before.
+fn plan_after_odds(options: Str, power_grid: Grid) -> Text {
+  areas = power_grid.areas.map(area => grid.Area { ..area, feeder: none })
+  input = json.encode(Grid { ..power_grid, areas })
+  without = run_command(options.replace(" --by-level", ""), input: input).stdout
+  through_odds = without.split_text("\n\n").map(section => "{section}\n\n")[..3].join("")
+  text = run_command(options, input: json.encode(power_grid)).stdout
+  text.strip_prefix(through_odds) else panic("the plan's start has changed")
 }
 
 test "each level of the rota takes its own turns" with scenarios {
   power_grid = grid_with_cuts([10, 20], [(17, 20), (18, 35), (19, 10), (20, 11), (42, 21)])
   with_tool(() => {
-    expect from_rota_on("--weeks 3", power_grid) == """
+    expect plan_after_odds("--weeks 3 --by-level", power_grid) == """
       Rota for each blackout level
       Hour       Level  Reached  Cut MW  Shed MW  Areas added
       Mon 17:00      1     100%      10       10  Docks
@@ -373,7 +376,7 @@ fn with_equal_blocks(power_grid: Grid, mw: grid.Load) -> Grid {
 test "equal areas share the example's level 7 evenly" with scenarios {
   power_grid = with_equal_blocks(grid.parse(winter), 100)
   with_tool(() => {
-    text = from_rota_on("--weeks 2000", power_grid)
+    text = plan_after_odds("--weeks 2000 --by-level", power_grid)
     level_7 = rows_under("Dark hours at each level", text).map(row => row[9])
     expect Set.of(level_7).keys().sorted() == ["4", "5"]
   })
@@ -382,7 +385,7 @@ test "equal areas share the example's level 7 evenly" with scenarios {
 test "a tie in the rota goes by the dark hours at the levels above" with scenarios {
   cuts = List.filled_by(13, at => (56 + at, grid.Mw(80)))
   with_tool(() => {
-    text = from_rota_on("--weeks 3", with_equal_blocks(grid_with_cuts([], cuts), 10))
+    text = plan_after_odds("--weeks 3 --by-level", with_equal_blocks(grid_with_cuts([], cuts), 10))
     blocks = rows_under("Rota for each", text).map(row => row[7])
     expect blocks.chunks(8).map(hour => hour.join(" ")) == [
       "1 2 3 4 5 6 7 8",
@@ -438,7 +441,7 @@ test "a row of the rota may need no more areas, or run out of them" with scenari
   ]
 
   with_tool(() => {
-    expect from_rota_on("--weeks 3", power_grid) == """
+    expect plan_after_odds("--weeks 3 --by-level", power_grid) == """
       Rota for each blackout level
       Hour       Level  Reached  Cut MW  Shed MW  Areas added
       Wed 18:00      1     100%      10       25  "Docks, East"
@@ -475,7 +478,7 @@ test "the timetable runs across midnight, and ends at Sun 24:00" with scenarios 
     grid.Area { name: "Old Town", mw: 10 },
   ]
   with_tool(() => {
-    expect from_rota_on("--weeks 3", power_grid) == """
+    expect plan_after_odds("--weeks 3 --by-level", power_grid) == """
       Rota for each blackout level
       Hour       Level  Reached  Cut MW  Shed MW  Areas added
       Mon 00:00      1     100%       5       10  Old Town
@@ -509,7 +512,7 @@ test "a rota with no area in it has no timetable" with scenarios {
   var power_grid = grid_with_cuts([25], [(90, 30)])
   power_grid.areas = [power_grid.areas[0]]
   with_tool(() => {
-    expect from_rota_on("--weeks 3", power_grid) == """
+    expect plan_after_odds("--weeks 3 --by-level", power_grid) == """
       Rota for each blackout level
       Hour       Level  Reached  Cut MW  Shed MW  Areas added
       Thu 18:00      1     100%      25        0  (25 MW NOT COVERED)
@@ -578,7 +581,7 @@ test "without --by-level, a grid with breakdowns gets the draft" with scenarios 
 test "the rota's figures come from the chosen rule's weeks" with scenarios {
   power_grid = unreliable_grid()
   with_tool(() => {
-    expect from_rota_on("--weeks 200", power_grid) == """
+    expect plan_after_odds("--weeks 200 --by-level", power_grid) == """
       Rota for each blackout level
       Hour       Level  Reached  Cut MW  Shed MW  Areas added
       Wed 16:00      1   24.50%      10       20  Old Town, Millbrook
@@ -640,7 +643,7 @@ test "--min-chance applies to the rota, and --show-week follows it" with scenari
   options = "--weeks 70 --min-chance 40 --show-week 2"
   with_tool(() => {
     without = run_command(options, input: json.encode(unreliable_grid())).stdout
-    text = from_rota_on(options, unreliable_grid())
+    text = plan_after_odds("{options} --by-level", unreliable_grid())
     (tables, listing) = text.cut_text("\nSimulated week")
     expect listing is not none and listing == without.cut_text("\nSimulated week").1
     expect tables == """
@@ -675,15 +678,6 @@ test "--min-chance applies to the rota, and --show-week follows it" with scenari
   })
 }
 
-// Returns a plan from its Feeders table on. What comes before has to be as it is without feeders.
-fn from_feeders_on(options: Str, power_grid: Grid) -> Text {
-  areas = power_grid.areas.map(area => grid.Area { ..area, feeder: none })
-  without = run_command(options, input: json.encode(Grid { ..power_grid, areas })).stdout
-  text = run_command(options, input: json.encode(power_grid)).stdout
-  through_odds = without.split_text("\n\n").map(section => "{section}\n\n")[..3].join("")
-  text.strip_prefix(through_odds) else panic("the plan's start has changed")
-}
-
 test "an area's turn takes its whole feeder, in the draft and the rota" with scenarios {
   var power_grid = grid_with_cuts([10, 20, 30], [(17, 10), (18, 3), (19, 25), (20, 10), (42, 50)])
   power_grid.areas = [
@@ -696,7 +690,7 @@ test "an area's turn takes its whole feeder, in the draft and the rota" with sce
   ]
 
   with_tool(() => {
-    expect from_feeders_on("--weeks 3", power_grid) == """
+    expect plan_after_odds("--weeks 3", power_grid) == """
       Feeders
       Feeder  Can be cut  Areas
       Harbor  yes         Docks, Millbrook, Lakeside
@@ -720,7 +714,11 @@ test "an area's turn takes its whole feeder, in the draft and the rota" with sce
 
       """
 
-    expect from_rota_on("--weeks 3", power_grid) == """
+    expect plan_after_odds("--weeks 3 --by-level", power_grid) == """
+      Feeders
+      Feeder  Can be cut  Areas
+      Harbor  yes         Docks, Millbrook, Lakeside
+
       Rota for each blackout level
       Hour       Level  Reached  Cut MW  Shed MW  Areas added
       Mon 17:00      1     100%      10       10  Old Town
@@ -777,7 +775,7 @@ test "a feeder may be spelled in two ways, or have an area's name" with scenario
   ]
 
   with_tool(() => {
-    expect from_feeders_on("--weeks 3", power_grid) == """
+    expect plan_after_odds("--weeks 3", power_grid) == """
       Feeders
       Feeder    Can be cut  Areas
       North 1   yes         Old Town, "Docks, East"
@@ -810,7 +808,7 @@ test "feeders take turns in a grid with breakdowns" with scenarios {
   power_grid.areas =
     List.filled_by(6, at => grid.Area { ..power_grid.areas[at], feeder: feeders[at] })
   with_tool(() => {
-    expect from_feeders_on("--weeks 200", power_grid) == """
+    expect plan_after_odds("--weeks 200", power_grid) == """
       Feeders
       Feeder  Can be cut  Areas
       F1      yes         Docks, Lakeside
@@ -837,7 +835,12 @@ test "feeders take turns in a grid with breakdowns" with scenarios {
 
       """
 
-    expect from_rota_on("--weeks 200", power_grid) == """
+    expect plan_after_odds("--weeks 200 --by-level", power_grid) == """
+      Feeders
+      Feeder  Can be cut  Areas
+      F1      yes         Docks, Lakeside
+      F2      yes         Old Town, Eastfield
+
       Rota for each blackout level
       Hour       Level  Reached  Cut MW  Shed MW  Areas added
       Wed 16:00      1   24.50%      10       22  Old Town, Eastfield
@@ -920,7 +923,7 @@ test "an exempt area's feeder stays on, and the plan says what that leaves short
   ]
 
   with_tool(() => {
-    expect from_feeders_on("--weeks 3", power_grid) == """
+    expect plan_after_odds("--weeks 3", power_grid) == """
       Feeders
       Feeder  Can be cut  Areas
       Harbor  never       Docks, Clinic
@@ -938,7 +941,11 @@ test "an exempt area's feeder stays on, and the plan says what that leaves short
 
       """
 
-    expect from_rota_on("--weeks 3", power_grid) == """
+    expect plan_after_odds("--weeks 3 --by-level", power_grid) == """
+      Feeders
+      Feeder  Can be cut  Areas
+      Harbor  never       Docks, Clinic
+
       Rota for each blackout level
       Hour       Level  Reached  Cut MW  Shed MW  Areas added
       Mon 17:00      1     100%      10       10  Old Town
@@ -973,7 +980,7 @@ test "a mistyped feeder shows as a row of its own" with scenarios {
   ]
 
   with_tool(() => {
-    expect from_feeders_on("--weeks 3", power_grid) == """
+    expect plan_after_odds("--weeks 3", power_grid) == """
       Feeders
       Feeder   Can be cut  Areas
       North 1  never       "Docks, East", Hospital Hill
@@ -1010,7 +1017,7 @@ test "feeders are listed even if nothing is drafted" with scenarios {
   ]
 
   with_tool(() => {
-    expect from_feeders_on(each("--weeks 3", "--weeks 3 --by-level"), power_grid) == """
+    expect plan_after_odds(each("--weeks 3", "--weeks 3 --by-level"), power_grid) == """
       Feeders
       Feeder        Can be cut  Areas
       Hill          never       Hospital Hill
@@ -1034,7 +1041,7 @@ test "a Turkish feeder is the same one in capitals" with scenarios {
   ]
 
   with_tool(() => {
-    expect from_feeders_on("--weeks 3 --by-level", power_grid) == """
+    expect plan_after_odds("--weeks 3 --by-level", power_grid) == """
       Feeders
       Feeder   Can be cut  Areas
       Kadıköy  never       Hospital Hill, Old Town
