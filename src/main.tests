@@ -2,10 +2,11 @@
 import json
 import random
 import server/scenarios { CommandResult, run_command }
+import ./command/printed { areas_in, hour_in, plan_after_odds, rows_under, total_in }
 import ./plain
 import ./samples { grid_with_cuts, grid_with_peak, unreliable_grid, winter }
 
-fn with_tool(scene: fn()) {
+pub fn with_tool(scene: fn()) {
   scenarios.run(main, autostart: false, files: [("winter", winter)], scene)
 }
 
@@ -16,37 +17,6 @@ test "the grid comes from a file or from standard input" with scenarios {
       "6,090 MW of generators and 3,200 MWh of water, for demand of up to 5,700 MW.\n"
     )
     expect run_command("--weeks 10", input: winter) == from_file
-  })
-}
-
-test "each kind of mistake has its exit code, and prints no plan" with scenarios {
-  with_tool(() => {
-    expect run_command("", input: `{}`)
-      == CommandResult { exit_code: 1, stderr: "shortfall: \"generators\": is needed\n" }
-    expect run_command("x")
-      == CommandResult { exit_code: 2, stderr: "shortfall: \"x\": no such file or folder\n" }
-    refused = run_command(each("winter --weeks 0", "winter --weeks 1000000001", "winter --seed -1"))
-    expect refused.exit_code == 2 and refused.stdout == ""
-  })
-}
-
-test "a repeated name is refused with the places of both entries" with scenarios {
-  pasted = winter.replace("Old Town", "Hospital\u{a0}Hill").replace("Millbrook", "docks")
-  with_tool(() => {
-    expect run_command("", input: pasted) == CommandResult {
-      exit_code: 1,
-      stderr: "shortfall: \"areas\": two have the same name, areas[0] and areas[3]\n",
-    }
-  })
-}
-
-test "a repeated name is refused alike if its list's key has an escape" with scenarios {
-  escaped = winter.replace(`"areas"`, `"\u0061reas"`).replace("Docks", "Lakeside")
-  with_tool(() => {
-    expect run_command("", input: escaped) == CommandResult {
-      exit_code: 1,
-      stderr: "shortfall: \"areas\": two have the same name, areas[4] and areas[7]\n",
-    }
   })
 }
 
@@ -236,30 +206,6 @@ test "a week is listed as a plain run of it goes, under the chosen rule" with sc
   })
 }
 
-test "only a week that was simulated can be listed" with scenarios {
-  with_tool(() => {
-    refused = run_command("winter --weeks 3 --show-week 4")
-    expect refused.exit_code == 2 and refused.stderr.contains("--show-week is above --weeks")
-  })
-}
-
-// Returns the words of each row of the table under this title.
-fn rows_under(title: Str, text: Str) -> List<List<Text>> {
-  lines = text.lines()
-  first = lines.find_where(line => line.starts_with(title)) else panic("there's no such table")
-  rows = lines[first + 2..]
-  rows[..rows.find_where(line => line.is_empty()) else rows.size].map(
-    row => row.words().map(word => copy word)
-  )
-}
-
-// Over 100 weeks, a mean or a chance is printed exactly. This returns the total that it came from.
-fn total_behind(cell: Str) -> Int {
-  number = cell.replace(",", "").trim_suffix("%").to_float() else panic("that isn't a number")
-  (if cell.ends_with("%") { number } else { 100.0 * number }).round().to_int()
-    else panic("too large")
-}
-
 // The proofs stop at the tallies, so this follows them to the page.
 test "the printed rules, odds and draft are those of 100 plain weeks" (seed: u64) {
   var power_grid = samples.daily_grid(seed)
@@ -269,7 +215,7 @@ test "the printed rules, odds and draft are those of 100 plain weeks" (seed: u64
   text = plan(power_grid, Options { file: none, weeks: 100, seed, show_week: none })
   tallies = power_grid.rules.map(rule => plain.tally(power_grid, rule, seed, 100))
   rules = rows_under("Reserve rules", text)
-  expect rules.map(row => row[3..6].map(cell => total_behind(cell))) == tallies.map(
+  expect rules.map(row => row[3..6].map(cell => total_in(cell))) == tallies.map(
     tally => [tally.unserved_mwh, tally.unserved_in_peak_mwh, tally.weeks_above[0]].list()
   )
 
@@ -284,7 +230,7 @@ test "the printed rules, odds and draft are those of 100 plain weeks" (seed: u64
   odds = rows_under("Odds of each blackout level under rule {best}", text)
   expect odds.size == levels.size + 2
   for level, row in odds {
-    expect row.last_items(3).map(cell => total_behind(cell)) == [
+    expect row.last_items(3).map(cell => total_in(cell)) == [
       weeks.count(week => week.max() == level),
       weeks.count(week => week.any(each => each >= level)),
       weeks.sum(week => week.count(each => each == level)),
@@ -299,21 +245,10 @@ test "the printed rules, odds and draft are those of 100 plain weeks" (seed: u64
   for at, hour in likely {
     row = draft[at]
     expect row[1] == "{(hour % 24).zero_pad(2)}:00"
-    expect total_behind(row[2]) == tallies[best].weeks_cut_by_hour[hour]
+    expect total_in(row[2]) == tallies[best].weeks_cut_by_hour[hour]
     expect row[3] == tallies[best].cut_by_hour[hour].ceil_div(100).with_commas()
     expect not row.any(word => word.starts_with("area0") or word.starts_with("area3"))
   }
-}
-
-// Returns what a plan has after its odds. Neither feeders nor --by-level may change what comes
-// before.
-fn plan_after_odds(options: Str, power_grid: Grid) -> Text {
-  areas = power_grid.areas.map(area => grid.Area { ..area, feeder: none })
-  input = json.encode(Grid { ..power_grid, areas })
-  without = run_command(options.replace(" --by-level", ""), input: input).stdout
-  through_odds = without.split_text("\n\n").map(section => "{section}\n\n")[..3].join("")
-  text = run_command(options, input: json.encode(power_grid)).stdout
-  text.strip_prefix(through_odds) else panic("the plan's start has changed")
 }
 
 test "each level of the rota takes its own turns" with scenarios {
@@ -904,16 +839,6 @@ test "feeders take turns in a grid with breakdowns" with scenarios {
   })
 }
 
-test "a blank feeder is refused with its place" with scenarios {
-  input = winter.replace(`"Waterworks"`, `"Waterworks", "feeder": " "`)
-  with_tool(() => {
-    expect run_command("", input: input) == CommandResult {
-      exit_code: 1,
-      stderr: "shortfall: \"areas[1].feeder\": must not be blank or have control characters\n",
-    }
-  })
-}
-
 test "an exempt area's feeder stays on, and the plan says what that leaves short" with scenarios {
   var power_grid = grid_with_cuts([10], [(17, 5), (18, 25)])
   power_grid.areas = [
@@ -1088,22 +1013,6 @@ test "a Turkish feeder is the same one in capitals" with scenarios {
   })
 }
 
-test "a Turkish name in capitals is refused as a repeat" with scenarios {
-  input = winter.replace("Hospital Hill", "Kadıköy").replace("Northgate", "KADIKÖY")
-  with_tool(() => {
-    expect run_command("--weeks 1", input: input) == CommandResult {
-      exit_code: 1,
-      stderr: "shortfall: \"areas\": two have the same name, areas[0] and areas[2]\n",
-    }
-  })
-}
-
-// Returns the hour of the week that's printed as these two words.
-fn hour_behind(day: Str, clock: Str) -> Int {
-  days = "MonTueWedThuFriSatSun".find_bytes(day) else panic("that isn't a day")
-  days / 3 * 24 + (clock.trim_suffix(":00").to_int() else panic("that isn't an hour"))
-}
-
 // The proofs stop before the printing, so this reads the tables as a resident would.
 test "the printed timetable says just what the printed rota does, in the draft's hours" (
   seed: u64,
@@ -1127,24 +1036,19 @@ test "the printed timetable says just what the printed rota does, in the draft's
   for area in power_grid.areas {
     for row in rota.filter(row => row.any(word => word.trim_suffix(",") == area.name)) {
       expect not area.exempt
-      in_rota.push((area.name, hour_behind(row[0], row[1]), row[2]))
+      in_rota.push((area.name, hour_in(row[0], row[1]), row[2]))
     }
   }
 
   expect text.contains("Timetable") == not in_rota.is_empty()
   if in_rota.is_empty() { return }
   for row in rows_under("Timetable", text) {
-    for hour in hour_behind(row[1], row[2])..hour_behind(row[3], row[4]) {
+    for hour in hour_in(row[1], row[2])..hour_in(row[3], row[4]) {
       in_timetable.push((row[0], hour, row[5]))
     }
   }
 
   expect in_timetable == in_rota
-}
-
-// Returns the positions of the areas that a printed row names, in its order.
-fn areas_in(row: [Text], areas: [grid.Area]) -> List<Size> {
-  row.filter_map(word => areas.find_where(area => area.name == word.trim_suffix(",")))
 }
 
 test "the printed feeders are those that the printed draft or rota switches" (seed: u64) {

@@ -1,0 +1,62 @@
+// What the command refuses, with its message and exit code.
+import server/scenarios { CommandResult, run_command }
+import ../main { with_tool }
+import ../samples { winter }
+
+test "each kind of mistake has its exit code, and prints no plan" with scenarios {
+  with_tool(() => {
+    expect run_command("", input: `{}`)
+      == CommandResult { exit_code: 1, stderr: "shortfall: \"generators\": is needed\n" }
+    expect run_command("x")
+      == CommandResult { exit_code: 2, stderr: "shortfall: \"x\": no such file or folder\n" }
+    refused = run_command(each("winter --weeks 0", "winter --weeks 1000000001", "winter --seed -1"))
+    expect refused.exit_code == 2 and refused.stdout == ""
+  })
+}
+
+test "only a week that was simulated can be listed" with scenarios {
+  with_tool(() => {
+    refused = run_command("winter --weeks 3 --show-week 4")
+    expect refused.exit_code == 2 and refused.stderr.contains("--show-week is above --weeks")
+  })
+}
+
+test "a repeated name is refused with the places of both entries" with scenarios {
+  pasted = winter.replace("Old Town", "Hospital\u{a0}Hill").replace("Millbrook", "docks")
+  with_tool(() => {
+    expect run_command("", input: pasted) == CommandResult {
+      exit_code: 1,
+      stderr: "shortfall: \"areas\": two have the same name, areas[0] and areas[3]\n",
+    }
+  })
+}
+
+test "a repeated name is refused alike if its list's key has an escape" with scenarios {
+  escaped = winter.replace(`"areas"`, `"\u0061reas"`).replace("Docks", "Lakeside")
+  with_tool(() => {
+    expect run_command("", input: escaped) == CommandResult {
+      exit_code: 1,
+      stderr: "shortfall: \"areas\": two have the same name, areas[4] and areas[7]\n",
+    }
+  })
+}
+
+test "a Turkish name in capitals is refused as a repeat" with scenarios {
+  input = winter.replace("Hospital Hill", "Kadıköy").replace("Northgate", "KADIKÖY")
+  with_tool(() => {
+    expect run_command("--weeks 1", input: input) == CommandResult {
+      exit_code: 1,
+      stderr: "shortfall: \"areas\": two have the same name, areas[0] and areas[2]\n",
+    }
+  })
+}
+
+test "a blank feeder is refused with its place" with scenarios {
+  input = winter.replace(`"Waterworks"`, `"Waterworks", "feeder": " "`)
+  with_tool(() => {
+    expect run_command("", input: input) == CommandResult {
+      exit_code: 1,
+      stderr: "shortfall: \"areas[1].feeder\": must not be blank or have control characters\n",
+    }
+  })
+}
