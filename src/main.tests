@@ -1,11 +1,12 @@
-// These tests run the real main on a simulated machine.
-import json
+// Tests of main's input and options, and of the whole plan on generated grids. The worked examples
+// and the refusals are in command/, by subject.
 import random
 import server/scenarios { CommandResult, run_command }
 import ./command/printed { areas_in, hour_in, rows_under, total_in }
 import ./plain
-import ./samples { grid_with_cuts, grid_with_peak, unreliable_grid, winter }
+import ./samples { grid_with_cuts, winter }
 
+// Lets a scene run the real main on a simulated machine, which has the example in a file "winter".
 pub fn with_tool(scene: fn()) {
   scenarios.run(main, autostart: false, files: [("winter", winter)], scene)
 }
@@ -24,164 +25,6 @@ test "another seed gives other weeks" with scenarios {
   with_tool(() => {
     expect run_command("winter --weeks 10 --seed 2").stdout
       != run_command("winter --weeks 10").stdout
-  })
-}
-
-test "the whole plan for a grid that can be worked out by hand" with scenarios {
-  with_tool(() => {
-    expect run_command("--weeks 3", input: json.encode(samples.steady_grid())).stdout == """
-      100 MW of generators and 56 MWh of water, for demand of up to 150 MW.
-
-      Reserve rules, on average over 3 simulated weeks
-      Rule  Reserve  Unserved MWh  In the peak  Any cut
-      Free       0%        458.00       320.00     100%
-      Save      75%        458.00       263.00     100%  <- chosen
-
-      Odds of each blackout level under Save
-      Level  Cut in MW   Week's worst  Reached  Hours a week
-          0  none                  0%     100%        154.00
-          1  1 to 30               0%     100%          8.00
-          2  31 to 45            100%     100%          6.00
-          3  46 or more            0%       0%             0
-
-      Draft rotation for the expected cuts
-      Hour       Any cut  Expected MW  Shed MW  Areas
-      Mon 12:00     100%           15       40  South, North
-      Mon 18:00     100%            5       10  South
-      Tue 12:00     100%           30       30  North
-      Tue 18:00     100%           43       40  South, North, (3 MW NOT COVERED)
-      Wed 12:00     100%           30       40  South, North
-      Wed 18:00     100%           43       40  South, North, (3 MW NOT COVERED)
-      Thu 12:00     100%           30       40  South, North
-      Thu 18:00     100%           43       40  South, North, (3 MW NOT COVERED)
-      Fri 12:00     100%           30       40  South, North
-      Fri 18:00     100%           43       40  South, North, (3 MW NOT COVERED)
-      Sat 12:00     100%           30       40  South, North
-      Sat 18:00     100%           43       40  South, North, (3 MW NOT COVERED)
-      Sun 12:00     100%           30       40  South, North
-      Sun 18:00     100%           43       40  South, North, (3 MW NOT COVERED)
-
-      Dark hours
-      Area    Before  Drafted  After
-      Clinic       0        0      0  exempt
-      North        1       13     14
-      South        0       13     13
-
-      """
-  })
-}
-
-test "cuts in the peak after midnight break a tie between rules" with scenarios {
-  power_grid = grid_with_peak(22, 2, [(21, 30), (22, 20), (24, 30), (25, 70), (26, 10)])
-  with_tool(() => {
-    expect run_command("--weeks 3", input: json.encode(power_grid)).stdout == """
-      100 MW of generators and 100 MWh of water, for demand of up to 170 MW.
-
-      Reserve rules, on average over 3 simulated weeks
-      Rule        Reserve  Unserved MWh  In the peak  Any cut
-      Use freely       0%         60.00        50.00     100%
-      Peak only      100%         60.00        20.00     100%  <- chosen
-
-      Odds of each blackout level under Peak only
-      Level  Cut in MW   Week's worst  Reached  Hours a week
-          0  none                  0%     100%        165.00
-          1  1 to 25               0%     100%          2.00
-          2  26 or more          100%     100%          1.00
-
-      Draft rotation for the expected cuts
-      Hour       Any cut  Expected MW  Shed MW  Areas
-      Mon 21:00     100%           30       40  Docks, Old Town
-      Tue 01:00     100%           20       20  Docks
-      Tue 02:00     100%           10       20  Old Town
-
-      Dark hours
-      Area           Before  Drafted  After
-      Hospital Hill       0        0      0  exempt
-      Docks               0        2      2
-      Old Town            0        2      2
-
-      """
-  })
-}
-
-test "a peak past midnight uses the reserve early on Monday and late on Sunday" with scenarios {
-  var power_grid = grid_with_peak(22, 2, [(0, 10), (1, 55), (2, 7), (165, 11), (167, 43)])
-  power_grid.rules = [power_grid.rules[1]]
-  with_tool(() => {
-    text = run_command("--weeks 3 --show-week 2", input: json.encode(power_grid)).stdout
-    lines = text.lines()
-    expect lines[4] == "Peak only     100%         26.00         8.00     100%  <- chosen"
-    expect lines.last_items(168).first_items(3) == [
-      "Mon 00:00        100        100        10    0     110       0        90",
-      "Mon 01:00        100        100        50    5     155       0        40",
-      "Mon 02:00        100        100         0    7     107       0        40",
-    ]
-
-    expect lines.last_items(3) == [
-      "Sun 21:00        100        100         0   11     111       0        40",
-      "Sun 22:00        100        100         0    0     100       0        40",
-      "Sun 23:00        100        100        40    3     143       0         0",
-    ]
-  })
-}
-
-test "a peak until 0 ends at midnight, as one until 24 does" with scenarios {
-  power_grid = grid_with_peak(20, each(0, 24), [(0, 5), (19, 7), (20, 10), (23, 60), (24, 20)])
-  with_tool(() => {
-    expect run_command("--weeks 3", input: json.encode(power_grid)).stdout.lines()[4..6] == [
-      "Use freely       0%         10.00        10.00     100%  <- chosen",
-      "Peak only      100%         42.00        10.00     100%",
-    ]
-  })
-}
-
-test "with the example's demand five hours later, the whole peak picks the reserve" with scenarios {
-  example = grid.parse(winter)
-  var later = copy example
-  for hour in 0..168 {
-    later.demand_mw[hour / 24][hour % 24] = example.demand_at((hour - 5).floor_mod(168))
-  }
-
-  (until, best) = each((2, "Keep a quarter"), (24, "Use freely"))
-  later.peak = grid.Peak { from: 22, until }
-  with_tool(() => {
-    expect run_command("--weeks 2000", input: json.encode(later)).stdout
-      .contains("Odds of each blackout level under {best}\n")
-  })
-}
-
-test "an area with a comma in its name isn't drafted as if it were two" with scenarios {
-  var power_grid = samples.steady_grid()
-  power_grid.areas = [
-    grid.Area { name: "Newtown", mw: 60, exempt: true },
-    grid.Area { name: "Newtown, East", mw: 30 },
-    grid.Area { name: "Docks", mw: 10 },
-  ]
-
-  with_tool(() => {
-    lines = run_command("--weeks 1", input: json.encode(power_grid)).stdout.lines()
-    expect lines.first_where(line => line.starts_with("Tue 18:00"))
-      == `Tue 18:00     100%           43       40  Docks, "Newtown, East", (3 MW NOT COVERED)`
-  })
-}
-
-test "a grid that's never short drafts nobody" with scenarios {
-  var power_grid = samples.steady_grid()
-  power_grid.demand_mw = [[100; 24]; 7]
-  with_tool(() => {
-    expect run_command("--weeks 1", input: json.encode(power_grid)).stdout
-      .ends_with("\nNo cut is likely enough to draft an area for.\n")
-  })
-}
-
-test "unlikely cuts are left out of the draft, and the plan says so" with scenarios {
-  with_tool(() => {
-    every_risk = run_command("winter --weeks 64 --min-chance 0").stdout
-    expect every_risk.contains("Draft rotation") and not every_risk.contains("Not drafted")
-    drafted_hours = every_risk.count(":00 ")
-    expect run_command("winter --weeks 64 --min-chance 100").stdout.ends_with(
-      "draft an area for.\n\nNot drafted: {drafted_hours} hours whose chance of a cut is under 100%.\n"
-    )
   })
 }
 
@@ -249,46 +92,6 @@ test "the printed rules, odds and draft are those of 100 plain weeks" (seed: u64
     expect row[3] == tallies[best].cut_by_hour[hour].ceil_div(100).with_commas()
     expect not row.any(word => word.starts_with("area0") or word.starts_with("area3"))
   }
-}
-
-test "without --by-level, a grid with breakdowns gets the draft" with scenarios {
-  with_tool(() => {
-    expect run_command("--weeks 200", input: json.encode(unreliable_grid())).stdout == """
-      120 MW of generators and 40 MWh of water, for demand of up to 125 MW.
-
-      Reserve rules, on average over 200 simulated weeks
-      Rule       Reserve  Unserved MWh  In the peak  Any cut
-      Peak only     100%         47.23        37.88   78.00%
-      Keep half      50%         45.95        41.53   76.50%  <- chosen
-
-      Odds of each blackout level under Keep half
-      Level  Cut in MW   Week's worst  Reached  Hours a week
-          0  none              23.50%     100%        166.16
-          1  1 to 10           22.50%   76.50%          0.56
-          2  11 to 25          23.00%   54.00%          0.65
-          3  26 or more        31.00%   31.00%          0.64
-
-      Draft rotation for the expected cuts
-      Hour       Any cut  Expected MW  Shed MW  Areas
-      Wed 16:00   24.50%            4        9  Old Town
-      Wed 17:00   30.50%            8       11  Millbrook
-      Wed 18:00   50.00%           15       23  Lakeside, Docks
-      Wed 19:00   33.50%           12       20  Old Town, Millbrook
-      Thu 18:00   39.00%            9       23  Lakeside, Docks
-
-      Dark hours
-      Area           Before  Drafted  After
-      Hospital Hill       0        0      0  exempt
-      Docks               1        2      3
-      Old Town            0        2      2
-      Millbrook           0        2      2
-      Eastfield           2        0      2
-      Lakeside            0        2      2
-
-      Not drafted: 2 hours whose chance of a cut is under 10%.
-
-      """
-  })
 }
 
 // The proofs stop before the printing, so this reads the tables as a resident would.
