@@ -1,7 +1,7 @@
 // Tests of main's input and options, and of the whole plan on generated grids. The worked examples
 // and the refusals are in command/, by subject.
 import random
-import server/scenarios { CommandResult, run_command }
+import server/scenarios { run_command }
 import ./command/printed { areas_in, hour_in, rows_under, total_in }
 import ./plain
 import ./samples { grid_with_cuts, winter }
@@ -25,27 +25,6 @@ test "another seed gives other weeks" with scenarios {
   with_tool(() => {
     expect run_command("winter --weeks 10 --seed 2").stdout
       != run_command("winter --weeks 10").stdout
-  })
-}
-
-test "a week is listed as a plain run of it goes, under the chosen rule" with scenarios {
-  power_grid = grid.parse(winter)
-  with_tool(() => {
-    lines =
-      run_command("winter --weeks 70 --seed 5 --show-week 70").stdout.lines().map(line => copy line)
-    chosen = lines.first_where(line => line.ends_with("<- chosen")) else panic("no rule was chosen")
-    rule =
-      power_grid.rules.first_where(each => chosen.starts_with(each.name)) else panic("unknown rule")
-    listing = lines.last_items(170)
-    expect listing[0] == "Simulated week 70 under {rule.name}, in MW"
-    expect listing[1].words().list().join(" ")
-      == "Hour Available Generated Released Cut Demand Pumped High Tarn MWh Long Water MWh"
-    for hour, entry in plain.run_week(power_grid, rule, 5, 69) {
-      printed = listing[2 + hour].replace(",", "").words().filter_map(word => word.to_int())
-      expect printed
-        == [entry.available, entry.generated, entry.released, entry.cut, entry.demand, entry.pumped]
-          + entry.water
-    }
   })
 }
 

@@ -1,7 +1,7 @@
 // Plans that end in the draft for the expected cuts.
 import json
 import server/scenarios { run_command }
-import ../grid { Area }
+import ../grid { Area, Grid, Mw, Peak, Rule }
 import ../main { with_tool }
 import ../samples { unreliable_grid, winter }
 
@@ -84,6 +84,47 @@ test "without --by-level, a grid with breakdowns gets the draft" with scenarios 
       Lakeside            0        2      2
 
       Not drafted: 2 hours whose chance of a cut is under 10%.
+
+      """
+  })
+}
+
+test "a grid may have no generators, reservoirs, levels or areas" with scenarios {
+  var demand_mw: [[Mw; 24]; 7] = [[0; 24]; 7]
+  demand_mw[6][23] = 7
+  power_grid = Grid {
+    generators: [],
+    reservoirs: [],
+    demand_mw,
+    peak: Peak { from: 17, until: 21 },
+    rules: [
+      Rule { name: "Peak only", reserve_percent: 100 },
+      Rule { name: "Use freely", reserve_percent: 0 },
+    ],
+    levels_mw: [],
+    areas: [],
+  }
+
+  with_tool(() => {
+    expect run_command("--weeks 3", input: json.encode(power_grid)).stdout == """
+      0 MW of generators and 0 MWh of water, for demand of up to 7 MW.
+
+      Reserve rules, on average over 3 simulated weeks
+      Rule        Reserve  Unserved MWh  In the peak  Any cut
+      Peak only      100%          7.00            0     100%  <- chosen
+      Use freely       0%          7.00            0     100%
+
+      Odds of each blackout level under Peak only
+      Level  Cut in MW  Week's worst  Reached  Hours a week
+          0  none                 0%     100%        167.00
+          1  1 or more          100%     100%          1.00
+
+      Draft rotation for the expected cuts
+      Hour       Any cut  Expected MW  Shed MW  Areas
+      Sun 23:00     100%            7        0  (7 MW NOT COVERED)
+
+      Dark hours
+      Area  Before  Drafted  After
 
       """
   })

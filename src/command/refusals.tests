@@ -1,5 +1,7 @@
 // What the command refuses, with its message and exit code.
+import json
 import server/scenarios { CommandResult, run_command }
+import ../grid { Reservoir }
 import ../main { with_tool }
 import ../samples { winter }
 
@@ -21,12 +23,42 @@ test "only a week that was simulated can be listed" with scenarios {
   })
 }
 
+test "a misspelled field is refused, and so are levels that don't rise" with scenarios {
+  with_tool(() => {
+    expect run_command("", input: winter.replace("exempt", "exmept")) == CommandResult {
+      exit_code: 1,
+      stderr: "shortfall: \"areas[0]\": line 42: exmept isn't allowed here. Did you mean exempt?\n",
+    }
+
+    expect run_command("", input: winter.replace("250, 500, 750, 1000", "10, 30, 30"))
+      == CommandResult {
+        exit_code: 1,
+        stderr: "shortfall: \"levels_mw\": must be above 0, and each above the last\n",
+      }
+  })
+}
+
 test "a repeated name is refused with the places of both entries" with scenarios {
   pasted = winter.replace("Old Town", "Hospital\u{a0}Hill").replace("Millbrook", "docks")
   with_tool(() => {
     expect run_command("", input: pasted) == CommandResult {
       exit_code: 1,
       stderr: "shortfall: \"areas\": two have the same name, areas[0] and areas[3]\n",
+    }
+  })
+}
+
+test "of two repeated reservoirs, the refusal has the one that's repeated first" with scenarios {
+  var power_grid = samples.steady_grid()
+  power_grid.reservoirs = ["Gorge", "High Tarn", "Long Water", "Fourth", "Fifth"].map(
+    name => Reservoir { ..power_grid.reservoirs[0], name }
+  )
+  input =
+    json.encode(power_grid).replace("Fourth", " HIGH\u{a0}tarn\u{200b}").replace("Fifth", "gorge")
+  with_tool(() => {
+    expect run_command("", input: input) == CommandResult {
+      exit_code: 1,
+      stderr: "shortfall: \"reservoirs\": two have the same name, reservoirs[1] and reservoirs[3]\n",
     }
   })
 }

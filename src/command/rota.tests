@@ -1,7 +1,7 @@
 // What --by-level prints: the rota, its dark hours and the timetable.
 import json
 import server/scenarios { run_command }
-import ../grid { Area, Grid, Load }
+import ../grid { Area, Generator, Grid, Load, Mw, Peak, Reservoir, Rule }
 import ../main { with_tool }
 import ../samples { grid_with_cuts, unreliable_grid, winter }
 import ./printed { plan_after_odds, rows_under }
@@ -159,6 +159,127 @@ test "the rota's figures come from the chosen rule's weeks" with scenarios {
       The rota covers every cut in 87.00% of weeks, and 3.29 MWh a week lie beyond it.
 
       Not drafted: 2 hours whose chance of a cut is under 10%.
+
+      """
+  })
+}
+
+test "the whole plan for a grid that needs 32-bit lanes" with scenarios {
+  var demand_mw: [[Mw; 24]; 7] = [[0; 24]; 7]
+  (demand_mw[1][9], demand_mw[5][18]) = (82_000, 70_000)
+  demand_mw[1][15..19].copy_from([98_000, 101_000, 112_000, 118_000])
+  power_grid = Grid {
+    generators: List.filled_by(5, at => Generator {
+      name: "Unit {at + 1}",
+      mw: [40_000, 30_000, 20_000, 12_000, 8000][at],
+      failure_rate: 0.01,
+      repair_rate: 0.08,
+    }),
+    reservoirs: [
+      Reservoir {
+        name: "Gorge",
+        capacity_mwh: 20_000,
+        stored_mwh: 15_000,
+        turbine_mw: 9000,
+        pump_mw: 4000,
+        efficiency_percent: 77,
+      },
+      Reservoir {
+        name: "Great Lake",
+        capacity_mwh: 70_000,
+        stored_mwh: 70_000,
+        turbine_mw: 6000,
+        pump_mw: 2500,
+        efficiency_percent: 81,
+      },
+    ],
+    demand_mw,
+    peak: Peak { from: 17, until: 21 },
+    rules: [
+      Rule { name: "Peak only", reserve_percent: 100 },
+      Rule { name: "Use freely", reserve_percent: 0 },
+      Rule { name: "Keep half", reserve_percent: 50 },
+      Rule { name: "Keep a fifth", reserve_percent: 20 },
+    ],
+    levels_mw: [20_000, 65_536],
+    areas: [
+      Area { name: "Hospital Hill", mw: 20, exempt: true },
+      Area { name: "North", mw: 30_000 },
+      Area { name: "South", mw: 25_000, dark_hours: 2 },
+      Area { name: "Coast", mw: 12_000, feeder: "West 1" },
+      Area { name: "Islands", mw: 3000, feeder: "West 1" },
+    ],
+  }
+
+  options = "--weeks 300 --seed 7 --by-level --min-chance 0"
+  with_tool(() => {
+    expect run_command(options, input: json.encode(power_grid)).stdout == """
+      110,000 MW of generators and 85,000 MWh of water, for demand of up to 118,000 MW.
+
+      Reserve rules, on average over 300 simulated weeks
+      Rule          Reserve  Unserved MWh  In the peak  Any cut
+      Peak only        100%     30,500.00    14,776.67   53.33%
+      Use freely         0%     24,760.00    18,763.33   48.67%
+      Keep half         50%     24,546.67    16,780.00   48.67%  <- chosen
+      Keep a fifth      20%     24,676.67    18,300.00   47.67%
+
+      Odds of each blackout level under Keep half
+      Level  Cut in MW         Week's worst  Reached  Hours a week
+          0  none                    51.33%     100%        166.74
+          1  1 to 20,000             20.67%   48.67%          0.72
+          2  20,001 to 65,536        26.00%   28.00%          0.53
+          3  65,537 or more           2.00%    2.00%          0.02
+
+      Feeders
+      Feeder  Can be cut  Areas
+      West 1  yes         Coast, Islands
+
+      Rota for each blackout level
+      Hour       Level  Reached  Cut MW  Shed MW  Areas added
+      Tue 09:00      1    4.33%  20,000   30,000  North
+      Tue 09:00      2    0.33%  65,536   70,000  Coast, Islands, South
+      Tue 15:00      1   20.67%  20,000   45,000  Coast, Islands, North
+      Tue 15:00      2    4.00%  65,536   70,000  South
+      Tue 16:00      1   27.00%  20,000   45,000  Coast, Islands, North
+      Tue 16:00      2   12.00%  65,536   70,000  South
+      Tue 17:00      1   28.33%  20,000   40,000  Coast, Islands, South
+      Tue 17:00      2   12.00%  65,536   70,000  North
+      Tue 18:00      1   43.33%  20,000   30,000  North
+      Tue 18:00      2   26.00%  65,536   70,000  Coast, Islands, South
+      Tue 18:00      3    2.00%  83,000   70,000  (13,000 MW NOT COVERED)
+      Sat 18:00      1    2.67%  20,000   40,000  Coast, Islands, South
+      Sat 18:00      2    0.33%  65,536   70,000  North
+
+      Dark hours at each level
+      Area           Before  Level 1  Level 2  Level 3
+      Hospital Hill       0        0        0        0  exempt
+      North               0        4        6        6
+      South               2        4        8        8
+      Coast               0        4        6        6
+      Islands             0        4        6        6
+
+      Timetable by area
+      Area     From       Until      From level
+      North    Tue 09:00  Tue 10:00           1
+      North    Tue 15:00  Tue 17:00           1
+      North    Tue 17:00  Tue 18:00           2
+      North    Tue 18:00  Tue 19:00           1
+      North    Sat 18:00  Sat 19:00           2
+      South    Tue 09:00  Tue 10:00           2
+      South    Tue 15:00  Tue 17:00           2
+      South    Tue 17:00  Tue 18:00           1
+      South    Tue 18:00  Tue 19:00           2
+      South    Sat 18:00  Sat 19:00           1
+      Coast    Tue 09:00  Tue 10:00           2
+      Coast    Tue 15:00  Tue 18:00           1
+      Coast    Tue 18:00  Tue 19:00           2
+      Coast    Sat 18:00  Sat 19:00           1
+      Islands  Tue 09:00  Tue 10:00           2
+      Islands  Tue 15:00  Tue 18:00           1
+      Islands  Tue 18:00  Tue 19:00           2
+      Islands  Sat 18:00  Sat 19:00           1
+
+      The rota covers every cut in 98.00% of weeks, and 113.33 MWh a week lie beyond it.
 
       """
   })
