@@ -1,5 +1,6 @@
 // Works out which areas one breaker switches together, and so which may be cut at all.
 import ./grid { Area }
+import ./names { Name, name_key }
 
 // A feeder is numbered by the position of its first area. An area with no `feeder` has its own.
 pub type Feeders {
@@ -19,8 +20,8 @@ spec type Breaker = own(Int) | named(Text)
 spec fn breaker_of(areas: [Area], at: Int) -> Breaker {
   opaque
 
-  if 0 <= at < areas.size and areas[at].feeder is some(name) and grid.name_key(name) returns _ {
-    :named(grid.name_key(name))
+  if 0 <= at < areas.size and areas[at].feeder is some(name) and name_key(name) returns _ {
+    :named(name_key(name))
   } else {
     :own(at)
   }
@@ -105,7 +106,7 @@ pub fn Feeders.switched_with(self, area: Size) -> [Size] {
 }
 
 // A feeder as the plan lists it, with its first area's spelling.
-pub data Listed { name: grid.Name, areas: List<Size>, can_be_cut: Bool }
+pub data Listed { name: Name, areas: List<Size>, can_be_cut: Bool }
 
 // Returns the feeders that have names, in the order of their first areas.
 pub fn list(areas: [Area]) -> List<Listed> {
@@ -173,7 +174,7 @@ fn numbers_of(areas: [Area]) -> List<Size> {
     }
 
     if area.feeder is some(name) {
-      numbers.push(by_key.get_or_insert(grid.name_key(name), at))
+      numbers.push(by_key.get_or_insert(name_key(name), at))
     } else {
       numbers.push(at)
     }

@@ -1,6 +1,6 @@
 // What a scheduler enters: the generators, reservoirs, demand, reserve rules and areas of one grid.
 import json { Json }
-import unicode
+import ./names { Name, first_repeat, has_distinct_names }
 
 pub const hours_per_day = 24
 pub const days_per_week = 7
@@ -28,8 +28,6 @@ pub type EndHour = Int where 0 <= it <= hours_per_day
 
 // The chance that something happens in any one hour.
 pub type Rate = F64 where 0.0 <= it <= 1.0, "must be a chance per hour, from 0 to 1"
-
-pub type Name = Text where is_name(it), "must not be blank or have control characters"
 
 pub data Generator {
   name: Name,
@@ -136,59 +134,6 @@ pub fn Grid.highest_demand(self) -> Int {
 pub fn Peak.has(self, hour: Hour) -> Bool {
   clock = hour % hours_per_day
   if @from < @until { @from <= clock < @until } else { not (@until <= clock < @from) }
-}
-
-fn is_name(text: Str) -> Bool {
-  not as_seen(text).is_empty()
-    and not text.chars.any(char => Int(char) < 32 or char.is_unsafe_to_print())
-}
-
-fn has_distinct_names(names: [Text]) -> Bool { first_repeat(names) is none }
-
-// Finds the first name that repeats an earlier one, and returns the earlier place and then its own.
-fn first_repeat(names: [Text]) -> (Size, Size)? {
-  var places = Map<Text, Size>()
-  for later, name in names {
-    key = name_key(name)
-    if places.get(key) is some(earlier) { return (earlier, later) }
-    places[key] = later
-  }
-
-  none
-}
-
-// Two spellings are the same name if they have the same key.
-pub fn name_key(name: Str) -> Text { with_plain_i(unicode.name_key(as_seen(name))) }
-
-const dot_above: Char = '\u{307}'
-
-// Turkish pairs "ı" with "I" and "i" with "İ", so all four are one letter. Unicode's key keeps "ı",
-// and has "İ" as an "i" and a dot, with any marks below the letter between them.
-fn with_plain_i(key: Str) -> Text {
-  var plain = "", is_on_i = false
-  for char in unicode.nfd(key.replace("ı", "i")).chars {
-    if is_on_i and char == dot_above { continue }
-    plain.push_char(char)
-    is_on_i = char == 'i' or is_on_i and is_mark_before_dot(char)
-  }
-
-  plain
-}
-
-// Whether NFD, which sorts a letter's marks, puts this ahead of a dot above.
-fn is_mark_before_dot(char: Char) -> Bool {
-  unicode.nfd("{dot_above}{char}") == "{char}{dot_above}"
-}
-
-// Returns a name without its invisible characters, and with one plain space between its words. The
-// plan gives an area only by name, so one that looked like an exempt area would get that one cut.
-fn as_seen(name: Str) -> Text {
-  var visible = ""
-  for char in name.chars {
-    if not unicode.is_default_ignorable(char) { visible.push_char(char) }
-  }
-
-  unicode.words(visible).join(" ")
 }
 
 fn rises_from_zero(levels: [Depth]) -> Bool {

@@ -1,6 +1,7 @@
 // Grids for tests. The generated ones lean toward the ends of each range.
 import random
 import ./grid { Area, Generator, Generators, Grid, Levels, Mw, Peak, Reservoir, Rule }
+import ./names { Name }
 
 pub const winter: [u8] = embed "../examples/winter.json"
 
@@ -52,7 +53,7 @@ fn reservoir(edit rng: random.Rng, name: Str, scale: Int) -> Reservoir {
 // With a small `scale`, ties, exact fits and cuts that can't be covered are all common.
 pub fn areas(edit rng: random.Rng, scale: Int) -> List<Area> {
   on_feeders = one_of(edit rng, [0.0, 0.5, 0.9])
-  names: List<grid.Name> = ["north", "North", "south", "west", "area0"]
+  names: List<Name> = ["north", "North", "south", "west", "area0"]
   List.filled_by(rng.below(9), at => Area {
     name: "area{at}",
     mw: rng.between(1, scale),

@@ -1,7 +1,8 @@
 // The Feeders table, and the draft and the rota for areas that share feeders.
 import server/scenarios
-import ../grid { Area, Name }
+import ../grid { Area }
 import ../main { with_tool }
+import ../names { Name }
 import ../samples { grid_with_cuts, unreliable_grid }
 import ./printed { plan_after_odds }
 
