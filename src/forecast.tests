@@ -1,5 +1,6 @@
 import ./grid { Generator, Reservoir }
 import ./plain
+import ./reader
 import ./samples { FewWeeks, winter }
 
 fn plain_tallies(power_grid: Grid, weeks: Int, seed: u64) -> List<Tally> {
@@ -30,7 +31,7 @@ test "a long run's totals match those of plain runs, over several jobs" {
 }
 
 test "the example's totals match those of plain runs, around the end of a batch" {
-  power_grid = grid.parse(winter)
+  power_grid = reader.parse(winter)
   weeks = each(63, 64, 65)
   expect simulate(power_grid, weeks, 1) == plain_tallies(power_grid, weeks, 1)
 }

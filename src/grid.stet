@@ -1,6 +1,6 @@
 // What a scheduler enters: the generators, reservoirs, demand, reserve rules and areas of one grid.
 import json { Json }
-import ./names { Name, first_repeat, has_distinct_names }
+import ./names { Name, has_distinct_names }
 
 pub const hours_per_day = 24
 pub const days_per_week = 7
@@ -93,27 +93,6 @@ pub data Grid {
 }
 
 pub Grid is Json
-
-// It's strict, because a misspelled "exempt" that was skipped would schedule a hospital.
-pub fn parse(source: [u8]) -> Grid {
-  json.decode_strict<Grid>(source) catch e { fail with_places_of_repeat(e, source) }
-}
-
-// A `where` has a fixed message, so this reads the refused list's names again to say which two.
-fn with_places_of_repeat(refusal: json.Error, source: [u8]) -> json.Error {
-  if refusal.reason != "two have the same name" { return refusal }
-
-  // The path has the list's key as it was written, with any escapes.
-  list = json.unquote("\"{refusal.path}\"") else panic("it was read as a key")
-
-  // The first reading stopped at this list, so this one has to overlook any mistake after it.
-  document = json.parse_with(source, json.Options { allow_duplicates: true, keep_deeper_raw: true })
-  field = document.root().entries().first_where(each => each.name == list) else panic("it was read")
-  names = field.value.items().map(entry => entry.at("name").text())
-  (earlier, later) = first_repeat(names) else panic("the list was refused for one")
-  reason: LogLine = "{refusal.reason}, {list}[{earlier}] and {list}[{later}]"
-  json.Error { ..refusal, path: list, reason }.with_logged_path("{list}")
-}
 
 pub fn Grid.demand_at(self, hour: Hour) -> Mw {
   @demand_mw[hour / hours_per_day][hour % hours_per_day]

@@ -8,6 +8,7 @@ import ./counting { Weeks }
 import ./forecast
 import ./grid { Grid, Percent }
 import ./ledger
+import ./reader
 import ./report
 import ./rotation
 
@@ -58,7 +59,7 @@ fn main() -> u8 {
     return io.report(2, "shortfall: {e}")
   }
 
-  power_grid = grid.parse(source) catch e { return io.report(1, "shortfall: {e}") }
+  power_grid = reader.parse(source) catch e { return io.report(1, "shortfall: {e}") }
   io.with_stdout(add => add(plan(power_grid, options))) catch e {
     return io.report(3, "shortfall: the output is incomplete: {e}")
   }

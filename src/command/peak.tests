@@ -3,6 +3,7 @@ import json
 import server/scenarios { run_command }
 import ../grid { Peak }
 import ../main { with_tool }
+import ../reader
 import ../samples { grid_with_peak, winter }
 
 test "a peak until 0 ends at midnight, as one until 24 does" with scenarios {
@@ -70,7 +71,7 @@ test "cuts in the peak after midnight break a tie between rules" with scenarios 
 }
 
 test "with the example's demand five hours later, the whole peak picks the reserve" with scenarios {
-  example = grid.parse(winter)
+  example = reader.parse(winter)
   var later = copy example
   for hour in 0..168 {
     later.demand_mw[hour / 24][hour % 24] = example.demand_at((hour - 5).floor_mod(168))

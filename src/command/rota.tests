@@ -3,6 +3,7 @@ import json
 import server/scenarios { run_command }
 import ../grid { Area, Generator, Grid, Load, Mw, Peak, Reservoir, Rule }
 import ../main { with_tool }
+import ../reader
 import ../samples { grid_with_cuts, unreliable_grid, winter }
 import ./printed { plan_after_odds, rows_under }
 
@@ -335,7 +336,7 @@ test "a tie in the rota goes by the dark hours at the levels above" with scenari
 }
 
 test "equal areas share the example's level 7 evenly" with scenarios {
-  power_grid = with_equal_blocks(grid.parse(winter), 100)
+  power_grid = with_equal_blocks(reader.parse(winter), 100)
   with_tool(() => {
     text = plan_after_odds("--weeks 2000 --by-level", power_grid)
     level_7 = rows_under("Dark hours at each level", text).map(row => row[9])

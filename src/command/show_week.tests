@@ -4,10 +4,11 @@ import server/scenarios { run_command, write_file }
 import ../grid { Area, Generator, Grid, Mw, Peak, Reservoir, Rule }
 import ../main { with_tool }
 import ../plain
+import ../reader
 import ../samples { winter }
 
 test "a week is listed as a plain run of it goes, under the chosen rule" with scenarios {
-  power_grid = grid.parse(winter)
+  power_grid = reader.parse(winter)
   with_tool(() => {
     lines =
       run_command("winter --weeks 70 --seed 5 --show-week 70").stdout.lines().map(line => copy line)
