@@ -1,6 +1,6 @@
 // What a scheduler enters: the generators, reservoirs, demand, reserve rules and areas of one grid.
 import json { Json }
-import ./names { Name, has_distinct_names }
+import ./names { Name, Named, NamedList }
 
 pub const hours_per_day = 24
 pub const days_per_week = 7
@@ -64,19 +64,28 @@ pub data Area {
 
 pub Area is Json { null_is_none = false }
 
-pub type Generators = List<Generator>
-  where has_distinct_names(it.map(each => each.name)), "two have the same name",
-    it.sum(each => i128(each.mw)) <= max_mw, "they add up to more than 10,000,000 MW"
+pub Generator is Named {
+  fn own_name(self) -> Text { @name }
+}
 
-pub type Reservoirs = List<Reservoir>
-  where has_distinct_names(it.map(each => each.name)), "two have the same name"
+pub Reservoir is Named {
+  fn own_name(self) -> Text { @name }
+}
 
-pub type Rules = List<Rule>
-  where it.size > 0, "needs at least one rule",
-    has_distinct_names(it.map(each => each.name)), "two have the same name"
+pub Rule is Named {
+  fn own_name(self) -> Text { @name }
+}
 
-pub type Areas = List<Area>
-  where has_distinct_names(it.map(each => each.name)), "two have the same name"
+pub Area is Named {
+  fn own_name(self) -> Text { @name }
+}
+
+pub type Generators = NamedList<Generator>
+  where it.sum(each => i128(each.mw)) <= max_mw, "they add up to more than 10,000,000 MW"
+
+pub type Reservoirs = NamedList<Reservoir>
+pub type Rules = NamedList<Rule> where it.size > 0, "needs at least one rule"
+pub type Areas = NamedList<Area>
 
 // The deepest cut of each blackout level, from level 1. Level 0 is no cut, and one more level takes
 // whatever is deeper than the last.

@@ -3,12 +3,17 @@ import unicode
 
 pub type Name = Text where is_name(it), "must not be blank or have control characters"
 
+pub trait Named { own_name(self) -> Text uses nothing }
+
+pub type NamedList<T: Named> = List<T>
+  where has_distinct_names(it.map(each => each.own_name())), "two have the same name"
+
 fn is_name(text: Str) -> Bool {
   not as_seen(text).is_empty()
     and not text.chars.any(char => Int(char) < 32 or char.is_unsafe_to_print())
 }
 
-pub fn has_distinct_names(names: [Text]) -> Bool { first_repeat(names) is none }
+fn has_distinct_names(names: [Text]) -> Bool { first_repeat(names) is none }
 
 // Finds the first name that repeats an earlier one, and returns the earlier place and then its own.
 pub fn first_repeat(names: [Text]) -> (Size, Size)? {
