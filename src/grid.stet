@@ -89,7 +89,7 @@ pub type Areas = NamedList<Area>
 
 // The deepest cut of each blackout level, from level 1. Level 0 is no cut, and one more level takes
 // whatever is deeper than the last.
-pub type Levels = List<Depth> where rises_from_zero(it), "must be above 0, and each above the last"
+pub type Levels = List<Depth> where rises(it), "must be above 0, and each above the last"
 
 pub data Grid {
   generators: Generators,
@@ -124,15 +124,13 @@ pub fn Peak.has(self, hour: Hour) -> Bool {
   if @from < @until { @from <= clock < @until } else { not (@until <= clock < @from) }
 }
 
-fn rises_from_zero(levels: [Depth]) -> Bool {
+fn rises(levels: [Depth]) -> Bool {
   claim result == every later in 0..levels.size {
-    levels[later] > 0 and every earlier in 0..later { levels[earlier] < levels[later] }
+    every earlier in 0..later { levels[earlier] < levels[later] }
   }
 
-  var below: Mw = 0
-  for level in levels {
-    if level <= below { return false }
-    below = level
+  for at in 1..levels.size {
+    if levels[at] <= levels[at - 1] { return false }
   }
 
   true
