@@ -11,8 +11,8 @@ pub fn parse(source: [u8]) -> Grid {
 // A `where` has a fixed message, so this reads the refused list's names again to say which two. A
 // NamedList's names are tested before its other rules, so if two match, that's why it was refused.
 fn with_places_of_repeat(refusal: json.Error, source: [u8]) -> json.Error {
-  is_inside_list = refusal.path.has('[')
-  if is_inside_list or not refusal.has_own_message() { return refusal }
+  is_nested = refusal.path.has('[') or refusal.path.has('.')
+  if is_nested or not refusal.has_own_message() { return refusal }
 
   // The path has the list's key as it was written, with any escapes.
   list = json.unquote("\"{refusal.path}\"") else panic("it was read as a key")
