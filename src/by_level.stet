@@ -5,9 +5,9 @@ import ./counting { Weeks }
 import ./feeders
 import ./grid { Area, Depth, Grid, Mw, Rule, hours_per_week }
 import ./rota { Rota, Row }
-import ./rotation
 import ./survey { Survey }
 import ./timetable { Stretch }
+import ./turns
 
 pub data Plan { survey: Survey, rota: Rota, timetable: List<List<Stretch>> }
 

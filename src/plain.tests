@@ -5,8 +5,9 @@ import ./counting { Tally }
 import ./grid { Area, Generator, Grid, Peak, Rule }
 import ./ledger { Entry }
 import ./rota { Rota, Row }
-import ./rotation { Rotation, Slot }
+import ./rotation { Rotation }
 import ./survey { Depths }
+import ./turns { Slot }
 
 fn scramble(bits: u32) -> u32 {
   var x = bits

@@ -7,8 +7,9 @@ import ./feeders
 import ./grid { Area, Grid, Hour, Levels, Mw, Percent, Reservoir, Rule }
 import ./ledger { Entry }
 import ./rota { Rota }
-import ./rotation { Rotation, Slot }
+import ./rotation { Rotation }
 import ./timetable { Stretch }
+import ./turns { Slot }
 
 const day_names: List<Text> = ["Mon", "Tue", "Wed", "Thu", "Fri", "Sat", "Sun"]
 
@@ -91,7 +92,7 @@ pub fn schedule(areas: [Area], cuts: [Mw], draft: Rotation, tally: Tally, weeks:
       hour_name(hour),
       chance(tally.weeks_cut_by_hour[hour], weeks),
       cuts[hour].with_commas(),
-      rotation.shed_mw(areas, slot.areas).with_commas(),
+      turns.shed_mw(areas, slot.areas).with_commas(),
       slot_text(areas, slot),
     ])
   }

@@ -1,8 +1,7 @@
 // Says who goes dark at each blackout level, an hour at a time.
 import ./feeders { Feeders }
 import ./grid { Area, Depth, Levels, Mw }
-import ./rotation { Slot }
-import ./turns { Queue }
+import ./turns { Queue, Slot }
 
 // One level of one hour. `shed_mw` includes the areas that the lower levels added.
 pub data Row { cut_mw: Mw, shed_mw: Int, added: Slot }
@@ -58,8 +57,7 @@ pub proof fn every_cut_is_met(
   require 0 < cut <= deepest, 1 <= level <= levels.size + 1
   require level == 1 or levels[level - 2] < cut, level > levels.size or cut <= levels[level - 1]
   claim level <= rows.size
-    and (cut <= rows[level - 1].shed_mw
-      or rotation.has_every_eligible(areas, dark_in(rows[..level])))
+    and (cut <= rows[level - 1].shed_mw or turns.has_every_eligible(areas, dark_in(rows[..level])))
 }
 
 pub spec fn most_shed(rows: [Row]) -> Int { rows.last()?.shed_mw else 0 }
@@ -88,10 +86,10 @@ spec fn are_level_cuts(cuts: [Mw], levels: [Depth], deepest: Int) -> Bool {
 // whole feeders, no area that's exempt or already dark, and no more feeders than it needs.
 pub spec fn covers_each_level(areas: [Area], rows: [Row]) -> Bool {
   every at, row in rows {
-    rotation.is_allowed(areas, dark_in(rows[..at + 1]))
-      and rotation.lists_feeders_together(areas, row.added.areas)
-      and row.shed_mw == rotation.shed(areas, dark_in(rows[..at + 1]))
-      and rotation.covers(areas, row.cut_mw, dark_in(rows[..at]), row.added)
+    turns.is_allowed(areas, dark_in(rows[..at + 1]))
+      and turns.lists_feeders_together(areas, row.added.areas)
+      and row.shed_mw == turns.shed(areas, dark_in(rows[..at + 1]))
+      and turns.covers(areas, row.cut_mw, dark_in(rows[..at]), row.added)
   }
 }
 
@@ -100,7 +98,7 @@ pub spec fn covers_each_level(areas: [Area], rows: [Row]) -> Bool {
 pub spec fn takes_turns(areas: [Area], levels: [Depth], earlier: [List<Row>], rows: [Row]) -> Bool {
   counts = hours_by_level(areas, levels, earlier)
   rows.size <= counts.size and every at, row in rows {
-    rotation.takes_fewest_first(areas, counts[at..], dark_in(rows[..at]), row.added.areas)
+    turns.takes_fewest_first(areas, counts[at..], dark_in(rows[..at]), row.added.areas)
   }
 }
 
@@ -146,23 +144,18 @@ fn fill_hour(wiring: Feeders, dark_hours: [List<Int>], cuts: [Mw]) -> List<Row> 
   require cuts.size <= dark_hours.size
   claim result.map(row => row.cut_mw) == cuts and covers_each_level(wiring.areas, result)
   claim every at, row in result {
-    rotation.takes_fewest_first(
-      wiring.areas,
-      dark_hours[at..],
-      dark_in(result[..at]),
-      row.added.areas,
-    )
+    turns.takes_fewest_first(wiring.areas, dark_hours[at..], dark_in(result[..at]), row.added.areas)
   }
 
   areas = wiring.areas
   queues = level_queues(areas.size, dark_hours, cuts.size)
   var rows = List<Row>(), dark = List<Size>()
   for at, cut_mw in cuts {
-    invariant rows.size == at and dark == dark_in(rows) and rotation.is_allowed(areas, dark)
+    invariant rows.size == at and dark == dark_in(rows) and turns.is_allowed(areas, dark)
 
-    added = rotation.fill_slot(wiring, queues[at], dark, cut_mw)
+    added = turns.fill_slot(wiring, queues[at], dark, cut_mw)
     dark.extend(added.areas)
-    rows.push(Row { cut_mw, shed_mw: rotation.shed_mw(areas, dark), added })
+    rows.push(Row { cut_mw, shed_mw: turns.shed_mw(areas, dark), added })
   }
 
   rows
@@ -188,7 +181,7 @@ fn level_queues(area_count: Size, dark_hours: [List<Int>], reached: Size) -> Lis
 
 // An area's hour counts at the level that added it and at every higher one, reached or not.
 fn add_hour(edit dark_hours: [List<Int>], rows: [Row]) {
-  proved require every at in 0..rows.size { rotation.is_distinct(dark_in(rows[..at + 1])) }
+  proved require every at in 0..rows.size { turns.is_distinct(dark_in(rows[..at + 1])) }
   claim every at, counts in dark_hours {
     before = (old dark_hours)[at]
     counts.size == before.size
@@ -200,6 +193,6 @@ fn add_hour(edit dark_hours: [List<Int>], rows: [Row]) {
     invariant dark == dark_in(rows[..min(at, rows.size)])
 
     if rows.get(at) is some(row) { dark.extend(row.added.areas) }
-    rotation.add_hour(edit counts, dark)
+    turns.add_hour(edit counts, dark)
   }
 }

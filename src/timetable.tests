@@ -1,4 +1,4 @@
-import ./rotation { Slot }
+import ./turns { Slot }
 
 // Returns an hour's rows, given the areas that each level adds.
 fn rows_of(levels: [List<Size>]) -> List<Row> {

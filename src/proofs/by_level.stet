@@ -14,15 +14,15 @@ proof fn sheds_enough_or_all(areas: [Area], levels: [Depth], deepest: Mw, rows: 
   if rows.last() is some(top) {
     dark = rota.dark_in(rows)
     shed_by_position(areas, dark)
-    rotation.no_exempt_area_loses_power(areas, dark)
-    prove rotation.shed(areas, dark) <= eligible
-    prove if rotation.has_every_eligible(areas, dark) { rotation.shed(areas, dark) == eligible }
+    turns.no_exempt_area_loses_power(areas, dark)
+    prove turns.shed(areas, dark) <= eligible
+    prove if turns.has_every_eligible(areas, dark) { turns.shed(areas, dark) == eligible }
   }
 }
 
 proof fn shed_by_position(areas: [Area], dark: [Size]) {
-  require rotation.is_distinct(dark), every area in dark { area < areas.size }
-  claim rotation.shed(areas, dark) == range_list(0, areas.size).sum(at => shed_by(areas, dark, at))
+  require turns.is_distinct(dark), every area in dark { area < areas.size }
+  claim turns.shed(areas, dark) == range_list(0, areas.size).sum(at => shed_by(areas, dark, at))
 
   if dark.last() is some(last) {
     rest = dark[..dark.size - 1]

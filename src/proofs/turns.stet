@@ -1,4 +1,4 @@
-part of rotation
+part of turns
 
 spec fn are_waiting(areas: [Area], dark: [Size], waiting: [Bool]) -> Bool {
   waiting.size == areas.size and every at, is_waiting in waiting {
