@@ -52,19 +52,19 @@ pub fn plan(power_grid: Grid, rule: Rule, expected_cuts: [Mw], weeks: Weeks, see
     if expected_cuts[hour] > 0 { found.hours[hour].deepest } else { 0 }
   })
 
-  drafted = rota.draft(areas, power_grid.levels_mw, deepest)
-  prove every rows in drafted.hours { timetable.adds_each_once(rows) } by {
+  week_rota = Rota(areas, power_grid.levels_mw, deepest)
+  prove every rows in week_rota.hours { timetable.adds_each_once(rows) } by {
     nobody_is_added_twice(areas, rows)
   }
 
-  spec shed_mw = drafted.hours.map(rows => rota.most_shed(rows))
+  spec shed_mw = week_rota.hours.map(rows => rota.most_shed(rows))
   prove every hour in 0..hours_per_week {
     min(shed_mw[hour], found.hours[hour].deepest)
       == min(covered_mw[hour], found.hours[hour].deepest)
   } by {
-    sheds_enough_or_all(areas, power_grid.levels_mw, deepest[hour], drafted.hours[hour])
+    sheds_enough_or_all(areas, power_grid.levels_mw, deepest[hour], week_rota.hours[hour])
   }
 
   proof survey.spare_cover_is_ignored(found, power_grid, rule, covered_mw, shed_mw)
-  Plan { timetable: timetable.by_area(areas.size, drafted.hours), survey: found, rota: drafted }
+  Plan { timetable: timetable.by_area(areas.size, week_rota.hours), survey: found, rota: week_rota }
 }

@@ -9,14 +9,14 @@ test "the rota, and what lies beyond it, are those of plain weeks" (seed: u64) {
   expected_cuts: List<Mw> = List.filled_by(168, _ => rng.below(3))
   rule = power_grid.rules[0]
   weeks = plain.cuts(power_grid, rule, seed, 40)
-  drafted = plain.rota_of(power_grid, List.filled_by(168, hour => {
+  plain_rota = plain.rota_of(power_grid, List.filled_by(168, hour => {
     deepest = weeks.map(week => week[hour]).max() else panic("there are 40 weeks")
     if expected_cuts[hour] == 0 { 0 } else { deepest }
   }))
 
-  shed_mw: List<Size> = drafted.hours.map(rows => rows.map(row => row.shed_mw).max() else 0)
+  shed_mw: List<Size> = plain_rota.hours.map(rows => rows.map(row => row.shed_mw).max() else 0)
   planned = plan(power_grid, rule, expected_cuts, 40, seed)
-  expect planned.rota == drafted
+  expect planned.rota == plain_rota
   found = planned.survey
   expect (found.hours, found.beyond_mwh, found.weeks_beyond)
     == plain.survey_of(power_grid, shed_mw, weeks)

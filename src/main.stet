@@ -5,12 +5,12 @@ import cli
 import io
 import ./by_level
 import ./counting { Weeks }
+import ./draft { Draft }
 import ./forecast
 import ./grid { Grid, Percent }
 import ./ledger
 import ./reader
 import ./report
-import ./rotation
 
 // Simulates a week of breakdowns many times, and drafts a rotation of areas for the expected cuts.
 data Options {
@@ -31,21 +31,17 @@ fn plan(power_grid: Grid, options: Options) -> Text {
   cuts = tallies[best].expected_cuts(weeks, options.min_chance)
   rule = power_grid.rules[best]
   areas = power_grid.areas
-  schedule = if options.by_level and cuts.any(cut => cut > 0) {
-    report.schedule_by_level(
-      areas,
-      by_level.plan(power_grid, rule, cuts, weeks, options.seed),
-      weeks,
-    )
+  draft_or_rota = if options.by_level and cuts.any(cut => cut > 0) {
+    report.rota_sections(areas, by_level.plan(power_grid, rule, cuts, weeks, options.seed), weeks)
   } else {
-    report.schedule(areas, cuts, rotation.draft(areas, cuts), tallies[best], weeks)
+    report.draft_sections(areas, cuts, Draft(areas, cuts), tallies[best], weeks)
   }
 
   text = report.summary(power_grid)
     + report.rules(power_grid, tallies, best, weeks)
     + report.odds(power_grid.levels_mw, rule, tallies[best], weeks)
     + report.feeder_table(areas)
-    + schedule
+    + draft_or_rota
     + report.left_out(cuts, tallies[best], options.min_chance)
 
   number = options.show_week else return text

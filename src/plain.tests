@@ -2,10 +2,10 @@
 // the draft and the rota. The program is checked against them, so they must call none of its code.
 import random
 import ./counting { Tally }
+import ./draft { Draft }
 import ./grid { Area, Generator, Grid, Peak, Rule }
 import ./ledger { Entry }
 import ./rota { Rota, Row }
-import ./rotation { Rotation }
 import ./survey { Depths }
 import ./turns { Slot }
 
@@ -174,7 +174,7 @@ pub fn is_spared(areas: [Area], area: Size) -> Bool {
 }
 
 // Looks through all of the areas for each one that goes next.
-pub fn draft_of(areas: [Area], cuts: [Int]) -> Rotation {
+pub fn draft_of(areas: [Area], cuts: [Int]) -> Draft {
   var slots = List<Slot>(), dark_hours = areas.map(area => Int(area.dark_hours))
   for cut in cuts {
     var dark = List<Size>(), shed = 0
@@ -197,7 +197,7 @@ pub fn draft_of(areas: [Area], cuts: [Int]) -> Rotation {
     slots.push(Slot { areas: dark, uncovered_mw: max(cut - shed, 0) })
   }
 
-  Rotation { slots, dark_hours }
+  Draft { slots, dark_hours }
 }
 
 // It keeps no counts of dark hours, and reads them from the earlier hours each time.

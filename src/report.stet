@@ -3,11 +3,11 @@ import json
 import unicode { Align }
 import ./by_level
 import ./counting { Tally, Weeks }
+import ./draft { Draft }
 import ./feeders
 import ./grid { Area, Grid, Hour, Levels, Mw, Percent, Reservoir, Rule }
 import ./ledger { Entry }
 import ./rota { Rota }
-import ./rotation { Rotation }
 import ./timetable { Stretch }
 import ./turns { Slot }
 
@@ -83,7 +83,7 @@ pub fn feeder_table(areas: [Area]) -> Text {
   section("Feeders", rows, [])
 }
 
-pub fn schedule(areas: [Area], cuts: [Mw], draft: Rotation, tally: Tally, weeks: Weeks) -> Text {
+pub fn draft_sections(areas: [Area], cuts: [Mw], draft: Draft, tally: Tally, weeks: Weeks) -> Text {
   if cuts.all(cut => cut == 0) { return "\nNo cut is likely enough to draft an area for.\n" }
   var rows: List<List<Text>> = [["Hour", "Any cut", "Expected MW", "Shed MW", "Areas"]]
   for hour, slot in draft.slots {
@@ -101,7 +101,7 @@ pub fn schedule(areas: [Area], cuts: [Mw], draft: Rotation, tally: Tally, weeks:
     + dark_hours(areas, draft)
 }
 
-pub fn schedule_by_level(areas: [Area], plan: by_level.Plan, weeks: Weeks) -> Text {
+pub fn rota_sections(areas: [Area], plan: by_level.Plan, weeks: Weeks) -> Text {
   covered = chance(weeks - plan.survey.weeks_beyond, weeks)
   beyond = mean(plan.survey.beyond_mwh, weeks)
   rota_table(areas, plan, weeks)
@@ -161,7 +161,7 @@ fn listed_name(name: Str) -> Text {
   }
 }
 
-fn dark_hours(areas: [Area], draft: Rotation) -> Text {
+fn dark_hours(areas: [Area], draft: Draft) -> Text {
   var rows: List<List<Text>> = [["Area", "Before", "Drafted", "After"]]
   for at, area in areas {
     rows.push([
@@ -194,13 +194,13 @@ fn rota_table(areas: [Area], plan: by_level.Plan, weeks: Weeks) -> Text {
   section("Rota for each blackout level", rows, [:left, :right, :right, :right, :right])
 }
 
-fn dark_hours_by_level(areas: [Area], drafted: Rota) -> Text {
+fn dark_hours_by_level(areas: [Area], rota: Rota) -> Text {
   var headings: List<Text> = ["Area", "Before"]
-  for level in 1..=drafted.dark_hours.size { headings.push("Level {level}") }
+  for level in 1..=rota.dark_hours.size { headings.push("Level {level}") }
   var rows: List<List<Text>> = [headings]
   for at, area in areas {
     var row: List<Text> = [area.name, "{area.dark_hours}"]
-    for counts in drafted.dark_hours { row.push("{counts[at]}") }
+    for counts in rota.dark_hours { row.push("{counts[at]}") }
     if area.exempt { row.push("exempt") }
     rows.push(row)
   }

@@ -1,4 +1,4 @@
-// Says who goes dark at each blackout level, an hour at a time.
+// The rota that --by-level prints, which says who goes dark at each blackout level of each hour.
 import ./feeders { Feeders }
 import ./grid { Area, Depth, Levels, Mw }
 import ./turns { Queue, Slot }
@@ -11,7 +11,7 @@ pub data Row { cut_mw: Mw, shed_mw: Int, added: Slot }
 pub data Rota { hours: List<List<Row>>, dark_hours: List<List<Int>> }
 
 // `deepest` has each hour's deepest cut, or 0 to leave the hour out.
-pub fn draft(areas: [Area], levels: Levels, deepest: [Mw]) -> Rota {
+pub fn Rota.new(areas: [Area], levels: Levels, deepest: [Mw]) -> Rota {
   claim result.hours.size == deepest.size
   claim every hour, rows in result.hours { has_levels(rows, levels, deepest[hour]) }
   claim every rows in result.hours { covers_each_level(areas, rows) }

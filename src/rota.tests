@@ -6,7 +6,7 @@ test "it matches a plain rota" (seed: u64, deepest: List<SmallCut>) {
   var rng = random.new(seed), power_grid = samples.steady_grid()
   power_grid.areas = samples.areas(edit rng, 5)
   power_grid.levels_mw = List.filled_by(16, at => grid.Depth(at + 1)).filter(_ => rng.chance(0.2))
-  expect draft(power_grid.areas, power_grid.levels_mw, deepest.map(cut => Mw(cut)))
+  expect Rota(power_grid.areas, power_grid.levels_mw, deepest.map(cut => Mw(cut)))
     == plain.rota_of(power_grid, deepest.map(cut => Int(cut)))
 }
 
@@ -23,7 +23,7 @@ test "an hour at level 2 puts off an area's turn at level 1, but doesn't spare i
     Area { name: "South", mw: 10 },
     Area { name: "West", mw: 10 },
   ]
-  rota = draft(areas, [10, 20], [20, 20, 10])
+  rota = Rota(areas, [10, 20], [20, 20, 10])
   expect rota.hours.map(rows => rows.map(row => row.added.areas)) == [[[1], [2]], [[3], [1]], [[2]]]
   expect rota.dark_hours == [[0, 1, 1, 1], [0, 2, 2, 1], [0, 2, 2, 1]]
 }

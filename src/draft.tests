@@ -17,13 +17,13 @@ fn areas_of(small_areas: [SmallArea]) -> List<Area> {
 
 test "it matches a plain draft" (small_areas: List<SmallArea>, cuts: List<SmallCut>) {
   areas = areas_of(small_areas)
-  expect draft(areas, cuts.map(cut => Mw(cut))) == plain.draft_of(areas, cuts.map(cut => Int(cut)))
+  expect Draft(areas, cuts.map(cut => Mw(cut))) == plain.draft_of(areas, cuts.map(cut => Int(cut)))
 }
 
 test "it matches a plain draft when areas share feeders" (seed: u64, cuts: List<SmallCut>) {
   var rng = random.new(seed)
   areas = samples.areas(edit rng, 5)
-  expect draft(areas, cuts.map(cut => Mw(cut))) == plain.draft_of(areas, cuts.map(cut => Int(cut)))
+  expect Draft(areas, cuts.map(cut => Mw(cut))) == plain.draft_of(areas, cuts.map(cut => Int(cut)))
 }
 
 // These areas have no feeders. One that shares a feeder also goes dark on the others' turns.
@@ -31,7 +31,7 @@ test "the gap between two eligible areas never grows beyond an hour" (
   small_areas: List<SmallArea>,
   cuts: List<SmallCut>,
 ) {
-  after = draft(areas_of(small_areas), cuts.map(cut => Mw(cut))).dark_hours
+  after = Draft(areas_of(small_areas), cuts.map(cut => Mw(cut))).dark_hours
   for a, one in small_areas {
     for b, other in small_areas {
       if one.exempt or other.exempt { continue }
@@ -46,12 +46,12 @@ test "areas take turns, and a cut that's too deep for them spares the exempt one
     Area { name: "North", mw: 10, dark_hours: 1 },
     Area { name: "South", mw: 10 },
   ]
-  rotation = draft(areas, [0, 10, 10, 11, 25])
-  expect rotation.slots.map(slot => slot.areas) == [[], [2], [1], [2, 1], [2, 1]]
-  expect rotation.slots.map(slot => slot.uncovered_mw) == [0, 0, 0, 0, 5]
-  expect rotation.dark_hours == [0, 4, 3]
+  draft = Draft(areas, [0, 10, 10, 11, 25])
+  expect draft.slots.map(slot => slot.areas) == [[], [2], [1], [2, 1], [2, 1]]
+  expect draft.slots.map(slot => slot.uncovered_mw) == [0, 0, 0, 0, 5]
+  expect draft.dark_hours == [0, 4, 3]
 }
 
 test "with no areas, all of a cut is uncovered" {
-  expect draft([], [7]).slots == [Slot { areas: [], uncovered_mw: 7 }]
+  expect Draft([], [7]).slots == [Slot { areas: [], uncovered_mw: 7 }]
 }

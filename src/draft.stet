@@ -1,12 +1,12 @@
-// Shares the expected cuts among areas, an hour at a time.
+// The plan's draft, which shares the expected cuts among areas, an hour at a time.
 import ./feeders { Feeders }
 import ./grid { Area, Mw }
 import ./turns { Queue, Slot }
 
 // It has a slot for each hour, and each area's dark hours at the end, including earlier weeks'.
-pub data Rotation { slots: List<Slot>, dark_hours: List<Int> }
+pub data Draft { slots: List<Slot>, dark_hours: List<Int> }
 
-pub fn draft(areas: [Area], cuts: [Mw]) -> Rotation {
+pub fn Draft.new(areas: [Area], cuts: [Mw]) -> Draft {
   claim result.slots.size == cuts.size
   claim every slot in result.slots { turns.is_allowed(areas, slot.areas) }
   claim every slot in result.slots { turns.lists_feeders_together(areas, slot.areas) }
@@ -27,7 +27,7 @@ pub fn draft(areas: [Area], cuts: [Mw]) -> Rotation {
     slots.push(slot)
   }
 
-  Rotation { slots, dark_hours }
+  Draft { slots, dark_hours }
 }
 
 spec fn hours_after(areas: [Area], slots: [Slot]) -> [Int] {
