@@ -4,7 +4,7 @@ part proofs/by_level
 import ./counting { Weeks }
 import ./feeders
 import ./grid { Area, Depth, Grid, Mw, Rule, hours_per_week }
-import ./rota { Rota, Row }
+import ./rota { Rota, RotaRow }
 import ./survey { Survey }
 import ./timetable { Stretch }
 import ./turns

@@ -17,12 +17,12 @@ pub fn Draft.new(areas: [Area], cuts: [Mw]) -> Draft {
   claim every hour, slot in result.slots { turns.covers(areas, cuts[hour], [], slot) }
   claim result.dark_hours == hours_after(areas, result.slots)
 
-  wiring = Feeders(areas)
+  feeders = Feeders(areas)
   var slots = List<Slot>(), dark_hours = areas.map(area => Int(area.dark_hours))
   for hour, cut in cuts {
     invariant slots.size == hour and dark_hours == hours_after(areas, slots)
 
-    slot = turns.fill_slot(wiring, Queue(areas.size).ranked_by(dark_hours), [], cut)
+    slot = turns.fill_slot(feeders, Queue(areas.size).ranked_by(dark_hours), [], cut)
     turns.add_hour(edit dark_hours, slot.areas)
     slots.push(slot)
   }

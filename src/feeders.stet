@@ -116,7 +116,7 @@ pub fn list(areas: [Area]) -> List<Listed> {
     (area.feeder is not none) == any feeder in result { feeder.areas.has(at) }
   }
 
-  wiring = Feeders(areas)
+  feeders = Feeders(areas)
   var listed = List<Listed>()
   for at, area in areas {
     invariant every feeder in listed { is_listing(areas, feeder) and feeder.areas[0] < at }
@@ -128,9 +128,9 @@ pub fn list(areas: [Area]) -> List<Listed> {
     }
 
     name = area.feeder else continue
-    group = wiring.switched_with(at)
+    group = feeders.switched_with(at)
     if group[0] == at {
-      listed.push(Listed { name, areas: group, can_be_cut: wiring.eligible[at] })
+      listed.push(Listed { name, areas: group, can_be_cut: feeders.eligible[at] })
     }
   }
 

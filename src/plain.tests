@@ -5,7 +5,7 @@ import ./counting { Tally }
 import ./draft { Draft }
 import ./grid { Area, Generator, Grid, Peak, Rule }
 import ./ledger { Entry }
-import ./rota { Rota, Row }
+import ./rota { Rota, RotaRow }
 import ./survey { Depths }
 import ./turns { Slot }
 
@@ -204,9 +204,9 @@ pub fn draft_of(areas: [Area], cuts: [Int]) -> Draft {
 pub fn rota_of(power_grid: Grid, deepest: [Int]) -> Rota {
   areas = power_grid.areas
   last_level = power_grid.levels_mw.size + 1
-  var hours = List<List<Row>>()
+  var hours = List<List<RotaRow>>()
   for worst in deepest {
-    var rows = List<Row>(), shed_mw = 0
+    var rows = List<RotaRow>(), shed_mw = 0
     var waiting = List.filled_by(areas.size, at => Size(at)).filter(at => not is_spared(areas, at))
     for level in 1..=level_of(worst, power_grid) {
       cut_mw = if level <= power_grid.levels_mw.size {
@@ -229,7 +229,7 @@ pub fn rota_of(power_grid: Grid, deepest: [Int]) -> Rota {
       }
 
       uncovered_mw = max(cut_mw - shed_mw, 0)
-      rows.push(Row { cut_mw, shed_mw, added: Slot { areas: added, uncovered_mw } })
+      rows.push(RotaRow { cut_mw, shed_mw, added: Slot { areas: added, uncovered_mw } })
     }
 
     hours.push(rows)
@@ -242,7 +242,7 @@ pub fn rota_of(power_grid: Grid, deepest: [Int]) -> Rota {
   Rota { hours, dark_hours: counts }
 }
 
-fn dark_hours(areas: [Area], hours: [List<Row>], level: Size, area: Size) -> Int {
+fn dark_hours(areas: [Area], hours: [List<RotaRow>], level: Size, area: Size) -> Int {
   Int(areas[area].dark_hours)
     + hours.count(rows => rows.first_items(level).any(row => row.added.areas.has(area)))
 }

@@ -4,11 +4,11 @@ import ./grid { Area, Depth, Levels, Mw }
 import ./turns { Queue, Slot }
 
 // One level of one hour. `shed_mw` includes the areas that the lower levels added.
-pub data Row { cut_mw: Mw, shed_mw: Int, added: Slot }
+pub data RotaRow { cut_mw: Mw, shed_mw: Int, added: Slot }
 
 // `hours` has each hour's rows, and `dark_hours` each level's count for every area at the end. In
 // both, level 1 is at position 0.
-pub data Rota { hours: List<List<Row>>, dark_hours: List<List<Int>> }
+pub data Rota { hours: List<List<RotaRow>>, dark_hours: List<List<Int>> }
 
 // `deepest` has each hour's deepest cut, or 0 to leave the hour out.
 pub fn Rota.new(areas: [Area], levels: Levels, deepest: [Mw]) -> Rota {
@@ -19,14 +19,14 @@ pub fn Rota.new(areas: [Area], levels: Levels, deepest: [Mw]) -> Rota {
   claim result.dark_hours.size == levels.size + 1
     and are_counts_after(result.dark_hours, areas, result.hours)
 
-  wiring = Feeders(areas)
-  var hours = List<List<Row>>()
+  feeders = Feeders(areas)
+  var hours = List<List<RotaRow>>()
   var dark_hours = List.filled(levels.size + 1, areas.map(area => Int(area.dark_hours)))
   for hour, cut in deepest {
     invariant hours.size == hour and are_counts_after(dark_hours, areas, hours)
 
     prove dark_hours == hours_by_level(areas, levels, hours)
-    rows = fill_hour(wiring, dark_hours, level_cuts(levels, cut))
+    rows = fill_hour(feeders, dark_hours, level_cuts(levels, cut))
     add_hour(edit dark_hours, rows)
     hours.push(rows)
   }
@@ -35,10 +35,10 @@ pub fn Rota.new(areas: [Area], levels: Levels, deepest: [Mw]) -> Rota {
 }
 
 // The areas that are dark at the last of these rows.
-pub spec fn dark_in(rows: [Row]) -> [Size] { rows.flat_map(row => row.added.areas) }
+pub spec fn dark_in(rows: [RotaRow]) -> [Size] { rows.flat_map(row => row.added.areas) }
 
 // Raising the level never gives an area its power back.
-pub proof fn stays_dark(rows: [Row], at: Int, level: Int) {
+pub proof fn stays_dark(rows: [RotaRow], at: Int, level: Int) {
   require 0 <= at < level <= rows.size
   claim every area in rows[at].added.areas { dark_in(rows[..level]).has(area) }
 }
@@ -49,7 +49,7 @@ pub proof fn every_cut_is_met(
   areas: [Area],
   levels: Levels,
   deepest: Mw,
-  rows: [Row],
+  rows: [RotaRow],
   level: Int,
   cut: Int,
 ) {
@@ -60,16 +60,16 @@ pub proof fn every_cut_is_met(
     and (cut <= rows[level - 1].shed_mw or turns.has_every_eligible(areas, dark_in(rows[..level])))
 }
 
-pub spec fn most_shed(rows: [Row]) -> Int { rows.last()?.shed_mw else 0 }
+pub spec fn most_shed(rows: [RotaRow]) -> Int { rows.last()?.shed_mw else 0 }
 
-pub proof fn last_row_sheds_most(areas: [Area], rows: [Row]) {
+pub proof fn last_row_sheds_most(areas: [Area], rows: [RotaRow]) {
   require covers_each_level(areas, rows)
   claim every at, row in rows { row.shed_mw <= most_shed(rows) } by {
     prove dark_in(rows) == dark_in(rows[..at + 1]) + dark_in(rows[at + 1..])
   }
 }
 
-pub spec fn has_levels(rows: [Row], levels: [Depth], deepest: Int) -> Bool {
+pub spec fn has_levels(rows: [RotaRow], levels: [Depth], deepest: Int) -> Bool {
   are_level_cuts(rows.map(row => row.cut_mw), levels, deepest)
 }
 
@@ -84,7 +84,7 @@ spec fn are_level_cuts(cuts: [Mw], levels: [Depth], deepest: Int) -> Bool {
 
 // With the lower levels' areas, each row covers its cut or says exactly how much it can't. It takes
 // whole feeders, no area that's exempt or already dark, and no more feeders than it needs.
-pub spec fn covers_each_level(areas: [Area], rows: [Row]) -> Bool {
+pub spec fn covers_each_level(areas: [Area], rows: [RotaRow]) -> Bool {
   every at, row in rows {
     turns.is_allowed(areas, dark_in(rows[..at + 1]))
       and turns.lists_feeders_together(areas, row.added.areas)
@@ -95,19 +95,24 @@ pub spec fn covers_each_level(areas: [Area], rows: [Row]) -> Bool {
 
 // Each row takes the areas with the fewest dark hours at its own level. A tie goes by each higher
 // level in turn, reached or not.
-pub spec fn takes_turns(areas: [Area], levels: [Depth], earlier: [List<Row>], rows: [Row]) -> Bool {
+pub spec fn takes_turns(
+  areas: [Area],
+  levels: [Depth],
+  earlier: [List<RotaRow>],
+  rows: [RotaRow],
+) -> Bool {
   counts = hours_by_level(areas, levels, earlier)
   rows.size <= counts.size and every at, row in rows {
     turns.takes_fewest_first(areas, counts[at..], dark_in(rows[..at]), row.added.areas)
   }
 }
 
-spec fn hours_by_level(areas: [Area], levels: [Depth], hours: [List<Row>]) -> [List<Int>] {
+spec fn hours_by_level(areas: [Area], levels: [Depth], hours: [List<RotaRow>]) -> [List<Int>] {
   range_list(0, levels.size + 1).map(at => hours_at(areas, hours, at + 1))
 }
 
 // Each area's entered hours, plus those in which it's dark at this level.
-spec fn hours_at(areas: [Area], hours: [List<Row>], level: Int) -> [Int] {
+spec fn hours_at(areas: [Area], hours: [List<RotaRow>], level: Int) -> [Int] {
   require level >= 0
 
   range_list(0, areas.size).map(area => {
@@ -115,13 +120,17 @@ spec fn hours_at(areas: [Area], hours: [List<Row>], level: Int) -> [Int] {
   })
 }
 
-spec fn is_dark(rows: [Row], level: Int, area: Size) -> Bool {
+spec fn is_dark(rows: [RotaRow], level: Int, area: Size) -> Bool {
   require level >= 0
 
   dark_in(rows[..min(level, rows.size)]).has(area)
 }
 
-pub spec fn are_counts_after(dark_hours: [List<Int>], areas: [Area], hours: [List<Row>]) -> Bool {
+pub spec fn are_counts_after(
+  dark_hours: [List<Int>],
+  areas: [Area],
+  hours: [List<RotaRow>],
+) -> Bool {
   every at, counts in dark_hours { counts == hours_at(areas, hours, at + 1) }
 }
 
@@ -140,22 +149,27 @@ fn level_cuts(levels: Levels, deepest: Mw) -> List<Mw> {
   cuts
 }
 
-fn fill_hour(wiring: Feeders, dark_hours: [List<Int>], cuts: [Mw]) -> List<Row> {
+fn fill_hour(feeders: Feeders, dark_hours: [List<Int>], cuts: [Mw]) -> List<RotaRow> {
   require cuts.size <= dark_hours.size
-  claim result.map(row => row.cut_mw) == cuts and covers_each_level(wiring.areas, result)
+  claim result.map(row => row.cut_mw) == cuts and covers_each_level(feeders.areas, result)
   claim every at, row in result {
-    turns.takes_fewest_first(wiring.areas, dark_hours[at..], dark_in(result[..at]), row.added.areas)
+    turns.takes_fewest_first(
+      feeders.areas,
+      dark_hours[at..],
+      dark_in(result[..at]),
+      row.added.areas,
+    )
   }
 
-  areas = wiring.areas
+  areas = feeders.areas
   queues = level_queues(areas.size, dark_hours, cuts.size)
-  var rows = List<Row>(), dark = List<Size>()
+  var rows = List<RotaRow>(), dark = List<Size>()
   for at, cut_mw in cuts {
     invariant rows.size == at and dark == dark_in(rows) and turns.is_allowed(areas, dark)
 
-    added = turns.fill_slot(wiring, queues[at], dark, cut_mw)
+    added = turns.fill_slot(feeders, queues[at], dark, cut_mw)
     dark.extend(added.areas)
-    rows.push(Row { cut_mw, shed_mw: turns.shed_mw(areas, dark), added })
+    rows.push(RotaRow { cut_mw, shed_mw: turns.shed_mw(areas, dark), added })
   }
 
   rows
@@ -180,7 +194,7 @@ fn level_queues(area_count: Size, dark_hours: [List<Int>], reached: Size) -> Lis
 }
 
 // An area's hour counts at the level that added it and at every higher one, reached or not.
-fn add_hour(edit dark_hours: [List<Int>], rows: [Row]) {
+fn add_hour(edit dark_hours: [List<Int>], rows: [RotaRow]) {
   proved require every at in 0..rows.size { turns.is_distinct(dark_in(rows[..at + 1])) }
   claim every at, counts in dark_hours {
     before = (old dark_hours)[at]

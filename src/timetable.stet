@@ -1,11 +1,11 @@
 // Rearranges the rota by area, so that residents can look up their own hours.
-import ./rota { Row }
+import ./rota { RotaRow }
 
 // The hours from one up to another, in all of which an area is added at the same level.
 pub data Stretch { from: Size, until: Size, level: Size }
 
 // Returns each area's stretches, in time order.
-pub fn by_area(area_count: Size, hours: [List<Row>]) -> List<List<Stretch>> {
+pub fn by_area(area_count: Size, hours: [List<RotaRow>]) -> List<List<Stretch>> {
   proved require every rows in hours { adds_each_once(rows) }
   claim result.size == area_count
   claim every area, stretches in result { is_timetable_of(stretches, hours, area) }
@@ -21,7 +21,7 @@ pub fn by_area(area_count: Size, hours: [List<Row>]) -> List<List<Stretch>> {
   timetable
 }
 
-pub spec fn is_timetable_of(stretches: [Stretch], hours: [List<Row>], area: Size) -> Bool {
+pub spec fn is_timetable_of(stretches: [Stretch], hours: [List<RotaRow>], area: Size) -> Bool {
   are_whole_runs(stretches, hours.size) and every hour, rows in hours {
     every level: Int {
       is_listed(stretches, hour, level) == is_added(rows, level, area)
@@ -46,13 +46,13 @@ spec fn is_listed(stretches: [Stretch], hour: Int, level: Int) -> Bool {
   }
 }
 
-spec fn is_added(rows: [Row], level: Int, area: Size) -> Bool {
+spec fn is_added(rows: [RotaRow], level: Int, area: Size) -> Bool {
   1 <= level <= rows.size and rows[level - 1].added.areas.has(area)
 }
 
 spec fn is_level(found: Size?, level: Int) -> Bool { found is some(its) and its == level }
 
-pub spec fn adds_each_once(rows: [Row]) -> Bool {
+pub spec fn adds_each_once(rows: [RotaRow]) -> Bool {
   every higher, row in rows {
     every lower in 0..higher {
       every area in row.added.areas { not rows[lower].added.areas.has(area) }
@@ -61,7 +61,7 @@ pub spec fn adds_each_once(rows: [Row]) -> Bool {
 }
 
 // Returns the level at which one hour's rows add each area, if they do.
-fn levels_added(area_count: Size, rows: [Row]) -> List<Size?> {
+fn levels_added(area_count: Size, rows: [RotaRow]) -> List<Size?> {
   proved require adds_each_once(rows)
   claim result.size == area_count and every area, found in result {
     every level: Int { is_level(found, level) == is_added(rows, level, area) }

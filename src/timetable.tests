@@ -1,8 +1,8 @@
 import ./turns { Slot }
 
 // Returns an hour's rows, given the areas that each level adds.
-fn rows_of(levels: [List<Size>]) -> List<Row> {
-  levels.map(areas => Row { cut_mw: 1, shed_mw: 1, added: Slot { areas, uncovered_mw: 0 } })
+fn rows_of(levels: [List<Size>]) -> List<RotaRow> {
+  levels.map(areas => RotaRow { cut_mw: 1, shed_mw: 1, added: Slot { areas, uncovered_mw: 0 } })
 }
 
 test "a stretch ends at a gap or a change of level, and an area that isn't added has none" {
@@ -12,7 +12,7 @@ test "a stretch ends at a gap or a change of level, and an area that isn't added
 }
 
 test "a stretch runs across midnight, but not from Sunday to Monday" {
-  var hours = List.filled(168, List<Row>())
+  var hours = List.filled(168, List<RotaRow>())
   for hour in [0, 23, 24, 167] { hours[hour] = rows_of([[0]]) }
   expect by_area(1, hours)[0].map(each => (each.from, each.until)) == [(0, 1), (23, 25), (167, 168)]
 }

@@ -1,7 +1,7 @@
 // How areas take turns to cover one cut, in the draft and in the rota alike.
 part proofs/turns
 
-import ./feeders { Feeders, are_joined, is_eligible }
+import ./feeders { Feeders, are_joined, is_eligible, is_feeder_of }
 import ./grid { Area, Mw }
 
 // The areas that go dark in one hour, by their positions, in the order that their turns came.
@@ -14,17 +14,17 @@ pub data Slot { areas: List<Size>, uncovered_mw: Int }
 pub type Queue { pub readonly areas: List<Size>, pub readonly counts: ProofOnly<List<List<Int>>> }
   claim every area: Size { @areas.has(area) == (area < @areas.size) }
   claim every later in 0..@areas.size {
-    every earlier in 0..=later { is_not_behind(@counts, @areas[earlier], @areas[later]) }
+    every earlier in 0..=later { goes_no_later(@counts, @areas[earlier], @areas[later]) }
   }
 
 // Each of `counts` has every area's dark hours. The first count in which two areas differ decides,
 // for the one with fewer. If they never differ, the one listed first goes first.
-pub spec fn is_not_behind(counts: [List<Int>], area: Size, other: Size) -> Bool {
+pub spec fn goes_no_later(counts: [List<Int>], area: Size, other: Size) -> Bool {
   hours = counts.first() else return area <= other
   area < hours.size
     and other < hours.size
     and (hours[area] < hours[other]
-      or hours[area] == hours[other] and is_not_behind(counts[1..], area, other))
+      or hours[area] == hours[other] and goes_no_later(counts[1..], area, other))
 }
 
 // It starts in the order listed.
@@ -90,8 +90,8 @@ pub spec fn is_distinct(dark: [Size]) -> Bool {
   }
 }
 
-// When an area's turn comes, it's behind no eligible area that still has power. The areas in `kept`
-// were dark before the first turn.
+// When an area's turn comes, no eligible area that still has power should have gone first. The
+// areas in `kept` were dark before the first turn.
 pub spec fn takes_fewest_first(
   areas: [Area],
   counts: [List<Int>],
@@ -104,7 +104,7 @@ pub spec fn takes_fewest_first(
         or not is_eligible(areas, other)
         or kept.has(other)
         or dark[..turn].has(other)
-        or is_not_behind(counts, area, other)
+        or goes_no_later(counts, area, other)
     }
   }
 }
@@ -142,18 +142,18 @@ pub fn add_hour(edit dark_hours: [Int], dark: [Size]) {
 }
 
 // Returns the areas that a cut needs besides those in `kept`, which are already dark.
-pub fn fill_slot(wiring: Feeders, queue: Queue, kept: [Size], cut: Mw) -> Slot {
-  require queue.areas.size == wiring.areas.size
-  proved require is_allowed(wiring.areas, kept)
-  claim is_allowed(wiring.areas, kept + result.areas)
-  claim lists_feeders_together(wiring.areas, result.areas)
-  claim takes_fewest_first(wiring.areas, queue.counts, kept, result.areas)
-  claim covers(wiring.areas, cut, kept, result)
+pub fn fill_slot(feeders: Feeders, queue: Queue, kept: [Size], cut: Mw) -> Slot {
+  require queue.areas.size == feeders.areas.size
+  proved require is_allowed(feeders.areas, kept)
+  claim is_allowed(feeders.areas, kept + result.areas)
+  claim lists_feeders_together(feeders.areas, result.areas)
+  claim takes_fewest_first(feeders.areas, queue.counts, kept, result.areas)
+  claim covers(feeders.areas, cut, kept, result)
 
-  areas = wiring.areas
+  areas = feeders.areas
   var needed = cut - shed_mw(areas, kept)
   if needed <= 0 { return Slot { areas: [], uncovered_mw: 0 } }
-  var waiting = wiring.eligible, added = List<Size>()
+  var waiting = feeders.eligible, added = List<Size>()
   added.reserve(areas.size)
   for done, area in kept {
     invariant are_waiting(areas, kept[..done], waiting)
@@ -176,7 +176,7 @@ pub fn fill_slot(wiring: Feeders, queue: Queue, kept: [Size], cut: Mw) -> Slot {
     spec before = added
     spec was_waiting = waiting
 
-    needed -= take_turn(wiring, next, edit waiting, edit added)
+    needed -= take_turn(feeders, next, edit waiting, edit added)
     spec taken = added[before.size..]
     prove added == before + taken
     proof turn_is_allowed(areas, kept + before, next, taken)
@@ -191,30 +191,30 @@ pub fn fill_slot(wiring: Feeders, queue: Queue, kept: [Size], cut: Mw) -> Slot {
 }
 
 // Adds an area and then the rest of its feeder, and returns the MW that they shed.
-fn take_turn(wiring: Feeders, next: Size, edit waiting: [Bool], edit added: List<Size>) -> Int {
+fn take_turn(feeders: Feeders, next: Size, edit waiting: [Bool], edit added: List<Size>) -> Int {
   spec start = (old added).size
   claim (old added).is_prefix_of(added)
-    and is_turn_of(wiring.areas, next, added[start..])
-    and result == shed(wiring.areas, added[start..])
+    and is_turn_of(feeders.areas, next, added[start..])
+    and result == shed(feeders.areas, added[start..])
     and every at, is_waiting in waiting {
       is_waiting == ((old waiting)[at] and not added[start..].has(at))
     }
 
   var total = 0
   added.push(next)
-  group = wiring.switched_with(next)
+  group = feeders.switched_with(next)
   for done, area in group {
     invariant added == old added + [next] + without(group[..done], next)
-    invariant total == shed(wiring.areas, group[..done])
+    invariant total == shed(feeders.areas, group[..done])
     invariant every at, is_waiting in waiting {
       is_waiting == ((old waiting)[at] and not group[..done].has(at))
     }
 
     waiting[area] = false
-    total += wiring.areas[area].mw
+    total += feeders.areas[area].mw
     if area != next { added.push(area) }
   }
 
-  proof moving_one_first(wiring.areas, next, group)
+  proof moving_one_first(feeders.areas, next, group)
   total
 }

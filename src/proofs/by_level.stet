@@ -1,11 +1,11 @@
 part of by_level
 
-proof fn nobody_is_added_twice(areas: [Area], rows: [Row]) {
+proof fn nobody_is_added_twice(areas: [Area], rows: [RotaRow]) {
   require rota.covers_each_level(areas, rows)
   claim timetable.adds_each_once(rows)
 }
 
-proof fn sheds_enough_or_all(areas: [Area], levels: [Depth], deepest: Mw, rows: [Row]) {
+proof fn sheds_enough_or_all(areas: [Area], levels: [Depth], deepest: Mw, rows: [RotaRow]) {
   require rota.has_levels(rows, levels, deepest), rota.covers_each_level(areas, rows)
 
   spec eligible = range_list(0, areas.size).sum(area => feeders.offered_by(areas, area))

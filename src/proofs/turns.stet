@@ -22,7 +22,7 @@ spec fn is_turn_of(areas: [Area], next: Size, taken: [Size]) -> Bool {
 spec fn without(group: [Size], next: Size) -> [Size] { group.filter(area => area != next) }
 
 proof fn moving_one_first(areas: [Area], next: Size, group: [Size]) {
-  require next < areas.size, feeders.is_feeder_of(areas, next, group)
+  require next < areas.size, is_feeder_of(areas, next, group)
 
   spec taken = [next] + without(group, next)
   claim every area: Size { taken.has(area) == group.has(area) }
@@ -62,7 +62,7 @@ proof fn turn_is_fair(
   require takes_fewest_first(areas, counts, kept, before), is_turn_of(areas, next, taken)
   require are_waiting(areas, kept + before, waiting)
   require every other, is_waiting in waiting {
-    if is_waiting { is_not_behind(counts, next, other) }
+    if is_waiting { goes_no_later(counts, next, other) }
   }
 
   claim takes_fewest_first(areas, counts, kept, before + taken)
