@@ -1,24 +1,25 @@
 // Works out how much generation is available in each hour of a batch of weeks.
 //
-// Each hour, a running machine breaks with its failure rate, and a broken one is mended with its
+// Each hour, a running generator breaks with its failure rate, and a broken one is mended with its
 // repair rate. That seldom happens, so a lane doesn't draw every hour. It draws the length of each
 // spell of running or of repair, which has the same odds and takes a few draws a week.
 //
-// A draw depends only on the seed, the week, how many spells the machine has had, and the machines
-// up to it in the list. So a week is the same in any lane, on any core and under any rule.
+// A draw depends only on the seed, the week, how many spells the generator has had, and the
+// generators up to it in the list. So a week is the same in any lane, on any core and under any
+// rule.
 //
 // Most spells outlast their week. To keep the vectors full, those that don't are packed together,
-// and each round draws the next spell of only the machines and weeks that still have one.
+// and each round draws the next spell of only the generators and weeks that still have one.
 import masks
 import random
 import cpu/filters
 import cpu/simd512
-import ./dice { Dice, Spell, end_mix, mix_high_bits, most_spells }
+import ./dice { Dice, end_mix, mix_high_bits }
 import ./grid { Generator, Generators, Mw, hours_per_week }
 import ./lanes { Batch, Row, Word }
-import ./spell { tick_bits, ticks_per_hour }
+import ./spell { Spell, most_spells, tick_bits, ticks_per_hour }
 
-// Machines are taken this many at a time, since one instruction can look up in a table of 32.
+// Generators are taken this many at a time, since one instruction can look up in a table of 32.
 const bank_size = 32
 
 // Banks take turns at each round, so that none has to wait for its own last round to finish.
@@ -30,8 +31,8 @@ const saved_rounds = 16
 // Spells are drawn this many at a time.
 const width = 16
 
-// The start of a spell is packed in a u32, as hour * 2^15 + lane * 2^10 + machine. Without its low
-// 10 bits, it's a position in a table of hours and lanes.
+// The start of a spell is packed in a u32, as hour * 2^15 + lane * 2^10 + place, where `place` is
+// the generator's in its bank. Without its low 10 bits, it's a cell in a table of hours and lanes.
 const lane_shift = 10
 const week_end = hours_per_week * ticks_per_hour
 
@@ -47,7 +48,7 @@ type SpellKeys = [u32; bank_size]
 type WeekKeys = [u32; lanes.count]
 type Gain = i32 where -grid.max_mw <= it <= grid.max_mw
 
-// What each machine of a bank does in its even spells, counting from 0, or in its odd ones.
+// What each generator of a bank does in its even spells, counting from 0, or in its odd ones.
 // `gain` is the power that's gained as the spell starts.
 type Phase {
   gain: [Gain; bank_size] = [0; bank_size],
@@ -55,7 +56,7 @@ type Phase {
   tick_scale: [F32; bank_size] = [0.0; bank_size],
 }
 
-// `clashing` has a mask for each round, with a bit for each machine that may need a spare draw.
+// `clashing` has a mask for each round, with a bit for each generator that may need a spare draw.
 type Bank {
   first_index: Size,
   size: Int where 0 <= it <= bank_size,
@@ -94,7 +95,7 @@ pub fn Fleet.new(generators: Generators, seed: u64) -> Fleet {
 
 fn Bank.new(generators: [Generator], first_index: Size, luck: Dice) -> Bank {
   var streams =
-    List.filled_by(generators.size, machine => random.stream(luck.seed, first_index + machine))
+    List.filled_by(generators.size, place => random.stream(luck.seed, first_index + place))
   var saved_keys = [[u32(0); bank_size]; saved_rounds]
   for edit keys in saved_keys { keys = next_keys(edit streams) }
   var bank = Bank {
@@ -106,21 +107,21 @@ fn Bank.new(generators: [Generator], first_index: Size, luck: Dice) -> Bank {
     later_keys: streams,
   }
 
-  for machine, generator in generators {
+  for place, generator in generators {
     for parity, edit phase in bank.phases {
-      is_broken = dice.is_broken_in(generator, parity)
-      scale = spell.scale(dice.rate_in(generator, parity))
-      phase.gain[machine] = i32(if is_broken { -generator.mw } else { generator.mw })
-      phase.scale[machine] = scale
-      phase.tick_scale[machine] = spell.tick_scale(scale)
+      is_broken = spell.is_broken_in(generator, parity)
+      scale = spell.scale(spell.rate_in(generator, parity))
+      phase.gain[place] = i32(if is_broken { -generator.mw } else { generator.mw })
+      phase.scale[place] = scale
+      phase.tick_scale[place] = spell.tick_scale(scale)
     }
 
-    bank.least_short_draw[machine] = spell.least_short_draw(bank.phases[0].scale[machine])
-    for clash in luck.clashes[first_index + machine] {
-      bank.clashing[clash.round] |= 1 << machine
+    bank.least_short_draw[place] = spell.least_short_draw(bank.phases[0].scale[place])
+    for clash in luck.clashes[first_index + place] {
+      bank.clashing[clash.round] |= 1 << place
 
       // A spare draw may end the first spell, even if the usual one wouldn't.
-      if clash.round == 0 { bank.least_short_draw[machine] = 0 }
+      if clash.round == 0 { bank.least_short_draw[place] = 0 }
     }
   }
 
@@ -129,7 +130,7 @@ fn Bank.new(generators: [Generator], first_index: Size, luck: Dice) -> Bank {
 
 fn next_keys(edit streams: [random.Rng]) -> SpellKeys {
   var keys: SpellKeys = [0; bank_size]
-  for machine, edit stream in streams { keys[machine] = dice.next_key(edit stream) }
+  for place, edit stream in streams { keys[place] = dice.next_key(edit stream) }
   keys
 }
 
@@ -200,12 +201,12 @@ simd fn Fleet.add_changes(self, batch: Batch, edit scratch: Scratch) {
 // Lists the first spells that may end within the week, and returns how many there are.
 inline fn Bank.list_first_spells(self, week_keys: WeekKeys, edit starts: Starts) -> Size {
   var count: Size = 0
-  for machine in 0..@size {
-    key = @saved_keys[0][machine]
-    least = @least_short_draw[machine]
+  for place in 0..@size {
+    key = @saved_keys[0][place]
+    least = @least_short_draw[place]
     for first in 0..lanes.count by width {
       var row = [u32(0); width]
-      for k in 0..width { row[k] = (u32(first + k) << lane_shift) + u32(machine) }
+      for k in 0..width { row[k] = (u32(first + k) << lane_shift) + u32(place) }
       may_end = masks.bitmask_x16(k => mix_high_bits(week_keys[first + k] ^ key) >= least)
       count = filters.append_selected_u32(row, may_end, edit starts, count)
     }
@@ -248,12 +249,12 @@ inline fn Bank.use_spare_draws(
   count: Size,
   edit draws: [u32],
 ) {
-  machines = @clashing[round]
+  places = @clashing[round]
   for first in 0..count by width {
     row = row_at(starts, first)
-    if masks.bitmask_x16(k => (machines >> machine_of(row[k])) & 1 != 0) == 0 { continue }
+    if masks.bitmask_x16(k => (places >> place_of(row[k])) & 1 != 0) == 0 { continue }
     for at in first..min(first + width, count) {
-      own = Spell { generator: @first_index + machine_of(starts[at]), round }
+      own = Spell { generator: @first_index + place_of(starts[at]), round }
       week = batch * lanes.count + lane_of(starts[at])
       if luck.spare_draw(own, week) is some(spare) { draws[at] = spare }
     }
@@ -275,12 +276,12 @@ inline fn Scratch.draw(
   for at in 0..count by width {
     row = row_at(@starts[list], at)
     for k in 0..width {
-      @draws[at + k] = end_mix(week_keys[lane_of(row[k])] ^ keys[machine_of(row[k])])
+      @draws[at + k] = end_mix(week_keys[lane_of(row[k])] ^ keys[place_of(row[k])])
     }
 
     if round == 0 { continue }
     for k in 0..width { @cells[at + k] = cell_of(row[k]) }
-    for k in 0..width { @gains[at + k] = gain[machine_of(row[k])] }
+    for k in 0..width { @gains[at + k] = gain[place_of(row[k])] }
   }
 }
 
@@ -306,12 +307,12 @@ inline fn Scratch.advance(edit self, bank: Bank, round: Size, list: Size, count:
 inline fn Phase.next_starts(self, starts: [u32; width], draws: [u32; width]) -> [u32; width] {
   var ticks: [spell.Estimate; width] = [0; width], next = [u32(0); width]
   for k in 0..width {
-    ticks[k] = spell.estimate(draws[k], @tick_scale[machine_of(starts[k])])
+    ticks[k] = spell.estimate(draws[k], @tick_scale[place_of(starts[k])])
   }
 
   if masks.bitmask_x16(k => spell.is_doubtful(ticks[k])) != 0 {
     for k in 0..width {
-      ticks[k] = u32(spell.hours(draws[k], @scale[machine_of(starts[k])])) << tick_bits
+      ticks[k] = u32(spell.hours(draws[k], @scale[place_of(starts[k])])) << tick_bits
     }
   }
 
@@ -319,7 +320,7 @@ inline fn Phase.next_starts(self, starts: [u32; width], draws: [u32; width]) -> 
   next
 }
 
-inline fn machine_of(start: u32) -> Int { Int(start & (bank_size - 1)) }
+inline fn place_of(start: u32) -> Int { Int(start & (bank_size - 1)) }
 inline fn lane_of(start: u32) -> Int { Int((start >> lane_shift) & (lanes.count - 1)) }
 inline fn cell_of(start: u32) -> Cell { (start >> lane_shift) & (cell_count - 1) }
 

@@ -2,7 +2,7 @@ import ./grid { Generator, Rate }
 import ./plain
 import ./samples
 
-fn machine(name: Str, mw: Mw, failure_rate: Rate, repair_rate: Rate) -> Generator {
+fn generator_of(name: Str, mw: Mw, failure_rate: Rate, repair_rate: Rate) -> Generator {
   Generator { name, mw, failure_rate, repair_rate }
 }
 
@@ -68,22 +68,26 @@ test "a batch is the same in 16 bits after any other batch" (
 }
 
 test "a whole bank can change in every hour of every week" {
-  generators = List.filled_by(bank_size, at => machine("{at}", 300_000, 1.0, 1.0))
+  generators = List.filled_by(bank_size, at => generator_of("{at}", 300_000, 1.0, 1.0))
   for hour, row in Fleet(generators, 1).available<u32>(0) {
     expect row.all(mw => mw == if hour % 2 == 0 { 9_600_000 } else { 0 })
   }
 }
 
 test "a rate of 0 is never, and a rate of 1 is the next hour" {
-  expect first_hours(machine("a", 5, 0.0, 0.0)) == [5, 5, 5, 5]
-  expect first_hours(machine("a", 5, 1.0, 0.0)) == [5, 0, 0, 0]
-  expect first_hours(machine("a", 5, 1.0, 1.0)) == [5, 0, 5, 0]
-  expect first_hours(Generator { ..machine("a", 5, 0.0, 1.0), broken: true }) == [0, 5, 5, 5]
+  expect first_hours(generator_of("a", 5, 0.0, 0.0)) == [5, 5, 5, 5]
+  expect first_hours(generator_of("a", 5, 1.0, 0.0)) == [5, 0, 0, 0]
+  expect first_hours(generator_of("a", 5, 1.0, 1.0)) == [5, 0, 5, 0]
+  expect first_hours(Generator { ..generator_of("a", 5, 0.0, 1.0), broken: true }) == [0, 5, 5, 5]
 }
 
-test "machines break independently, as often as their hourly rates say" {
-  // Each total shows which machines are running. Two have the same rates, to expose shared luck.
-  generators = [machine("a", 1, 0.01, 0.04), machine("b", 2, 0.01, 0.04), machine("c", 4, 0.2, 0.5)]
+test "generators break independently, as often as their hourly rates say" {
+  // Each total shows which generators are running. Two have the same rates, to expose shared luck.
+  generators = [
+    generator_of("a", 1, 0.01, 0.04),
+    generator_of("b", 2, 0.01, 0.04),
+    generator_of("c", 4, 0.2, 0.5),
+  ]
   fleet = Fleet(generators, 1)
   batches = 600
   hours = [1, 2, 24, 167]
@@ -142,7 +146,10 @@ const clashes: List<(u64, (Size, Size), (Size, Size))> = [
 // Only two of these generate, so that a total shows which are running: `one` has 1 MW, and
 // `last` 2.
 fn fleet_with_pair(one: Size, last: Size, rate: Rate) -> List<Generator> {
-  List.filled_by(last + 1, at => machine("{at}", Int(at == one) + 2 * Int(at == last), rate, rate))
+  List.filled_by(
+    last + 1,
+    at => generator_of("{at}", Int(at == one) + 2 * Int(at == last), rate, rate),
+  )
 }
 
 // Returns how long each spell lasts in one lane, for the generator of 1 MW or the one of 2.
@@ -182,7 +189,7 @@ test "a seed whose keys clash matches a plain run" {
 
 test "a fleet so large that one clash often depends on another matches a plain run" {
   generators = List.filled_by(8000, at => Generator {
-    ..machine("{at}", 1 + at % 1000, 0.5, 0.8),
+    ..generator_of("{at}", 1 + at % 1000, 0.5, 0.8),
     broken: at % 3 == 0,
   })
 

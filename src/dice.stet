@@ -5,20 +5,14 @@
 // week that has both spells, the generator that's listed later takes a spare draw. Every other draw
 // has to stay as it is, since schedulers rerun old plans.
 import random
-import ./grid { Generator, Rate, hours_per_week }
+import ./grid { Generator, hours_per_week }
 import ./lanes
-import ./spell
-
-// A spell lasts for at least an hour.
-pub const most_spells = hours_per_week
+import ./spell { Spell, most_spells }
 
 // Keys clash if they agree in this many low bits. The mix does too little with the rest to keep
 // their draws apart.
 const clash_bits = 29
 const number_bits = 64 - clash_bits
-
-// Both count from 0. `round` is how many spells the generator has already had that week.
-pub data Spell { generator: Size, round: Size }
 
 // A spell that's less likely than this isn't expected in any week of any seed, so its key is
 // ignored.
@@ -36,17 +30,11 @@ pub type Dice {
 }
 
 pub fn Dice.new(generators: [Generator], seed: u64) -> Dice {
-  scales = generators.map(each => [spell.scale(rate_in(each, 0)), spell.scale(rate_in(each, 1))])
+  scales = generators.map(each => [
+    spell.scale(spell.rate_in(each, 0)),
+    spell.scale(spell.rate_in(each, 1)),
+  ])
   Dice { seed, scales, clashes: find_clashes(generators, seed) }
-}
-
-// Returns the chance that a generator's spell in this round ends, in any one hour.
-pub fn rate_in(generator: Generator, round: Size) -> Rate {
-  if is_broken_in(generator, round) { generator.repair_rate } else { generator.failure_rate }
-}
-
-pub fn is_broken_in(generator: Generator, round: Size) -> Bool {
-  generator.broken == (round % 2 == 0)
 }
 
 // Returns the draw that a spell takes in place of its usual one, if this week has a rival of it.
@@ -56,7 +44,7 @@ pub fn Dice.spare_draw(self, own: Spell, week: Size) -> u32? {
   if not is_taken { return none }
 
   // No other draw has this stream, and the keys come from those that are numbered from 0 up.
-  var stream = random.stream(@seed, -1 - (own.number() * lanes.max_weeks + week))
+  var stream = random.stream(@seed, -1 - (number_of(own) * lanes.max_weeks + week))
   u32.wrap(stream.next())
 }
 
@@ -97,11 +85,11 @@ fn sorted_keys(generators: [Generator], seed: u64) -> List<u64> {
     var keys = random.stream(seed, at), chance_at_most = 1.0
     for round in 0..most_spells {
       key = next_key(edit keys)
-      rate = rate_in(generator, round)
+      rate = spell.rate_in(generator, round)
 
       // With a rate of 0 or 1, the draw makes no difference.
       if 0.0 < rate < 1.0 {
-        entries.push((u64(key) <<% number_bits) + u64(Spell { generator: at, round }.number()))
+        entries.push((u64(key) <<% number_bits) + u64(number_of(Spell { generator: at, round })))
       }
 
       // For the next spell to come, each one so far has to end. This is the number of ways to pick
@@ -115,7 +103,7 @@ fn sorted_keys(generators: [Generator], seed: u64) -> List<u64> {
   entries
 }
 
-fn Spell.number(self) -> Size { @generator * most_spells + @round }
+fn number_of(own: Spell) -> Size { own.generator * most_spells + own.round }
 
 fn spell_in(entry: u64) -> Spell {
   number = Int(entry % (1 << number_bits))

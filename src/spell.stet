@@ -1,5 +1,11 @@
-// Turns a random draw into the length of a machine's spell of running, or of repair.
-import ./grid { Rate, hours_per_week }
+// A generator's spells of running and of repair, and how a random draw gives one its length.
+import ./grid { Generator, Rate, hours_per_week }
+
+// Both count from 0. `round` is how many spells the generator has already had that week.
+pub data Spell { generator: Size, round: Size }
+
+// A spell lasts for at least an hour.
+pub const most_spells = hours_per_week
 
 // An estimate is in ticks, and an hour has 2^15 of them.
 pub const tick_bits = 15
@@ -10,6 +16,15 @@ const tolerance = 16
 
 pub type Hours = Int where 1 <= it <= hours_per_week + 1
 pub type Estimate = u32 where it < (hours_per_week + 2) * ticks_per_hour
+
+// Returns the chance that a generator's spell in this round ends, in any one hour.
+pub fn rate_in(generator: Generator, round: Size) -> Rate {
+  if is_broken_in(generator, round) { generator.repair_rate } else { generator.failure_rate }
+}
+
+pub fn is_broken_in(generator: Generator, round: Size) -> Bool {
+  generator.broken == (round % 2 == 0)
+}
 
 // A spell outlasts n hours with a chance of (1 - rate)^n. So for a uniform u, it lasts for
 // 1 + floor(ln(u) / ln(1 - rate)) hours. This returns the factor of ln(u).
