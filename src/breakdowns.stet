@@ -11,10 +11,9 @@
 // Most spells outlast their week. To keep the vectors full, those that don't are packed together,
 // and each round draws the next spell of only the generators and weeks that still have one.
 import masks
-import random
 import cpu/filters
 import cpu/simd512
-import ./dice { Dice, end_mix, mix_high_bits }
+import ./dice { Dice, Keys, rough_draw, usual_draw, week_key }
 import ./grid { Generator, Generators, Mw, hours_per_week }
 import ./lanes { Batch, Row, Word }
 import ./spell { Spell, most_spells, tick_bits, ticks_per_hour }
@@ -63,11 +62,11 @@ type Bank {
   least_short_draw: [u32; bank_size],
   phases: [Phase; 2],
   saved_keys: [SpellKeys; saved_rounds],
-  later_keys: List<random.Rng>,
+  later_keys: List<Keys>,
   clashing: [u32; most_spells] = [0; most_spells],
 }
 
-pub type Fleet { banks: List<Bank>, luck: Dice, starting_mw: Mw }
+pub type Fleet { banks: List<Bank>, dice: Dice, starting_mw: Mw }
 
 // Room to work in, which is kept from one batch to the next. `changes` is the power that's gained
 // in each hour and lane, and is all zeros between batches.
@@ -77,25 +76,25 @@ pub type Scratch {
   draws: [u32; most_starts] = [0; most_starts],
   cells: [Cell; most_starts] = [0; most_starts],
   gains: [Gain; most_starts] = [0; most_starts],
-  streams: List<List<random.Rng>> = List.filled(banks_at_once, []),
+  streams: List<List<Keys>> = List.filled(banks_at_once, []),
 }
 
 pub fn Scratch.new() -> Scratch { Scratch {} }
 
 pub fn Fleet.new(generators: Generators, seed: u64) -> Fleet {
-  luck = Dice(generators, seed)
+  dice = Dice(generators, seed)
   Fleet {
     banks: List.filled_by(generators.size.ceil_div(bank_size), at => {
-      Bank(generators[at * bank_size..].first_items(bank_size), at * bank_size, luck)
+      Bank(generators[at * bank_size..].first_items(bank_size), at * bank_size, dice)
     }),
-    luck,
+    dice,
     starting_mw: generators.sum(generator => if generator.broken { 0 } else { generator.mw }),
   }
 }
 
-fn Bank.new(generators: [Generator], first_index: Size, luck: Dice) -> Bank {
-  var streams =
-    List.filled_by(generators.size, place => random.stream(luck.seed, first_index + place))
+fn Bank.new(generators: [Generator], first_index: Size, dice: Dice) -> Bank {
+  own_dice = dice.by_generator[first_index..first_index + generators.size]
+  var streams = own_dice.map(die => die.keys)
   var saved_keys = [[u32(0); bank_size]; saved_rounds]
   for edit keys in saved_keys { keys = next_keys(edit streams) }
   var bank = Bank {
@@ -108,16 +107,16 @@ fn Bank.new(generators: [Generator], first_index: Size, luck: Dice) -> Bank {
   }
 
   for place, generator in generators {
+    die = own_dice[place]
     for parity, edit phase in bank.phases {
       is_broken = spell.is_broken_in(generator, parity)
-      scale = spell.scale(spell.rate_in(generator, parity))
       phase.gain[place] = i32(if is_broken { -generator.mw } else { generator.mw })
-      phase.scale[place] = scale
-      phase.tick_scale[place] = spell.tick_scale(scale)
+      phase.scale[place] = die.scales[parity]
+      phase.tick_scale[place] = spell.tick_scale(die.scales[parity])
     }
 
-    bank.least_short_draw[place] = spell.least_short_draw(bank.phases[0].scale[place])
-    for clash in luck.clashes[first_index + place] {
+    bank.least_short_draw[place] = spell.least_short_draw(die.scales[0])
+    for clash in die.clashes {
       bank.clashing[clash.round] |= 1 << place
 
       // A spare draw may end the first spell, even if the usual one wouldn't.
@@ -128,9 +127,9 @@ fn Bank.new(generators: [Generator], first_index: Size, luck: Dice) -> Bank {
   bank
 }
 
-fn next_keys(edit streams: [random.Rng]) -> SpellKeys {
+fn next_keys(edit streams: [Keys]) -> SpellKeys {
   var keys: SpellKeys = [0; bank_size]
-  for place, edit stream in streams { keys[place] = dice.next_key(edit stream) }
+  for place, edit stream in streams { keys[place] = stream.next() }
   keys
 }
 
@@ -179,7 +178,7 @@ inline fn Scratch.take_changes(edit self, hour: Size) -> [i32; lanes.count] {
 simd fn Fleet.add_changes(self, batch: Batch, edit scratch: Scratch) {
   simd512.enable()
   var week_keys = [u32(0); lanes.count]
-  for lane in 0..lanes.count { week_keys[lane] = dice.week_key(batch * lanes.count + lane) }
+  for lane in 0..lanes.count { week_keys[lane] = week_key(batch * lanes.count + lane) }
 
   for banks in @banks.chunks(banks_at_once) {
     var counts: [Size; banks_at_once] = [0; banks_at_once]
@@ -191,7 +190,7 @@ simd fn Fleet.add_changes(self, batch: Batch, edit scratch: Scratch) {
       if counts.all(count => count == 0) { break }
       for at, bank in banks {
         if counts[at] > 0 {
-          counts[at] = scratch.run_round(bank, @luck, round, batch, week_keys, at, counts[at])
+          counts[at] = scratch.run_round(bank, @dice, round, batch, week_keys, at, counts[at])
         }
       }
     }
@@ -207,7 +206,7 @@ inline fn Bank.list_first_spells(self, week_keys: WeekKeys, edit starts: Starts)
     for first in 0..lanes.count by width {
       var row = [u32(0); width]
       for k in 0..width { row[k] = (u32(first + k) << lane_shift) + u32(place) }
-      may_end = masks.bitmask_x16(k => mix_high_bits(week_keys[first + k] ^ key) >= least)
+      may_end = masks.bitmask_x16(k => rough_draw(week_keys[first + k], key) >= least)
       count = filters.append_selected_u32(row, may_end, edit starts, count)
     }
   }
@@ -220,7 +219,7 @@ inline fn Bank.list_first_spells(self, week_keys: WeekKeys, edit starts: Starts)
 inline fn Scratch.run_round(
   edit self,
   bank: Bank,
-  luck: Dice,
+  dice: Dice,
   round: Size,
   batch: Batch,
   week_keys: WeekKeys,
@@ -233,7 +232,7 @@ inline fn Scratch.run_round(
   keys = if round < saved_rounds { bank.saved_keys[round] } else { next_keys(edit @streams[list]) }
   @draw(bank, round, keys, week_keys, list, count)
   if bank.clashing[round] != 0 {
-    bank.use_spare_draws(luck, round, batch, @starts[list], count, edit @draws)
+    bank.use_spare_draws(dice, round, batch, @starts[list], count, edit @draws)
   }
 
   @advance(bank, round, list, count)
@@ -242,7 +241,7 @@ inline fn Scratch.run_round(
 // Few spells have a clash, so this takes them one at a time.
 inline fn Bank.use_spare_draws(
   self,
-  luck: Dice,
+  dice: Dice,
   round: Size,
   batch: Batch,
   starts: Starts,
@@ -256,7 +255,7 @@ inline fn Bank.use_spare_draws(
     for at in first..min(first + width, count) {
       own = Spell { generator: @first_index + place_of(starts[at]), round }
       week = batch * lanes.count + lane_of(starts[at])
-      if luck.spare_draw(own, week) is some(spare) { draws[at] = spare }
+      if dice.spare_draw(own, week) is some(spare) { draws[at] = spare }
     }
   }
 }
@@ -276,7 +275,7 @@ inline fn Scratch.draw(
   for at in 0..count by width {
     row = row_at(@starts[list], at)
     for k in 0..width {
-      @draws[at + k] = end_mix(week_keys[lane_of(row[k])] ^ keys[place_of(row[k])])
+      @draws[at + k] = usual_draw(week_keys[lane_of(row[k])], keys[place_of(row[k])])
     }
 
     if round == 0 { continue }

@@ -1,3 +1,4 @@
+import random
 import ./grid { Generator, Rate }
 import ./plain
 import ./samples
