@@ -39,12 +39,10 @@ const week_end = hours_per_week * ticks_per_hour
 const cell_count = 256 * lanes.count
 type Cell = u32 where it < cell_count
 
-// The starts of one bank's next spells, and then the padding.
+// There's room for the starts of one bank's next spells, and then the padding.
 const most_starts = bank_size * lanes.count + width
-type Starts = [u32; most_starts]
 
 type SpellKeys = [u32; bank_size]
-type WeekKeys = [u32; lanes.count]
 type Gain = i32 where -grid.max_mw <= it <= grid.max_mw
 
 // What each generator of a bank does in its even spells, counting from 0, or in its odd ones.
@@ -68,15 +66,31 @@ type Bank {
 
 pub type Fleet { banks: List<Bank>, dice: Dice, starting_mw: Mw }
 
-// Room to work in, which is kept from one batch to the next. `changes` is the power that's gained
-// in each hour and lane, and is all zeros between batches.
-pub type Scratch {
+// The weeks of one batch, given by the first one's number and each lane's key.
+type BatchWeeks { first: Size, keys: [u32; lanes.count] }
+
+// The spells that one bank has to draw in its next round. Once the saved rounds are over, `streams`
+// has its generators' keys.
+type Pending {
+  starts: [u32; most_starts] = [0; most_starts],
+  count: Size = 0,
+  round: Size = 0,
+  streams: List<Keys> = [],
+}
+
+// `changes` is the power that's gained in each hour and lane, and is all zeros between batches. The
+// rest have an item for each spell of the round that's being run.
+type Worksheet {
   changes: [i32; cell_count] = [0; cell_count],
-  starts: [Starts; banks_at_once] = [[0; most_starts]; banks_at_once],
   draws: [u32; most_starts] = [0; most_starts],
   cells: [Cell; most_starts] = [0; most_starts],
   gains: [Gain; most_starts] = [0; most_starts],
-  streams: List<List<Keys>> = List.filled(banks_at_once, []),
+}
+
+// Room to work in, which is kept from one batch to the next.
+pub type Scratch {
+  sheet: Worksheet = Worksheet {},
+  pending: List<Pending> = List.filled(banks_at_once, Pending {}),
 }
 
 pub fn Scratch.new() -> Scratch { Scratch {} }
@@ -154,18 +168,18 @@ pub simd fn Fleet.roll<N: Word>(
   @add_changes(batch, edit scratch)
   var running = [i32(@starting_mw); lanes.count]
   for hour, edit row in available {
-    change = scratch.take_changes(hour)
+    change = scratch.sheet.take_changes(hour)
     var words: Row<N> = [0; lanes.count]
     for lane in 0..lanes.count { running[lane] += change[lane] }
     for lane in 0..lanes.count { words[lane] = N.of_i32(running[lane]) }
     row = words
   }
 
-  _ = scratch.take_changes(hours_per_week)
+  _ = scratch.sheet.take_changes(hours_per_week)
 }
 
 // Returns one hour's changes, and leaves zeros for the next batch.
-inline fn Scratch.take_changes(edit self, hour: Size) -> [i32; lanes.count] {
+inline fn Worksheet.take_changes(edit self, hour: Size) -> [i32; lanes.count] {
   require hour <= hours_per_week
 
   var row = [i32(0); lanes.count]
@@ -177,28 +191,24 @@ inline fn Scratch.take_changes(edit self, hour: Size) -> [i32; lanes.count] {
 // Adds the power that's lost at each breakdown, and regained at each repair, to that hour's change.
 simd fn Fleet.add_changes(self, batch: Batch, edit scratch: Scratch) {
   simd512.enable()
-  var week_keys = [u32(0); lanes.count]
-  for lane in 0..lanes.count { week_keys[lane] = week_key(batch * lanes.count + lane) }
+  var weeks = BatchWeeks { first: batch * lanes.count, keys: [0; lanes.count] }
+  for lane in 0..lanes.count { weeks.keys[lane] = week_key(batch * lanes.count + lane) }
 
   for banks in @banks.chunks(banks_at_once) {
-    var counts: [Size; banks_at_once] = [0; banks_at_once]
-    for at, bank in banks {
-      counts[at] = bank.list_first_spells(week_keys, edit scratch.starts[at])
-    }
-
-    for round in 0..most_spells {
-      if counts.all(count => count == 0) { break }
+    edit pending = scratch.pending[..banks.size]
+    for at, bank in banks { bank.list_first_spells(weeks, edit pending[at]) }
+    while pending.any(spells => spells.count > 0) {
       for at, bank in banks {
-        if counts[at] > 0 {
-          counts[at] = scratch.run_round(bank, @dice, round, batch, week_keys, at, counts[at])
+        if pending[at].count > 0 {
+          bank.run_round(@dice, weeks, edit pending[at], edit scratch.sheet)
         }
       }
     }
   }
 }
 
-// Lists the first spells that may end within the week, and returns how many there are.
-inline fn Bank.list_first_spells(self, week_keys: WeekKeys, edit starts: Starts) -> Size {
+// Lists the first spells that may end within the week.
+inline fn Bank.list_first_spells(self, weeks: BatchWeeks, edit pending: Pending) {
   var count: Size = 0
   for place in 0..@size {
     key = @saved_keys[0][place]
@@ -206,101 +216,92 @@ inline fn Bank.list_first_spells(self, week_keys: WeekKeys, edit starts: Starts)
     for first in 0..lanes.count by width {
       var row = [u32(0); width]
       for k in 0..width { row[k] = (u32(first + k) << lane_shift) + u32(place) }
-      may_end = masks.bitmask_x16(k => rough_draw(week_keys[first + k], key) >= least)
-      count = filters.append_selected_u32(row, may_end, edit starts, count)
+      may_end = masks.bitmask_x16(k => rough_draw(weeks.keys[first + k], key) >= least)
+      count = filters.append_selected_u32(row, may_end, edit pending.starts, count)
     }
   }
 
-  pad(edit starts, count)
-  count
+  pending.end_at(count)
+  pending.round = 0
 }
 
-// Moves one bank's list on by a spell, and returns how many starts are left in it.
-inline fn Scratch.run_round(
-  edit self,
-  bank: Bank,
+// Draws each pending spell, and replaces it with the next one, if that starts within the week.
+inline fn Bank.run_round(
+  self,
   dice: Dice,
-  round: Size,
-  batch: Batch,
-  week_keys: WeekKeys,
-  list: Size,
-  count: Size,
-) -> Size {
-  require round < most_spells, list < banks_at_once, count + width <= most_starts
+  weeks: BatchWeeks,
+  edit pending: Pending,
+  edit sheet: Worksheet,
+) {
+  require pending.round < most_spells, pending.count + width <= most_starts
 
-  if round == saved_rounds { @streams[list] = bank.later_keys }
-  keys = if round < saved_rounds { bank.saved_keys[round] } else { next_keys(edit @streams[list]) }
-  @draw(bank, round, keys, week_keys, list, count)
-  if bank.clashing[round] != 0 {
-    bank.use_spare_draws(dice, round, batch, @starts[list], count, edit @draws)
-  }
-
-  @advance(bank, round, list, count)
+  round = pending.round
+  if round == saved_rounds { pending.streams = @later_keys }
+  keys = if round < saved_rounds { @saved_keys[round] } else { next_keys(edit pending.streams) }
+  phase = @phases[round % 2]
+  sheet.draw(phase, keys, weeks, pending)
+  if @clashing[round] != 0 { @use_spare_draws(dice, weeks, pending, edit sheet.draws) }
+  sheet.advance(phase, edit pending)
 }
 
 // Few spells have a clash, so this takes them one at a time.
 inline fn Bank.use_spare_draws(
   self,
   dice: Dice,
-  round: Size,
-  batch: Batch,
-  starts: Starts,
-  count: Size,
+  weeks: BatchWeeks,
+  pending: Pending,
   edit draws: [u32],
 ) {
-  places = @clashing[round]
-  for first in 0..count by width {
-    row = row_at(starts, first)
+  places = @clashing[pending.round]
+  for first in 0..pending.count by width {
+    row = row_at(pending.starts, first)
     if masks.bitmask_x16(k => (places >> place_of(row[k])) & 1 != 0) == 0 { continue }
-    for at in first..min(first + width, count) {
-      own = Spell { generator: @first_index + place_of(starts[at]), round }
-      week = batch * lanes.count + lane_of(starts[at])
-      if dice.spare_draw(own, week) is some(spare) { draws[at] = spare }
+    for at in first..min(first + width, pending.count) {
+      start = pending.starts[at]
+      own = Spell { generator: @first_index + place_of(start), round: pending.round }
+      if dice.spare_draw(own, weeks.first + lane_of(start)) is some(spare) { draws[at] = spare }
     }
   }
 }
 
-// Works out each listed spell's draw, and where and how its start changes the power. As part of the
-// loop in `advance`, this would make a chain too long for the processor to overlap.
-inline fn Scratch.draw(
+// Works out each pending spell's draw, and where and how its start changes the power. As part of
+// the loop in `advance`, this would make a chain too long for the processor to overlap.
+inline fn Worksheet.draw(
   edit self,
-  bank: Bank,
-  round: Size,
+  phase: Phase,
   keys: SpellKeys,
-  week_keys: WeekKeys,
-  list: Size,
-  count: Size,
+  weeks: BatchWeeks,
+  pending: Pending,
 ) {
-  gain = bank.phases[round % 2].gain
-  for at in 0..count by width {
-    row = row_at(@starts[list], at)
+  for at in 0..pending.count by width {
+    row = row_at(pending.starts, at)
     for k in 0..width {
-      @draws[at + k] = usual_draw(week_keys[lane_of(row[k])], keys[place_of(row[k])])
+      @draws[at + k] = usual_draw(weeks.keys[lane_of(row[k])], keys[place_of(row[k])])
     }
 
-    if round == 0 { continue }
+    if pending.round == 0 { continue }
     for k in 0..width { @cells[at + k] = cell_of(row[k]) }
-    for k in 0..width { @gains[at + k] = gain[place_of(row[k])] }
+    for k in 0..width { @gains[at + k] = phase.gain[place_of(row[k])] }
   }
 }
 
-// Records each listed start, and replaces it with that of the next spell, if that's within the
-// week. Returns how many are left.
-inline fn Scratch.advance(edit self, bank: Bank, round: Size, list: Size, count: Size) -> Size {
-  phase = bank.phases[round % 2]
+// Records each pending start, and replaces it with that of the next spell, if that's within the
+// week.
+inline fn Worksheet.advance(edit self, phase: Phase, edit pending: Pending) {
+  round = pending.round
   var kept: Size = 0
-  for at in 0..count by width {
-    row = phase.next_starts(row_at(@starts[list], at), row_at(@draws, at))
+  for at in 0..pending.count by width {
+    row = phase.next_starts(row_at(pending.starts, at), row_at(@draws, at))
     in_week = masks.bitmask_x16(k => row[k] < week_end)
-    kept = filters.append_selected_u32(row, in_week, edit @starts[list], kept)
+    kept = filters.append_selected_u32(row, in_week, edit pending.starts, kept)
 
     // This can't be done in vectors, so it's here to keep the processor's other units busy.
     if round == 0 { continue }
     for k in 0..width { @changes[Int(@cells[at + k])] += @gains[at + k] }
   }
 
-  pad(edit @starts[list], kept)
-  kept
+  pending.end_at(kept)
+  pending.round += 1
 }
 
 inline fn Phase.next_starts(self, starts: [u32; width], draws: [u32; width]) -> [u32; width] {
@@ -331,9 +332,10 @@ inline fn row_at(items: [u32; most_starts], at: Size) -> [u32; width] {
   row
 }
 
-// These start after the week's end, so they change nothing in it, and aren't kept.
-inline fn pad(edit starts: Starts, count: Size) {
+// The padding starts after the week's end, so it changes nothing in it, and isn't kept.
+inline fn Pending.end_at(edit self, count: Size) {
   require count + width <= most_starts
 
-  for k in 0..width { starts[count + k] = week_end + (u32(k) << lane_shift) }
+  @count = count
+  for k in 0..width { @starts[count + k] = week_end + (u32(k) << lane_shift) }
 }

@@ -47,7 +47,7 @@ test "a fleet of many banks matches a plain run, batch after batch in the same s
     fleet.roll(batch, edit scratch, edit available)
 
     // What the padding left behind would change no week, but would overflow in a long run.
-    expect scratch.changes.all(change => change == 0)
+    expect scratch.sheet.changes.all(change => change == 0)
     expect_plain_weeks(available, generators, 7, batch)
   }
 }
