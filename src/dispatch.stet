@@ -42,12 +42,12 @@ pub type Dam<N: Word> {
     }
   }
 
-// One reservoir under one rule. `drawn` is how far below full it is in each week of the batch, and
-// `off_peak` how far it may be drawn outside the peak.
-pub type Basin<N: Word> { capacity: Row<N>, off_peak: Row<N>, pub readonly drawn: Row<N> }
-  // It's never below empty. It can't be above full, since `drawn` is never negative.
+// One reservoir under one rule. `room` is how far below full it is in each week of the batch, and
+// `off_peak` how far below full it may be taken outside the peak.
+pub type Basin<N: Word> { capacity: Row<N>, off_peak: Row<N>, pub readonly room: Row<N> }
+  // It's never below empty. It can't be above full, since `room` is never negative.
   claim every lane in 0..lanes.count {
-    @drawn[lane] <= @capacity[lane] and @off_peak[lane] <= @capacity[lane]
+    @room[lane] <= @capacity[lane] and @off_peak[lane] <= @capacity[lane]
   }
 
 // Returns none if any of the grid's numbers doesn't fit in N.
@@ -102,7 +102,7 @@ pub fn Basin.new<N: Word>(reservoir: Reservoir, rule: Rule) -> Basin<N> {
   Basin {
     capacity: lanes.row_of(capacity),
     off_peak: lanes.row_of(capacity - (capacity * rule.reserve_percent).ceil_div(100)),
-    drawn: lanes.row_of(capacity - reservoir.stored_mwh),
+    room: lanes.row_of(capacity - reservoir.stored_mwh),
   }
 }
 
@@ -143,7 +143,7 @@ pub spec fn step_in<N: Word>(
 }
 
 pub fn Basin.water<N: Word>(self, lane: Lane) -> Int {
-  Int(@capacity[lane].widen()) - Int(@drawn[lane].widen())
+  Int(@capacity[lane].widen()) - Int(@room[lane].widen())
 }
 
 // Call this from a simd fn.
@@ -362,10 +362,10 @@ pub inline fn release_alike<N: Word>(
     }
 
     for lane in 0..lanes.count {
-      drawn = basin.drawn[lane]
-      released = dams[at].most_released(lane, short[lane], basin.off_peak[lane].above(drawn))
+      room = basin.room[lane]
+      released = dams[at].most_released(lane, short[lane], basin.off_peak[lane].above(room))
       held_back[lane] =
-        max(held_back[lane], released.above(stricter[at].off_peak[lane].above(drawn)))
+        max(held_back[lane], released.above(stricter[at].off_peak[lane].above(room)))
       short[lane] -= released
     }
   }
@@ -375,11 +375,11 @@ pub inline fn release_alike<N: Word>(
 
 pub inline fn have_same_water<N: Word>(basins: [Basin<N>], others: [Basin<N>]) -> Bool {
   require basins.size == others.size
-  claim result == every at, basin in basins { basin.drawn == others[at].drawn }
+  claim result == every at, basin in basins { basin.room == others[at].room }
 
   var differences: u32 = 0
   for at, basin in basins {
-    differences |= masks.bitmask_x32(lane => basin.drawn[lane] != others[at].drawn[lane])
+    differences |= masks.bitmask_x32(lane => basin.room[lane] != others[at].room[lane])
   }
 
   differences == 0
@@ -387,9 +387,9 @@ pub inline fn have_same_water<N: Word>(basins: [Basin<N>], others: [Basin<N>]) -
 
 pub inline fn copy_water<N: Word>(from: [Basin<N>], edit to: [Basin<N>]) {
   require from.size == to.size, every at, basin in to { basin.capacity == from[at].capacity }
-  claim every at, basin in to { basin == Basin { ..(old to)[at], drawn: from[at].drawn } }
+  claim every at, basin in to { basin == Basin { ..(old to)[at], room: from[at].room } }
 
-  for at, edit basin in to { basin.drawn = from[at].drawn }
+  for at, edit basin in to { basin.room = from[at].room }
 }
 
 // Gives the water that this many hours would, if there were power enough for the pump's rating.
@@ -418,16 +418,16 @@ inline fn Basin.pump_flat_out<N: Word>(edit self, dam: Dam<N>, hours: Hour) {
     @water(lane) == shortcuts.topped_up(dam.reservoir, (old self).water(lane), hours)
   }
 
-  var drawn = @drawn
+  var room = @room
   for hour in 0..hours {
     invariant every lane in 0..lanes.count {
-      drawn[lane].widen() == max(@drawn[lane].widen() - hour * dam.hourly_water[lane].widen(), 0)
+      room[lane].widen() == max(@room[lane].widen() - hour * dam.hourly_water[lane].widen(), 0)
     }
 
-    for lane in 0..lanes.count { drawn[lane] = drawn[lane].above(dam.hourly_water[lane]) }
+    for lane in 0..lanes.count { room[lane] = room[lane].above(dam.hourly_water[lane]) }
   }
 
-  @drawn = drawn
+  @room = room
 }
 
 inline fn Dam.most_released<N: Word>(self, lane: Lane, short: N, usable: N) -> N {
@@ -459,18 +459,18 @@ inline fn Basin.release<N: Word>(
   }
 
   limit = if is_peak { @capacity } else { @off_peak }
-  var drawn = @drawn
+  var room = @room
   for lane in 0..lanes.count {
-    released = dam.most_released(lane, short[lane], limit[lane].above(drawn[lane]))
-    drawn[lane] += released
+    released = dam.most_released(lane, short[lane], limit[lane].above(room[lane]))
+    room[lane] += released
     short[lane] -= released
   }
 
-  @drawn = drawn
+  @room = room
 }
 
 inline fn Basin.can_refill<N: Word>(self, spare: Row<N>) -> Bool {
-  masks.bitmask_x32(lane => (spare[lane] != 0) & (@drawn[lane] != 0)) != 0
+  masks.bitmask_x32(lane => (spare[lane] != 0) & (@room[lane] != 0)) != 0
 }
 
 // Pumps with what it can of each lane's spare power.
@@ -493,17 +493,17 @@ inline fn Basin.refill<N: Word>(
   }
 
   prove every lane in 0..lanes.count {
-    shortcut_is_exact(dam.reservoir, @drawn[lane].widen(), spare[lane].widen())
+    shortcut_is_exact(dam.reservoir, @room[lane].widen(), spare[lane].widen())
   }
 
-  var drawn = @drawn
+  var room = @room
   for lane in 0..lanes.count {
     offered = min(spare[lane], dam.to_water.most[lane])
-    spare[lane] -= min(offered, dam.to_power.round_up(lane, drawn[lane]))
-    drawn[lane] = drawn[lane].above(dam.to_water.round_down(lane, offered))
+    spare[lane] -= min(offered, dam.to_power.round_up(lane, room[lane]))
+    room[lane] = room[lane].above(dam.to_water.round_down(lane, offered))
   }
 
-  @drawn = drawn
+  @room = room
 }
 
 // `refill` looks at no more room than an hour can't fill, and stores all that's offered, up to

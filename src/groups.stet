@@ -37,7 +37,7 @@ pub type Groups<N: Word> {
   }
   claim @starting_basins.size == @dams.size and every at, basin in @starting_basins {
     every lane in 0..lanes.count {
-      basin.drawn[lane].widen()
+      basin.room[lane].widen()
         == @power_grid.reservoirs[at].capacity_mwh - @power_grid.reservoirs[at].stored_mwh
     }
   }

@@ -14,7 +14,7 @@ proof fn same_water<N: Word>(
 ) {
   require dispatch.are_for(basins, reservoirs, percent),
     dispatch.are_for(others, reservoirs, other_percent)
-  require every at, basin in basins { basin.drawn == others[at].drawn }
+  require every at, basin in basins { basin.room == others[at].room }
   claim every lane in 0..lanes.count {
     dispatch.water_in(basins, lane) == dispatch.water_in(others, lane)
   }
