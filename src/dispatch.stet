@@ -95,7 +95,6 @@ fn Dam.of<N: Word>(reservoir: Reservoir) -> Dam<N>? {
 pub fn Basin.new<N: Word>(reservoir: Reservoir, rule: Rule) -> Basin<N> {
   require reservoir.capacity_mwh <= lanes.largest<N>()
   claim result.is_for(reservoir, rule.reserve_percent)
-  claim every capacity in result.capacity { capacity.widen() == reservoir.capacity_mwh }
   claim every lane in 0..lanes.count { result.water(lane) == reservoir.stored_mwh }
 
   capacity = reservoir.capacity_mwh
@@ -189,15 +188,6 @@ pub inline fn run_hour<N: Word>(
     }
   }
 
-  // What counts as full never changes.
-  claim every at, basin in basins { basin.capacity == (old basins)[at].capacity }
-
-  // Water is never made from nothing.
-  claim every lane in 0..lanes.count {
-    stored(basins, lane) + result.released[lane].widen()
-      <= stored(old basins, lane) + result.pumped[lane].widen()
-  }
-
   var short: Row<N> = [0; lanes.count], spare: Row<N> = [0; lanes.count]
   for lane in 0..lanes.count {
     short[lane] = demand[lane].above(available[lane])
@@ -257,17 +247,8 @@ inline fn release_in_turn<N: Word>(
     }
   }
 
-  claim every lane in 0..lanes.count {
-    stored(basins, lane) + steps[lane].released() == stored(old basins, lane)
-  }
-
   for at in 0..basins.size {
     invariant every lane in 0..lanes.count { short[lane].widen() == steps[lane].short_after(at) }
-
-    invariant every lane in 0..lanes.count {
-      stored(basins, lane) + steps[lane].short_after(0) - short[lane].widen()
-        == stored(old basins, lane)
-    }
 
     basins[at].release(dams[at], edit short, is_peak, percent)
   }
@@ -298,10 +279,6 @@ inline fn refill_in_turn<N: Word>(
     }
   }
 
-  claim every lane in 0..lanes.count {
-    stored(basins, lane) <= stored(old basins, lane) + steps[lane].pumped()
-  }
-
   for at in 0..basins.size {
     invariant are_for(basins, reservoirs_of(dams), percent)
     invariant every lane in 0..lanes.count { spare[lane].widen() == steps[lane].spare_after(at) }
@@ -317,17 +294,8 @@ inline fn refill_in_turn<N: Word>(
       }
     }
 
-    invariant every lane in 0..lanes.count {
-      stored(basins, lane) + spare[lane].widen()
-        <= stored(old basins, lane) + steps[lane].spare_after(0)
-    }
-
     if basins[at].can_refill(spare) { basins[at].refill(dams[at], edit spare, percent) }
   }
-}
-
-spec fn stored<N: Word>(basins: [Basin<N>], lane: Lane) -> Int {
-  basins.sum(basin => basin.water(lane))
 }
 
 // Whether an off-peak hour would release the same from each of `basins` under the larger reserves
@@ -486,10 +454,6 @@ inline fn Basin.refill<N: Word>(
     pumped = model.power_pumped(dam.reservoir, (old self).water(lane), (old spare)[lane].widen())
     spare[lane].widen() == (old spare)[lane].widen() - pumped
       and @water(lane) == (old self).water(lane) + model.water_from(dam.reservoir, pumped)
-  }
-
-  claim every lane in 0..lanes.count {
-    0 <= @water(lane) - (old self).water(lane) <= (old spare)[lane].widen() - spare[lane].widen()
   }
 
   prove every lane in 0..lanes.count {

@@ -132,6 +132,13 @@ pub proof fn no_water_comes_from_nothing(run: Run, hours: Int, at: Int) {
   }
 }
 
+// Nor can one hour make water that an earlier one's losses would hide.
+pub proof fn no_hour_makes_water(step: Step, at: Int) {
+  require 0 <= at < step.reservoirs.size
+  claim 100 * (step.released_by(at) + step.water_left()[at] - step.water[at])
+    <= step.pumped_by(at) * step.reservoirs[at].efficiency_percent
+}
+
 proof fn pumping_fits(reservoir: Reservoir, water: Int, spare: Int) {
   require water <= reservoir.capacity_mwh, spare >= 0
 
