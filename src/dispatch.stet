@@ -280,7 +280,6 @@ inline fn refill_in_turn<N: Word>(
   }
 
   for at in 0..basins.size {
-    invariant are_for(basins, reservoirs_of(dams), percent)
     invariant every lane in 0..lanes.count { spare[lane].widen() == steps[lane].spare_after(at) }
     invariant every lane in 0..lanes.count {
       every other, basin in basins {
