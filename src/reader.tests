@@ -226,6 +226,12 @@ test "a later mistake doesn't hide a repeated name's places" {
   expect refusal_of(source) == `"rules": two have the same name, rules[2] and rules[3]`
 }
 
+test "a list that has a repeated name and breaks another rule is refused for the name" {
+  source = winter.replace(`"mw": 900`, `"mw": 10000000`).replace("Blackridge 2", "Blackridge 1")
+  expect refusal_of(source)
+    == `"generators": two have the same name, generators[1] and generators[2]`
+}
+
 test "a grid with no rule is refused" {
   source = json.encode(samples.steady_grid())
   (before, some(rest)) = source.cut_text(`"rules":[`) else panic("it has rules")
