@@ -222,14 +222,14 @@ processor with AVX-512. With only AVX2, the national grid takes twice as long.
 Rules are run as one while their reservoirs hold the same water, so a grid whose reserves often hold
 water back takes longer. So does one that needs 32-bit lanes and not 16-bit ones, because a
 reservoir, an hour's demand or the generators' total is above 65,535. Some pumps of over 1,400 MW
-need them too. With a few seeds in a thousand, the national grid takes up to a sixth longer, to avoid
-a strong tie between two generators.
+need them too. With a few seeds in a thousand, the national grid takes up to a sixth longer, to
+avoid a strong tie between two generators.
 
 `--by-level` runs the weeks a second time, under the chosen rule alone. Both grids then take about
 one and a half times as long, and memory still doesn't grow with `--weeks`.
 
 ## What's proved
-A rule that's *proved* has been checked by Stet's prover for every possible input. One that's *only
+What's *proved* has been checked by Stet's prover for every possible input. What's *only
 tested* has been tried on examples and on generated grids. In short, the use of water, the choice of
 rule and the sharing of cuts are proved. Reading the grid, drawing the breakdowns and printing the
 plan are only tested. These commands run the proofs and the tests:
@@ -269,7 +269,8 @@ simulated week:
   then to the one listed first.
 - An hour's expected cut is its mean, rounded up, or none if its chance is under `--min-chance`.
 
-**These hold in every hour of the draft, and at every level of the rota,** given the cuts to cover:
+**These hold in every hour of the draft, and at every level of the rota,** given the cuts to
+cover:
 - An exempt area is never scheduled, and nor is any other on its feeder.
 - A feeder's areas are all dark or all have power, and no area is listed twice in an hour.
 - Of the eligible areas that still have power, the one with the fewest dark hours has the next turn.
